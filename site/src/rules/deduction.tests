@@ -1,0 +1,71 @@
+import ./logic { Theorem, TheoremId }
+
+const a = PropertyId(0)
+const b = PropertyId(1)
+const c = PropertyId(2)
+const d = PropertyId(3)
+const e = PropertyId(4)
+const all: List<PropertyId> = [a, b, c, d, e]
+
+fn theory_of(theorems: [Theorem]) -> Theory {
+  var numbered = Theorems()
+  for at, theorem in theorems { numbered[TheoremId(at + 1)] = theorem }
+  Theory(numbered)
+}
+
+fn implies(premises: List<PropertyId>, conclusion: PropertyId) -> Theorem {
+  Theorem { premises, conclusion }
+}
+
+fn answers_for(theorems: [Theorem], facts: [Fact]) -> List<Bool?> {
+  theory = theory_of(theorems)
+  if find_clash(theory, facts) is not none { return [] }
+  answers = deduce(theory, facts, all)
+  all.map(property => answers.get(property))
+}
+
+test "a property that leads to a false one by two roads is ruled out" {
+  diamond = [implies([a], b), implies([a], c), implies([b, c], d)]
+  expect answers_for(diamond, [lacks(d)]) == [false, none, none, false, none]
+  theory = theory_of(diamond)
+  if find_clash(theory, [lacks(d)]) is not none { panic("there's no clash") }
+  expect find_proof(theory, [lacks(d)], lacks(a)) is some(:indirect(_))
+  expect find_proof(theory, [lacks(d)], lacks(b)) is none
+}
+
+test "two properties that imply each other don't hold each other up" {
+  circle = [implies([a], b), implies([b], a)]
+  expect answers_for(circle, []) == [none, none, none, none, none]
+  expect answers_for(circle, [lacks(b)]) == [false, false, none, none, none]
+}
+
+type Small = Int where 0 <= it <= 4
+
+// The slow way, which tries all 32 worlds. It gives no answers if none of them fits.
+fn by_truth_table(theorems: [Theorem], facts: [Fact]) -> List<Bool?> {
+  worlds = List.filled_by(32, bits => all.filter(property => (bits >> Int(property)) & 1 == 1))
+  fitting = worlds.filter(world => {
+    facts.all(fact => world.has(fact.property) == fact.holds)
+      and theorems.all(it => world.has(it.conclusion) or it.premises.any(p => not world.has(p)))
+  })
+
+  if fitting.is_empty() { return [] }
+  all.map(property => match fitting.count(world => world.has(property)) {
+    0 => some(false)
+    count if count == fitting.size => some(true)
+    else => none
+  })
+}
+
+test "the answers match a truth table" (
+  rules: List<(Small, Small, Small)>,
+  given: List<(Small, Bool)>,
+) {
+  theorems = rules
+    .filter(((p, q, r)) => p != r and q != r)
+    .map(((p, q, r)) => implies([all[p], all[q]], all[r]))
+  facts = given.map(((p, holds)) => Fact { property: all[p], holds })
+  for count in 0..=min(facts.size, 4) {
+    expect answers_for(theorems, facts[..count]) == by_truth_table(theorems, facts[..count])
+  }
+}
