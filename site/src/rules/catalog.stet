@@ -1,0 +1,120 @@
+// A notebook that's free of contradictions, with all that follows from it. The page shows and saves
+// only values of this type, so no handler can get round its claims.
+import json { Json }
+import ./chains { Clash, is_clash }
+import ./deduction { Answers, Proof, deduce, find_clash, find_proof, is_answer, is_proof }
+import ./flaws { find_flaw }
+import ./logic { Fact, PropertyId, is_possible }
+import ./notebook { Edit, Notebook, Object, ObjectId, Problem }
+import ./theory { Theory }
+
+// The chains cite `notebook`, which is the one that was refused, and so has the edit in it.
+pub data Contradiction { notebook: Notebook, object: ObjectId, clash: Clash }
+
+pub type Refusal = problem(Problem) | contradiction(Contradiction)
+
+pub type Catalog {
+  pub readonly notebook: Notebook,
+  pub readonly theory: Theory,
+  answers: Map<ObjectId, Answers>,
+}
+  claim identical(@theory.theorems, @notebook.theorems)
+  claim is_consistent(@notebook)
+
+  // What's shown is just what today's entries force. So an unknown is never taken for a no, and a
+  // deduced fact goes when its last support does, and no sooner.
+  claim every id, object in @notebook.objects {
+    @answers.get(id) is some(answers) and are_right(answers, @notebook, object)
+  }
+
+pub spec fn is_consistent(notebook: Notebook) -> Bool {
+  every _, object in notebook.objects { is_possible(notebook.theorems, object.facts()) }
+}
+
+spec fn are_right(answers: Answers, notebook: Notebook, object: Object) -> Bool {
+  every property, _ in notebook.properties {
+    is_answer(answers.get(property), notebook.theorems, object.facts(), property)
+  }
+}
+
+pub spec fn is_shown_in_full(found: Contradiction) -> Bool {
+  found.notebook.objects.get(found.object) is some(object)
+    and is_clash(found.clash, found.notebook.theorems, object.facts())
+}
+
+pub fn Catalog.of(notebook: Notebook) -> Catalog fails Refusal {
+  claim succeeds == (find_flaw(notebook) is none and is_consistent(notebook))
+  claim if succeeds { identical(result.notebook, notebook) }
+  claim if fails :contradiction(found) {
+    identical(found.notebook, notebook) and is_shown_in_full(found)
+  }
+
+  claim if fails :problem(problem) { find_flaw(notebook) == problem }
+
+  if find_flaw(notebook) is some(problem) { fail Refusal.problem(problem) }
+  theory = Theory(notebook.theorems)
+  properties = notebook.properties.keys()
+  var answers = Map<ObjectId, Answers>()
+  for id, object in notebook.objects {
+    facts = object.facts()
+    if find_clash(theory, facts) is some(clash) {
+      fail Refusal.contradiction(Contradiction { notebook, object: id, clash })
+    }
+
+    answers[id] = deduce(theory, facts, properties)
+  }
+
+  Catalog { notebook, theory, answers }
+}
+
+pub fn Catalog.apply(edit self, change: Edit) fails Refusal {
+  claim if fails {
+    identical(self, old self)
+  } else {
+    identical(@notebook, (old @notebook).edited(change))
+  }
+
+  claim if fails :contradiction(found) {
+    identical(found.notebook, (old @notebook).edited(change)) and is_shown_in_full(found)
+  }
+
+  draft = @notebook.edited(change) catch problem { fail Refusal.problem(problem) }
+  self = Catalog.of(draft)
+}
+
+// Returns none if it's unknown.
+pub fn Catalog.answer(self, id: ObjectId, property: PropertyId) -> Bool? {
+  claim if @notebook.objects.get(id) is some(object) and @notebook.properties.has(property) {
+    is_answer(result, @notebook.theorems, object.facts(), property)
+  }
+
+  (try @answers.get(id)).get(property)
+}
+
+pub fn Catalog.knows(self, id: ObjectId, fact: Fact) -> Bool {
+  @answer(id, fact.property) == fact.holds
+}
+
+pub fn Catalog.proof_of(self, id: ObjectId, fact: Fact) -> Proof? {
+  claim if @notebook.objects.get(id) is some(object) and @notebook.properties.has(fact.property) {
+    match result {
+      none => not @knows(id, fact)
+      some(proof) => @knows(id, fact) and is_proof(proof, @notebook.theorems, object.facts(), fact)
+    }
+  }
+
+  find_proof(@theory, (try @notebook.objects.get(id)).facts(), fact)
+}
+
+// Only the notebook is saved. The deductions are made again when it's read.
+pub Catalog is StandIn {
+  fn stand_in(self) -> Notebook { copy @notebook }
+
+  rejection = "must be a notebook with no flaws or contradictions"
+
+  fn from_stand_in(take notebook: Notebook) -> Catalog? {
+    Catalog.of(notebook) catch _ { return none }
+  }
+}
+
+pub Catalog is Json

@@ -1,0 +1,50 @@
+import ./logic { Theorem, TheoremId, has, lacks }
+import ./shapes { add_theorem, convex, door, enter, rectangle, rhombus, shapes, square, tile }
+
+fn row(catalog: Catalog, id: ObjectId) -> List<Bool?> {
+  [square, rectangle, rhombus, convex].map(property => catalog.answer(id, property))
+}
+
+test "the shapes are filled in, forward and backward" {
+  catalog = Catalog.of(shapes())
+  expect row(catalog, tile) == [true, true, none, true]
+  expect row(catalog, door) == [false, true, false, true]
+}
+
+test "a deduced fact stays until its last support is deleted" {
+  var catalog = Catalog.of(shapes())
+  catalog.apply(add_theorem([rhombus], convex))
+  catalog.apply(enter(tile, has(rhombus)))
+  catalog.apply(:delete_theorem(TheoremId(3)))
+  expect catalog.answer(tile, convex) == true and catalog.answer(door, convex) is none
+  catalog.apply(:retract(tile, rhombus))
+  expect row(catalog, tile) == [true, true, none, none]
+}
+
+test "a fact, a new theorem and a changed one are each refused if they contradict" {
+  var catalog = Catalog.of(shapes())
+  weakened = Theorem { premises: [rectangle], conclusion: square }
+  edits: List<Edit> = [
+    enter(door, has(rhombus)),
+    add_theorem([convex], rhombus),
+    :save_theorem(TheoremId(2), weakened),
+  ]
+
+  for change in edits {
+    expect catalog.apply(change) fails Refusal.contradiction(Contradiction { object: door, .. })
+    expect catalog.notebook == shapes()
+  }
+}
+
+test "an entered fact can be corrected, since the old answer doesn't count against the new" {
+  var catalog = Catalog.of(shapes())
+  catalog.apply(enter(door, has(square)))
+  expect row(catalog, door) == [true, true, none, true]
+}
+
+test "a catalog reads back, and one that contradicts itself doesn't" {
+  catalog = Catalog.of(shapes())
+  expect json.try_decode<Catalog>(json.encode(catalog)) == catalog
+  absurd = shapes().edited(enter(tile, lacks(convex)))
+  expect json.try_decode<Catalog>(json.encode(absurd)) is none
+}
