@@ -21,8 +21,8 @@ body { background: var(--paper) }
 :root:has(:modal) { overflow: hidden }
 
 main.flow { max-width: 84rem }
-h1 { font-size: 2rem; font-weight: 500; overflow-wrap: anywhere }
-h2 { font-size: 1.35rem; font-weight: 500; overflow-wrap: anywhere }
+h1 { font-size: 2rem; font-weight: 500; letter-spacing: -0.01em; overflow-wrap: anywhere }
+h2 { margin: 0; font: 500 1.4rem/1.2 var(--font-math); letter-spacing: 0; overflow-wrap: anywhere }
 .brand { font-family: var(--font-math); font-size: 1.15rem }
 .math { font-family: var(--font-math); font-size: 1.1rem; overflow-wrap: anywhere }
 
@@ -55,3 +55,32 @@ h2 { font-size: 1.35rem; font-weight: 500; overflow-wrap: anywhere }
 .legend { display: flex; flex-wrap: wrap; gap: 0.4rem 1rem; margin: 0; padding: 0; list-style: none }
 .legend li { display: flex; align-items: center; gap: 0.4rem; margin: 0; color: var(--muted-foreground); font-size: 0.8125rem }
 .legend .mark { width: 1.25rem; height: 1.25rem; font-size: 0.75rem }
+
+.tools { justify-content: space-between }
+.tools > :last-child { flex: 0 1 14rem; width: auto }
+
+/* A chart is a table of marks, whose columns' names stand on end. */
+.chart { --row-background: var(--sheet); margin: 0; padding: 0; border: 1px solid var(--border); border-radius: calc(var(--radius) * 1.5); background: var(--sheet) }
+.chart :is(th, td) { height: auto; padding: 0.2rem 0.15rem; border-color: transparent; background: var(--sheet); text-align: center }
+.chart :is(th, td):first-child { max-width: 14rem; padding-inline: 1rem 0.75rem; overflow: hidden; text-align: start; text-overflow: ellipsis }
+.chart :is(th, td):last-child { padding-inline-end: 0.75rem }
+.chart tbody tr:last-child > * { padding-bottom: 0.75rem }
+.chart thead th { padding-block: 0.75rem 0.4rem; vertical-align: bottom }
+.chart thead th:not(:first-child) > * { display: inline-block; max-height: 9rem; overflow: hidden; text-overflow: ellipsis; writing-mode: vertical-rl; rotate: 180deg; font: 1rem var(--font-math); color: var(--foreground) }
+.chart .cell { display: inline-grid; min-height: 0; padding: 0; border-radius: 5px; vertical-align: middle }
+.chart .cell:hover { outline: 2px solid var(--muted-foreground); outline-offset: 1px }
+.chart .cell[aria-current] { outline: 2px solid var(--foreground); outline-offset: 1px }
+
+/* A panel stays in view beside a chart. On a narrow screen, it rises over it once a cell is picked. */
+.beside { display: grid; grid-template-columns: minmax(0, 1fr) 24rem; gap: 1.5rem; align-items: start }
+.panel { position: sticky; top: 4.5rem; max-height: calc(100dvh - 5.5rem); overflow-y: auto }
+.panel .lower { display: none; float: right }
+.verdict { display: flex; gap: 0.6rem; align-items: start }
+.meaning { font-size: 0.8125rem; overflow-wrap: anywhere }
+
+@media (width < 62rem) {
+  .beside { display: flex; flex-direction: column; align-items: stretch }
+  .panel { position: static; max-height: none }
+  .panel.raised { position: sticky; z-index: 5; top: auto; bottom: 4rem; max-height: 48dvh; box-shadow: 0 -4px 24px #0003 }
+  .panel.raised .lower { display: inline-flex }
+}

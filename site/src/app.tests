@@ -1,8 +1,9 @@
-import test_tabs { css, open_tab }
+import test_tabs { open_tab }
 
 with test_tabs
 
-test "the page starts with the sample, filled in" {
-  tab = open_tab("/")
-  expect tab.texts(css(".summary")) == ["42 facts entered, 188 more deduced, and 10 still unknown."]
+test "an address that means nothing leads back to the table" {
+  tab = open_tab("/nowhere")
+  tab.click("Go to the table")
+  expect tab.is_visible("Thursday ring seminar")
 }

@@ -1,7 +1,10 @@
-// The first screen: every object against every property.
+// The first screen: every object against every property, beside the proof of the chosen cell.
 import fields
+import icons { Icon }
 import extra/data_table
+import extra/data_table/cells
 import ../frame { Frame }
+import ../parts/fact_panel { FactPanel }
 import ../parts/marks { Legend, Mark }
 import ../rules/logic { PropertyId }
 import ../rules/notebook { ObjectId }
@@ -10,6 +13,17 @@ import ../store
 
 data Row { id: Int, name: Text, description: Text }
 Row is fields.Fields
+
+data Spot { object: ObjectId, property: PropertyId }
+
+fn Spot.id(self) -> HtmlName { "cell-{Int(@object)}-{Int(@property)}" }
+
+// Until someone picks a cell, the one that shows is the sample's proof that ℤ/5ℤ is a field.
+const first_spot = Spot { object: ObjectId(3), property: PropertyId(1) }
+
+var picked: Spot? = none
+
+live properties = store.notebook.properties.keys()
 
 live rows = store.notebook.objects.map((id, object) => Row {
   id: Int(id),
@@ -25,38 +39,105 @@ live columns = [data_table.column("name", "Object", also_shows: ["description"])
 
 pub view Overview() at "/" in Frame {
   live table = data_table.table(@rows, row => "{row.id}", @columns)
-  live total = tally(store.catalog, store.notebook.objects.keys(), store.notebook.properties.keys())
+  live objects = @table.page.map(row => ObjectId(row.record.id))
+  live spot = nearest(@picked else first_spot, @objects, @properties)
+
+  fn move(event: KeyEvent) {
+    direction = cells.move_for(event.key, event.ctrl or event.meta, false) else return
+    next = moved(@spot else return, direction, @objects, @properties) else return
+    event.prevent_default()
+    @picked = next
+    Window.focus(next.id())
+  }
 
   <title>{store.notebook.title}</title>
   <header>
-    <hgroup>
-      <h1>{store.notebook.title}</h1>
-      <p class="summary">
-        "{@total.entered.with_noun("fact", "facts")} entered, {@total.deduced.with_commas()} more deduced, and {@total.unknown.with_commas()} still unknown."
-      </p>
-    </hgroup>
+    <hgroup><h1>{store.notebook.title}</h1><Summary/></hgroup>
   </header>
-  <div class="stack">
-    <data_table.Search table={@table} label="Filter objects"/>
-    <data_table.Table
-      table={@table}
-      label="Objects and their properties"
-      cards={false}
-      class="pin-first chart"
-    >
-      view cell(row, field) {
-        if field.to_int() is some(number) {
-          <Cell object={ObjectId(row.id)} property={PropertyId(number)}/>
-        } else {
-          <span class="math">{row.name}</span>
+  <div class="beside">
+    <div class="stack">
+      <div class="row tools">
+        <Legend/><data_table.Search table={@table} label="Filter objects"/>
+      </div>
+      <data_table.Table
+        table={@table}
+        label="Objects and their properties"
+        cards={false}
+        class="pin-first chart"
+      >
+        view cell(row, field) {
+          if field.to_int() is some(number) {
+            here = Spot { object: ObjectId(row.id), property: PropertyId(number) }
+            <Cell spot={here} is_chosen={@spot == here} on.keydown={move(event)}/>
+          } else {
+            <span class="math">{row.name}</span>
+          }
         }
-      }
-    </data_table.Table>
-    if @table.page_count > 1 { <data_table.Footer table={@table}/> }
-    <Legend/>
+      </data_table.Table>
+      if @table.page_count > 1 { <data_table.Footer table={@table}/> }
+    </div>
+    if @spot is some(spot) {
+      <aside class="sheet panel" class.raised={@picked is not none} aria-label="The chosen cell">
+        <button class="ghost icon lower" aria-label="Close" on.click={@picked = none}>
+          <Icon name={icons.x}/>
+        </button>
+        <FactPanel object={spot.object} property={spot.property}/>
+      </aside>
+    }
   </div>
 }
 
-view Cell(object: ObjectId, property: PropertyId) {
-  <Mark status={status_of(store.catalog, object, property)}/>
+view Summary() {
+  live total = tally(store.catalog, store.notebook.objects.keys(), @properties)
+
+  <p class="summary">
+    "{@total.entered.with_noun("fact", "facts")} entered, {@total.deduced.with_commas()} more deduced, and {@total.unknown.with_commas()} still unknown."
+  </p>
+}
+
+// Only the chosen cell is a stop for the Tab key, and the arrows move from there.
+view Cell(spot: Spot, is_chosen: Bool, ...button) {
+  object = store.notebook.objects.get(spot.object) else return
+  property = store.notebook.properties.get(spot.property) else return
+  status = status_of(store.catalog, spot.object, spot.property)
+
+  <button
+    id={spot.id()}
+    class="plain cell"
+    aria-label="{object.name}, {property.name}: {status.label}"
+    aria-current={if is_chosen { "true" }}
+    tabindex={if is_chosen { 0 } else { -1 }}
+    on.click={@picked = spot}
+    ...
+  >
+    <Mark status={status}/>
+  </button>
+}
+
+// The wanted row or column may have been deleted or filtered out, and the first then stands in.
+fn nearest(wanted: Spot, objects: [ObjectId], properties: [PropertyId]) -> Spot? {
+  Spot {
+    object: if objects.has(wanted.object) { wanted.object } else { try objects.first() },
+    property: if properties.has(wanted.property) {
+      wanted.property
+    } else {
+      try properties.first()
+    },
+  }
+}
+
+fn moved(
+  from: Spot,
+  direction: cells.Move,
+  objects: [ObjectId],
+  properties: [PropertyId],
+) -> Spot? {
+  start = cells.Cell {
+    line: try objects.find(from.object),
+    column: try properties.find(from.property),
+  }
+
+  last = cells.Cell { line: objects.size - 1, column: properties.size - 1 }
+  end = start.after(direction, last, 10)
+  Spot { object: objects[end.line], property: properties[end.column] }
 }

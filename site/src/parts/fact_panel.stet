@@ -1,0 +1,44 @@
+// All about one property of one object.
+import ../rules/logic { Fact, PropertyId }
+import ../rules/notebook { ObjectId }
+import ../rules/status { status_of }
+import ../rules/wording { fact_text }
+import ../store
+import ./marks { Mark }
+import ./proofs { ProofLines }
+
+pub view FactPanel(object: ObjectId, property: PropertyId) {
+  subject = store.notebook.objects.get(object) else return
+  about = store.notebook.properties.get(property) else return
+  status = status_of(store.catalog, object, property)
+
+  <div class="stack">
+    <header class="verdict">
+      <Mark status={status}/>
+      <h2>
+        "{subject.name}: "
+        if status.answer() is some(holds) {
+          {fact_text(store.notebook, Fact { property, holds })}
+        } else {
+          "{about.name}?"
+        }
+      </h2>
+    </header>
+    if not about.description.is_empty() {
+      <p class="muted meaning"><dfn>{about.name}</dfn> " — {about.description}"</p>
+    }
+    <Reasons object={object} property={property}/>
+  </div>
+}
+
+pub view Reasons(object: ObjectId, property: PropertyId) {
+  subject = store.notebook.objects.get(object) else return
+
+  if store.catalog.answer(object, property) is some(holds) {
+    fact = Fact { property, holds }
+    proof = store.catalog.proof_of(object, fact) else return
+    <ProofLines notebook={store.notebook} entries={subject.entries} fact={fact} proof={proof}/>
+  } else {
+    <p>"Unknown. The theorems allow either answer."</p>
+  }
+}

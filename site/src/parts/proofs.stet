@@ -1,0 +1,59 @@
+// Proofs, drawn as numbered lines.
+import ../rules/chains { Clash, Step }
+import ../rules/deduction { Proof }
+import ../rules/logic { Fact }
+import ../rules/notebook { Entry, Notebook }
+import ../rules/wording { fact_text, reason_for, theorem_text }
+
+pub view FactText(notebook: Notebook, fact: Fact) {
+  <span class="fact" class.yes={fact.holds} class.no={not fact.holds}>
+    {fact_text(notebook, fact)}
+  </span>
+}
+
+pub view ProofLines(notebook: Notebook, entries: [Entry], fact: Fact, proof: Proof) {
+  match proof {
+    :direct(chain) => <ChainLines notebook={notebook} entries={entries} chain={chain}/>
+    :indirect(clash) => {
+      <p>"Suppose instead: " <FactText notebook={notebook} fact={fact.opposite()}/> "."</p>
+      <ClashLines notebook={notebook} entries={entries} clash={clash}/>
+      <p>"It can't be both, so: " <FactText notebook={notebook} fact={fact}/> "."</p>
+    }
+  }
+}
+
+pub view ClashLines(notebook: Notebook, entries: [Entry], clash: Clash) {
+  <div class="clash">
+    <div class="one-hand">
+      <h3>"On the one hand"</h3>
+      <ChainLines notebook={notebook} entries={entries} chain={clash.has}/>
+    </div>
+    <div class="other-hand">
+      <h3>"On the other"</h3>
+      <ChainLines notebook={notebook} entries={entries} chain={clash.lacks}/>
+    </div>
+  </div>
+}
+
+view ChainLines(notebook: Notebook, entries: [Entry], chain: [Step]) {
+  <ol class="chain">
+    for step in chain key step.fact {
+      <li>
+        <FactText notebook={notebook} fact={step.fact}/>
+        " "
+        <small>
+          match reason_for(step, chain, entries) {
+            :entered(note) => "Entered. " <q class="note">{note}</q>
+            :supposed => "Supposed."
+            :deduced(from, id) => {
+              "From {from}, by theorem {Int(id)}"
+              if not step.fact.holds { " backward" }
+              ": "
+              <span class="statement">{theorem_text(notebook, notebook.theorems[id])}</span>
+            }
+          }
+        </small>
+      </li>
+    }
+  </ol>
+}

@@ -1,0 +1,45 @@
+// Puts facts, theorems and chains into words. A property's name may be a noun or an adjective, in
+// any language, so no sentence here needs an article before it.
+import ./chains { Step }
+import ./logic { Fact, PropertyId, Theorem, TheoremId }
+import ./notebook { Entry, Notebook }
+
+pub fn property_name(notebook: Notebook, id: PropertyId) -> Str { notebook.properties[id].name }
+
+pub fn fact_text(notebook: Notebook, fact: Fact) -> Text {
+  name = property_name(notebook, fact.property)
+  if fact.holds { name } else { "not {name}" }
+}
+
+pub fn names(notebook: Notebook, ids: [PropertyId], between: Str) -> Text {
+  ids.map(id => property_name(notebook, id)).join(between)
+}
+
+pub fn theorem_text(notebook: Notebook, theorem: Theorem) -> Text {
+  "{names(notebook, theorem.premises, " + ")} ⇒ {property_name(notebook, theorem.conclusion)}"
+}
+
+pub fn with_and(items: [Text]) -> Text {
+  last = items.last() else return ""
+  if items.size == 1 { last } else { "{items[..items.size - 1].join(", ")} and {last}" }
+}
+
+expect with_and(["1"]) == "1" and with_and(["1", "2", "4"]) == "1, 2 and 4"
+
+// `from` has the numbers of the lines that a theorem is applied to, as in "1 and 3".
+pub type Reason = entered(note: Text) | supposed | deduced(from: Text, theorem: TheoremId)
+
+// A given fact that isn't among `entries` was supposed for the sake of argument.
+pub fn reason_for(step: Step, chain: [Step], entries: [Entry]) -> Reason {
+  if step.theorem is some(id) {
+    var numbers = List<Text>()
+    for at, earlier in chain {
+      if step.uses.has(earlier.fact) { numbers.push("{at + 1}") }
+    }
+
+    return :deduced(with_and(numbers), id)
+  }
+
+  entry = entries.first_where(it => it.fact == step.fact) else return :supposed
+  :entered(entry.note)
+}
