@@ -84,3 +84,8 @@ h2 { margin: 0; font: 500 1.4rem/1.2 var(--font-math); letter-spacing: 0; overfl
   .panel.raised { position: sticky; z-index: 5; top: auto; bottom: 4rem; max-height: 48dvh; box-shadow: 0 -4px 24px #0003 }
   .panel.raised .lower { display: inline-flex }
 }
+
+dialog.refusal { width: min(46rem, 100% - 2rem); max-width: none }
+
+/* Toasts go on the left, so that they never cover the panel's buttons. */
+.toasts { --toasts-inset: auto auto 1rem 1rem }

@@ -1,12 +1,57 @@
 // What's on every screen.
+import icons { Icon }
+import widgets/shortcuts
+import widgets/toasts
+import widgets/tooltips
+import ./parts/refusal { RefusalDialog }
+import ./store
+
+type Command = undo | redo
+
+live commands = [
+  shortcuts.Command { id: Command.undo, label: "Undo", keys: "mod+z" },
+  shortcuts.Command { id: Command.redo, label: "Redo", keys: "mod+shift+z" },
+]
 
 pub view Frame(children: view()) {
-  <div class="shell">
+  var listener = shortcuts.Listener()
+
+  fn press(event: KeyEvent) {
+    match @listener.press(event, @commands) else return {
+      :undo => store.undo()
+      :redo => store.redo()
+    }
+  }
+
+  <div class="shell" on.keydown={press(event)}>
     <header>
       <a class="brand" href="/">
         <img src="/icon.svg" alt="" width="26" height="26"/>"Examples & Counterexamples"
       </a>
+      <div class="row">
+        <button
+          class="ghost icon"
+          aria-label="Undo"
+          data-tip="Undo"
+          disabled={not store.can_undo}
+          on.click={store.undo()}
+        >
+          <Icon name={icons.undo_2}/>
+        </button>
+        <button
+          class="ghost icon"
+          aria-label="Redo"
+          data-tip="Redo"
+          disabled={not store.can_redo}
+          on.click={store.redo()}
+        >
+          <Icon name={icons.redo_2}/>
+        </button>
+      </div>
     </header>
     <main class="flow">children()</main>
+    if store.refused is some(found) { <RefusalDialog found={found}/> }
+    <toasts.ToastList/>
+    <tooltips.Tooltips/>
   </div>
 }

@@ -4,6 +4,7 @@ import ../rules/notebook { ObjectId }
 import ../rules/status { status_of }
 import ../rules/wording { fact_text }
 import ../store
+import ./entry_form { EntryForm }
 import ./marks { Mark }
 import ./proofs { ProofLines }
 
@@ -28,6 +29,7 @@ pub view FactPanel(object: ObjectId, property: PropertyId) {
       <p class="muted meaning"><dfn>{about.name}</dfn> " — {about.description}"</p>
     }
     <Reasons object={object} property={property}/>
+    <EntryForm object={object} property={property}/>
   </div>
 }
 

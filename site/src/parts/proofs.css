@@ -27,3 +27,4 @@
 
 .clash { display: grid; grid-template-columns: repeat(auto-fit, minmax(min(15rem, 100%), 1fr)); gap: 1rem 1.5rem }
 .clash h3 { margin-bottom: 0.6rem; font: italic 1rem var(--font-math); letter-spacing: 0; color: var(--muted-foreground) }
+.chain .badge { margin-inline-start: 0.25rem }

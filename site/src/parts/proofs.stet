@@ -22,25 +22,27 @@ pub view ProofLines(notebook: Notebook, entries: [Entry], fact: Fact, proof: Pro
   }
 }
 
-pub view ClashLines(notebook: Notebook, entries: [Entry], clash: Clash) {
+// The `marked` steps are those that come of an edit that was refused.
+pub view ClashLines(notebook: Notebook, entries: [Entry], clash: Clash, marked: [Step] = []) {
   <div class="clash">
     <div class="one-hand">
       <h3>"On the one hand"</h3>
-      <ChainLines notebook={notebook} entries={entries} chain={clash.has}/>
+      <ChainLines notebook={notebook} entries={entries} chain={clash.has} marked={marked}/>
     </div>
     <div class="other-hand">
       <h3>"On the other"</h3>
-      <ChainLines notebook={notebook} entries={entries} chain={clash.lacks}/>
+      <ChainLines notebook={notebook} entries={entries} chain={clash.lacks} marked={marked}/>
     </div>
   </div>
 }
 
-view ChainLines(notebook: Notebook, entries: [Entry], chain: [Step]) {
+view ChainLines(notebook: Notebook, entries: [Entry], chain: [Step], marked: [Step] = []) {
   <ol class="chain">
     for step in chain key step.fact {
       <li>
         <FactText notebook={notebook} fact={step.fact}/>
         " "
+        if marked.has(step) { <span class="badge warning">"your edit"</span> " " }
         <small>
           match reason_for(step, chain, entries) {
             :entered(note) => "Entered. " <q class="note">{note}</q>

@@ -1,7 +1,7 @@
 // A notebook that's free of contradictions, with all that follows from it. The page shows and saves
 // only values of this type, so no handler can get round its claims.
 import json { Json }
-import ./chains { Clash, is_clash }
+import ./chains { Clash, Step, is_clash }
 import ./deduction { Answers, Proof, deduce, find_clash, find_proof, is_answer, is_proof }
 import ./flaws { find_flaw }
 import ./logic { Fact, PropertyId, is_possible }
@@ -10,6 +10,15 @@ import ./theory { Theory }
 
 // The chains cite `notebook`, which is the one that was refused, and so has the edit in it.
 pub data Contradiction { notebook: Notebook, object: ObjectId, clash: Clash }
+
+// The steps that rest on an entry or a theorem that `before` doesn't have.
+pub fn Contradiction.new_steps(self, before: Notebook) -> List<Step> {
+  facts = before.objects.get(@object)?.facts() else []
+  (@clash.has + @clash.lacks).filter(step => match step.theorem {
+    none => not facts.has(step.fact)
+    some(id) => before.theorems.get(id) != @notebook.theorems.get(id)
+  })
+}
 
 pub type Refusal = problem(Problem) | contradiction(Contradiction)
 

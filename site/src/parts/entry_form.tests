@@ -1,0 +1,91 @@
+import test_tabs { css, open_tab }
+import ../helpers { last_toast }
+
+with test_tabs
+
+test "an entered fact fills in what follows, and lasts through a reload" {
+  tab = open_tab("/")
+  tab.click("ℤ[(1+√−19)/2], local: unknown")
+  tab.type("Note", " A slip ")
+  tab.click("Enter yes")
+  expect last_toast(tab) == "Entered. 1 new fact follows."
+  expect tab.texts(css(".chain li")) == ["local Entered. A slip"]
+  tab.reload()
+  expect tab.is_visible("ℤ[(1+√−19)/2], Euclidean: yes, deduced")
+  expect tab.texts(css(".summary")) == ["43 facts entered, 189 more deduced, and 8 still unknown."]
+}
+
+test "deleting an entry withdraws just what rested on it, and Undo brings that back" {
+  tab = open_tab("/")
+  tab.click("ℤ/5ℤ, domain: yes, entered")
+  tab.click("Delete entry")
+  expect last_toast(tab) == "Entry deleted. 12 deduced facts are withdrawn."
+  expect tab.is_visible("ℤ/5ℤ, field: unknown") and tab.is_visible("ℤ/5ℤ, Noetherian: yes, deduced")
+  tab.press("ctrl+z")
+  expect tab.is_visible("ℤ/5ℤ, field: yes, deduced") and tab.is_disabled("Undo")
+  tab.click("Redo")
+  expect tab.is_visible("ℤ/5ℤ, field: unknown")
+}
+
+test "a deduced fact that's also entered outlasts its old support" {
+  tab = open_tab("/")
+  tab.click("ℤ/5ℤ, field: yes, deduced")
+  tab.click("Enter yes")
+  tab.click("ℤ/5ℤ, domain: yes, entered")
+  tab.click("Delete entry")
+  expect last_toast(tab) == "Entry deleted." and tab.is_visible("ℤ/5ℤ, domain: yes, deduced")
+}
+
+test "a contradiction is refused with both chains, and the note is kept" {
+  tab = open_tab("/")
+  tab.click("ℤ[x], Euclidean: no, deduced")
+  tab.type("Note", "By degree")
+  tab.click("Enter yes")
+  expect tab.texts(css(".both"))
+    == ["ℤ[x] would be both “PID” and “not PID”, so nothing was changed."]
+  expect tab.texts(css("dialog .one-hand li"))
+    == ["Euclidean your edit Entered. By degree", "PID From 1, by theorem 3: Euclidean ⇒ PID"]
+  expect tab.texts(css("dialog .other-hand li"))
+    == ["not PID Entered. The ideal (2, x) needs two generators."]
+
+  tab.press("escape")
+  expect tab.value("Note") == "By degree" and tab.is_disabled("Undo")
+  expect tab.stored(:local, "catalog") is none
+}
+
+test "a note doesn't follow the form to another cell, or to the opposite answer" {
+  tab = open_tab("/")
+  tab.type("Note", "Half written")
+  tab.click("ℤ, local: no, entered")
+  expect tab.value("Note") == "Both (2) and (3) are maximal."
+  tab.type("Note", "Two primes.")
+  tab.press("enter")
+  expect tab.texts(css(".chain li")) == ["not local Entered. Two primes."]
+  tab.click("Change to yes")
+  expect tab.texts(css(".chain li")) == ["local Entered."]
+  expect last_toast(tab) == "Answer changed. 5 deduced facts are withdrawn."
+}
+
+test "two tabs build on each other's edits, and neither can undo the other's" {
+  (first, second) = (open_tab("/"), open_tab("/"))
+  first.click("ℤ[(1+√−19)/2], local: unknown")
+  second.click("ℤ[(1+√−19)/2], Euclidean: unknown")
+  second.click("Enter no")
+  expect last_toast(second) == "Entered. 1 new fact follows. That settles 1 pinned question!"
+  first.click("Enter yes")
+  expect first.is_visible("That would be a contradiction")
+  first.press("escape")
+  first.click("Enter no")
+  expect second.is_visible("ℤ[(1+√−19)/2], local: no, entered") and second.is_disabled("Undo")
+}
+
+test "an edit is checked against a save that this tab hasn't heard of yet" {
+  other = open_tab("/", browser: "other")
+  other.click("ℤ[(1+√−19)/2], Euclidean: unknown")
+  other.click("Enter no")
+  tab = open_tab("/")
+  tab.click("ℤ[(1+√−19)/2], local: unknown")
+  tab.store(:local, "catalog", other.stored(:local, "catalog"), is_heard: false)
+  tab.click("Enter yes")
+  expect tab.is_visible("That would be a contradiction")
+}

@@ -1,0 +1,55 @@
+// What an edit did to the deductions, so that the page can say so.
+import ./catalog { Catalog }
+import ./notebook { Problem }
+import ./search { standing }
+import ./status { status_of }
+
+pub data Changes { gained: Int = 0, lost: Int = 0, settled: Int = 0 }
+
+// Only deduced facts are counted, and only for the objects and properties that are still there.
+pub fn changes_between(before: Catalog, after: Catalog) -> Changes {
+  var changes = Changes {}
+  for id, _ in after.notebook.objects {
+    for property, _ in after.notebook.properties {
+      if before.answer(id, property) == after.answer(id, property) { continue }
+      if status_of(before, id, property) is :deduced_yes | :deduced_no { changes.lost += 1 }
+      if status_of(after, id, property) is :deduced_yes | :deduced_no { changes.gained += 1 }
+    }
+  }
+
+  changes.settled = after.notebook.pinned.count(question => {
+    before.notebook.is_pinned(question)
+      and standing(before, question) is :open
+      and standing(after, question) is not :open
+  })
+
+  changes
+}
+
+// Follows `done`, such as "Theorem added.", with a sentence for each kind of change.
+pub fn Changes.report(self, done: Str) -> Text {
+  var text: Text = done
+  if @gained > 0 {
+    text.add(" {@gained.with_noun("new fact follows", "new facts follow")}.")
+  }
+
+  if @lost > 0 {
+    text.add(" {@lost.with_noun("deduced fact is", "deduced facts are")} withdrawn.")
+  }
+
+  if @settled > 0 {
+    text.add(" That settles {@settled.with_noun("pinned question", "pinned questions")}!")
+  }
+
+  text
+}
+
+pub fn problem_text(problem: Problem) -> Text {
+  match problem {
+    :blank_name => "Give it a name."
+    :name_taken(name) => "The name “{name}” is taken."
+    :repeated_theorem(id) => "That's already theorem {Int(id)}."
+    :gone => "That refers to something that's no longer in the catalog."
+    :damaged => "Its numbering or its entries are damaged."
+  }
+}
