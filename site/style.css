@@ -21,10 +21,15 @@ body { background: var(--paper) }
 :root:has(:modal) { overflow: hidden }
 
 main.flow { max-width: 84rem }
+@media (width >= 62rem) { .shell > header { padding-inline: max(2.5rem, (100% - 79rem) / 2) } }
 h1 { font-size: 2rem; font-weight: 500; letter-spacing: -0.01em; overflow-wrap: anywhere }
-h2 { margin: 0; font: 500 1.4rem/1.2 var(--font-math); letter-spacing: 0; overflow-wrap: anywhere }
+.sheet h2 { margin: 0 }
+h2 { font: 500 1.4rem/1.2 var(--font-math); letter-spacing: 0; overflow-wrap: anywhere }
 .brand { font-family: var(--font-math); font-size: 1.15rem }
 .math { font-family: var(--font-math); font-size: 1.1rem; overflow-wrap: anywhere }
+
+a.math { color: inherit; text-decoration-color: var(--border) }
+a.math:hover { text-decoration-color: currentColor }
 
 .sheet {
   padding: 1.25rem;
@@ -71,7 +76,6 @@ h2 { margin: 0; font: 500 1.4rem/1.2 var(--font-math); letter-spacing: 0; overfl
 .chart .cell:hover { outline: 2px solid var(--muted-foreground); outline-offset: 1px }
 .chart .cell[aria-current] { outline: 2px solid var(--foreground); outline-offset: 1px }
 
-/* A panel stays in view beside a chart. On a narrow screen, it rises over it once a cell is picked. */
 .beside { display: grid; grid-template-columns: minmax(0, 1fr) 24rem; gap: 1.5rem; align-items: start }
 .panel { position: sticky; top: 4.5rem; max-height: calc(100dvh - 5.5rem); overflow-y: auto }
 .panel .lower { display: none; float: right }

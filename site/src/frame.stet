@@ -1,5 +1,6 @@
 // What's on every screen.
 import icons { Icon }
+import widgets/dialog
 import widgets/shortcuts
 import widgets/toasts
 import widgets/tooltips
@@ -51,6 +52,7 @@ pub view Frame(children: view()) {
     </header>
     <main class="flow">children()</main>
     if store.refused is some(found) { <RefusalDialog found={found}/> }
+    <dialog.ConfirmDialog/>
     <toasts.ToastList/>
     <tooltips.Tooltips/>
   </div>

@@ -15,7 +15,9 @@ pub view ProofLines(notebook: Notebook, entries: [Entry], fact: Fact, proof: Pro
   match proof {
     :direct(chain) => <ChainLines notebook={notebook} entries={entries} chain={chain}/>
     :indirect(clash) => {
-      <p>"Suppose instead: " <FactText notebook={notebook} fact={fact.opposite()}/> "."</p>
+      <p class="supposition">
+        "Suppose instead: " <FactText notebook={notebook} fact={fact.opposite()}/> "."
+      </p>
       <ClashLines notebook={notebook} entries={entries} clash={clash}/>
       <p>"It can't be both, so: " <FactText notebook={notebook} fact={fact}/> "."</p>
     }

@@ -1,6 +1,7 @@
 // Puts facts, theorems and chains into words. A property's name may be a noun or an adjective, in
 // any language, so no sentence here needs an article before it.
-import ./chains { Step }
+import ./chains { Clash, Step }
+import ./deduction { Proof }
 import ./logic { Fact, PropertyId, Theorem, TheoremId }
 import ./notebook { Entry, Notebook }
 
@@ -42,4 +43,25 @@ pub fn reason_for(step: Step, chain: [Step], entries: [Entry]) -> Reason {
 
   entry = entries.first_where(it => it.fact == step.fact) else return :supposed
   :entered(entry.note)
+}
+
+// The last step of a proof, in one line.
+pub fn short_reason(notebook: Notebook, entries: [Entry], found: Proof) -> Text {
+  chain = match found {
+    :direct(steps) => steps
+    :indirect(clash) => return "Otherwise it would be {both_text(notebook, clash)}."
+  }
+
+  step = chain.last() else panic("a proof ends in its fact")
+  match reason_for(step, chain, entries) {
+    :entered(note) => "Entered. {note}".trim()
+    :supposed => "Supposed."
+    :deduced(_, id) =>
+      "From {with_and(step.uses.map(used => fact_text(notebook, used)))}, by theorem {Int(id)}."
+  }
+}
+
+pub fn both_text(notebook: Notebook, clash: Clash) -> Text {
+  step = clash.has.last() else panic("a chain ends in its fact")
+  "both “{fact_text(notebook, step.fact)}” and “{fact_text(notebook, step.fact.opposite())}”"
 }

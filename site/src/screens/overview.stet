@@ -6,6 +6,8 @@ import extra/data_table/cells
 import ../frame { Frame }
 import ../parts/fact_panel { FactPanel }
 import ../parts/marks { Legend, Mark }
+import ../parts/name_dialog { NameDialog, Subject }
+import ../parts/panel { Panel }
 import ../rules/logic { PropertyId }
 import ../rules/notebook { ObjectId }
 import ../rules/status { status_of, tally }
@@ -38,6 +40,7 @@ live columns = [data_table.column("name", "Object", also_shows: ["description"])
   )
 
 pub view Overview() at "/" in Frame {
+  var adding: Subject? = none
   live table = data_table.table(@rows, row => "{row.id}", @columns)
   live objects = @table.page.map(row => ObjectId(row.record.id))
   live spot = nearest(@picked else first_spot, @objects, @properties)
@@ -53,7 +56,13 @@ pub view Overview() at "/" in Frame {
   <title>{store.notebook.title}</title>
   <header>
     <hgroup><h1>{store.notebook.title}</h1><Summary/></hgroup>
+    <button class="primary" on.click={@adding = :object(none)}>
+      <Icon name={icons.plus}/>"Add object"
+    </button>
   </header>
+  if @adding is some(subject) {
+    <NameDialog subject={subject} on.close={@adding = none}/>
+  }
   <div class="beside">
     <div class="stack">
       <div class="row tools">
@@ -70,19 +79,16 @@ pub view Overview() at "/" in Frame {
             here = Spot { object: ObjectId(row.id), property: PropertyId(number) }
             <Cell spot={here} is_chosen={@spot == here} on.keydown={move(event)}/>
           } else {
-            <span class="math">{row.name}</span>
+            <a class="math" href="/objects/{row.id}">{row.name}</a>
           }
         }
       </data_table.Table>
       if @table.page_count > 1 { <data_table.Footer table={@table}/> }
     </div>
     if @spot is some(spot) {
-      <aside class="sheet panel" class.raised={@picked is not none} aria-label="The chosen cell">
-        <button class="ghost icon lower" aria-label="Close" on.click={@picked = none}>
-          <Icon name={icons.x}/>
-        </button>
+      <Panel label="The chosen cell" is_raised={@picked is not none} on.close={@picked = none}>
         <FactPanel object={spot.object} property={spot.property}/>
-      </aside>
+      </Panel>
     }
   </div>
 }

@@ -1,0 +1,145 @@
+// One object's page: what it has, what it lacks and what's unknown, each with its reason.
+import icons { Icon }
+import router
+import widgets/dialog
+import ../frame { Frame }
+import ../parts/fact_panel { FactPanel }
+import ../parts/marks { Mark }
+import ../parts/missing { Missing }
+import ../parts/name_dialog { NameDialog }
+import ../parts/once_button { OnceButton }
+import ../parts/panel { Panel }
+import ../rules/logic { Fact, PropertyId }
+import ../rules/notebook { Entry, Object, ObjectId }
+import ../rules/status { status_of }
+import ../rules/wording { short_reason }
+import ../store
+
+pub view ObjectScreen(number: Int, edit property: Int? = none) at "/objects/{number}" in Frame {
+  if store.notebook.objects.get(ObjectId(number)) is some(object) {
+    <title>{object.name}</title>
+    <Heading id={ObjectId(number)} object={object}/>
+    <Facts id={ObjectId(number)} property={edit @property}/>
+  } else {
+    <Missing kind="object"/>
+  }
+}
+
+// `property` is the number of the one that was picked, which is kept in the address.
+view Facts(id: ObjectId, edit property: Int?) {
+  live picked = store.notebook.properties.keys().first_where(it => Int(it) == @property)
+  live chosen = @picked else store.notebook.properties.keys().first()
+
+  fn pick(which: PropertyId) { @property = Int(which) }
+
+  if @chosen is some(chosen) {
+    <div class="beside">
+      <div class="stack" tabindex="-1">
+        <Group id={id} title="Unknown" answer={none} chosen={chosen} on.pick={pick(value)}/>
+        <div class="columns">
+          <Group id={id} title="Has" answer={true} chosen={chosen} on.pick={pick(value)}/>
+          <Group id={id} title="Lacks" answer={false} chosen={chosen} on.pick={pick(value)}/>
+        </div>
+      </div>
+      <Panel label="The chosen fact" is_raised={@picked is not none} on.close={@property = none}>
+        <FactPanel object={id} property={chosen}/>
+      </Panel>
+    </div>
+  } else {
+    <p class="empty">"There are no properties to ask about yet."</p>
+  }
+}
+
+view Heading(id: ObjectId, object: Object) {
+  var is_editing = false
+
+  action delete() {
+    skip if running
+
+    detail = "Its {object.entries.size.with_noun("entered fact", "entered facts")} will go too."
+    if not await dialog.confirm(
+      "Delete {object.name}?",
+      detail,
+      accept: "Delete it",
+      is_destructive: true,
+    ) {
+      return
+    }
+
+    router.push("/")
+    store.make(:delete_object(id), "Object deleted.")
+  }
+
+  <header>
+    <hgroup><h1>{object.name}</h1><p>{object.description}</p></hgroup>
+    <div class="row">
+      <button class="ghost" on.click={@is_editing = true}><Icon name={icons.pencil}/>"Edit"</button>
+      <button class="ghost" on.click={delete()}><Icon name={icons.trash_2}/>"Delete"</button>
+    </div>
+  </header>
+  if @is_editing {
+    <NameDialog
+      subject={:object(id)}
+      name={object.name}
+      description={object.description}
+      on.close={@is_editing = false}
+    />
+  }
+}
+
+view Group(id: ObjectId, title: Str, answer: Bool?, chosen: PropertyId, on.pick: PropertyId) {
+  live members =
+    store.notebook.properties.keys().filter(it => store.catalog.answer(id, it) == answer)
+
+  if not @members.is_empty() {
+    <section class="sheet group" aria-label={title}>
+      <h2>"{title} " <small>"{@members.size}"</small></h2>
+      <ul class="facts">
+        for property in @members {
+          <li>
+            <FactButton
+              id={id}
+              property={property}
+              aria-current={if property == chosen { "true" }}
+              on.click={on.pick(property)}
+            />
+            if answer is none { <QuickAnswers id={id} property={property}/> }
+          </li>
+        }
+      </ul>
+    </section>
+  }
+}
+
+view FactButton(id: ObjectId, property: PropertyId, ...button) {
+  object = store.notebook.objects.get(id) else return
+  about = store.notebook.properties.get(property) else return
+  status = status_of(store.catalog, id, property)
+
+  <button class="plain" aria-label="{about.name}: {status.label}" ...>
+    <Mark status={status}/>
+    <span>
+      <span class="math">{about.name}</span>
+      " "
+      if status.answer() is some(holds)
+          and store.catalog.proof_of(id, Fact { property, holds }) is some(found) {
+        <small>{short_reason(store.notebook, object.entries, found)}</small>
+      }
+    </span>
+  </button>
+}
+
+view QuickAnswers(id: ObjectId, property: PropertyId) {
+  fn enter(holds: Bool) {
+    store.make(:enter(id, Entry { fact: Fact { property, holds } }), "Entered.")
+  }
+
+  name = (store.notebook.properties.get(property) else return).name
+
+  <OnceButton class="small yes" aria-label="Enter yes for {name}" on.press={enter(true)}>
+    "Yes"
+  </OnceButton>
+  <OnceButton class="small no" aria-label="Enter no for {name}" on.press={enter(false)}>
+    "No"
+  </OnceButton>
+}

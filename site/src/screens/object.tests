@@ -1,0 +1,74 @@
+import test_tabs { BrowserTab, css, open_tab }
+import ../helpers { last_toast }
+
+with test_tabs
+
+fn group(tab: BrowserTab, title: Str) -> List<Text> { tab.texts(css("[aria-label={title}] .math")) }
+
+test "an object's page sorts its properties, and gives each a reason" {
+  tab = open_tab("/")
+  tab.click("ℤ/6ℤ")
+  expect tab.texts(css("[aria-label=Has] li")) == [
+    "reduced Entered. 6 is squarefree.",
+    "commutative Entered.",
+    "Noetherian From Artinian, by theorem 19.",
+    "Artinian From finite, by theorem 18.",
+    "finite Entered.",
+  ]
+
+  expect group(tab, "Unknown") == ["local"] and group(tab, "Lacks").size == 10
+  expect tab.is_visible("From commutative and not field, by theorem 22.")
+  tab.click("Noetherian: yes, deduced")
+  expect tab.texts(css(".chain .fact")) == ["finite", "Artinian", "Noetherian"]
+}
+
+test "a fact that chaining backward can't reach is proved by contradiction" {
+  tab = open_tab("/")
+  tab.click("Add object")
+  tab.type("Name", "R")
+  tab.click("Save")
+  expect group(tab, "Unknown").size == 16
+  tab.click("Enter no for field")
+  tab.click("Enter yes for finite")
+  tab.click("domain: no, deduced")
+  expect tab.texts(css(".panel .supposition")) == ["Suppose instead: domain."]
+  expect tab.texts(css(".one-hand .fact"))
+    == ["finite", "Artinian", "domain", "division ring", "simple", "commutative", "field"]
+  expect tab.texts(css(".other-hand li")) == ["not field Entered."]
+  expect tab.texts(css(".one-hand li"))[2] == "domain Supposed."
+}
+
+test "a name that's blank or taken is refused, and the form keeps what was typed" {
+  tab = open_tab("/objects/1")
+  tab.click("Edit")
+  tab.type("Name", "ℚ")
+  tab.click("Save")
+  expect tab.is_visible("The name “ℚ” is taken.") and tab.value("Name") == "ℚ"
+  tab.type("Name", " ")
+  tab.click("Save")
+  expect tab.is_visible("Give it a name.")
+  tab.type("Name", "Integers")
+  tab.click("Save")
+  expect tab.texts(css("h1")) == ["Integers"] and group(tab, "Has").size == 10
+}
+
+test "an object is deleted only after asking, and Undo brings it back" {
+  tab = open_tab("/objects/1")
+  tab.click("Delete")
+  tab.click("Cancel")
+  expect tab.texts(css("h1")) == ["ℤ"]
+  tab.click("Delete")
+  tab.click("Delete it")
+  expect last_toast(tab) == "Object deleted." and tab.count(css("tbody tr")) == 14
+  tab.back()
+  expect tab.is_visible("There's no such object")
+  tab.click("Undo")
+  expect tab.texts(css("h1")) == ["ℤ"]
+}
+
+test "a double click enters one fact, though another button slides under the pointer" {
+  tab = open_tab("/objects/12")
+  test_tabs.browser_only()
+  tab.double_click("Enter no for UFD")
+  expect group(tab, "Unknown") == ["local"]
+}
