@@ -31,6 +31,7 @@ h2 { font: 500 1.4rem/1.2 var(--font-math); letter-spacing: 0; overflow-wrap: an
 a.math { color: inherit; text-decoration-color: var(--border) }
 a.math:hover { text-decoration-color: currentColor }
 
+.sheet.stack, .sheet > .stack { --gap: 0.75rem }
 .sheet {
   padding: 1.25rem;
   border: 1px solid var(--border);
@@ -93,3 +94,7 @@ dialog.refusal { width: min(46rem, 100% - 2rem); max-width: none }
 
 /* Toasts go on the left, so that they never cover the panel's buttons. */
 .toasts { --toasts-inset: auto auto 1rem 1rem }
+
+.standing { flex: none; padding: 0.15rem 0.6rem; border-radius: 1rem; background: var(--tint); color: var(--tone); font-size: 0.8125rem; font-weight: 600 }
+.questions > li > div { min-width: 0 }
+.questions > li { flex-wrap: nowrap }

@@ -1,5 +1,6 @@
 // What's on every screen.
 import icons { Icon }
+import router
 import widgets/dialog
 import widgets/shortcuts
 import widgets/toasts
@@ -29,6 +30,12 @@ pub view Frame(children: view()) {
       <a class="brand" href="/">
         <img src="/icon.svg" alt="" width="26" height="26"/>"Examples & Counterexamples"
       </a>
+      <nav>
+        <a href="/" aria-current={current(["", "objects"])}>
+          <Icon name={icons.grid_3x3}/>"Objects"
+        </a>
+        <a href="/search" aria-current={current(["search"])}><Icon name={icons.search}/>"Search"</a>
+      </nav>
       <div class="row">
         <button
           class="ghost icon"
@@ -56,4 +63,9 @@ pub view Frame(children: view()) {
     <toasts.ToastList/>
     <tooltips.Tooltips/>
   </div>
+}
+
+// Marks a link as the present page, if the address begins with one of these.
+fn current(sections: [Str]) -> Literal? {
+  if sections.has(router.segments().first() else "") { "page" } else { none }
 }

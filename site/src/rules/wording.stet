@@ -3,7 +3,7 @@
 import ./chains { Clash, Step }
 import ./deduction { Proof }
 import ./logic { Fact, PropertyId, Theorem, TheoremId }
-import ./notebook { Entry, Notebook }
+import ./notebook { Entry, Notebook, ObjectId, Question }
 
 pub fn property_name(notebook: Notebook, id: PropertyId) -> Str { notebook.properties[id].name }
 
@@ -18,6 +18,19 @@ pub fn names(notebook: Notebook, ids: [PropertyId], between: Str) -> Text {
 
 pub fn theorem_text(notebook: Notebook, theorem: Theorem) -> Text {
   "{names(notebook, theorem.premises, " + ")} ⇒ {property_name(notebook, theorem.conclusion)}"
+}
+
+pub fn question_text(notebook: Notebook, question: Question) -> Text {
+  (all_of, one_of) = (names(notebook, question.has, " + "), names(notebook, question.lacks, " or "))
+  if question.lacks.is_empty() { return "Is there an example of {all_of}?" }
+  if question.has.is_empty() { return "Does everything satisfy {one_of}?" }
+  "Does {all_of} imply {one_of}?"
+}
+
+// Names the first few, and counts the rest.
+pub fn object_names(notebook: Notebook, ids: [ObjectId]) -> Text {
+  shown = ids[..min(ids.size, 3)].map(id => copy notebook.objects[id].name)
+  with_and(if ids.size > shown.size { shown + ["{ids.size - shown.size} more"] } else { shown })
 }
 
 pub fn with_and(items: [Text]) -> Text {

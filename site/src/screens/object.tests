@@ -68,7 +68,7 @@ test "an object is deleted only after asking, and Undo brings it back" {
 
 test "a double click enters one fact, though another button slides under the pointer" {
   tab = open_tab("/objects/12")
-  test_tabs.browser_only()
+  _ = tab.bounding_box(css("main"))  // This needs layout, so the test runs in Chromium.
   tab.double_click("Enter no for UFD")
   expect group(tab, "Unknown") == ["local"]
 }

@@ -1,0 +1,65 @@
+import test_tabs { BrowserTab, css, open_tab }
+import ../helpers { last_toast, pick }
+
+with test_tabs
+
+fn found(tab: BrowserTab) -> List<Text> { tab.texts(css(".example a.math")) }
+
+fn candidates_shown(tab: BrowserTab) -> List<Text> {
+  tab.texts(css("[aria-label='Worth checking'] li"))
+}
+
+test "a search lists what's known to fit, and keeps the unknowns apart" {
+  tab = open_tab("/search")
+  pick(tab, "That has", "ufd")
+  pick(tab, "But lacks", "bezout")
+  expect tab.texts(css("[aria-label=Answer] h2")) == ["Does UFD imply Bézout?"]
+  expect found(tab) == ["ℤ[x]"] and tab.is_visible("1 object fits.")
+  expect candidates_shown(tab) == ["ℚ[x₁, x₂, …] still to show: not Bézout"]
+  tab.click("Why ℤ[x] fits")
+  expect tab.texts(css(".chain .fact")) == ["UFD", "Noetherian", "not PID", "not Bézout"]
+  tab.reload()
+  expect found(tab) == ["ℤ[x]"]
+}
+
+test "a search that the theorems rule out shows the proof" {
+  tab = open_tab("/search?has=3&lacks=5")
+  expect tab.texts(css(".standing")) == ["proved"]
+  expect tab.texts(css(".one-hand li")) == [
+    "Euclidean Supposed.",
+    "PID From 1, by theorem 3: Euclidean ⇒ PID",
+    "UFD From 2, by theorem 4: PID ⇒ UFD",
+  ]
+  expect tab.texts(css(".other-hand li")) == ["not UFD Supposed."]
+}
+
+test "an open question leads to the fact that would settle it" {
+  tab = open_tab("/search")
+  tab.click("Does PID imply Euclidean?")
+  expect tab.texts(css(".standing")) == ["open"] and found(tab).is_empty()
+  tab.click("not Euclidean")
+  tab.click("Enter no")
+  tab.back()
+  expect tab.texts(css(".standing")) == ["counterexample"] and found(tab) == ["ℤ[(1+√−19)/2]"]
+}
+
+test "a question can be pinned and unpinned" {
+  tab = open_tab("/search?has=14-15")
+  expect found(tab) == ["ℤ/5ℤ", "ℤ/4ℤ"]
+  tab.click("Pin")
+  tab.visit("/search")
+  tab.click("Is there an example of finite + local?")
+  tab.click("Unpin")
+  expect last_toast(tab) == "Unpinned." and tab.is_visible("Pin")
+}
+
+test "nonsense in the address is left out of the search" {
+  tab = open_tab("/search?has=99-x-1-1&lacks=")
+  expect tab.texts(css("[aria-label=Answer] h2")) == ["Is there an example of field?"]
+}
+
+test "Enter picks a property that begins with what was typed" {
+  tab = open_tab("/search")
+  pick(tab, "That has", "d")
+  expect tab.texts(css("[aria-label=Answer] h2")) == ["Is there an example of division ring?"]
+}
