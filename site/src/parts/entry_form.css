@@ -1,3 +1,3 @@
 .entry { padding-top: 1rem; border-top: 1px solid var(--border); outline: none }
 .entry form { --gap: 0.5rem }
-.entry :global(:is(.yes, .no)) { color: var(--tone) }
+.entry :is(.yes, .no) { color: var(--tone) }

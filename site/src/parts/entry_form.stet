@@ -4,7 +4,6 @@ import unicode
 import ../rules/logic { Fact, PropertyId }
 import ../rules/notebook { Entry, ObjectId }
 import ../store
-import ./once_button { OnceButton }
 
 pub view EntryForm(object: ObjectId, property: PropertyId) {
   entry = store.notebook.objects.get(object)?.entry(property)
@@ -44,22 +43,23 @@ view Fields(object: ObjectId, property: PropertyId, entry: Entry?) {
     <div class="row">
       if entry is some(saved) {
         <button disabled={not @is_note_changed}>"Save note"</button>
-        <OnceButton on.press={reverse_answer(saved.fact.holds)}>
+        <button type="button" on.click={reverse_answer(saved.fact.holds)}>
           if saved.fact.holds { "Change to no" } else { "Change to yes" }
-        </OnceButton>
-        <OnceButton
+        </button>
+        <button
+          type="button"
           class="ghost danger"
-          on.press={store.make(:retract(object, property), "Entry deleted.")}
+          on.click={store.make(:retract(object, property), "Entry deleted.")}
         >
           "Delete entry"
-        </OnceButton>
+        </button>
       } else {
-        <OnceButton class="yes" on.press={enter(true, @note, "Entered.")}>
+        <button type="button" class="yes" on.click={enter(true, @note, "Entered.")}>
           <Icon name={icons.check}/>"Enter yes"
-        </OnceButton>
-        <OnceButton class="no" on.press={enter(false, @note, "Entered.")}>
+        </button>
+        <button type="button" class="no" on.click={enter(false, @note, "Entered.")}>
           <Icon name={icons.x}/>"Enter no"
-        </OnceButton>
+        </button>
       }
     </div>
   </form>

@@ -7,4 +7,4 @@
 .facts .plain { display: flex; flex: 1; justify-content: start; align-items: start; gap: 0.6rem; min-width: 0; padding: 0.35rem 0.5rem; border-radius: var(--radius); text-align: start }
 .facts .plain:is(:hover, [aria-current]) { background: var(--muted) }
 .facts small { display: block; color: var(--muted-foreground); overflow-wrap: anywhere }
-.facts :global(.small) { color: var(--tone) }
+.facts .small { color: var(--tone) }

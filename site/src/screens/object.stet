@@ -7,7 +7,6 @@ import ../parts/fact_panel { FactPanel }
 import ../parts/marks { Mark }
 import ../parts/missing { Missing }
 import ../parts/name_dialog { NameDialog }
-import ../parts/once_button { OnceButton }
 import ../parts/panel { Panel }
 import ../rules/logic { Fact, PropertyId }
 import ../rules/notebook { Entry, Object, ObjectId }
@@ -136,10 +135,10 @@ view QuickAnswers(id: ObjectId, property: PropertyId) {
 
   name = (store.notebook.properties.get(property) else return).name
 
-  <OnceButton class="small yes" aria-label="Enter yes for {name}" on.press={enter(true)}>
+  <button type="button" class="small yes" aria-label="Enter yes for {name}" on.click={enter(true)}>
     "Yes"
-  </OnceButton>
-  <OnceButton class="small no" aria-label="Enter no for {name}" on.press={enter(false)}>
+  </button>
+  <button type="button" class="small no" aria-label="Enter no for {name}" on.click={enter(false)}>
     "No"
-  </OnceButton>
+  </button>
 }
