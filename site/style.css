@@ -98,3 +98,7 @@ dialog.refusal { width: min(46rem, 100% - 2rem); max-width: none }
 .standing { flex: none; padding: 0.15rem 0.6rem; border-radius: 1rem; background: var(--tint); color: var(--tone); font-size: 0.8125rem; font-weight: 600 }
 .questions > li > div { min-width: 0 }
 .questions > li { flex-wrap: nowrap }
+.picker { --gap: 0.35rem }
+.columns.top { align-items: start }
+.links { display: flex; flex-wrap: wrap; gap: 0.4rem 1.5rem; margin: 0; padding: 0; list-style: none }
+.links li { margin: 0 }

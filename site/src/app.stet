@@ -4,5 +4,6 @@ import ./parts/missing { Missing }
 import ./screens/object
 import ./screens/overview
 import ./screens/search
+import ./screens/theorems
 
 view NotFound(error: CallError) at else in Frame { <Missing kind="page"/> }

@@ -34,6 +34,9 @@ pub view Frame(children: view()) {
         <a href="/" aria-current={current(["", "objects"])}>
           <Icon name={icons.grid_3x3}/>"Objects"
         </a>
+        <a href="/theorems" aria-current={current(["theorems"])}>
+          <Icon name={icons.scroll_text}/>"Theorems"
+        </a>
         <a href="/search" aria-current={current(["search"])}><Icon name={icons.search}/>"Search"</a>
       </nav>
       <div class="row">

@@ -23,7 +23,8 @@
 .chain li:last-child::before { border-color: var(--foreground); background: var(--foreground); color: var(--sheet) }
 
 .note { font-style: italic; quotes: none }
-.statement { display: inline-block; color: var(--foreground) }
+.statement { display: inline-block; color: var(--foreground); text-decoration: none }
+.statement[href]:hover { text-decoration: underline }
 
 .clash { display: grid; grid-template-columns: repeat(auto-fit, minmax(min(15rem, 100%), 1fr)); gap: 1rem 1.5rem }
 .clash h3 { margin-bottom: 0.6rem; font: italic 1rem var(--font-math); letter-spacing: 0; color: var(--muted-foreground) }

@@ -1,7 +1,7 @@
 // Proofs, drawn as numbered lines.
 import ../rules/chains { Clash, Step }
 import ../rules/deduction { Proof }
-import ../rules/logic { Fact }
+import ../rules/logic { Fact, TheoremId }
 import ../rules/notebook { Entry, Notebook }
 import ../rules/wording { fact_text, reason_for, theorem_text }
 
@@ -53,7 +53,10 @@ view ChainLines(notebook: Notebook, entries: [Entry], chain: [Step], marked: [St
               "From {from}, by theorem {Int(id)}"
               if not step.fact.holds { " backward" }
               ": "
-              <span class="statement">{theorem_text(notebook, notebook.theorems[id])}</span>
+              // A theorem that was refused has no page, so a refusal has no links.
+              <a class="statement" href={if marked.is_empty() { theorem_address(id) }}>
+                {theorem_text(notebook, notebook.theorems[id])}
+              </a>
             }
           }
         </small>
@@ -61,3 +64,5 @@ view ChainLines(notebook: Notebook, entries: [Entry], chain: [Step], marked: [St
     }
   </ol>
 }
+
+fn theorem_address(id: TheoremId) -> Href { "/theorems/{Int(id)}" }

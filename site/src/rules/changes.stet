@@ -1,6 +1,7 @@
 // What an edit did to the deductions, so that the page can say so.
 import ./catalog { Catalog }
-import ./notebook { Problem }
+import ./logic { Fact, TheoremId }
+import ./notebook { ObjectId, Problem }
 import ./search { standing }
 import ./status { status_of }
 
@@ -24,6 +25,21 @@ pub fn changes_between(before: Catalog, after: Catalog) -> Changes {
   })
 
   changes
+}
+
+// The facts that would be unknown without a theorem.
+pub fn resting_on(catalog: Catalog, theorem: TheoremId) -> List<(ObjectId, Fact)> {
+  var without = copy catalog
+  without.apply(:delete_theorem(theorem)) catch _ { panic("deleting a theorem is never refused") }
+  var facts = List<(ObjectId, Fact)>()
+  for id, _ in catalog.notebook.objects {
+    for property, _ in catalog.notebook.properties {
+      holds = catalog.answer(id, property) else continue
+      if without.answer(id, property) is none { facts.push((id, Fact { property, holds })) }
+    }
+  }
+
+  facts
 }
 
 // Follows `done`, such as "Theorem added.", with a sentence for each kind of change.

@@ -1,9 +1,8 @@
 // One object's page: what it has, what it lacks and what's unknown, each with its reason.
-import icons { Icon }
-import router
-import widgets/dialog
 import ../frame { Frame }
+import ../parts/deleting
 import ../parts/fact_panel { FactPanel }
+import ../parts/heading { Heading }
 import ../parts/marks { Mark }
 import ../parts/missing { Missing }
 import ../parts/name_dialog { NameDialog }
@@ -16,8 +15,7 @@ import ../store
 
 pub view ObjectScreen(number: Int, edit property: Int? = none) at "/objects/{number}" in Frame {
   if store.notebook.objects.get(ObjectId(number)) is some(object) {
-    <title>{object.name}</title>
-    <Heading id={ObjectId(number)} object={object}/>
+    <Top id={ObjectId(number)} object={object}/>
     <Facts id={ObjectId(number)} property={edit @property}/>
   } else {
     <Missing kind="object"/>
@@ -49,33 +47,20 @@ view Facts(id: ObjectId, edit property: Int?) {
   }
 }
 
-view Heading(id: ObjectId, object: Object) {
+view Top(id: ObjectId, object: Object) {
   var is_editing = false
 
-  action delete() {
-    skip if running
-
+  fn delete() {
     detail = "Its {object.entries.size.with_noun("entered fact", "entered facts")} will go too."
-    if not await dialog.confirm(
-      "Delete {object.name}?",
-      detail,
-      accept: "Delete it",
-      is_destructive: true,
-    ) {
-      return
-    }
-
-    router.push("/")
-    store.make(:delete_object(id), "Object deleted.")
+    deleting.ask(object.name, detail, :delete_object(id), "/")
   }
 
-  <header>
-    <hgroup><h1>{object.name}</h1><p>{object.description}</p></hgroup>
-    <div class="row">
-      <button class="ghost" on.click={@is_editing = true}><Icon name={icons.pencil}/>"Edit"</button>
-      <button class="ghost" on.click={delete()}><Icon name={icons.trash_2}/>"Delete"</button>
-    </div>
-  </header>
+  <Heading
+    title={object.name}
+    detail={object.description}
+    on.edit={@is_editing = true}
+    on.delete={delete()}
+  />
   if @is_editing {
     <NameDialog
       subject={:object(id)}

@@ -59,7 +59,7 @@ test "an object is deleted only after asking, and Undo brings it back" {
   expect tab.texts(css("h1")) == ["ℤ"]
   tab.click("Delete")
   tab.click("Delete it")
-  expect last_toast(tab) == "Object deleted." and tab.count(css("tbody tr")) == 14
+  expect last_toast(tab) == "Deleted ℤ." and tab.count(css("tbody tr")) == 14
   tab.back()
   expect tab.is_visible("There's no such object")
   tab.click("Undo")

@@ -1,0 +1,14 @@
+import router
+import widgets/dialog
+import ../rules/notebook { Edit }
+import ../store
+
+// Asks first, and then leaves the deleted thing's page for `next_page`.
+pub action ask(name: Text, detail: Text, change: Edit, next_page: Href) {
+  skip if running
+
+  if await dialog.confirm("Delete {name}?", detail, accept: "Delete it", is_destructive: true) {
+    router.push(next_page)
+    store.make(change, "Deleted {name}.")
+  }
+}

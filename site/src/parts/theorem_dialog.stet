@@ -1,0 +1,56 @@
+// Adds a theorem, or changes one.
+import unicode
+import widgets/dialog
+import ../rules/logic { PropertyId, Theorem, TheoremId }
+import ../store
+import ./property_picker { PropertyPicker }
+
+pub view TheoremDialog(id: TheoremId? = none, theorem: Theorem? = none, on.close) {
+  var premises: List<PropertyId> = theorem?.premises else []
+  var conclusion_number: Int? = theorem.map(it => Int(it.conclusion))
+  var note: Text = theorem?.note else ""
+  var problem: Text? = none
+  live heading = if id is some(known) { "Edit theorem {Int(known)}" } else { "New theorem" }
+
+  fn attempt() -> Text? {
+    if @premises.is_empty() { return "Pick at least one premise." }
+    conclusion = PropertyId(@conclusion_number else return "Pick a conclusion.")
+    if @premises.has(conclusion) { return "The conclusion is one of the premises." }
+    stated = Theorem { premises: @premises, conclusion, note: unicode.trim(@note) }
+    store.attempt(:save_theorem(id, stated), "Theorem saved.")
+  }
+
+  fn save() {
+    @problem = attempt()
+    if @problem is none { on.close() }
+  }
+
+  <dialog.AlertDialog aria-label={@heading} on.close={on.close()}>
+    <h2>{@heading}</h2>
+    <form on.submit={save()} on.input={@problem = none}>
+      <div class="stack picker">
+        <label for="premises">"Whatever has all of"</label>
+        <PropertyPicker
+          id="premises"
+          chosen={@premises}
+          on.change={(@premises, @problem) = (value, none)}
+        />
+      </div>
+      <label>
+        "Also has"
+        <select value={edit @conclusion_number}>
+          <option value="">"Pick a property"</option>
+          for property, about in store.notebook.properties {
+            <option value="{Int(property)}">{about.name}</option>
+          }
+        </select>
+      </label>
+      <label>"Proof or source (optional)" <textarea value={edit @note}></textarea></label>
+      if @problem is some(text) { <p class="alert danger" role="alert">{text}</p> }
+      <footer>
+        <button type="button" on.click={on.close()}>"Cancel"</button>
+        <button class="primary">"Save"</button>
+      </footer>
+    </form>
+  </dialog.AlertDialog>
+}

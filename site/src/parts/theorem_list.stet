@@ -1,0 +1,19 @@
+import ../rules/logic { Theorems }
+import ../rules/wording { theorem_text }
+import ../store
+
+pub view TheoremList(theorems: Theorems) {
+  <ul class="theorems">
+    for id, theorem in theorems {
+      <li>
+        <span class="muted number">"{Int(id)}."</span>
+        " "
+        <div>
+          <a class="math" href="/theorems/{Int(id)}">{theorem_text(store.notebook, theorem)}</a>
+          " "
+          <small>{theorem.note}</small>
+        </div>
+      </li>
+    }
+  </ul>
+}

@@ -1,0 +1,72 @@
+import test_tabs { BrowserTab, css, open_tab }
+import ../helpers { last_toast, pick }
+
+with test_tabs
+
+fn add_theorem(tab: BrowserTab, premises: [Str], conclusion: Str) {
+  tab.click("Add theorem")
+  for premise in premises { pick(tab, "Whatever has all of", premise) }
+  tab.type("Also has", conclusion)
+  tab.click("Save")
+}
+
+test "a new theorem is applied at once, and deleting it withdraws what rested on it" {
+  tab = open_tab("/theorems")
+  add_theorem(tab, ["Bézout", "UFD"], "PID")
+  expect last_toast(tab) == "Theorem saved. 2 new facts follow. That settles 1 pinned question!"
+  tab.click("Bézout + UFD ⇒ PID")
+  expect tab.texts(css(".links li")) == ["ℚ[x₁, x₂, …]: not Bézout", "Algebraic integers: not UFD"]
+  tab.click("Delete")
+  expect tab.is_visible("2 deduced facts have no other support.")
+  tab.click("Delete it")
+  expect last_toast(tab) == "Deleted theorem 26. 2 deduced facts are withdrawn."
+  expect tab.count(css(".theorems li")) == 25
+}
+
+test "a false theorem is refused with its counterexample, and can be mended" {
+  tab = open_tab("/theorems")
+  add_theorem(tab, ["UFD"], "Dedekind")
+  expect tab.texts(css(".both"))
+    == ["ℤ[x] would be both “Dedekind” and “not Dedekind”, so nothing was changed."]
+  expect tab.texts(css(".one-hand li"))
+    == ["UFD Entered. Gauss's lemma.", "Dedekind your edit From 1, by theorem 26: UFD ⇒ Dedekind"]
+  expect tab.texts(css(".other-hand li")) == [
+    "UFD Entered. Gauss's lemma.",
+    "not PID Entered. The ideal (2, x) needs two generators.",
+    "not Dedekind From 1 and 2, by theorem 23 backward: Dedekind + UFD ⇒ PID",
+  ]
+  tab.click("Close")
+  expect tab.is_visible("That contradicts what's known of ℤ[x].")
+  pick(tab, "Whatever has all of", "Bézout")
+  tab.click("Save")
+  expect tab.is_visible("UFD + Bézout ⇒ Dedekind") and tab.count(css("dialog")) == 0
+}
+
+test "a theorem that's half filled in, circular or repeated is turned down" {
+  tab = open_tab("/theorems")
+  tab.click("Add theorem")
+  tab.click("Save")
+  expect tab.is_visible("Pick at least one premise.")
+  pick(tab, "Whatever has all of", "PID")
+  tab.click("Save")
+  expect tab.is_visible("Pick a conclusion.")
+  tab.type("Also has", "PID")
+  tab.click("Save")
+  expect tab.is_visible("The conclusion is one of the premises.")
+  tab.type("Also has", "UFD")
+  tab.click("Save")
+  expect tab.is_visible("That's already theorem 4.")
+  tab.click("Cancel")
+  expect tab.count(css(".theorems li")) == 25
+}
+
+test "a theorem's page answers its converse, and follows an edit" {
+  tab = open_tab("/theorems/4")
+  expect tab.texts(css(".questions li"))
+    == ["Does UFD imply PID? See ℤ[x] and ℚ[x₁, x₂, …]. counterexample"]
+  tab.click("Edit")
+  tab.type("Also has", "domain")
+  tab.click("Save")
+  expect tab.texts(css("h1")) == ["PID ⇒ domain"]
+  expect tab.is_visible("No fact would be lost without this theorem.")
+}
