@@ -102,3 +102,4 @@ dialog.refusal { width: min(46rem, 100% - 2rem); max-width: none }
 .columns.top { align-items: start }
 .links { display: flex; flex-wrap: wrap; gap: 0.4rem 1.5rem; margin: 0; padding: 0; list-style: none }
 .links li { margin: 0 }
+.plain-table :is(table, tr, th, td) { --row-background: var(--sheet); background: var(--sheet) }

@@ -3,6 +3,7 @@ import ./frame { Frame }
 import ./parts/missing { Missing }
 import ./screens/object
 import ./screens/overview
+import ./screens/properties
 import ./screens/search
 import ./screens/theorems
 

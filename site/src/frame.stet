@@ -34,6 +34,9 @@ pub view Frame(children: view()) {
         <a href="/" aria-current={current(["", "objects"])}>
           <Icon name={icons.grid_3x3}/>"Objects"
         </a>
+        <a href="/properties" aria-current={current(["properties"])}>
+          <Icon name={icons.tags}/>"Properties"
+        </a>
         <a href="/theorems" aria-current={current(["theorems"])}>
           <Icon name={icons.scroll_text}/>"Theorems"
         </a>

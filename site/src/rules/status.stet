@@ -30,6 +30,10 @@ pub fn status_of(catalog: Catalog, id: ObjectId, property: PropertyId) -> Status
   }
 }
 
+pub fn objects_with(catalog: Catalog, property: PropertyId, answer: Bool?) -> List<ObjectId> {
+  catalog.notebook.objects.keys().filter(id => catalog.answer(id, property) == answer)
+}
+
 pub data Tally { entered: Int = 0, deduced: Int = 0, unknown: Int = 0 }
 
 // Counts the answers that these objects have for these properties.

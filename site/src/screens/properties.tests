@@ -1,0 +1,36 @@
+import test_tabs { css, open_tab }
+import ../helpers { last_toast }
+
+with test_tabs
+
+test "a property counts and lists the objects that have it, lack it or are unknown" {
+  tab = open_tab("/properties")
+  expect tab.texts(css("tbody tr:nth-child(15) td"))[2..] == ["5", "3", "7"]
+  tab.click("local")
+  expect tab.texts(css("[aria-label='Have it'] li")) == ["ℚ", "ℤ/5ℤ", "ℤ/4ℤ", "ℚ[[x]]", "ℍ"]
+  expect tab.texts(css("[aria-label='Lack it'] li")) == ["ℤ", "ℤ[x]", "ℤ[√−5]"]
+  expect tab.texts(css(".theorems a")) == ["division ring ⇒ local", "Dedekind + local ⇒ Euclidean"]
+}
+
+test "a new property is unknown for every object" {
+  tab = open_tab("/properties")
+  tab.click("Add property")
+  tab.type("Name", "noetherian")
+  tab.click("Save")
+  expect tab.is_visible("The name “Noetherian” is taken.")
+  tab.type("Name", "semisimple")
+  tab.press("enter")
+  expect tab.texts(css("tbody tr:nth-child(17) td"))[2..] == ["0", "0", "15"]
+}
+
+test "deleting a property says what goes with it" {
+  tab = open_tab("/properties/15")
+  tab.click("Delete")
+  expect tab.is_visible("4 entered facts, 2 theorems and 1 pinned question will go too.")
+  tab.click("Delete it")
+
+  // ℤ loses field, division ring, Artinian, finite and simple, and ℚ[[x]] loses Euclidean.
+  expect last_toast(tab) == "Deleted local. 6 deduced facts are withdrawn."
+  tab.visit("/objects/9")
+  expect tab.is_visible("Euclidean: unknown")
+}
