@@ -25,6 +25,7 @@ main.flow { max-width: 84rem }
 h1 { font-size: 2rem; font-weight: 500; letter-spacing: -0.01em; overflow-wrap: anywhere }
 .sheet h2 { margin: 0 }
 h2 { font: 500 1.4rem/1.2 var(--font-math); letter-spacing: 0; overflow-wrap: anywhere }
+h2 small { color: var(--muted-foreground); font: 0.875rem var(--font-sans) }
 .brand { font-family: var(--font-math); font-size: 1.15rem }
 .math { font-family: var(--font-math); font-size: 1.1rem; overflow-wrap: anywhere }
 
@@ -73,11 +74,12 @@ a.math:hover { text-decoration-color: currentColor }
 .chart tbody tr:last-child > * { padding-bottom: 0.75rem }
 .chart thead th { padding-block: 0.75rem 0.4rem; vertical-align: bottom }
 .chart thead th:not(:first-child) > * { display: inline-block; max-height: 9rem; overflow: hidden; text-overflow: ellipsis; writing-mode: vertical-rl; rotate: 180deg; font: 1rem var(--font-math); color: var(--foreground) }
-.chart .cell { display: inline-grid; min-height: 0; padding: 0; border-radius: 5px; vertical-align: middle }
+.chart .cell { display: inline-grid; min-height: 0; padding: 0; text-decoration: none; border-radius: 5px; vertical-align: middle }
 .chart .cell:hover { outline: 2px solid var(--muted-foreground); outline-offset: 1px }
 .chart .cell[aria-current] { outline: 2px solid var(--foreground); outline-offset: 1px }
 
 .beside { display: grid; grid-template-columns: minmax(0, 1fr) 24rem; gap: 1.5rem; align-items: start }
+.beside.wider { grid-template-columns: minmax(0, 1fr) 28rem }
 .panel { position: sticky; top: 4.5rem; max-height: calc(100dvh - 5.5rem); overflow-y: auto }
 .panel .lower { display: none; float: right }
 .verdict { display: flex; gap: 0.6rem; align-items: start }

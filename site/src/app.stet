@@ -4,6 +4,7 @@ import ./parts/missing { Missing }
 import ./screens/object
 import ./screens/overview
 import ./screens/properties
+import ./screens/questions
 import ./screens/search
 import ./screens/theorems
 

@@ -41,6 +41,9 @@ pub view Frame(children: view()) {
           <Icon name={icons.scroll_text}/>"Theorems"
         </a>
         <a href="/search" aria-current={current(["search"])}><Icon name={icons.search}/>"Search"</a>
+        <a href="/questions" aria-current={current(["questions"])}>
+          <Icon name={icons.circle_help}/>"Questions"
+        </a>
       </nav>
       <div class="row">
         <button

@@ -1,6 +1,5 @@
 .stack { outline: none }
 .columns { --gap: 1rem; align-items: start }
-.group h2 small { color: var(--muted-foreground); font: 0.875rem var(--font-sans) }
 
 .facts { display: grid; grid-template-columns: repeat(auto-fill, minmax(min(15rem, 100%), 1fr)); gap: 0 2rem; margin: 0.5rem -0.5rem 0; padding: 0; list-style: none }
 .facts li { display: flex; align-items: center; gap: 0.25rem; margin: 0 }

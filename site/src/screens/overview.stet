@@ -4,6 +4,7 @@ import icons { Icon }
 import extra/data_table
 import extra/data_table/cells
 import ../frame { Frame }
+import ../parts/columns { property_columns, property_of }
 import ../parts/fact_panel { FactPanel }
 import ../parts/marks { Legend, Mark }
 import ../parts/name_dialog { NameDialog, Subject }
@@ -33,11 +34,7 @@ live rows = store.notebook.objects.map((id, object) => Row {
   description: object.description,
 })
 
-// A property's column has the property's number for its field.
-live columns = [data_table.column("name", "Object", also_shows: ["description"])]
-  + store.notebook.properties.map(
-    (id, property) => data_table.column("{Int(id)}", property.name, has_data: false)
-  )
+live columns = property_columns(data_table.column("name", "Object", also_shows: ["description"]))
 
 pub view Overview() at "/" in Frame {
   var adding: Subject? = none
@@ -75,8 +72,8 @@ pub view Overview() at "/" in Frame {
         class="pin-first chart"
       >
         view cell(row, field) {
-          if field.to_int() is some(number) {
-            here = Spot { object: ObjectId(row.id), property: PropertyId(number) }
+          if property_of(field) is some(property) {
+            here = Spot { object: ObjectId(row.id), property }
             <Cell spot={here} is_chosen={@spot == here} on.keydown={move(event)}/>
           } else {
             <a class="math" href="/objects/{row.id}">{row.name}</a>
