@@ -5,6 +5,7 @@ import widgets/dialog
 import widgets/shortcuts
 import widgets/toasts
 import widgets/tooltips
+import ./parts/file_menu { FileMenu, UnreadableNotice }
 import ./parts/refusal { RefusalDialog }
 import ./store
 
@@ -64,10 +65,11 @@ pub view Frame(children: view()) {
         >
           <Icon name={icons.redo_2}/>
         </button>
+        <FileMenu/>
       </div>
     </header>
-    <main class="flow">children()</main>
-    if store.refused is some(found) { <RefusalDialog found={found}/> }
+    <main class="flow"><UnreadableNotice/>children()</main>
+    if store.refused is some(it) { <RefusalDialog found={it.found} is_edit={it.is_edit}/> }
     <dialog.ConfirmDialog/>
     <toasts.ToastList/>
     <tooltips.Tooltips/>

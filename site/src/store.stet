@@ -4,20 +4,26 @@ import extra/undo { History }
 import widgets/toasts
 import ./rules/catalog { Catalog, Contradiction, Refusal }
 import ./rules/changes { changes_between, problem_text }
-import ./rules/notebook { Edit }
+import ./rules/notebook { Edit, Notebook }
 import ./rules/sample { sample }
 
+const storage_key = "catalog"
+
 // If another tab has made a change, an Undo here would erase it.
-live saved = storage.slot("catalog", sample(), on.outside_change: @history.clear())
+live saved = storage.slot(storage_key, sample(), on.outside_change: @history.clear())
 var history = History<Catalog>.new(max_steps: 100)
 
 pub live catalog = @saved.value
 pub live notebook = @catalog.notebook
 pub live can_undo = @history.can_undo()
 pub live can_redo = @history.can_redo()
+pub live is_unreadable = @saved.is_unreadable
 
-// The contradiction that's being shown, after an edit was refused.
-pub var refused: Contradiction? = none
+pub fn saved_text() -> Text { Storage.get(:local, storage_key) else "" }
+
+// The contradiction that's being shown. It came of an edit, or else it was in a file.
+pub data Refused { found: Contradiction, is_edit: Bool }
+pub var refused: Refused? = none
 
 // Makes an edit, and says `done` and what came of it. If it's refused, returns why.
 pub fn attempt(change: Edit, done: Str) -> Text? {
@@ -26,7 +32,7 @@ pub fn attempt(change: Edit, done: Str) -> Text? {
     newest.apply(change)
     was
   }) catch refusal {
-    return explain(refusal)
+    return explain(refusal, is_edit: true)
   }
 
   if @notebook != before.notebook { @history.record(before) }
@@ -38,6 +44,17 @@ pub fn attempt(change: Edit, done: Str) -> Text? {
 pub fn make(change: Edit, done: Str) {
   reason = attempt(change, done) else return
   if @refused is none { toasts.show(reason, kind: :error) }
+}
+
+// Takes another notebook in place of this one. If it's refused, returns why.
+pub fn replace(notebook: Notebook) -> Text? {
+  next = Catalog.of(notebook) catch refusal {
+    return "That catalog can't be opened. {explain(refusal)}"
+  }
+
+  @history.record(@catalog)
+  put(next, "Opened “{notebook.title}”.")
+  none
 }
 
 pub fn dismiss_refusal() { @refused = none }
@@ -53,17 +70,16 @@ pub fn redo() {
 }
 
 fn put(next: Catalog, done: Str) {
-  before = copy @catalog
   @saved.set(next)
-  report(before, done)
+  toasts.show(done)
 }
 
-fn explain(refusal: Refusal) -> Text {
+fn explain(refusal: Refusal, is_edit: Bool = false) -> Text {
   match refusal {
     :problem(problem) => problem_text(problem)
     :contradiction(found) => {
-      @refused = found
-      "That contradicts what's known of {found.notebook.objects[found.object].name}."
+      @refused = Refused { found, is_edit }
+      "It leads to a contradiction about {found.notebook.objects[found.object].name}."
     }
   }
 }

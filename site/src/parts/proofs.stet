@@ -24,8 +24,14 @@ pub view ProofLines(notebook: Notebook, entries: [Entry], fact: Fact, proof: Pro
   }
 }
 
-// The `marked` steps are those that come of an edit that was refused.
-pub view ClashLines(notebook: Notebook, entries: [Entry], clash: Clash, marked: [Step] = []) {
+// A refusal passes `marked`, which are the steps that come of the edit. Its theorems may have no
+// pages, so they aren't links.
+pub view ClashLines(
+  notebook: Notebook,
+  entries: [Entry],
+  clash: Clash,
+  marked: List<Step>? = none,
+) {
   <div class="clash">
     <div class="one-hand">
       <h3>"On the one hand"</h3>
@@ -38,13 +44,13 @@ pub view ClashLines(notebook: Notebook, entries: [Entry], clash: Clash, marked: 
   </div>
 }
 
-view ChainLines(notebook: Notebook, entries: [Entry], chain: [Step], marked: [Step] = []) {
+view ChainLines(notebook: Notebook, entries: [Entry], chain: [Step], marked: List<Step>? = none) {
   <ol class="chain">
     for step in chain key step.fact {
       <li>
         <FactText notebook={notebook} fact={step.fact}/>
         " "
-        if marked.has(step) { <span class="badge warning">"your edit"</span> " " }
+        if marked?.has(step) == true { <span class="badge warning">"your edit"</span> " " }
         <small>
           match reason_for(step, chain, entries) {
             :entered(note) => "Entered. " <q class="note">{note}</q>
@@ -53,8 +59,7 @@ view ChainLines(notebook: Notebook, entries: [Entry], chain: [Step], marked: [St
               "From {from}, by theorem {Int(id)}"
               if not step.fact.holds { " backward" }
               ": "
-              // A theorem that was refused has no page, so a refusal has no links.
-              <a class="statement" href={if marked.is_empty() { theorem_address(id) }}>
+              <a class="statement" href={if marked is none { theorem_address(id) }}>
                 {theorem_text(notebook, notebook.theorems[id])}
               </a>
             }

@@ -4,8 +4,8 @@ import ../rules/wording { both_text }
 import ../store
 import ./proofs { ClashLines }
 
-// Shows both chains of the contradiction that an edit would have led to.
-pub view RefusalDialog(found: Contradiction) {
+// Shows both chains of the contradiction that an edit or a file would have led to.
+pub view RefusalDialog(found: Contradiction, is_edit: Bool) {
   object = found.notebook.objects[found.object]
 
   <dialog.Dialog aria-label="Refused" class="refusal" on.close={store.dismiss_refusal()}>
@@ -17,7 +17,7 @@ pub view RefusalDialog(found: Contradiction) {
       notebook={found.notebook}
       entries={object.entries}
       clash={found.clash}
-      marked={found.new_steps(store.notebook)}
+      marked={if is_edit { found.new_steps(store.notebook) } else { [] }}
     />
     <p class="muted">
       "If you're right, then one of the other lines is wrong. Correct that first."

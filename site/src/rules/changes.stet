@@ -65,7 +65,7 @@ pub fn problem_text(problem: Problem) -> Text {
     :blank_name => "Give it a name."
     :name_taken(name) => "The name “{name}” is taken."
     :repeated_theorem(id) => "That's already theorem {Int(id)}."
-    :gone => "That refers to something that's no longer in the catalog."
+    :gone => "It refers to something that's missing, or has been deleted."
     :damaged => "Its numbering or its entries are damaged."
   }
 }

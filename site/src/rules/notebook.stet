@@ -19,9 +19,9 @@ pub data Question { has: List<PropertyId> = [], lacks: List<PropertyId> = [] }
 // Numbers are never given out twice, so a link or a citation can't come to mean something else.
 pub data Notebook {
   title: Text,
-  properties: Map<PropertyId, Property> = Map(),
-  theorems: Theorems = Map(),
-  objects: Map<ObjectId, Object> = Map(),
+  properties: Map<PropertyId, Property>,
+  theorems: Theorems,
+  objects: Map<ObjectId, Object>,
   pinned: List<Question> = [],
   last_property: Int = 0,
   last_theorem: Int = 0,
@@ -29,6 +29,10 @@ pub data Notebook {
 }
 
 pub Notebook is Json
+
+pub fn Notebook.new(title: Str) -> Notebook {
+  Notebook { title, properties: Map(), theorems: Map(), objects: Map() }
+}
 
 // Saving with no id adds something new.
 pub type Edit =

@@ -146,7 +146,7 @@ fn rings() -> List<Object> {
 
 pub fn sample() -> Catalog {
   var notebook = Notebook {
-    title: "Thursday ring seminar",
+    ..Notebook("Thursday ring seminar"),
     properties: Map.of(
       Kind.all,
       kind => (kind.id(), Property { name: kind.label, description: kind.meaning }),

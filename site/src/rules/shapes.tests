@@ -32,7 +32,7 @@ pub fn shapes() -> Notebook {
     enter(door, logic.lacks(square)),
   ]
 
-  var notebook = Notebook { title: "Shapes" }
+  var notebook = Notebook("Shapes")
   for change in edits {
     notebook = notebook.edited(change) catch e { panic("the edits are sound") }
   }

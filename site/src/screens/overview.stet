@@ -38,6 +38,30 @@ live columns = property_columns(data_table.column("name", "Object", also_shows: 
 
 pub view Overview() at "/" in Frame {
   var adding: Subject? = none
+
+  <title>{store.notebook.title}</title>
+  <header>
+    <hgroup><h1>{store.notebook.title}</h1><Summary/></hgroup>
+    <div class="row">
+      <button on.click={@adding = :property(none)}><Icon name={icons.plus}/>"Add property"</button>
+      <button class="primary" on.click={@adding = :object(none)}>
+        <Icon name={icons.plus}/>"Add object"
+      </button>
+    </div>
+  </header>
+  if @adding is some(subject) {
+    <NameDialog subject={subject} on.close={@adding = none}/>
+  }
+  if @rows.is_empty() {
+    <p class="empty">
+      "There are no objects yet. Add a few, with some properties to ask about them."
+    </p>
+  } else {
+    <Chart/>
+  }
+}
+
+view Chart() {
   live table = data_table.table(@rows, row => "{row.id}", @columns)
   live objects = @table.page.map(row => ObjectId(row.record.id))
   live spot = nearest(@picked else first_spot, @objects, @properties)
@@ -50,16 +74,6 @@ pub view Overview() at "/" in Frame {
     Window.focus(next.id())
   }
 
-  <title>{store.notebook.title}</title>
-  <header>
-    <hgroup><h1>{store.notebook.title}</h1><Summary/></hgroup>
-    <button class="primary" on.click={@adding = :object(none)}>
-      <Icon name={icons.plus}/>"Add object"
-    </button>
-  </header>
-  if @adding is some(subject) {
-    <NameDialog subject={subject} on.close={@adding = none}/>
-  }
   <div class="beside">
     <div class="stack">
       <div class="row tools">

@@ -36,7 +36,7 @@ test "a false theorem is refused with its counterexample, and can be mended" {
     "not Dedekind From 1 and 2, by theorem 23 backward: Dedekind + UFD ⇒ PID",
   ]
   tab.click("Close")
-  expect tab.is_visible("That contradicts what's known of ℤ[x].")
+  expect tab.is_visible("It leads to a contradiction about ℤ[x].")
   pick(tab, "Whatever has all of", "Bézout")
   tab.click("Save")
   expect tab.is_visible("UFD + Bézout ⇒ Dedekind") and tab.count(css("dialog")) == 0

@@ -1,0 +1,130 @@
+// What can be done with the catalog as a whole. With no server, a file is how members share it.
+import browser
+import icons { Icon }
+import json
+import router
+import uploads
+import widgets/dialog
+import widgets/menus
+import ../rules/catalog { Catalog }
+import ../rules/notebook { Notebook }
+import ../rules/sample { sample }
+import ../store
+
+type Dialog = title | opening
+
+pub view FileMenu() {
+  var shown: Dialog? = none
+
+  <menus.Menu class="ghost icon" aria-label="Catalog" data-tip="Catalog">
+    view label() { <Icon name={icons.ellipsis}/> }
+    <menus.MenuItem on.click={download()}>
+      <Icon name={icons.download}/>"Download a copy"
+    </menus.MenuItem>
+    <menus.MenuItem on.click={@shown = :opening}>
+      <Icon name={icons.folder_open}/>"Open a file…"
+    </menus.MenuItem>
+    <menus.MenuItem on.click={@shown = :title}><Icon name={icons.pencil}/>"Rename…"</menus.MenuItem>
+    <menus.MenuItem on.click={start_over(Notebook("Our seminar"), "an empty one")}>
+      <Icon name={icons.file}/>"Start an empty catalog…"
+    </menus.MenuItem>
+    <menus.MenuItem on.click={start_over(sample().notebook, "the sample")}>
+      <Icon name={icons.rotate_ccw}/>"Restore the sample…"
+    </menus.MenuItem>
+  </menus.Menu>
+  match @shown {
+    some(:title) => <TitleDialog on.close={@shown = none}/>
+    some(:opening) => <OpenDialog on.close={@shown = none}/>
+    none => {}
+  }
+}
+
+fn download() {
+  Files.download(File([json.pretty(json.encode(store.notebook))], "{store.notebook.title}.json"))
+}
+
+action start_over(notebook: Notebook, description: Text) {
+  skip if running
+
+  question = "Replace this catalog with {description}?"
+  if not await dialog.confirm(question, undo_hint, accept: "Replace it", is_destructive: true) {
+    return
+  }
+
+  router.push("/")
+  _ = store.replace(notebook)
+}
+
+const undo_hint =
+  "Undo can bring this one back until you leave the page. To keep it, download a copy first."
+
+view OpenDialog(on.close) {
+  var problem: Text? = none
+
+  action open(file: File) {
+    restart if running
+
+    text = await Files.read_text(file) else ""
+    notebook = json.decode<Notebook>(text) catch _ {
+      @problem = "That file isn't a catalog."
+      return
+    }
+
+    @problem = store.replace(notebook)
+    if @problem is not none { return }
+    router.push("/")
+    await on.close()
+  }
+
+  <dialog.Dialog aria-label="Open a file" on.close={on.close()}>
+    <h2>"Open a file"</h2>
+    <p>"It will replace “{store.notebook.title}”. {undo_hint}"</p>
+    <uploads.DropZone class="empty" on.files={if value.first() is some(file) { open(file) }}>
+      <uploads.FileButton
+        accept=".json,application/json"
+        multiple={false}
+        on.files={if value.first() is some(file) { open(file) }}
+      >
+        "Choose a file"
+      </uploads.FileButton>
+      "or drop one here"
+    </uploads.DropZone>
+    if @problem is some(text) { <p class="alert danger" role="alert">{text}</p> }
+    <footer><button on.click={on.close()}>"Cancel"</button></footer>
+  </dialog.Dialog>
+}
+
+view TitleDialog(on.close) {
+  var title = copy store.notebook.title
+  var problem: Text? = none
+
+  fn save() {
+    @problem = store.attempt(:retitle(@title), "Renamed.")
+    if @problem is none { on.close() }
+  }
+
+  <dialog.AlertDialog aria-label="Rename the catalog" on.close={on.close()}>
+    <h2>"Rename the catalog"</h2>
+    <form on.submit={save()}>
+      <label>"Name" <input autofocus autocomplete="off" value={edit @title}/></label>
+      if @problem is some(text) { <p class="alert danger" role="alert">{text}</p> }
+      <footer>
+        <button type="button" on.click={on.close()}>"Cancel"</button>
+        <button class="primary">"Save"</button>
+      </footer>
+    </form>
+  </dialog.AlertDialog>
+}
+
+pub view UnreadableNotice() {
+  fn download_text() {
+    Files.download(File([store.saved_text()], "unreadable catalog.json"))
+  }
+
+  if store.is_unreadable {
+    <div class="alert warning row" role="alert">
+      "The catalog that was saved here can't be read, so this is the sample. Download it before you edit."
+      <button class="small end" on.click={download_text()}>"Download what was saved"</button>
+    </div>
+  }
+}

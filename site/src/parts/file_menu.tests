@@ -1,0 +1,94 @@
+import json
+import test_tabs { BrowserTab, css, open_tab }
+import ../helpers { pick }
+import ../rules/logic { lacks }
+import ../rules/shapes { convex, enter, shapes, tile }
+
+with test_tabs
+
+fn choose(tab: BrowserTab, item: Str) {
+  tab.click("Catalog")
+  tab.click(item)
+}
+
+fn open_file(tab: BrowserTab, text: Str) {
+  tab.add_file("theirs.json", "application/json", text.bytes)
+  choose(tab, "Open a file…")
+  tab.drop_files(css(".drop-zone"), ["theirs.json"])
+}
+
+test "a downloaded copy opens in another member's browser" {
+  tab = open_tab("/objects/14")
+  tab.click("Enter no for local")
+  choose(tab, "Rename…")
+  tab.type("Name", "Álgebra II")
+  tab.click("Save")
+  choose(tab, "Download a copy")
+  expect tab.downloads().map(file => copy file.name) == ["Álgebra II.json"]
+
+  other = open_tab("/", browser: "other")
+  open_file(other, tab.downloads()[0].text())
+  expect other.is_visible("Álgebra II") and other.is_visible("M₂(ℤ/2ℤ), local: no, entered")
+  other.click("Undo")
+  expect other.is_visible("Thursday ring seminar")
+}
+
+test "a file that isn't a catalog changes nothing" {
+  for text in ["", "[1, 2", `{"title": "A recipe"}`] {
+    tab = open_tab("/")
+    open_file(tab, text)
+    expect tab.is_visible("That file isn't a catalog.") and tab.stored(:local, "catalog") is none
+  }
+}
+
+test "a file that contradicts itself is refused with both chains" {
+  tab = open_tab("/")
+  open_file(tab, json.encode(shapes().edited(enter(tile, lacks(convex)))))
+  expect tab.texts(css(".refusal .fact")) == ["square", "rectangle", "convex", "not convex"]
+  expect tab.count(css(".refusal .badge")) == 0 and tab.stored(:local, "catalog") is none
+}
+
+test "a seminar can start from nothing, and every screen says what's missing" {
+  tab = open_tab("/")
+  choose(tab, "Start an empty catalog…")
+  tab.click("Replace it")
+  for screen in ["Theorems", "Search", "Questions", "Objects"] {
+    tab.click(screen)
+    expect tab.count(css(".empty")) == 1
+  }
+
+  for name in ["cyclic", "abelian"] {
+    tab.click("Add property")
+    tab.type("Name", name)
+    tab.click("Save")
+  }
+
+  tab.click("Theorems")
+  tab.click("Add theorem")
+  pick(tab, "Whatever has all of", "cyc")
+  tab.type("Also has", "abelian")
+  tab.click("Save")
+  tab.click("Objects")
+  tab.click("Add object")
+  tab.type("Name", "S₃")
+  tab.click("Save")
+  tab.click("Enter no for abelian")
+  expect tab.is_visible("cyclic: no, deduced")
+  choose(tab, "Restore the sample…")
+  tab.click("Replace it")
+  expect tab.count(css("tbody tr")) == 15
+}
+
+test "saved text that can't be read is offered back" {
+  tab = open_tab("/")
+  tab.store(:local, "catalog", "cut sho")
+  tab.click("Download what was saved")
+  expect tab.downloads()[0].text() == "cut sho"
+}
+
+test "an edit that the browser has no room for isn't passed off as saved" {
+  tab = open_tab("/objects/14")
+  tab.set_storage_full(true)
+  tab.click("Enter no for local")
+  expect tab.is_visible("Your changes couldn't be saved on this device.")
+}
