@@ -105,3 +105,6 @@ dialog.refusal { width: min(46rem, 100% - 2rem); max-width: none }
 .links { display: flex; flex-wrap: wrap; gap: 0.4rem 1.5rem; margin: 0; padding: 0; list-style: none }
 .links li { margin: 0 }
 .plain-table :is(table, tr, th, td) { --row-background: var(--sheet); background: var(--sheet) }
+
+figure.sheet { padding: 0.5rem 0.5rem 0.75rem }
+figure.sheet figcaption { margin: 0; padding-inline: 0.75rem; color: var(--muted-foreground); font-size: 0.8125rem }

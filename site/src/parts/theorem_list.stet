@@ -1,11 +1,11 @@
-import ../rules/logic { Theorems }
+import ../rules/logic { TheoremId, Theorems }
 import ../rules/wording { theorem_text }
 import ../store
 
-pub view TheoremList(theorems: Theorems) {
+pub view TheoremList(theorems: Theorems, on.point: TheoremId) {
   <ul class="theorems">
     for id, theorem in theorems {
-      <li>
+      <li on.pointerenter={on.point(id)} on.focusin={on.point(id)}>
         <span class="muted number">"{Int(id)}."</span>
         " "
         <div>

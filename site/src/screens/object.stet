@@ -3,10 +3,12 @@ import ../frame { Frame }
 import ../parts/deleting
 import ../parts/fact_panel { FactPanel }
 import ../parts/heading { Heading }
+import ../parts/map { TheoremMap }
 import ../parts/marks { Mark }
 import ../parts/missing { Missing }
 import ../parts/name_dialog { NameDialog }
 import ../parts/panel { Panel }
+import ../rules/chains { Chain }
 import ../rules/logic { Fact, PropertyId }
 import ../rules/notebook { Entry, Object, ObjectId }
 import ../rules/status { status_of }
@@ -32,6 +34,9 @@ view Facts(id: ObjectId, edit property: Int?) {
   if @chosen is some(chosen) {
     <div class="beside">
       <div class="stack" tabindex="-1">
+        if not store.notebook.theorems.is_empty() {
+          <ProofMap id={id} chosen={chosen} on.pick={pick(value)}/>
+        }
         <Group id={id} title="Unknown" answer={none} chosen={chosen} on.pick={pick(value)}/>
         <div class="columns">
           <Group id={id} title="Has" answer={true} chosen={chosen} on.pick={pick(value)}/>
@@ -45,6 +50,33 @@ view Facts(id: ObjectId, edit property: Int?) {
   } else {
     <p class="empty">"There are no properties to ask about yet."</p>
   }
+}
+
+view ProofMap(id: ObjectId, chosen: PropertyId, on.pick: PropertyId) {
+  live chain = direct_proof(id, chosen)
+
+  <figure class="sheet">
+    <TheoremMap
+      lit={@chain.last()?.theorem}
+      numbered={@chain.map(step => step.fact.property)}
+      object={id}
+      chosen={chosen}
+      on.pick={on.pick(value)}
+    />
+    <figcaption>
+      "Each arrow is a theorem."
+      if @chain.size > 1 {
+        " The numbers are the lines of the proof, and its last step is drawn in bold."
+      }
+    </figcaption>
+  </figure>
+}
+
+// A proof by contradiction isn't put on the map, since most of its lines are only supposed.
+fn direct_proof(id: ObjectId, property: PropertyId) -> Chain {
+  holds = store.catalog.answer(id, property) else return []
+  some(:direct(chain)) = store.catalog.proof_of(id, Fact { property, holds }) else return []
+  chain
 }
 
 view Top(id: ObjectId, object: Object) {

@@ -1,8 +1,10 @@
 // The list of theorems, and each one's page.
 import icons { Icon }
+import router
 import ../frame { Frame }
 import ../parts/deleting
 import ../parts/heading { Heading }
+import ../parts/map { TheoremMap }
 import ../parts/missing { Missing }
 import ../parts/questions { QuestionList }
 import ../parts/theorem_dialog { TheoremDialog }
@@ -15,6 +17,7 @@ import ../store
 
 pub view TheoremsScreen() at "/theorems" in Frame {
   var is_adding = false
+  var pointed_at: TheoremId? = none
 
   <title>"Theorems"</title>
   <header>
@@ -38,7 +41,15 @@ pub view TheoremsScreen() at "/theorems" in Frame {
   } else if store.notebook.theorems.is_empty() {
     <p class="empty">"There are no theorems yet, so nothing can be deduced."</p>
   } else {
-    <div class="sheet"><TheoremList theorems={store.notebook.theorems}/></div>
+    <figure class="sheet">
+      <TheoremMap lit={@pointed_at} on.pick={router.push("/properties/{Int(value)}")}/>
+      <figcaption>
+        "Point at a theorem below to light it up. One with several premises only shows then."
+      </figcaption>
+    </figure>
+    <div class="sheet">
+      <TheoremList theorems={store.notebook.theorems} on.point={@pointed_at = value}/>
+    </div>
   }
 }
 
