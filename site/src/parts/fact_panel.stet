@@ -1,4 +1,5 @@
 // All about one property of one object.
+import ../rules/changes { would_follow }
 import ../rules/logic { Fact, PropertyId }
 import ../rules/notebook { ObjectId }
 import ../rules/status { status_of }
@@ -6,7 +7,7 @@ import ../rules/wording { fact_text }
 import ../store
 import ./entry_form { EntryForm }
 import ./marks { Mark }
-import ./proofs { ProofLines }
+import ./proofs { FactText, ProofLines }
 
 pub view FactPanel(object: ObjectId, property: PropertyId) {
   subject = store.notebook.objects.get(object) else return
@@ -42,5 +43,22 @@ pub view Reasons(object: ObjectId, property: PropertyId) {
     <ProofLines notebook={store.notebook} entries={subject.entries} fact={fact} proof={proof}/>
   } else {
     <p>"Unknown. The theorems allow either answer."</p>
+    for holds in [true, false] {
+      <WhatIf object={object} fact={Fact { property, holds }}/>
+    }
   }
+}
+
+view WhatIf(object: ObjectId, fact: Fact) {
+  following = would_follow(store.catalog, object, fact) else return
+
+  <p class="what-if">
+    if fact.holds { "A yes would " } else { "A no would " }
+    if following.is_empty() { "settle nothing else" } else { "also give " }
+    for at, other in following key at {
+      if at > 0 { ", " }
+      <FactText notebook={store.notebook} fact={other}/>
+    }
+    "."
+  </p>
 }

@@ -1,5 +1,6 @@
-// What an edit did to the deductions, so that the page can say so.
+// What an edit did or would do to the deductions, so that the page can say so.
 import ./catalog { Catalog }
+import ./deduction { deduce, find_clash }
 import ./logic { Fact, TheoremId }
 import ./notebook { ObjectId, Problem }
 import ./search { standing }
@@ -40,6 +41,15 @@ pub fn resting_on(catalog: Catalog, theorem: TheoremId) -> List<(ObjectId, Fact)
   }
 
   facts
+}
+
+// The other unknowns of an object that a fact would settle. It's none if the fact can't be so.
+pub fn would_follow(catalog: Catalog, id: ObjectId, fact: Fact) -> List<Fact>? {
+  facts = (try catalog.notebook.objects.get(id)).facts() + [fact]
+  if find_clash(catalog.theory, facts) is not none { return none }
+  unknowns = catalog.notebook.properties.keys()
+    .filter(it => it != fact.property and catalog.answer(id, it) is none)
+  deduce(catalog.theory, facts, unknowns).map((property, holds) => Fact { property, holds })
 }
 
 // Follows `done`, such as "Theorem added.", with a sentence for each kind of change.

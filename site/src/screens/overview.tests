@@ -48,3 +48,10 @@ test "the filter reads descriptions too, and the panel keeps to a row that shows
   test_tabs.wait(1s)
   expect tab.texts(css("tbody .math")) == ["ℍ"] and tab.texts(css(".panel h2")) == ["ℍ: not field"]
 }
+
+test "an unknown cell says what each answer would lead to" {
+  tab = open_tab("/")
+  tab.click("ℤ[(1+√−19)/2], Euclidean: unknown")
+  expect tab.texts(css(".what-if"))
+    == ["A yes would settle nothing else.", "A no would also give not local."]
+}
