@@ -3,6 +3,7 @@ import router
 import widgets/dialog
 import ../rules/logic { PropertyId }
 import ../rules/notebook { ObjectId }
+import ../rules/shorthand { expand }
 import ../store
 
 // With no id, it's a new one.
@@ -19,13 +20,13 @@ pub view NameDialog(subject: Subject, name: Str = "", description: Str = "", on.
   var typed_name: Text = name
   var typed_description: Text = description
   var problem: Text? = none
+  live expanded = expand(@typed_name)
 
   fn save() {
     @problem = match subject {
-      :object(id) =>
-        store.attempt(:save_object(id, @typed_name, @typed_description), "Object saved.")
+      :object(id) => store.attempt(:save_object(id, @expanded, @typed_description), "Object saved.")
       :property(id) =>
-        store.attempt(:save_property(id, @typed_name, @typed_description), "Property saved.")
+        store.attempt(:save_property(id, @expanded, @typed_description), "Property saved.")
     }
 
     if @problem is not none { return }
@@ -38,7 +39,21 @@ pub view NameDialog(subject: Subject, name: Str = "", description: Str = "", on.
     <form on.submit={save()}>
       <label>
         "Name"
-        <input autofocus autocomplete="off" value={edit @typed_name} on.input={@problem = none}/>
+        <input
+          aria-label="Name"
+          aria-describedby="name-hint"
+          autofocus
+          autocomplete="off"
+          value={edit @typed_name}
+          on.input={@problem = none}
+        />
+        <small id="name-hint">
+          if @expanded == @typed_name {
+            `A little TeX works: M_2(\Z) becomes M₂(ℤ).`
+          } else {
+            "It will read " <span class="math">{@expanded}</span>
+          }
+        </small>
       </label>
       <label>
         if subject is :object(_) { "Description" } else { "Definition" }

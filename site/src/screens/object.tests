@@ -72,3 +72,12 @@ test "a double click enters one fact, though another button slides under the poi
   tab.double_click("Enter no for UFD")
   expect group(tab, "Unknown") == ["local"]
 }
+
+test "a name can be typed in TeX, and is previewed" {
+  tab = open_tab("/")
+  tab.click("Add object")
+  tab.type("Name", `\F_4[x]/(x^2)`)
+  expect tab.texts(css("#name-hint")) == ["It will read 𝔽₄[x]/(x²)"]
+  tab.click("Save")
+  expect tab.texts(css("h1")) == ["𝔽₄[x]/(x²)"]
+}
