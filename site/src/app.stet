@@ -8,4 +8,4 @@ import ./screens/questions
 import ./screens/search
 import ./screens/theorems
 
-view NotFound(error: CallError) at else in Frame { <Missing kind="page"/> }
+view NotFound(_: CallError) at else in Frame { <Missing kind="page"/> }

@@ -66,7 +66,9 @@ view Node(id: PropertyId, place: Place, object: ObjectId?, is_chosen: Bool, on.c
   status = object.map(it => status_of(store.catalog, it, id))
   (x, y) = (place.center.x, place.center.y)
 
+  // The lists beside the map do the same for a keyboard.
   <g
+    role="presentation"
     class="node {status?.tone else "bare"}"
     class.solid={status?.is_entered == true}
     class.chosen={is_chosen}

@@ -133,3 +133,13 @@ proof fn known_facts_are_forced(trail: Trail, theorems: Theorems, fact: Fact) {
     chains_are_sound(trail.steps, theorems, trail.given, world)
   }
 }
+
+// Silence never makes a no. An object that has no entered no can't get a deduced one.
+pub proof fn a_no_needs_an_entered_no(theorems: Theorems, facts: [Fact], property: PropertyId) {
+  require every fact in facts { fact.holds }
+  require facts.size + theorems.size < Size.max_items()
+  claim not is_forced(theorems, facts, lacks(property))
+
+  world = facts.map(fact => fact.property) + theorems.values().map(it => it.conclusion) + [property]
+  prove fits(world, theorems, facts)
+}

@@ -51,7 +51,13 @@ pub type Edit =
 // An edit can be `gone` if another tab has deleted what it's about.
 pub type Problem = blank_name | name_taken(Text) | repeated_theorem(TheoremId) | gone | damaged
 
-pub fn Object.facts(self) -> List<Fact> { @entries.map(entry => entry.fact) }
+pub fn Object.facts(self) -> List<Fact> {
+  claim every fact: Fact {
+    result.has(fact) == any entry in @entries { entry.fact == fact }
+  }
+
+  @entries.map(entry => entry.fact)
+}
 
 pub fn Object.entry(self, property: PropertyId) -> Entry? {
   @entries.first_where(entry => entry.fact.property == property)
@@ -63,7 +69,13 @@ fn Object.retract(edit self, property: PropertyId) {
   @entries.retain(entry => entry.fact.property != property)
 }
 
-pub fn Question.facts(self) -> List<Fact> { @has.map(logic.has) + @lacks.map(logic.lacks) }
+pub fn Question.facts(self) -> List<Fact> {
+  claim every fact: Fact {
+    result.has(fact) == if fact.holds { @has.has(fact.property) } else { @lacks.has(fact.property) }
+  }
+
+  @has.map(logic.has) + @lacks.map(logic.lacks)
+}
 
 pub fn Question.is_same_as(self, other: Question) -> Bool {
   Set.of(@facts()) == Set.of(other.facts())
@@ -76,6 +88,21 @@ pub fn Question.mentions(self, property: PropertyId) -> Bool {
 // Returns the notebook as it would be after an edit. That may have flaws or contradictions, which
 // a Catalog refuses.
 pub fn Notebook.edited(self, change: Edit) -> Notebook fails Problem {
+  // What's entered is kept, and what's deleted is gone, so it can't go on supporting anything.
+  claim if succeeds and change is :enter(id, entry) {
+    has_just_changed(result, self, id, entry.fact.property, [entry])
+  }
+
+  claim if succeeds and change is :retract(id, property) {
+    has_just_changed(result, self, id, property, [])
+  }
+
+  claim if change is :delete_theorem(id) {
+    succeeds and identical(result.objects, @objects) and every other: TheoremId {
+      result.theorems.get(other) == if other == id { none } else { @theorems.get(other) }
+    }
+  }
+
   var draft = copy self
   match change {
     :retitle(title) => draft.title = unicode.trim(title)
@@ -100,6 +127,23 @@ pub fn Notebook.edited(self, change: Edit) -> Notebook fails Problem {
   }
 
   draft
+}
+
+// One object has `entries` in place of what it had for `property`, and no other reason has changed.
+spec fn has_just_changed(
+  after: Notebook,
+  before: Notebook,
+  id: ObjectId,
+  property: PropertyId,
+  entries: [Entry],
+) -> Bool {
+  identical(after.theorems, before.theorems)
+    and (every other: ObjectId {
+      other == id or after.objects.get(other) == before.objects.get(other)
+    })
+    and before.objects.get(id) is some(was)
+    and after.objects.get(id) is some(now)
+    and now.entries == was.entries.filter(entry => entry.fact.property != property) + entries
 }
 
 pub fn Notebook.is_pinned(self, question: Question) -> Bool {

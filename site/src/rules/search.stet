@@ -77,10 +77,51 @@ pub fn implication(premise: PropertyId, conclusion: PropertyId) -> Question {
 
 // The questions of the form "Does A imply B?" that have neither a proof nor a counterexample.
 pub fn open_implications(catalog: Catalog) -> List<Question> {
+  claim every premise, _ in catalog.notebook.properties {
+    every conclusion, _ in catalog.notebook.properties {
+      result.has(implication(premise, conclusion))
+        == is_open(catalog, implication(premise, conclusion))
+    }
+  }
+
   properties = catalog.notebook.properties.keys()
-  pairs =
-    properties.flat_map(premise => properties.map(conclusion => implication(premise, conclusion)))
-  pairs.filter(question => standing(catalog, question) is :open)
+  var found = List<Question>()
+  for done, premise in properties {
+    invariant every listed in found { is_open(catalog, listed) }
+    invariant every i in 0..done {
+      every other in properties { is_listed(catalog, found, properties[i], other) }
+    }
+
+    for at, conclusion in properties {
+      invariant every listed in found { is_open(catalog, listed) }
+      invariant every i in 0..done {
+        every other in properties { is_listed(catalog, found, properties[i], other) }
+      }
+
+      invariant every j in 0..at { is_listed(catalog, found, premise, properties[j]) }
+
+      question = implication(premise, conclusion)
+      if standing(catalog, question) is :open { found.push(question) }
+    }
+  }
+
+  found
+}
+
+spec fn is_open(catalog: Catalog, question: Question) -> Bool {
+  is_possible(catalog.notebook.theorems, question.facts())
+    and not any _, object in catalog.notebook.objects { is_example(catalog, object, question) }
+}
+
+spec fn is_listed(
+  catalog: Catalog,
+  found: [Question],
+  premise: PropertyId,
+  conclusion: PropertyId,
+) -> Bool {
+  if is_open(catalog, implication(premise, conclusion)) {
+    found.has(implication(premise, conclusion))
+  }
 }
 
 // Asks whether each premise follows from the conclusion, and whether it could be dropped.

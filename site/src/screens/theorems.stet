@@ -77,7 +77,7 @@ view Details(id: TheoremId, theorem: Theorem) {
     on.delete={delete()}
   />
   if @is_editing {
-    <TheoremDialog id={id} theorem={theorem} on.close={@is_editing = false}/>
+    <TheoremDialog id={id} theorem={copy theorem} on.close={@is_editing = false}/>
   }
   <div class="columns top">
     <section class="sheet stack">
