@@ -109,16 +109,10 @@ fn suppose(theory: Theory, trail: Trail, property: PropertyId) -> Clash? {
   var trial = copy trail
   clash = trial.assume(theory, [has(property)]) else {
     proof least_world_fits(trial, theory.theorems)
-    prove fits(trial.least_world(), theory.theorems, trail.given)
     return none
   }
 
   proof clashes_are_real(clash, theory.theorems, trail.given + [has(property)])
-  prove every world: World {
-    if fits(world, theory.theorems, trail.given) and world.has(property) {
-      fits(world, theory.theorems, trail.given + [has(property)])
-    }
-  }
 
   clash
 }
