@@ -25,6 +25,7 @@ main.flow { max-width: 84rem }
 h1 { font-size: 2rem; font-weight: 500; letter-spacing: -0.01em; overflow-wrap: anywhere }
 .sheet h2 { margin: 0 }
 h2 { font: 500 1.4rem/1.2 var(--font-math); letter-spacing: 0; overflow-wrap: anywhere }
+h1 .badge { font-family: var(--font-sans); letter-spacing: 0; vertical-align: middle }
 h2 small { color: var(--muted-foreground); font: 0.875rem var(--font-sans) }
 .brand { font-family: var(--font-math); font-size: 1.15rem }
 .math { font-family: var(--font-math); font-size: 1.1rem; overflow-wrap: anywhere }
@@ -67,7 +68,7 @@ a.math:hover { text-decoration-color: currentColor }
 .tools > :last-child { flex: 0 1 14rem; width: auto }
 
 /* A chart is a table of marks, whose columns' names stand on end. */
-.chart { --row-background: var(--sheet); margin: 0; padding: 0; border: 1px solid var(--border); border-radius: calc(var(--radius) * 1.5); background: var(--sheet) }
+.chart { --row-background: var(--sheet); max-height: calc(100dvh - 6rem); margin: 0; padding: 0; border: 1px solid var(--border); border-radius: calc(var(--radius) * 1.5); background: var(--sheet) }
 .chart :is(th, td) { height: auto; padding: 0.2rem 0.15rem; border-color: transparent; background: var(--sheet); text-align: center }
 .chart :is(th, td):first-child { max-width: 14rem; padding-inline: 1rem 0.75rem; overflow: hidden; text-align: start; text-overflow: ellipsis }
 .chart :is(th, td):last-child { padding-inline-end: 0.75rem }
@@ -81,7 +82,7 @@ a.math:hover { text-decoration-color: currentColor }
 .beside { display: grid; grid-template-columns: minmax(0, 1fr) 24rem; gap: 1.5rem; align-items: start }
 .beside.wider { grid-template-columns: minmax(0, 1fr) 28rem }
 .panel { position: sticky; top: 4.5rem; max-height: calc(100dvh - 5.5rem); overflow-y: auto }
-.panel .lower { display: none; float: right }
+.panel .lower { display: none; position: absolute; inset: 0.75rem 0.5rem auto auto }
 .verdict { display: flex; gap: 0.6rem; align-items: start }
 .meaning { font-size: 0.8125rem; overflow-wrap: anywhere }
 
@@ -90,12 +91,14 @@ a.math:hover { text-decoration-color: currentColor }
   .panel { position: static; max-height: none }
   .panel.raised { position: sticky; z-index: 5; top: auto; bottom: 4rem; max-height: 48dvh; box-shadow: 0 -4px 24px #0003 }
   .panel.raised .lower { display: inline-flex }
+  .panel.raised .verdict { padding-inline-end: 1.5rem }
 }
 
 dialog.refusal { width: min(46rem, 100% - 2rem); max-width: none }
 
 /* Toasts go on the left, so that they never cover the panel's buttons. */
 .toasts { --toasts-inset: auto auto 1rem 1rem }
+@media (width < 62rem) { .toasts { --toasts-inset: 3.75rem auto auto 1rem } }
 
 .standing { flex: none; padding: 0.15rem 0.6rem; border-radius: 1rem; background: var(--tint); color: var(--tone); font-size: 0.8125rem; font-weight: 600 }
 .questions > li > div { min-width: 0 }
@@ -108,3 +111,16 @@ dialog.refusal { width: min(46rem, 100% - 2rem); max-width: none }
 
 figure.sheet { padding: 0.5rem 0.5rem 0.75rem }
 figure.sheet figcaption { margin: 0; padding-inline: 0.75rem; color: var(--muted-foreground); font-size: 0.8125rem }
+
+@media (width < 62rem) {
+  .brand { max-width: 11rem; font-size: 0.95rem; line-height: 1.1 }
+
+  /* This leaves room under a small map for its buttons. */
+  figure.sheet svg[role=img] { margin-bottom: 2.5rem }
+}
+
+/* A tablet has its nav at the top, with no room for the icons. */
+@media (48rem < width < 62rem) {
+  .shell > header nav svg { display: none }
+  .panel.raised { bottom: 0.75rem }
+}

@@ -17,6 +17,7 @@ pub live catalog = @saved.value
 pub live notebook = @catalog.notebook
 pub live can_undo = @history.can_undo()
 pub live can_redo = @history.can_redo()
+pub live is_untouched = @saved.found is none
 pub live is_unreadable = @saved.is_unreadable
 
 pub fn saved_text() -> Text { Storage.get(:local, storage_key) else "" }

@@ -16,7 +16,7 @@ pub data Object { name: Text, description: Text = "", entries: List<Entry> = [] 
 // Asks for an object that has all of these properties, and lacks all of those.
 pub data Question { has: List<PropertyId> = [], lacks: List<PropertyId> = [] }
 
-// Numbers are never given out twice, so a link or a citation can't come to mean something else.
+// A deleted thing's number isn't given out again, so an old link can't come to mean something else.
 pub data Notebook {
   title: Text,
   properties: Map<PropertyId, Property>,

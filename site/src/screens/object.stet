@@ -43,7 +43,12 @@ view Facts(id: ObjectId, edit property: Int?) {
           <Group id={id} title="Lacks" answer={false} chosen={chosen} on.pick={pick(value)}/>
         </div>
       </div>
-      <Panel label="The chosen fact" is_raised={@picked is not none} on.close={@property = none}>
+      <Panel
+        key={chosen}
+        label="The chosen fact"
+        is_raised={@picked is not none}
+        on.close={@property = none}
+      >
         <FactPanel object={id} property={chosen}/>
       </Panel>
     </div>

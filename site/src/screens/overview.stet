@@ -41,7 +41,15 @@ pub view Overview() at "/" in Frame {
 
   <title>{store.notebook.title}</title>
   <header>
-    <hgroup><h1>{store.notebook.title}</h1><Summary/></hgroup>
+    <hgroup>
+      <h1>
+        {store.notebook.title} if store.is_untouched { " " <span class="badge">"sample"</span> }
+      </h1>
+      <Summary/>
+      if not @rows.is_empty() {
+        <p>"Pick a cell to read its proof, or to enter what you know."</p>
+      }
+    </hgroup>
     <div class="row">
       <button on.click={@adding = :property(none)}><Icon name={icons.plus}/>"Add property"</button>
       <button class="primary" on.click={@adding = :object(none)}>
@@ -97,7 +105,12 @@ view Chart() {
       if @table.page_count > 1 { <data_table.Footer table={@table}/> }
     </div>
     if @spot is some(spot) {
-      <Panel label="The chosen cell" is_raised={@picked is not none} on.close={@picked = none}>
+      <Panel
+        key={spot}
+        label="The chosen cell"
+        is_raised={@picked is not none}
+        on.close={@picked = none}
+      >
         <FactPanel object={spot.object} property={spot.property}/>
       </Panel>
     }
