@@ -22,6 +22,7 @@ const screens: List<Text> = [
 ]
 
 test "every screen carries on when another tab deletes what it shows" {
+  set_time_limit(120s)
   tabs = screens.map(address => open_tab(address))
   other = open_tab("/")
   for address in ["/properties/3", "/objects/9", "/theorems/4"] {

@@ -1,4 +1,5 @@
 import test_tabs { BrowserTab, css, open_tab }
+import ../rules/sample { sample }
 
 with test_tabs
 
@@ -29,4 +30,30 @@ test "a theorem in the list lights up on the map while it has the focus" {
   expect tab.count(css(".arrow")) == 19 and tab.count(css(".arrow.lit")) == 0
   tab.focus("Dedekind + UFD ⇒ PID")
   expect arrows_lit(tab, 23) == 2
+}
+
+// The name in the box that's nearest to a point.
+fn name_near(x: Str, y: Str) -> Text {
+  (across, down) = (x.to_int() else panic("a number"), y.to_int() else panic("a number"))
+  places = lay_out(sample().notebook).places.values()
+  nearest = places.min_by(
+    it => max((it.center.x - across).abs() - it.width / 2, 0) + (it.center.y - down).abs()
+  )
+  (nearest else panic("the sample has properties")).label
+}
+
+fn ends_of(tab: BrowserTab, arrow: Str) -> (Text, Text) {
+  path = tab.attribute(css(arrow), "d") else ""
+  numbers = path.strip_prefix("M")?.words().list() else []
+  (
+    name_near(numbers[0], numbers[1]),
+    name_near(numbers[numbers.size - 2], numbers[numbers.size - 1]),
+  )
+}
+
+test "arrows and arcs run from a premise to the conclusion" {
+  tab = open_tab("/theorems")
+  expect ends_of(tab, "[data-theorem='14']") == ("division ring", "domain")
+  tab.focus("Dedekind + UFD ⇒ PID")
+  expect ends_of(tab, ".joint + .joint") == ("UFD", "PID")
 }

@@ -55,6 +55,7 @@ test "a name that's blank or taken is refused, and the form keeps what was typed
 test "an object is deleted only after asking, and Undo brings it back" {
   tab = open_tab("/objects/1")
   tab.click("Delete")
+  expect tab.is_visible("Its 2 entered facts will go too.")
   tab.click("Cancel")
   expect tab.texts(css("h1")) == ["ℤ"]
   tab.click("Delete")

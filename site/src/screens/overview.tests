@@ -55,3 +55,13 @@ test "an unknown cell says what each answer would lead to" {
   expect tab.texts(css(".what-if"))
     == ["A yes would settle nothing else.", "A no would also give not local."]
 }
+
+test "a row's marks look as its answers say" {
+  tab = open_tab("/")
+  marks = ["yes.solid", "yes", "no.solid", "no", "unknown"]
+  expect marks.map(kind => tab.count(css("tbody tr:nth-child(5) .mark.{kind}"))) == [3, 5, 1, 10, 1]
+
+  // These are the outlines of Lucide's tick and cross.
+  expect tab.attribute(css("#cell-5-14 path"), "d") == "M20 6 9 17l-5-5"
+  expect tab.attribute(css("#cell-5-9 path"), "d") == "M18 6 6 18M6 6l12 12"
+}

@@ -63,3 +63,16 @@ test "Enter picks a property that begins with what was typed" {
   pick(tab, "That has", "d")
   expect tab.texts(css("[aria-label=Answer] h2")) == ["Is there an example of division ring?"]
 }
+
+test "an object has to lack each property that's asked, and a long answer is cut short" {
+  tab = open_tab("/search?has=9&lacks=12-7")
+  expect tab.texts(css("[aria-label=Answer] h2")) == ["Does domain imply Noetherian or Bézout?"]
+  expect found(tab).is_empty()
+    and candidates_shown(tab) == ["ℚ[x₁, x₂, …] still to show: not Bézout"]
+  tab.visit("/theorems/13")
+  expect tab.is_visible("See ℤ/6ℤ.")
+  tab.visit("/theorems/18")
+  expect tab.is_visible("See ℚ and ℍ.")
+  tab.visit("/theorems/14")
+  expect tab.is_visible("See ℤ, ℤ[x], ℤ[√−5] and 6 more.")
+}
