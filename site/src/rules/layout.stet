@@ -4,7 +4,9 @@ import ./notebook { Notebook }
 
 pub const box_height = 28
 const column_gap = 34
+const row_gap = 14
 const margin = 22
+const least_columns = 5
 const sweeps = 6
 
 pub data Point { x: Int, y: Int }
@@ -29,48 +31,55 @@ pub fn lay_out(notebook: Notebook) -> Layout {
   arrows = arrows_without_circles(notebook)
   depths = choose_columns(notebook.properties.keys(), arrows)
   paths = Map.of(arrows, arrow => (arrow.theorem, slots_along(arrow, depths)))
+  columns = fill_columns(depths, paths.values())
+  slots = place_slots(notebook, columns, choose_heights(columns, paths.values()))
+  Layout {
+    places: Map.of(notebook.properties.keys(), id => (id, copy slots[:box(id)])),
+    routes: Map.of(arrows, arrow => (arrow.theorem, route_through(paths[arrow.theorem], slots))),
+    width: (slots.map((_, it) => it.center.x + it.width / 2).max() else 0) + margin,
+    height: (slots.map((_, it) => it.center.y).max() else 0) + margin,
+  }
+}
 
+fn fill_columns(depths: Map<PropertyId, Int>, paths: [List<Slot>]) -> List<List<Slot>> {
   var columns = List.filled((depths.values().max() else 0) + 1, List<Slot>())
   for id, depth in depths { columns[depth].push(:box(id)) }
-  for _, path in paths {
+  for path in paths {
     for slot in path {
       if slot is :lane(_, column) { columns[column].push(slot) }
     }
   }
 
-  heights = choose_heights(columns, paths.values())
-  var layout = Layout {
-    places: Map(),
-    routes: Map(),
-    width: margin,
-    height: (heights.values().max() else 0) + margin * 2,
-  }
+  columns
+}
 
-  var ends = Map<Slot, (Point, Point)>()
+fn place_slots(
+  notebook: Notebook,
+  columns: [List<Slot>],
+  heights: Map<Slot, Int>,
+) -> Map<Slot, Place> {
+  var places = Map<Slot, Place>(), left = margin
   for column in columns {
     width = column.map(slot => label_of(notebook, slot).char_count() * 7 + 20).max() else 0
     for slot in column {
-      (left, y) = (layout.width, heights[slot] + margin)
-      ends[slot] = (Point { x: left, y }, Point { x: left + width, y })
-      if slot is :box(id) {
-        layout.places[id] = Place {
-          center: Point { x: left + width / 2, y },
-          width,
-          label: label_of(notebook, slot),
-        }
-      }
+      center = Point { x: left + width / 2, y: heights[slot] + margin }
+      places[slot] = Place { center, width, label: label_of(notebook, slot) }
     }
 
-    layout.width += width + column_gap
+    left += width + column_gap
   }
 
-  layout.width += margin - column_gap
-  for id, path in paths {
-    points = path.flat_map(slot => [ends[slot].0, ends[slot].1])
-    layout.routes[id] = points[1..points.size - 1]
-  }
+  places
+}
 
-  layout
+// It leaves the first box by its right side, and ends at the left side of the last.
+fn route_through(path: [Slot], places: Map<Slot, Place>) -> List<Point> {
+  sides = path.flat_map(slot => {
+    (center, half) = (places[slot].center, places[slot].width / 2)
+    [Point { x: center.x - half, y: center.y }, Point { x: center.x + half, y: center.y }]
+  })
+
+  sides[1..sides.size - 1]
 }
 
 fn label_of(notebook: Notebook, slot: Slot) -> Text {
@@ -110,7 +119,7 @@ fn choose_columns(properties: [PropertyId], arrows: [Arrow]) -> Map<PropertyId, 
   }
 
   // A property that nothing points to moves up to its nearest target, or to the emptiest column.
-  last = depths.values().max() else 0
+  last = max(depths.values().max() else 0, least_columns - 1)
   for id in properties {
     if arrows.any(arrow => arrow.to == id) { continue }
     nearest = arrows.filter(arrow => arrow.from == id).map(arrow => depths[arrow.to] - 1).min()
@@ -149,9 +158,20 @@ fn choose_heights(columns: [List<Slot>], paths: [List<Slot>]) -> Map<Slot, Int> 
     for column in columns { stack(edit heights, column, before) }
   }
 
-  top = heights.values().min() else 0
-  for _, edit height in heights { height -= top }
-  heights
+  close_gaps(heights)
+}
+
+// Parts of the map that no arrow joins can drift apart. This takes out the empty bands between
+// them.
+fn close_gaps(heights: Map<Slot, Int>) -> Map<Slot, Int> {
+  var moved = Map<Int, Int>(), previous: Int? = none
+  for level in heights.values().sorted() {
+    to = previous.map(above => moved[above] + min(level - above, box_height + row_gap)) else 0
+    moved[level] = to
+    previous = level
+  }
+
+  Map.of(heights.keys(), slot => (slot, moved[heights[slot]]))
 }
 
 // Puts a column's slots as near to their neighbors' mean heights as they can be without touching.
@@ -163,7 +183,7 @@ fn stack(edit heights: Map<Slot, Int>, column: [Slot], neighbors: Map<Slot, List
 
   var floor: Int? = none
   for slot in column.sorted_by(slot => (wanted[slot], heights[slot])) {
-    half = if slot is :box(_) { box_height / 2 + 7 } else { 7 }
+    half = if slot is :box(_) { (box_height + row_gap) / 2 } else { row_gap / 2 }
     heights[slot] = max(wanted[slot], floor.map(it => it + half) else wanted[slot])
     floor = heights[slot] + half
   }

@@ -13,6 +13,13 @@ fn expect_tidy(notebook: Notebook) {
     }
   }
 
+  // No band across the map is empty.
+  levels = (
+    layout.places.map((_, it) => it.center.y)
+      + layout.routes.values().flat_map(route => route.map(it => it.y))
+  ).sorted()
+  for at in 1..levels.size { expect levels[at] - levels[at - 1] <= box_height + row_gap }
+
   for id, route in layout.routes {
     theorem = notebook.theorems[id]
     expect covers(layout.places[theorem.premises[0]], route[0], 4, 0)

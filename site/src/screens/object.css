@@ -6,4 +6,4 @@
 .facts .plain { display: flex; flex: 1; justify-content: start; align-items: start; gap: 0.6rem; min-width: 0; padding: 0.35rem 0.5rem; border-radius: var(--radius); text-align: start }
 .facts .plain:is(:hover, [aria-current]) { background: var(--muted) }
 .facts small { display: block; color: var(--muted-foreground); overflow-wrap: anywhere }
-.facts .small { align-self: center; color: var(--tone) }
+.facts .small { margin-top: 0.35rem; color: var(--tone) }
