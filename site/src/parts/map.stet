@@ -1,15 +1,15 @@
 // A map of the theorems. With an object, each property is colored by what's known of that object.
 import extra/zoomable { Zoomable }
 import ../rules/layout { Place, Point, box_height, lay_out }
-import ../rules/logic { PropertyId, TheoremId }
+import ../rules/logic { PropertyId, Theorem, TheoremId }
 import ../rules/notebook { ObjectId }
 import ../rules/status { status_of }
 import ../store
 
 live layout = lay_out(store.notebook)
 
-// The `lit` theorem stands out, and is drawn even if it has no route. The properties in `numbered`
-// are marked 1, 2, 3 and so on.
+// The `lit` theorem stands out, and one with several premises is only drawn while it's lit. The
+// properties in `numbered` are marked 1, 2, 3 and so on.
 pub view TheoremMap(
   lit: TheoremId?,
   numbered: [PropertyId] = [],
@@ -47,7 +47,11 @@ pub view TheoremMap(
           marker-end="url(#tip)"
         />
       }
-      if lit is some(id) and not @layout.routes.has(id) { <Arcs id={id}/> }
+      for id, theorem in store.notebook.theorems if not @layout.routes.has(id) {
+        if lit == id or theorem.premises.size == 1 {
+          <Arcs id={id} theorem={theorem} is_lit={lit == id}/>
+        }
+      }
       for id, place in @layout.places {
         <Node
           id={id}
@@ -93,13 +97,13 @@ view LineNumber(place: Place, number: Int) {
   </g>
 }
 
-// A theorem that has no route is drawn as a dashed arc from each premise.
-view Arcs(id: TheoremId) {
-  theorem = store.notebook.theorems.get(id) else return
-
-  for premise in Set.of(theorem.premises) {
+// A theorem that has no route is drawn as an arc from each premise, dashed if there are several.
+view Arcs(id: TheoremId, theorem: Theorem, is_lit: Bool) {
+  for premise in theorem.premises {
     <path
-      class="arrow lit joint"
+      class="arrow"
+      class.lit={is_lit}
+      class.joint={theorem.premises.size > 1}
       data-theorem={Int(id)}
       d={arc(@layout.places[premise], @layout.places[theorem.conclusion])}
       marker-end="url(#tip)"

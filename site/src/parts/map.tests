@@ -1,4 +1,5 @@
 import test_tabs { BrowserTab, css, open_tab }
+import ../helpers { pick }
 import ../rules/sample { sample }
 
 with test_tabs
@@ -56,4 +57,13 @@ test "arrows and arcs run from a premise to the conclusion" {
   expect ends_of(tab, "[data-theorem='14']") == ("division ring", "domain")
   tab.focus("Dedekind + UFD ⇒ PID")
   expect ends_of(tab, ".joint + .joint") == ("UFD", "PID")
+}
+
+test "a converse is drawn too, though it closes a circle" {
+  tab = open_tab("/theorems")
+  tab.click("Add theorem")
+  pick(tab, "Whatever has all of", "PID")
+  tab.type("Also has", "Euclidean")
+  tab.click("Save")
+  expect ends_of(tab, "[data-theorem='26']") == ("PID", "Euclidean")
 }

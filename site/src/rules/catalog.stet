@@ -77,6 +77,10 @@ pub fn Catalog.of(notebook: Notebook) -> Catalog fails Refusal {
 }
 
 pub fn Catalog.apply(edit self, change: Edit) fails Refusal {
+  claim if (old @notebook).edited(change) returns wanted {
+    succeeds == (find_flaw(wanted) is none and is_consistent(wanted))
+  }
+
   claim if fails {
     identical(self, old self)
   } else {

@@ -76,6 +76,6 @@ pub fn problem_text(problem: Problem) -> Text {
     :name_taken(name) => "The name “{name}” is taken."
     :repeated_theorem(id) => "That's already theorem {Int(id)}."
     :gone => "It refers to something that's missing, or has been deleted."
-    :damaged => "Its numbering or its entries are damaged."
+    :damaged => "It has something twice, or its numbering is damaged."
   }
 }

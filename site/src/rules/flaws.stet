@@ -5,7 +5,7 @@ import ./logic { PropertyId }
 import ./notebook { Notebook, Problem }
 
 pub fn find_flaw(notebook: Notebook) -> Problem? {
-  if not is_numbered_well(notebook) or has_repeated_entry(notebook) { return :damaged }
+  if not is_numbered_well(notebook) or has_repeats(notebook) { return :damaged }
   if not knows_its_properties(notebook) { return :gone }
   if unicode.trim(notebook.title).is_empty() { return :blank_name }
 
@@ -23,11 +23,14 @@ fn is_numbered_well(notebook: Notebook) -> Bool {
     and notebook.objects.all((id, _) => 1 <= Int(id) <= notebook.last_object)
 }
 
-fn has_repeated_entry(notebook: Notebook) -> Bool {
-  notebook.objects.any((_, object) => {
-    Set.of(object.entries.map(entry => entry.fact.property)).size < object.entries.size
-  })
+// The page can't make any of these, but a file that's written by hand may have them.
+fn has_repeats(notebook: Notebook) -> Bool {
+  repeats(notebook.pinned)
+    or notebook.theorems.any((_, theorem) => repeats(theorem.premises))
+    or notebook.objects.any((_, object) => repeats(object.entries.map(it => it.fact.property)))
 }
+
+fn repeats<T: Key + Copy>(items: [T]) -> Bool { Set.of(items).size < items.size }
 
 fn knows_its_properties(notebook: Notebook) -> Bool {
   var named = List<PropertyId>()

@@ -56,3 +56,7 @@ test "names have to differ, and case only counts for objects" {
 }
 
 expect find_flaw(Notebook { ..shapes(), last_object: 1 }) == :damaged
+expect find_flaw(shapes().edited(add_theorem([rhombus, rhombus], convex))) == :damaged
+
+expect find_flaw(Notebook { ..shapes(), pinned: List.filled(2, Question { has: [square] }) })
+  == :damaged
