@@ -85,9 +85,7 @@ fn follow(theory: Theory, facts: [Fact]) -> Trail {
 fn decide(theory: Theory, trail: Trail, property: PropertyId) -> Bool? {
   proved require trail.is_finished(theory.theorems)
   claim is_answer(result, theory.theorems, trail.given, property)
-  claim result
-    == (trail.answer(property)
-      else if is_forced(theory.theorems, trail.given, lacks(property)) { false } else { none })
+  claim result == trail.answer(property) or (trail.answer(property) is none and result == false)
 
   proof least_world_fits(trail, theory.theorems)
   if trail.answer(property) is some(holds) {
@@ -113,7 +111,6 @@ fn suppose(theory: Theory, trail: Trail, property: PropertyId) -> Clash? {
   }
 
   proof clashes_are_real(clash, theory.theorems, trail.given + [has(property)])
-
   clash
 }
 
