@@ -2,6 +2,9 @@
 // is kept here, so no deduction can outlive its reasons.
 import json { Json }
 import unicode
+import ./effects {
+  are_same_set, ask_the_same, deletes_property, is_effect, is_stale, repeats_theorem, say_the_same,
+}
 import ./logic { Fact, PropertyId, Theorem, TheoremId, Theorems }
 
 pub type ObjectId = distinct Int
@@ -78,7 +81,21 @@ pub fn Question.facts(self) -> List<Fact> {
 }
 
 pub fn Question.is_same_as(self, other: Question) -> Bool {
-  Set.of(@facts()) == Set.of(other.facts())
+  claim result == ask_the_same(self, other)
+
+  have_same_members(@has, other.has) and have_same_members(@lacks, other.lacks)
+}
+
+pub fn are_same_theorem(a: Theorem, b: Theorem) -> Bool {
+  claim result == say_the_same(a, b)
+
+  a.conclusion == b.conclusion and have_same_members(a.premises, b.premises)
+}
+
+fn have_same_members(a: [PropertyId], b: [PropertyId]) -> Bool {
+  claim result == are_same_set(a, b)
+
+  a.all(id => b.has(id)) and b.all(id => a.has(id))
 }
 
 pub fn Question.mentions(self, property: PropertyId) -> Bool {
@@ -88,20 +105,11 @@ pub fn Question.mentions(self, property: PropertyId) -> Bool {
 // Returns the notebook as it would be after an edit. That may have flaws or contradictions, which
 // a Catalog refuses.
 pub fn Notebook.edited(self, change: Edit) -> Notebook fails Problem {
-  // What's entered is kept, and what's deleted is gone, so it can't go on supporting anything.
-  claim if succeeds and change is :enter(id, entry) {
-    has_just_changed(result, self, id, entry.fact.property, [entry])
-  }
-
-  claim if succeeds and change is :retract(id, property) {
-    has_just_changed(result, self, id, property, [])
-  }
-
-  claim if change is :delete_theorem(id) {
-    succeeds and identical(result.objects, @objects) and every other: TheoremId {
-      result.theorems.get(other) == if other == id { none } else { @theorems.get(other) }
-    }
-  }
+  claim if succeeds { is_effect(result, self, change) }
+  claim fails
+    == (is_stale(self, change) or any id, _ in @theorems { repeats_theorem(self, change, id) })
+  claim (fails :gone) == is_stale(self, change)
+  claim if fails :repeated_theorem(id) { repeats_theorem(self, change, id) }
 
   var draft = copy self
   match change {
@@ -129,23 +137,6 @@ pub fn Notebook.edited(self, change: Edit) -> Notebook fails Problem {
   draft
 }
 
-// One object has `entries` in place of what it had for `property`, and no other reason has changed.
-spec fn has_just_changed(
-  after: Notebook,
-  before: Notebook,
-  id: ObjectId,
-  property: PropertyId,
-  entries: [Entry],
-) -> Bool {
-  identical(after.theorems, before.theorems)
-    and (every other: ObjectId {
-      other == id or after.objects.get(other) == before.objects.get(other)
-    })
-    and before.objects.get(id) is some(was)
-    and after.objects.get(id) is some(now)
-    and now.entries == was.entries.filter(entry => entry.fact.property != property) + entries
-}
-
 pub fn Notebook.is_pinned(self, question: Question) -> Bool {
   @pinned.any(other => other.is_same_as(question))
 }
@@ -169,9 +160,9 @@ fn Notebook.save_property(edit self, id: PropertyId?, property: Property) {
 fn Notebook.save_theorem(edit self, id: TheoremId?, theorem: Theorem) {
   if id is some(known) and not @theorems.has(known) { fail Problem.gone }
   for other_id, other in @theorems {
-    is_same =
-      other.conclusion == theorem.conclusion and Set.of(other.premises) == Set.of(theorem.premises)
-    if is_same and id != other_id { fail Problem.repeated_theorem(other_id) }
+    if are_same_theorem(other, theorem) and id != other_id {
+      fail Problem.repeated_theorem(other_id)
+    }
   }
 
   if id is none { @last_theorem += 1 }
@@ -181,11 +172,7 @@ fn Notebook.save_theorem(edit self, id: TheoremId?, theorem: Theorem) {
 // A theorem that mentions the property goes whole. With just a premise dropped, it would say more
 // than anyone had entered.
 fn Notebook.delete_property(edit self, property: PropertyId) {
-  claim every id, theorem in @theorems {
-    (old @theorems).get(id) == theorem and not theorem.mentions(property)
-  }
-
-  claim every id, theorem in old @theorems { theorem.mentions(property) or @theorems.has(id) }
+  claim deletes_property(self, old self, property)
 
   @properties.retain((id, _) => id != property)
   @theorems.retain((_, theorem) => not theorem.mentions(property))

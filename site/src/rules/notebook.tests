@@ -35,6 +35,22 @@ test "a theorem can't be entered twice, but can be saved over itself" {
   expect shapes().edited(:save_theorem(TheoremId(1), noted)).theorems[TheoremId(1)] == noted
 }
 
+test "a theorem is saved with all of its premises, and its note" {
+  long = Theorem { premises: [convex, rhombus, rectangle], conclusion: square, note: "Euclid" }
+  expect shapes().edited(:save_theorem(none, long)).theorems.values()
+    == shapes().theorems.values() + [long]
+  expect shapes().edited(:save_theorem(TheoremId(2), long)).theorems[TheoremId(2)] == long
+}
+
+test "a theorem with fewer premises, more, or another conclusion isn't a repeat" {
+  change = each(
+    add_theorem([rectangle], square),
+    add_theorem([rectangle, rhombus, convex], square),
+    add_theorem([rectangle, rhombus], convex),
+  )
+  expect shapes().edited(change).theorems.size == 4
+}
+
 test "a question is pinned once, in whatever order it's asked" {
   (first, second) = (Question { has: [square, convex] }, Question { has: [convex, square] })
   notebook = shapes().edited(:pin(first)).edited(:pin(second))

@@ -23,6 +23,16 @@ test "a new theorem is applied at once, and deleting it withdraws what rested on
   expect tab.count(css(".theorems li")) == 25
 }
 
+test "a theorem with three premises is kept whole, and only applies when all three hold" {
+  tab = open_tab("/theorems")
+  add_theorem(tab, ["finite", "commutative", "simple"], "local")
+  expect last_toast(tab) == "Theorem saved."
+  tab.reload()
+  expect tab.is_visible("finite + commutative + simple ⇒ local")
+  tab.visit("/")
+  expect tab.is_visible("ℤ/6ℤ, local: unknown")
+}
+
 test "a false theorem is refused with its counterexample, and can be mended" {
   tab = open_tab("/theorems")
   add_theorem(tab, ["UFD"], "Dedekind")
