@@ -49,7 +49,7 @@ pub fn make(change: Edit, done: Str) {
 
 // Takes another notebook in place of this one. If it's refused, returns why.
 pub fn replace(notebook: Notebook) -> Text? {
-  next = Catalog.of(notebook) catch refusal {
+  next = Catalog.open(notebook) catch refusal {
     return "That catalog can't be opened. {explain(refusal)}"
   }
 

@@ -1,8 +1,9 @@
 import json
 import test_tabs { BrowserTab, css, open_tab }
 import ../helpers { pick }
-import ../rules/logic { lacks }
-import ../rules/shapes { convex, enter, shapes, tile }
+import ../rules/logic { TheoremId, lacks }
+import ../rules/notebook { Notebook, Question }
+import ../rules/shapes { convex, door, enter, shapes, square, tile }
 
 with test_tabs
 
@@ -46,6 +47,33 @@ test "a file that contradicts itself is refused with both chains" {
   open_file(tab, json.encode(shapes().edited(enter(tile, lacks(convex)))))
   expect tab.texts(css(".refusal .fact")) == ["square", "rectangle", "convex", "not convex"]
   expect tab.count(css(".refusal .badge")) == 0 and tab.stored(:local, "catalog") is none
+}
+
+test "a file that no edits could have made is refused, with the reason" {
+  var twice = shapes(), spaced = shapes()
+  twice.theorems[TheoremId(3)] = copy twice.theorems[TheoremId(1)]
+  spaced.objects[door].name = "Tile "
+  reordered: List<Question> = [
+    Question { has: [square, convex] },
+    Question { has: [convex, square] },
+  ]
+  damaged = "It has something twice, or its numbering is damaged."
+  cases: List<(Notebook, Text)> = [
+    (twice, damaged),
+    (spaced, "The name “Tile” is taken."),
+    (Notebook { ..shapes(), pinned: reordered }, damaged),
+    (Notebook { ..shapes(), pinned: [Question {}] }, "A pinned question has no properties."),
+    (Notebook { ..shapes(), pinned: [Question { has: [square, square] }] }, damaged),
+    (Notebook { ..shapes(), last_object: Int.max_value() }, "The catalog's numbering has run out."),
+  ]
+
+  tab = open_tab("/search")
+  for (notebook, reason) in cases {
+    open_file(tab, json.encode(notebook))
+    expect tab.texts(css("dialog .alert")) == ["That catalog can't be opened. {reason}"]
+    expect tab.stored(:local, "catalog") is none
+    tab.click("Cancel")
+  }
 }
 
 test "a seminar can start from nothing, and every screen says what's missing" {

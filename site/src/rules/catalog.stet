@@ -3,10 +3,11 @@
 import json { Json }
 import ./chains { Clash, Step, is_clash }
 import ./deduction { Answers, Proof, deduce, find_clash, find_proof, is_answer, is_proof }
-import ./flaws { find_flaw }
+import ./flaws { find_clutter, find_flaw }
 import ./logic { Fact, PropertyId, is_possible }
 import ./notebook { Edit, Notebook, Object, ObjectId, Problem }
 import ./theory { Theory }
+import ./well_formed { is_tidy, is_well_formed }
 
 // The chains cite `notebook`, which is the one that was refused, and so has the edit in it.
 pub data Contradiction { notebook: Notebook, object: ObjectId, clash: Clash }
@@ -28,7 +29,7 @@ pub type Catalog {
   answers: Map<ObjectId, Answers>,
 }
   claim identical(@theory.theorems, @notebook.theorems)
-  claim is_consistent(@notebook)
+  claim is_well_formed(@notebook) and is_consistent(@notebook)
 
   // What's shown is just what today's entries force. So an unknown is never taken for a no, and a
   // deduced fact goes when its last support does, and no sooner.
@@ -52,7 +53,7 @@ pub spec fn is_shown_in_full(found: Contradiction) -> Bool {
 }
 
 pub fn Catalog.of(notebook: Notebook) -> Catalog fails Refusal {
-  claim succeeds == (find_flaw(notebook) is none and is_consistent(notebook))
+  claim succeeds == (is_well_formed(notebook) and is_consistent(notebook))
   claim if succeeds { identical(result.notebook, notebook) }
   claim if fails :contradiction(found) {
     identical(found.notebook, notebook) and is_shown_in_full(found)
@@ -76,9 +77,26 @@ pub fn Catalog.of(notebook: Notebook) -> Catalog fails Refusal {
   Catalog { notebook, theory, answers }
 }
 
+// Takes a notebook that comes from a file.
+pub fn Catalog.open(notebook: Notebook) -> Catalog fails Refusal {
+  claim succeeds == (is_well_formed(notebook) and is_tidy(notebook) and is_consistent(notebook))
+  claim if succeeds { identical(result.notebook, notebook) }
+  claim if fails :contradiction(found) {
+    identical(found.notebook, notebook) and is_shown_in_full(found)
+  }
+
+  claim (fails :problem(_)) == not (is_well_formed(notebook) and is_tidy(notebook))
+
+  if find_clutter(notebook) is some(problem) { fail Refusal.problem(problem) }
+  Catalog.of(notebook)
+}
+
 pub fn Catalog.apply(edit self, change: Edit) fails Refusal {
   claim if (old @notebook).edited(change) returns wanted {
-    succeeds == (find_flaw(wanted) is none and is_consistent(wanted))
+    succeeds
+      == (is_well_formed(wanted)
+        and (is_tidy(wanted) or not is_tidy(old @notebook))
+        and is_consistent(wanted))
   }
 
   claim if fails {
@@ -92,7 +110,9 @@ pub fn Catalog.apply(edit self, change: Edit) fails Refusal {
   }
 
   draft = @notebook.edited(change) catch problem { fail Refusal.problem(problem) }
-  self = Catalog.of(draft)
+
+  // Clutter that was saved before files were checked for it mustn't stop the seminar's work.
+  self = if find_clutter(@notebook) is none { Catalog.open(draft) } else { Catalog.of(draft) }
 }
 
 // Returns none if it's unknown.

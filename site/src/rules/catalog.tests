@@ -1,4 +1,5 @@
 import ./logic { Theorem, TheoremId, has, lacks }
+import ./notebook { Question }
 import ./shapes { add_theorem, convex, door, enter, rectangle, rhombus, shapes, square, tile }
 
 fn row(catalog: Catalog, id: ObjectId) -> List<Bool?> {
@@ -47,4 +48,21 @@ test "a catalog reads back, and one that contradicts itself doesn't" {
   expect json.try_decode<Catalog>(json.encode(catalog)) == catalog
   absurd = shapes().edited(enter(tile, lacks(convex)))
   expect json.try_decode<Catalog>(json.encode(absurd)) is none
+}
+
+test "an edit can't bring in what a file couldn't" {
+  var notebook = shapes()
+  notebook.objects[door].name = "Door "
+  var catalog = Catalog.open(notebook)
+  expect catalog.apply(:save_object(none, "Door", "")) fails Refusal.problem(:name_taken("Door "))
+  expect catalog.apply(:pin(Question {})) fails Refusal.problem(:empty_question)
+}
+
+test "a catalog that was saved with clutter is still read whole, and can be edited" {
+  cluttered = Notebook { ..shapes(), pinned: [Question {}], last_object: Int.max_value() }
+  var catalog = json.decode<Catalog>(json.encode(cluttered))
+  expect catalog.notebook == cluttered
+  expect catalog.apply(:save_object(none, "Kite", "")) fails Refusal.problem(:out_of_numbers)
+  catalog.apply(enter(tile, has(rhombus)))
+  expect catalog.answer(tile, rhombus) == true
 }

@@ -75,6 +75,8 @@ pub fn problem_text(problem: Problem) -> Text {
     :blank_name => "Give it a name."
     :name_taken(name) => "The name “{name}” is taken."
     :repeated_theorem(id) => "That's already theorem {Int(id)}."
+    :empty_question => "A pinned question has no properties."
+    :out_of_numbers => "The catalog's numbering has run out."
     :gone => "It refers to something that's missing, or has been deleted."
     :damaged => "It has something twice, or its numbering is damaged."
   }

@@ -31,6 +31,16 @@ pub spec fn is_stale(notebook: Notebook, change: Edit) -> Bool {
   }
 }
 
+// The edit adds something, and there's no number left to give it.
+pub spec fn is_out_of_numbers(notebook: Notebook, change: Edit) -> Bool {
+  match change {
+    :save_object(none, _, _) => notebook.last_object == Int.max_value()
+    :save_property(none, _, _) => notebook.last_property == Int.max_value()
+    :save_theorem(none, _) => notebook.last_theorem == Int.max_value()
+    else => false
+  }
+}
+
 // The edit saves a second copy of theorem `other`.
 pub spec fn repeats_theorem(notebook: Notebook, change: Edit, other: TheoremId) -> Bool {
   change is :save_theorem(id, theorem)

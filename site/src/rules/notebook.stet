@@ -3,7 +3,8 @@
 import json { Json }
 import unicode
 import ./effects {
-  are_same_set, ask_the_same, deletes_property, is_effect, is_stale, repeats_theorem, say_the_same,
+  are_same_set, ask_the_same, deletes_property, is_effect, is_out_of_numbers, is_stale,
+  repeats_theorem, say_the_same,
 }
 import ./logic { Fact, PropertyId, Theorem, TheoremId, Theorems }
 
@@ -52,7 +53,14 @@ pub type Edit =
   | unpin(Question)
 
 // An edit can be `gone` if another tab has deleted what it's about.
-pub type Problem = blank_name | name_taken(Text) | repeated_theorem(TheoremId) | gone | damaged
+pub type Problem =
+  | blank_name
+  | name_taken(Text)
+  | repeated_theorem(TheoremId)
+  | empty_question
+  | out_of_numbers
+  | gone
+  | damaged
 
 pub fn Object.facts(self) -> List<Fact> {
   claim every fact: Fact {
@@ -105,9 +113,12 @@ pub fn Question.mentions(self, property: PropertyId) -> Bool {
 // Returns the notebook as it would be after an edit. That may have flaws or contradictions, which
 // a Catalog refuses.
 pub fn Notebook.edited(self, change: Edit) -> Notebook fails Problem {
+  claim never panics
   claim if succeeds { is_effect(result, self, change) }
   claim fails
-    == (is_stale(self, change) or any id, _ in @theorems { repeats_theorem(self, change, id) })
+    == (is_stale(self, change)
+      or is_out_of_numbers(self, change)
+      or any id, _ in @theorems { repeats_theorem(self, change, id) })
   claim (fails :gone) == is_stale(self, change)
   claim if fails :repeated_theorem(id) { repeats_theorem(self, change, id) }
 
@@ -141,19 +152,21 @@ pub fn Notebook.is_pinned(self, question: Question) -> Bool {
   @pinned.any(other => other.is_same_as(question))
 }
 
+fn next_number(last: Int) -> Int { last.checked_add(1) else fail Problem.out_of_numbers }
+
 fn Notebook.save_object(edit self, id: ObjectId?, name: Str, description: Str) {
   if id is some(known) {
     edit object = @objects.get(known) else fail Problem.gone
     (object.name, object.description) = (name, description)
   } else {
-    @last_object += 1
+    @last_object = next_number(@last_object)
     @objects[ObjectId(@last_object)] = Object { name, description }
   }
 }
 
 fn Notebook.save_property(edit self, id: PropertyId?, property: Property) {
   if id is some(known) and not @properties.has(known) { fail Problem.gone }
-  if id is none { @last_property += 1 }
+  if id is none { @last_property = next_number(@last_property) }
   @properties[id else PropertyId(@last_property)] = property
 }
 
@@ -165,7 +178,7 @@ fn Notebook.save_theorem(edit self, id: TheoremId?, theorem: Theorem) {
     }
   }
 
-  if id is none { @last_theorem += 1 }
+  if id is none { @last_theorem = next_number(@last_theorem) }
   @theorems[id else TheoremId(@last_theorem)] = theorem
 }
 

@@ -1,0 +1,108 @@
+// What it is for a notebook to be well formed, and to be tidy. This is the standard that flaws.stet
+// is proved against, so it calls none of that code.
+import unicode
+import ./effects { ask_the_same, say_the_same }
+import ./logic { PropertyId, Theorem }
+import ./notebook { Notebook, Object, Question }
+
+pub spec fn is_well_formed(notebook: Notebook) -> Bool {
+  has_sound_numbers(notebook)
+    and has_nothing_twice(notebook)
+    and has_no_loose_ends(notebook)
+    and not is_blank(notebook.title)
+    and has_sound_object_names(notebook)
+    and has_sound_property_names(notebook)
+}
+
+// Nothing is there twice under another spelling, each question asks something, and there's a next
+// number of each kind.
+pub spec fn is_tidy(notebook: Notebook) -> Bool {
+  notebook.last_property < Int.max_value()
+    and notebook.last_theorem < Int.max_value()
+    and notebook.last_object < Int.max_value()
+    and (every id, theorem in notebook.theorems {
+      every other_id, other in notebook.theorems {
+        id == other_id or not say_the_same(theorem, other)
+      }
+    })
+    and are_different_questions(notebook.pinned)
+    and (every question in notebook.pinned { is_well_put(question) })
+    and (every id, object in notebook.objects {
+      every other_id, other in notebook.objects {
+        id == other_id or not name_one_object(object.name, other.name)
+      }
+    })
+}
+
+pub spec fn has_sound_numbers(notebook: Notebook) -> Bool {
+  notebook.last_property >= 0
+    and notebook.last_theorem >= 0
+    and notebook.last_object >= 0
+    and (every id, _ in notebook.properties { 1 <= Int(id) <= notebook.last_property })
+    and (every id, _ in notebook.theorems { 1 <= Int(id) <= notebook.last_theorem })
+    and (every id, _ in notebook.objects { 1 <= Int(id) <= notebook.last_object })
+}
+
+pub spec fn has_nothing_twice(notebook: Notebook) -> Bool {
+  notebook.pinned.all_distinct(question => question)
+    and (every _, theorem in notebook.theorems { are_distinct(theorem.premises) })
+    and (every _, object in notebook.objects {
+      object.entries.all_distinct(it => it.fact.property)
+    })
+}
+
+pub spec fn are_different_questions(questions: [Question]) -> Bool {
+  every at in 0..questions.size {
+    every before in 0..at { not ask_the_same(questions[before], questions[at]) }
+  }
+}
+
+spec fn are_distinct(ids: [PropertyId]) -> Bool { ids.all_distinct(id => id) }
+
+// Every property that's mentioned is in the notebook.
+pub spec fn has_no_loose_ends(notebook: Notebook) -> Bool {
+  (every _, theorem in notebook.theorems {
+    are_known(notebook, theorem.premises) and notebook.properties.has(theorem.conclusion)
+  })
+    and (every _, object in notebook.objects {
+      every entry in object.entries { notebook.properties.has(entry.fact.property) }
+    })
+    and (every question in notebook.pinned {
+      are_known(notebook, question.has) and are_known(notebook, question.lacks)
+    })
+}
+
+spec fn are_known(notebook: Notebook, ids: [PropertyId]) -> Bool {
+  every id in ids { notebook.properties.has(id) }
+}
+
+// One property may be on both sides, since Search can ask "Does A imply A?" and pin it.
+spec fn is_well_put(question: Question) -> Bool {
+  question.has.size + question.lacks.size > 0
+    and are_distinct(question.has)
+    and are_distinct(question.lacks)
+}
+
+pub spec fn is_blank(name: Str) -> Bool { unicode.trim(name).is_empty() }
+
+spec fn has_sound_object_names(notebook: Notebook) -> Bool {
+  every id, object in notebook.objects {
+    not is_blank(object.name) and every other_id, other in notebook.objects {
+      id == other_id or unicode.nfc(object.name) != unicode.nfc(other.name)
+    }
+  }
+}
+
+spec fn has_sound_property_names(notebook: Notebook) -> Bool {
+  every id, property in notebook.properties {
+    not is_blank(property.name) and every other_id, other in notebook.properties {
+      id == other_id or not name_one_property(property.name, other.name)
+    }
+  }
+}
+
+spec fn name_one_object(a: Str, b: Str) -> Bool {
+  unicode.nfc(unicode.trim(a)) == unicode.nfc(unicode.trim(b))
+}
+
+spec fn name_one_property(a: Str, b: Str) -> Bool { unicode.name_key(a) == unicode.name_key(b) }
