@@ -1,13 +1,15 @@
 // A notebook that's free of contradictions, with all that follows from it. The page shows and saves
 // only values of this type, so no handler can get round its claims.
 import json { Json }
+import ./acceptance { only_bad_edits_spoil, only_new_reasons_contradict }
 import ./chains { Clash, Step, is_clash }
 import ./deduction { Answers, Proof, deduce, find_clash, find_proof, is_answer, is_proof }
+import ./effects { is_effect }
 import ./flaws { find_clutter, find_flaw }
 import ./logic { Fact, PropertyId, is_possible }
 import ./notebook { Edit, Notebook, Object, ObjectId, Problem }
 import ./theory { Theory }
-import ./well_formed { is_tidy, is_well_formed }
+import ./well_formed { is_tidy, is_well_formed, is_well_formed_edit }
 
 // The chains cite `notebook`, which is the one that was refused, and so has the edit in it.
 pub data Contradiction { notebook: Notebook, object: ObjectId, clash: Clash }
@@ -92,24 +94,35 @@ pub fn Catalog.open(notebook: Notebook) -> Catalog fails Refusal {
 }
 
 pub fn Catalog.apply(edit self, change: Edit) fails Refusal {
-  claim if (old @notebook).edited(change) returns wanted {
-    succeeds
-      == (is_well_formed(wanted)
-        and (is_tidy(wanted) or not is_tidy(old @notebook))
-        and is_consistent(wanted))
-  }
+  claim if fails { identical(self, old self) } else { is_effect(@notebook, old @notebook, change) }
 
-  claim if fails {
-    identical(self, old self)
-  } else {
-    identical(@notebook, (old @notebook).edited(change))
+  // A well-formed edit is only refused for a real contradiction, and no deletion leads to one.
+  claim if is_tidy(old @notebook) {
+    is_tidy(@notebook) and (fails :problem(_)) == not is_well_formed_edit(old @notebook, change)
   }
 
   claim if fails :contradiction(found) {
-    identical(found.notebook, (old @notebook).edited(change)) and is_shown_in_full(found)
+    is_effect(found.notebook, old @notebook, change)
+      and not is_consistent(found.notebook)
+      and is_shown_in_full(found)
+      and change is :enter(_, _) | :save_theorem(_, _)
+  }
+
+  // This covers a catalog that was saved with clutter too.
+  claim if (old @notebook).edited(change) returns wanted {
+    succeeds
+        == (is_well_formed(wanted)
+          and (is_tidy(wanted) or not is_tidy(old @notebook))
+          and is_consistent(wanted))
+      and (if succeeds { identical(@notebook, wanted) })
+      and (if fails :contradiction(found) { identical(found.notebook, wanted) })
   }
 
   draft = @notebook.edited(change) catch problem { fail Refusal.problem(problem) }
+  proof if is_tidy(@notebook) { only_bad_edits_spoil(draft, @notebook, change) }
+  proof if change is not :enter(_, _) | :save_theorem(_, _) {
+    only_new_reasons_contradict(draft, @notebook, change)
+  }
 
   // Clutter that was saved before files were checked for it mustn't stop the seminar's work.
   self = if find_clutter(@notebook) is none { Catalog.open(draft) } else { Catalog.of(draft) }

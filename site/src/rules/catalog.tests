@@ -43,6 +43,14 @@ test "an entered fact can be corrected, since the old answer doesn't count again
   expect row(catalog, door) == [true, true, none, true]
 }
 
+test "a theorem that strengthens another is accepted, and applied" {
+  var catalog = Catalog.of(shapes())
+  catalog.apply(:retract(door, rectangle))
+  expect catalog.answer(door, rhombus) is none
+  catalog.apply(add_theorem([rhombus], square))
+  expect catalog.answer(door, rhombus) == false
+}
+
 test "a catalog reads back, and one that contradicts itself doesn't" {
   catalog = Catalog.of(shapes())
   expect json.try_decode<Catalog>(json.encode(catalog)) == catalog

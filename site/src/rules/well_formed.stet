@@ -2,8 +2,8 @@
 // is proved against, so it calls none of that code.
 import unicode
 import ./effects { ask_the_same, say_the_same }
-import ./logic { PropertyId, Theorem }
-import ./notebook { Notebook, Object, Question }
+import ./logic { PropertyId, Theorem, TheoremId }
+import ./notebook { Edit, Notebook, ObjectId, Question }
 
 pub spec fn is_well_formed(notebook: Notebook) -> Bool {
   has_sound_numbers(notebook)
@@ -33,6 +33,60 @@ pub spec fn is_tidy(notebook: Notebook) -> Bool {
       }
     })
 }
+
+// What a member has to get right in an edit, apart from not contradicting the catalog.
+pub spec fn is_well_formed_edit(notebook: Notebook, change: Edit) -> Bool {
+  match change {
+    :retitle(title) => not is_blank(unicode.trim(title))
+    :save_object(id, name, _) => may_save_object(notebook, id, unicode.trim(name))
+    :save_property(id, name, _) => may_save_property(notebook, id, unicode.trim(name))
+    :save_theorem(id, theorem) => may_save_theorem(notebook, id, theorem)
+    :enter(id, entry) => notebook.objects.has(id) and notebook.properties.has(entry.fact.property)
+    :retract(id, _) => notebook.objects.has(id)
+    :pin(question) => may_pin(notebook, question)
+    :delete_object(_) | :delete_property(_) | :delete_theorem(_) | :unpin(_) => true
+  }
+}
+
+spec fn may_save_object(notebook: Notebook, id: ObjectId?, name: Str) -> Bool {
+  (if id is some(known) { notebook.objects.has(known) } else { has_room(notebook.last_object) })
+    and not is_blank(name)
+    and every other_id, other in notebook.objects {
+      id == other_id or not name_one_object(other.name, name)
+    }
+}
+
+spec fn may_save_property(notebook: Notebook, id: PropertyId?, name: Str) -> Bool {
+  (if id is some(known) {
+    notebook.properties.has(known)
+  } else {
+    has_room(notebook.last_property)
+  })
+    and not is_blank(name)
+    and every other_id, other in notebook.properties {
+      id == other_id or not name_one_property(other.name, name)
+    }
+}
+
+spec fn may_save_theorem(notebook: Notebook, id: TheoremId?, theorem: Theorem) -> Bool {
+  (if id is some(known) { notebook.theorems.has(known) } else { has_room(notebook.last_theorem) })
+    and are_distinct(theorem.premises)
+    and are_known(notebook, theorem.premises)
+    and notebook.properties.has(theorem.conclusion)
+    and every other_id, other in notebook.theorems {
+      id == other_id or not say_the_same(other, theorem)
+    }
+}
+
+// Pinning a question again does nothing.
+spec fn may_pin(notebook: Notebook, question: Question) -> Bool {
+  (any other in notebook.pinned { ask_the_same(other, question) })
+    or (is_well_put(question)
+      and are_known(notebook, question.has)
+      and are_known(notebook, question.lacks))
+}
+
+spec fn has_room(last: Int) -> Bool { last + 1 < Int.max_value() }
 
 pub spec fn has_sound_numbers(notebook: Notebook) -> Bool {
   notebook.last_property >= 0
@@ -101,8 +155,9 @@ spec fn has_sound_property_names(notebook: Notebook) -> Bool {
   }
 }
 
+// The first case is part of the second, but that's a fact about Unicode that the prover lacks.
 spec fn name_one_object(a: Str, b: Str) -> Bool {
-  unicode.nfc(unicode.trim(a)) == unicode.nfc(unicode.trim(b))
+  unicode.nfc(a) == unicode.nfc(b) or unicode.nfc(unicode.trim(a)) == unicode.nfc(unicode.trim(b))
 }
 
 spec fn name_one_property(a: Str, b: Str) -> Bool { unicode.name_key(a) == unicode.name_key(b) }
