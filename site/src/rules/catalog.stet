@@ -39,6 +39,12 @@ pub type Catalog {
     @answers.get(id) is some(answers) and are_right(answers, @notebook, object)
   }
 
+  // Nothing is said of an object or a property that isn't there.
+  claim every id, answers in @answers {
+    @notebook.objects.has(id)
+      and every property, _ in answers { @notebook.properties.has(property) }
+  }
+
 pub spec fn is_consistent(notebook: Notebook) -> Bool {
   every _, object in notebook.objects { is_possible(notebook.theorems, object.facts()) }
 }
@@ -132,6 +138,8 @@ pub fn Catalog.apply(edit self, change: Edit) fails Refusal {
 pub fn Catalog.answer(self, id: ObjectId, property: PropertyId) -> Bool? {
   claim if @notebook.objects.get(id) is some(object) and @notebook.properties.has(property) {
     is_answer(result, @notebook.theorems, object.facts(), property)
+  } else {
+    result is none
   }
 
   (try @answers.get(id)).get(property)

@@ -69,3 +69,36 @@ test "the answers match a truth table" (
     expect answers_for(theorems, facts[..count]) == by_truth_table(theorems, facts[..count])
   }
 }
+
+// What chaining alone reaches, the slow way. A theorem says that one of its premises fails or its
+// conclusion holds, so when all but one of those are ruled out, the last is so.
+fn by_chaining(theorems: [Theorem], facts: [Fact]) -> Set<Fact> {
+  var known = Set.of(facts)
+  for _ in all {
+    for theorem in theorems {
+      ways = Set.of(theorem.premises.map(lacks) + [has(theorem.conclusion)]).keys()
+      left = ways.filter(way => not known.has(way.opposite()))
+      if left.size == 1 { known.add(left[0]) }
+    }
+  }
+
+  known
+}
+
+test "an entered fact takes one line, and nothing is supposed where chaining will do" (
+  rules: List<(Small, Small, Small)>,
+  given: List<(Small, Bool)>,
+) {
+  theorems = rules
+    .filter(((p, q, r)) => p != r and q != r)
+    .map(((p, q, r)) => implies([all[p], all[q]], all[r]))
+  theory = theory_of(theorems)
+  for count in 0..=min(given.size, 4) {
+    facts = given[..count].map(((p, holds)) => Fact { property: all[p], holds })
+    if find_clash(theory, facts) is not none { return }
+    for fact in by_chaining(theorems, facts) {
+      expect find_proof(theory, facts, fact) is some(:direct(chain))
+        and (chain.size == 1) == facts.has(fact)
+    }
+  }
+}

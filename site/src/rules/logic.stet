@@ -9,9 +9,24 @@ pub type TheoremId = distinct Int
 pub data Fact { property: PropertyId, holds: Bool }
 pub Fact is Json
 
-pub fn has(property: PropertyId) -> Fact { Fact { property, holds: true } }
-pub fn lacks(property: PropertyId) -> Fact { Fact { property, holds: false } }
-pub fn Fact.opposite(self) -> Fact { Fact { property: @property, holds: not @holds } }
+// The code and its claims both use these three, so each has a claim of its own.
+pub fn has(property: PropertyId) -> Fact {
+  claim result.property == property and result.holds
+
+  Fact { property, holds: true }
+}
+
+pub fn lacks(property: PropertyId) -> Fact {
+  claim result.property == property and not result.holds
+
+  Fact { property, holds: false }
+}
+
+pub fn Fact.opposite(self) -> Fact {
+  claim result.property == @property and result.holds != @holds
+
+  Fact { property: @property, holds: not @holds }
+}
 
 // Whatever has all of the premises also has the conclusion.
 pub data Theorem { premises: List<PropertyId>, conclusion: PropertyId, note: Text = "" }

@@ -1,6 +1,6 @@
 // Chains theorems forward and backward from some facts, until nothing more follows or two steps
 // contradict each other.
-import ./chains { Clash, Step, chain_to, is_chain, is_clash, is_justified, is_ordered }
+import ./chains { Clash, Step, chain_to, is_chain, is_clash, is_justified, is_ordered, is_short }
 import ./logic {
   Fact, PropertyId, Theorem, TheoremId, Theorems, World, fits, has, is_possible, lacks,
 }
@@ -26,13 +26,15 @@ pub fn Trail.chain_for(self, property: PropertyId) -> chains.Chain? {
   claim (result is none) == (@answer(property) is none)
   claim if result is some(chain) {
     is_ordered(chain)
+      and is_short(chain)
       and (every step in chain { @steps.has(step) })
       and chain.last() is some(last)
       and last.fact.property == property
       and @knows(last.fact)
   }
 
-  chain_to(@steps[try @places.get(property)], @steps)
+  at = try @places.get(property)
+  chain_to(@steps[at], @steps[..at])
 }
 
 // Every step is right, and every given fact is among them.
