@@ -1,8 +1,9 @@
 // What an edit did or would do to the deductions, so that the page can say so.
 import ./catalog { Catalog }
-import ./deduction { deduce, find_clash }
-import ./logic { Fact, TheoremId }
-import ./notebook { ObjectId, Problem }
+import ./deduction { Answers, deduce, find_clash }
+import ./effects { is_effect }
+import ./logic { Fact, PropertyId, TheoremId, World, is_forced, is_possible, is_true_in, obeys }
+import ./notebook { Notebook, ObjectId, Problem }
 import ./search { standing }
 import ./status { status_of }
 
@@ -30,26 +31,131 @@ pub fn changes_between(before: Catalog, after: Catalog) -> Changes {
 
 // The facts that would be unknown without a theorem.
 pub fn resting_on(catalog: Catalog, theorem: TheoremId) -> List<(ObjectId, Fact)> {
+  claim every id: ObjectId {
+    every fact: Fact {
+      result.has((id, fact)) == rests_on(catalog.notebook, theorem, id, fact)
+    }
+  }
+
   var without = copy catalog
   without.apply(:delete_theorem(theorem)) catch _ { panic("deleting a theorem is never refused") }
-  var facts = List<(ObjectId, Fact)>()
-  for id, _ in catalog.notebook.objects {
-    for property, _ in catalog.notebook.properties {
-      holds = catalog.answer(id, property) else continue
-      if without.answer(id, property) is none { facts.push((id, Fact { property, holds })) }
+  prove every id: ObjectId {
+    every fact: Fact {
+      is_lost(catalog, without, id, fact) == rests_on(catalog.notebook, theorem, id, fact)
     }
+  } by {
+    losses_rested_on_it(catalog, without, theorem, id, fact)
+  }
+
+  losses(catalog, without)
+}
+
+fn losses(before: Catalog, after: Catalog) -> List<(ObjectId, Fact)> {
+  claim every id: ObjectId {
+    every fact: Fact { result.has((id, fact)) == is_lost(before, after, id, fact) }
+  }
+
+  var facts = List<(ObjectId, Fact)>()
+  for id, _ in before.notebook.objects {
+    invariant every other: ObjectId {
+      every fact: Fact {
+        facts.has((other, fact)) == (not _rest.has(other) and is_lost(before, after, other, fact))
+      }
+    }
+
+    facts += losses_of(before, after, id).map(fact => (id, fact))
   }
 
   facts
 }
 
+fn losses_of(before: Catalog, after: Catalog, id: ObjectId) -> List<Fact> {
+  claim every fact: Fact { result.has(fact) == is_lost(before, after, id, fact) }
+
+  var facts = List<Fact>()
+  for property, _ in before.notebook.properties {
+    invariant every fact: Fact {
+      facts.has(fact) == (not _rest.has(fact.property) and is_lost(before, after, id, fact))
+    }
+
+    holds = before.answer(id, property) else continue
+    if after.answer(id, property) is none { facts.push(Fact { property, holds }) }
+  }
+
+  facts
+}
+
+// The fact is forced, and yet the object's entries and the other theorems allow its opposite.
+spec fn rests_on(notebook: Notebook, theorem: TheoremId, id: ObjectId, fact: Fact) -> Bool {
+  notebook.objects.get(id) is some(object)
+    and notebook.properties.has(fact.property)
+    and is_forced(notebook.theorems, object.facts(), fact)
+    and any world: World {
+      fits_without(world, notebook, theorem, object.facts()) and not is_true_in(world, fact)
+    }
+}
+
+spec fn fits_without(world: World, notebook: Notebook, dropped: TheoremId, facts: [Fact]) -> Bool {
+  (every id, theorem in notebook.theorems { id == dropped or obeys(world, theorem) })
+    and (every fact in facts { is_true_in(world, fact) })
+}
+
+spec fn is_lost(before: Catalog, after: Catalog, id: ObjectId, fact: Fact) -> Bool {
+  before.answer(id, fact.property) == fact.holds and after.answer(id, fact.property) is none
+}
+
+proof fn losses_rested_on_it(
+  before: Catalog,
+  after: Catalog,
+  theorem: TheoremId,
+  id: ObjectId,
+  fact: Fact,
+) {
+  require is_effect(after.notebook, before.notebook, :delete_theorem(theorem))
+  claim is_lost(before, after, id, fact) == rests_on(before.notebook, theorem, id, fact)
+
+  if before.notebook.objects.get(id) is some(object) {
+    prove every world: World {
+      logic.fits(world, after.notebook.theorems, object.facts())
+        == fits_without(world, before.notebook, theorem, object.facts())
+    }
+
+    prove every world: World {
+      if logic.fits(world, before.notebook.theorems, object.facts()) {
+        logic.fits(world, after.notebook.theorems, object.facts())
+      }
+    }
+  }
+}
+
 // The other unknowns of an object that a fact would settle. It's none if the fact can't be so.
 pub fn would_follow(catalog: Catalog, id: ObjectId, fact: Fact) -> List<Fact>? {
+  claim (result is not none)
+    == (catalog.notebook.objects.get(id) is some(object)
+      and is_possible(catalog.notebook.theorems, object.facts() + [fact]))
+  claim if result is some(following) and catalog.notebook.objects.get(id) is some(object) {
+    every other: Fact {
+      following.has(other)
+        == (catalog.notebook.properties.has(other.property)
+          and other.property != fact.property
+          and catalog.answer(id, other.property) is none
+          and is_forced(catalog.notebook.theorems, object.facts() + [fact], other))
+    }
+  }
+
   facts = (try catalog.notebook.objects.get(id)).facts() + [fact]
   if find_clash(catalog.theory, facts) is not none { return none }
   unknowns = catalog.notebook.properties.keys()
     .filter(it => it != fact.property and catalog.answer(id, it) is none)
-  deduce(catalog.theory, facts, unknowns).map((property, holds) => Fact { property, holds })
+  facts_in(deduce(catalog.theory, facts, unknowns))
+}
+
+fn facts_in(answers: Answers) -> List<Fact> {
+  claim every fact: Fact {
+    result.has(fact) == (answers.get(fact.property) == fact.holds)
+  }
+
+  answers.map((property, holds) => Fact { property, holds })
 }
 
 // Follows `done`, such as "Theorem added.", with a sentence for each kind of change.
