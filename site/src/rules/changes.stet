@@ -1,32 +1,62 @@
 // What an edit did or would do to the deductions, so that the page can say so.
 import ./catalog { Catalog }
 import ./deduction { Answers, deduce, find_clash }
-import ./effects { is_effect }
+import ./effects { ask_the_same, is_effect }
 import ./logic { Fact, PropertyId, TheoremId, World, is_forced, is_possible, is_true_in, obeys }
-import ./notebook { Notebook, ObjectId, Problem }
-import ./search { standing }
-import ./status { status_of }
+import ./notebook { Notebook, ObjectId, Problem, Question }
+import ./search { is_open, standing }
+import ./status { is_deduced, status_of }
 
 pub data Changes { gained: Int = 0, lost: Int = 0, settled: Int = 0 }
 
 // Only deduced facts are counted, and only for the objects and properties that are still there.
 pub fn changes_between(before: Catalog, after: Catalog) -> Changes {
-  var changes = Changes {}
-  for id, _ in after.notebook.objects {
-    for property, _ in after.notebook.properties {
-      if before.answer(id, property) == after.answer(id, property) { continue }
-      if status_of(before, id, property) is :deduced_yes | :deduced_no { changes.lost += 1 }
-      if status_of(after, id, property) is :deduced_yes | :deduced_no { changes.gained += 1 }
+  claim result.gained == only_deduced_in(after, before, after.notebook)
+  claim result.lost == only_deduced_in(before, after, after.notebook)
+  claim result.settled
+    == after.notebook.pinned.count(question => is_settled(before, after, question))
+
+  Changes {
+    gained: count_only_in(after, before, after.notebook),
+    lost: count_only_in(before, after, after.notebook),
+    settled: after.notebook.pinned.count(question => settles(before, after, question)),
+  }
+}
+
+fn count_only_in(one: Catalog, other: Catalog, within: Notebook) -> Int {
+  claim result == only_deduced_in(one, other, within)
+
+  properties = within.properties.keys()
+  var count = 0
+  for id in within.objects.keys() {
+    for property in properties {
+      if one.answer(id, property) == other.answer(id, property) { continue }
+      if status_of(one, id, property) is :deduced_yes | :deduced_no { count += 1 }
     }
   }
 
-  changes.settled = after.notebook.pinned.count(question => {
-    before.notebook.is_pinned(question)
-      and standing(before, question) is :open
-      and standing(after, question) is not :open
-  })
+  count
+}
 
-  changes
+fn settles(before: Catalog, after: Catalog, question: Question) -> Bool {
+  claim if after.notebook.pinned.has(question) { result == is_settled(before, after, question) }
+
+  before.notebook.is_pinned(question)
+    and standing(before, question) is :open
+    and standing(after, question) is not :open
+}
+
+// How many answers one catalog deduces that the other doesn't give.
+spec fn only_deduced_in(one: Catalog, other: Catalog, within: Notebook) -> Int {
+  within.objects.keys().sum(id => within.properties.keys().count(property => {
+    is_deduced(one, id, property) and one.answer(id, property) != other.answer(id, property)
+  }))
+}
+
+spec fn is_settled(before: Catalog, after: Catalog, question: Question) -> Bool {
+  (any pinned in before.notebook.pinned { ask_the_same(pinned, question) })
+    and is_open(before, question)
+    and not is_open(after, question)
 }
 
 // The facts that would be unknown without a theorem.

@@ -1,5 +1,7 @@
 import ./logic { has, lacks }
-import ./shapes { add_theorem, convex, door, rectangle, rhombus, shapes, square, tile }
+import ./notebook { Edit }
+import ./search { implication }
+import ./shapes { add_theorem, convex, door, enter, rectangle, rhombus, shapes, square, tile }
 
 test "a fact rests on a theorem only if it has no other support" {
   var catalog = Catalog.of(shapes())
@@ -17,4 +19,19 @@ test "what would follow leaves out the fact itself, and what's known already" {
   expect would_follow(catalog, kite, lacks(convex)) == [lacks(square), lacks(rectangle)]
   expect would_follow(catalog, tile, has(rhombus)) is some([])
   expect would_follow(catalog, door, has(rhombus)) is none
+}
+
+// The first pinned question is open, and the door answers the second.
+fn report_of(change: Edit) -> Text {
+  pinned: List<Question> = [implication(square, rhombus), implication(rectangle, square)]
+  before = Catalog.of(Notebook { ..shapes(), pinned })
+  changes_between(before, Catalog.of(before.notebook.edited(change))).report("Done.")
+}
+
+test report_of {
+  :retract(tile, square)            => "Done. 2 deduced facts are withdrawn."
+  enter(tile, has(convex))          => "Done."
+  :delete_object(door)              => "Done."
+  :pin(implication(square, convex)) => "Done."
+  add_theorem([square], rhombus)    => "Done. 1 new fact follows. That settles 1 pinned question!"
 }

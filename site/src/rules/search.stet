@@ -72,11 +72,14 @@ pub fn standing(catalog: Catalog, question: Question) -> Standing {
 
 // Asks for a counterexample to "the premise implies the conclusion".
 pub fn implication(premise: PropertyId, conclusion: PropertyId) -> Question {
+  claim result.has == [premise] and result.lacks == [conclusion]
+
   Question { has: [premise], lacks: [conclusion] }
 }
 
 // The questions of the form "Does A imply B?" that have neither a proof nor a counterexample.
 pub fn open_implications(catalog: Catalog) -> List<Question> {
+  claim every listed in result { is_open(catalog, listed) }
   claim every premise, _ in catalog.notebook.properties {
     every conclusion, _ in catalog.notebook.properties {
       result.has(implication(premise, conclusion))
@@ -108,7 +111,7 @@ pub fn open_implications(catalog: Catalog) -> List<Question> {
   found
 }
 
-spec fn is_open(catalog: Catalog, question: Question) -> Bool {
+pub spec fn is_open(catalog: Catalog, question: Question) -> Bool {
   is_possible(catalog.notebook.theorems, question.facts())
     and not any _, object in catalog.notebook.objects { is_example(catalog, object, question) }
 }

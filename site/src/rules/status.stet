@@ -17,8 +17,20 @@ pub table Status.answer(self) -> Bool? {
   :unknown                     => none
 }
 
+// A member has entered the answer that the catalog gives.
+pub spec fn was_entered(catalog: Catalog, id: ObjectId, property: PropertyId) -> Bool {
+  catalog.notebook.objects.get(id) is some(object) and any entry in object.entries {
+    entry.fact.property == property and catalog.answer(id, property) == entry.fact.holds
+  }
+}
+
+pub spec fn is_deduced(catalog: Catalog, id: ObjectId, property: PropertyId) -> Bool {
+  catalog.answer(id, property) is not none and not was_entered(catalog, id, property)
+}
+
 pub fn status_of(catalog: Catalog, id: ObjectId, property: PropertyId) -> Status {
   claim result.answer() == catalog.answer(id, property)
+  claim result.is_entered == was_entered(catalog, id, property)
 
   holds = catalog.answer(id, property) else return :unknown
   is_entered = catalog.notebook.objects.get(id)?.entry(property) is not none
@@ -31,6 +43,10 @@ pub fn status_of(catalog: Catalog, id: ObjectId, property: PropertyId) -> Status
 }
 
 pub fn objects_with(catalog: Catalog, property: PropertyId, answer: Bool?) -> List<ObjectId> {
+  claim every id: ObjectId {
+    result.has(id) == (catalog.notebook.objects.has(id) and catalog.answer(id, property) == answer)
+  }
+
   catalog.notebook.objects.keys().filter(id => catalog.answer(id, property) == answer)
 }
 
@@ -38,6 +54,10 @@ pub data Tally { entered: Int = 0, deduced: Int = 0, unknown: Int = 0 }
 
 // Counts the answers that these objects have for these properties.
 pub fn tally(catalog: Catalog, objects: [ObjectId], properties: [PropertyId]) -> Tally {
+  claim result.entered == objects.sum(id => properties.count(it => was_entered(catalog, id, it)))
+  claim result.deduced == objects.sum(id => properties.count(it => is_deduced(catalog, id, it)))
+  claim result.unknown == objects.sum(id => properties.count(it => catalog.answer(id, it) is none))
+
   var total = Tally {}
   for id in objects {
     for property in properties {
