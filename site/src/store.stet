@@ -53,6 +53,7 @@ pub fn replace(notebook: Notebook) -> Text? {
     return "That catalog can't be opened. {explain(refusal)}"
   }
 
+  catch_up()
   @history.record(@catalog)
   put(next, "Opened “{notebook.title}”.")
   none
@@ -61,14 +62,19 @@ pub fn replace(notebook: Notebook) -> Text? {
 pub fn dismiss_refusal() { @refused = none }
 
 pub fn undo() {
+  catch_up()
   var restored = copy @catalog
   if @history.undo(edit restored) { put(restored, "Undone.") }
 }
 
 pub fn redo() {
+  catch_up()
   var restored = copy @catalog
   if @history.redo(edit restored) { put(restored, "Redone.") }
 }
+
+// `put` overwrites whatever is saved, and this tab may not have heard of another's last save yet.
+fn catch_up() { @saved.read_again() }
 
 fn put(next: Catalog, done: Str) {
   @saved.set(next)
