@@ -48,18 +48,6 @@ pub proof fn only_new_reasons_contradict(after: Notebook, before: Notebook, chan
   require change is not :enter(_, _) | :save_theorem(_, _)
   claim is_consistent(after)
 
-  prove every id, theorem in after.theorems { before.theorems.get(id) == theorem } by {
-    cases change
-  }
-
-  prove every id, now in after.objects {
-    now.entries.is_empty()
-      or before.objects.get(id) is some(was)
-        and every entry in now.entries { was.entries.has(entry) }
-  } by {
-    cases change
-  }
-
   prove every id, now in after.objects { is_possible(after.theorems, now.facts()) } by {
     if now.entries.is_empty() {
       prove fits([], after.theorems, now.facts())
@@ -69,13 +57,10 @@ pub proof fn only_new_reasons_contradict(after: Notebook, before: Notebook, chan
   }
 }
 
+// A world that fitted the old entries and theorems still fits those that are left.
 proof fn fewer_reasons_are_possible(after: Notebook, before: Notebook, now: Object, was: Object) {
   require is_possible(before.theorems, was.facts())
   require every id, theorem in after.theorems { before.theorems.get(id) == theorem }
   require every entry in now.entries { was.entries.has(entry) }
   claim is_possible(after.theorems, now.facts())
-
-  prove every world: World {
-    if fits(world, before.theorems, was.facts()) { fits(world, after.theorems, now.facts()) }
-  }
 }

@@ -164,6 +164,8 @@ pub fn Trail.assume(edit self, theory: Theory, facts: [Fact]) -> Clash? {
   start = @steps.size
   for at, fact in facts {
     invariant @given == old @given + facts[..at] and @is_sound(theory.theorems)
+
+    // The new steps all come after `start`, which is why `settle` can begin there.
     invariant start <= @steps.size and @is_settled_to(theory.theorems, start)
 
     if @knows(fact.opposite()) { return @clash_with(Step { fact }) }
