@@ -80,3 +80,15 @@ test "a theorem's page answers its converse, and follows an edit" {
   expect tab.texts(css("h1")) == ["PID ⇒ domain"]
   expect tab.is_visible("No fact would be lost without this theorem.")
 }
+
+test "a misspelled premise isn't left out of the theorem" {
+  tab = open_tab("/theorems")
+  add_theorem(tab, ["simple", "comutative"], "Noetherian")
+  expect tab.count(css(".theorems li")) == 25
+  expect tab.is_visible(
+    "“comutative” hasn't been picked. Pick a property from the list, or erase it."
+  )
+  pick(tab, "Whatever has all of", "commutative")
+  tab.click("Save")
+  expect tab.texts(css(".theorems a")).last() == "simple + commutative ⇒ Noetherian"
+}
