@@ -92,3 +92,26 @@ test "a misspelled premise isn't left out of the theorem" {
   tab.click("Save")
   expect tab.texts(css(".theorems a")).last() == "simple + commutative ⇒ Noetherian"
 }
+
+test "however a premise is typed, the theorem is saved just when the form shows all of it" {
+  set_time_limit(120s)
+  field = "Whatever has all of"
+  tab = open_tab("/theorems")
+  for typed in ["local", "Eucl", "lokal", "simple", "l"] {
+    for keys in ["enter", "tab", "backspace", "down enter", "escape", "ctrl+a delete"] {
+      tab.click("Add theorem")
+
+      // No sample ring is a counterexample to this theorem, with any more premises.
+      tab.type("Also has", "Noetherian")
+      pick(tab, field, "simple")
+      tab.type(field, typed)
+      for key in keys.words() { tab.press(key) }
+      shown = tab.texts(css("dialog .chip")).map(chip => chip.replace(" ×", ""))
+      is_complete = tab.value(field).is_empty()
+      tab.click("Save")
+      expect tab.texts(css(".theorems a"))[25..]
+        == if is_complete { ["{shown.join(" + ")} ⇒ Noetherian"] } else { [] }
+      tab.click(if is_complete { "Undo" } else { "Cancel" })
+    }
+  }
+}
