@@ -3,8 +3,14 @@ import widgets/combobox
 import ../rules/logic { PropertyId }
 import ../store
 
-// Picks any number of properties by typing. `id` is for the caller's `<label for>`.
-pub view PropertyPicker(id: HtmlName, chosen: [PropertyId], on.change: List<PropertyId>) {
+// Picks any number of properties by typing. `id` is for the caller's `<label for>`, and `on.search`
+// is given the text that's in the field and hasn't been picked.
+pub view PropertyPicker(
+  id: HtmlName,
+  chosen: [PropertyId],
+  on.change: List<PropertyId>,
+  on.search: Text,
+) {
   var typed = ""
   live matching = best_first(@typed.trim())
 
@@ -13,7 +19,10 @@ pub view PropertyPicker(id: HtmlName, chosen: [PropertyId], on.change: List<Prop
     placeholder="Type a property"
     chosen={chosen.filter_map(it => option_for(it))}
     options={@matching.filter_map(it => option_for(it))}
-    on.search={@typed = value}
+    on.search={
+      @typed = value
+      on.search(value)
+    }
     on.change={on.change(value.filter_map(option => PropertyId(try option.value.to_int())))}
   />
 }

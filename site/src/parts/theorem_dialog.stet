@@ -7,12 +7,18 @@ import ./property_picker { PropertyPicker }
 
 pub view TheoremDialog(id: TheoremId? = none, theorem: Theorem? = none, on.close) {
   var premises: List<PropertyId> = theorem?.premises else []
+  var unpicked = ""
   var conclusion_number: Int? = theorem.map(it => Int(it.conclusion))
   var note: Text = theorem?.note else ""
   var problem: Text? = none
   live heading = if id is some(known) { "Edit theorem {Int(known)}" } else { "New theorem" }
 
   fn attempt() -> Text? {
+    // With a premise left out, the theorem would say more than the member did.
+    if not @unpicked.is_blank() {
+      return "“{@unpicked.trim()}” hasn't been picked. Pick a property from the list, or erase it."
+    }
+
     if @premises.is_empty() { return "Pick at least one premise." }
     conclusion = PropertyId(@conclusion_number else return "Pick a conclusion.")
     if @premises.has(conclusion) { return "The conclusion is one of the premises." }
@@ -34,6 +40,7 @@ pub view TheoremDialog(id: TheoremId? = none, theorem: Theorem? = none, on.close
           id="premises"
           chosen={@premises}
           on.change={(@premises, @problem) = (value, none)}
+          on.search={@unpicked = value}
         />
       </div>
       <label>
