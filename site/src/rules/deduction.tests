@@ -102,3 +102,12 @@ test "an entered fact takes one line, and nothing is supposed where chaining wil
     }
   }
 }
+
+test "a proof takes the one theorem that gives its fact, and not a long way round" {
+  long_way = [implies([a, b], c), implies([a, c], d), implies([a, d], e)]
+  theory = theory_of(long_way + [implies([b], e)])
+  facts = [has(a), has(b)]
+  if find_clash(theory, facts) is not none { panic("there's no clash") }
+  expect find_proof(theory, facts, has(e)) is some(:direct(chain))
+    and chain.map(step => step.fact) == [has(b), has(e)]
+}
