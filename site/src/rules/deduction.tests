@@ -111,3 +111,51 @@ test "a proof takes the one theorem that gives its fact, and not a long way roun
   expect find_proof(theory, facts, has(e)) is some(:direct(chain))
     and chain.map(step => step.fact) == [has(b), has(e)]
 }
+
+// The round in which each fact is first reached, if each round applies every theorem to what the
+// earlier ones reached. The given facts are round 0.
+fn rounds_to_reach(theorems: [Theorem], facts: [Fact]) -> Map<Fact, Int> {
+  var rounds = Map.of(facts, fact => (fact, 0))
+  for round in 1..=all.size {
+    earlier = Set.of(rounds.keys())
+    for theorem in theorems {
+      ways = Set.of(theorem.premises.map(lacks) + [has(theorem.conclusion)]).keys()
+      left = ways.filter(way => not earlier.has(way.opposite()))
+      if left.size == 1 and not earlier.has(left[0]) { rounds[left[0]] = round }
+    }
+  }
+
+  rounds
+}
+
+// The most theorems that lie between a chain's last line and a given fact.
+fn depth_of(chain: Chain) -> Int {
+  var depths = Map<Fact, Int>()
+  for step in chain {
+    depths[step.fact] = step.uses.map(used => depths[used] + 1).max() else 0
+  }
+
+  depths[chain[chain.size - 1].fact]
+}
+
+test "no chain reaches a fact in fewer rounds than its proof does" (
+  rules: List<(Small, Small, Small)>,
+) {
+  theorems = rules
+    .filter(((p, q, r)) => p != r and q != r)
+    .map(((p, q, r)) => implies([all[p], all[q]], all[r]))
+  theory = theory_of(theorems)
+
+  // Each digit, in base 3, says that a property is unknown, a yes or a no.
+  for digits in 0..3.pow(all.size) {
+    facts = all.filter_map(property => match digits / 3.pow(Int(property)) % 3 {
+      0 => none
+      digit => some(Fact { property, holds: digit == 1 })
+    })
+
+    if find_clash(theory, facts) is not none { continue }
+    for fact, round in rounds_to_reach(theorems, facts) {
+      expect find_proof(theory, facts, fact) is some(:direct(chain)) and depth_of(chain) == round
+    }
+  }
+}
