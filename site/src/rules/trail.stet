@@ -127,6 +127,10 @@ fn Trail.settle(edit self, theory: Theory, start: Size) -> Step? {
       }
 
       step = @consequence(id, theory.theorems[id]) else continue
+
+      // A step waits for the turn of the last fact that it uses, or it could get ahead of a shorter
+      // way to the same fact.
+      if step.uses.any(used => @places[used.property] > next) { continue }
       if @places.has(step.fact.property) { return step }
       @push(step)
     }

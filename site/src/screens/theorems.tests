@@ -37,14 +37,14 @@ test "a false theorem is refused with its counterexample, and can be mended" {
   tab = open_tab("/theorems")
   add_theorem(tab, ["UFD"], "Dedekind")
   expect tab.texts(css(".both"))
-    == ["ℤ[x] would be both “Dedekind” and “not Dedekind”, so nothing was changed."]
-  expect tab.texts(css(".one-hand li"))
-    == ["UFD Entered. Gauss's lemma.", "Dedekind your edit From 1, by theorem 26: UFD ⇒ Dedekind"]
-  expect tab.texts(css(".other-hand li")) == [
+    == ["ℤ[x] would be both “PID” and “not PID”, so nothing was changed."]
+  expect tab.texts(css(".one-hand li")) == [
     "UFD Entered. Gauss's lemma.",
-    "not PID Entered. The ideal (2, x) needs two generators.",
-    "not Dedekind From 1 and 2, by theorem 23 backward: Dedekind + UFD ⇒ PID",
+    "Dedekind your edit From 1, by theorem 26: UFD ⇒ Dedekind",
+    "PID From 1 and 2, by theorem 23: Dedekind + UFD ⇒ PID",
   ]
+  expect tab.texts(css(".other-hand li"))
+    == ["not PID Entered. The ideal (2, x) needs two generators."]
   tab.click("Close")
   expect tab.is_visible("It leads to a contradiction about ℤ[x].")
   pick(tab, "Whatever has all of", "Bézout")
