@@ -1,6 +1,8 @@
 import json
-import test_tabs { BrowserTab, css, open_tab }
-import ./rules/shapes { shapes }
+import test_tabs { BrowserTab, css, open_blank_tab, open_tab }
+import ./rules/logic { Theorem, TheoremId, has }
+import ./rules/notebook { Entry }
+import ./rules/shapes { convex, rectangle, rhombus, shapes, square, tile }
 
 with test_tabs
 
@@ -63,4 +65,66 @@ test "a yes to deleting one object doesn't delete another that has taken its num
   expect tab.is_visible("Delete ℤ?")
   tab.click("Delete it")
   expect tab.texts(css("h1")) == ["Tile"]
+}
+
+type Part = title | tile | square | theorem | new_theorem | entry | new_entry
+
+// Another tab writes the word "Theirs" in one part of the shapes.
+fn write_in(part: Part) -> Edit {
+  match part {
+    :title => :retitle("Theirs")
+    :tile => :save_object(tile, "Tile", "Theirs")
+    :square => :save_property(square, "square", "Theirs")
+    :theorem => :save_theorem(TheoremId(1), Theorem {
+      premises: [square],
+      conclusion: rectangle,
+      note: "Theirs",
+    })
+    :new_theorem =>
+      :save_theorem(none, Theorem { premises: [square], conclusion: convex, note: "Theirs" })
+    :entry => :enter(tile, Entry { fact: has(square), note: "Theirs" })
+    :new_entry => :enter(tile, Entry { fact: has(rhombus), note: "Theirs" })
+  }
+}
+
+// A way to change the catalog, and the parts of it that this replaces or deletes.
+data Way { address: Text, opening: List<Text>, button: Text, erases: List<Part> }
+
+const ways: List<Way> = [
+  Way { address: "/", opening: ["Catalog", "Rename…"], button: "Save", erases: [:title] },
+  Way { address: "/objects/1", opening: ["Edit"], button: "Save", erases: [:tile] },
+  Way { address: "/properties/1", opening: ["Edit"], button: "Save", erases: [:square] },
+  Way { address: "/theorems/1", opening: ["Edit"], button: "Save", erases: [:theorem] },
+  Way {
+    address: "/objects/1",
+    opening: ["Delete"],
+    button: "Delete it",
+    erases: [:tile, :entry, :new_entry],
+  },
+  Way {
+    address: "/properties/1",
+    opening: ["Delete"],
+    button: "Delete it",
+    erases: [:square, :theorem, :new_theorem, :entry],
+  },
+  Way { address: "/theorems/1", opening: ["Delete"], button: "Delete it", erases: [:theorem] },
+  Way { address: "/objects/1", opening: [], button: "Change to no", erases: [:entry] },
+  Way { address: "/objects/1", opening: [], button: "Delete entry", erases: [:entry] },
+  Way { address: "/objects/1", opening: [], button: "Enter no for rhombus", erases: [:new_entry] },
+]
+
+test "an edit is stopped just when it would erase something that the member hasn't seen" {
+  set_time_limit(120s)
+  (way, part) = (each(ways), each(Part.all))
+  tab = open_blank_tab()
+  tab.store(:local, storage_key, json.encode(shapes()))
+  tab.visit(way.address)
+  for label in way.opening { tab.click(label) }
+
+  // A dialog hides the news. With none open, the member misses it only if the tab does.
+  theirs = json.encode(shapes().edited(write_in(part)))
+  tab.store(:local, storage_key, theirs, is_heard: not way.opening.is_empty())
+  tab.click(way.button)
+  expect tab.stored(:local, storage_key)?.contains("Theirs") == true
+  expect tab.screen().contains("Another tab has changed this") == way.erases.has(part)
 }
