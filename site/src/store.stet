@@ -6,6 +6,7 @@ import ./rules/catalog { Catalog, Contradiction, Refusal }
 import ./rules/changes { changes_between, problem_text }
 import ./rules/notebook { Edit, Notebook }
 import ./rules/sample { sample }
+import ./rules/unseen { Outdated, apply_as_seen }
 
 const storage_key = "catalog"
 
@@ -26,14 +27,30 @@ pub fn saved_text() -> Text { Storage.get(:local, storage_key) else "" }
 pub data Refused { found: Contradiction, is_edit: Bool }
 pub var refused: Refused? = none
 
+// What a form saves through. It remembers the notebook as it was when the form opened.
+pub helper editor() {
+  var seen = copy @notebook
+
+  // If the edit is refused, returns why. A member who has been told of a change may try again.
+  pub fn save(change: Edit, done: Str) -> Text? {
+    reason = attempt(change, done, copy @seen)
+    @seen = @notebook
+    reason
+  }
+}
+
 // Makes an edit, and says `done` and what came of it. If it's refused, returns why.
-pub fn attempt(change: Edit, done: Str) -> Text? {
+fn attempt(change: Edit, done: Str, seen: Notebook) -> Text? {
   before = @saved.change(newest => {
     was = copy newest
-    newest.apply(change)
+    apply_as_seen(edit newest, change, seen)
     was
-  }) catch refusal {
-    return explain(refusal, is_edit: true)
+  }) catch failure {
+    match failure {
+      Refusal(refusal) => return explain(refusal, is_edit: true)
+      Outdated(_) =>
+        return "Another tab has changed this, so nothing was done. Try again if you still mean to."
+    }
   }
 
   if @notebook != before.notebook { @history.record(before) }
@@ -41,10 +58,12 @@ pub fn attempt(change: Edit, done: Str) -> Text? {
   none
 }
 
-// The same, for a button that has no form to show a refusal in.
-pub fn make(change: Edit, done: Str) {
-  reason = attempt(change, done) else return
+// The same, for a button that has no form to show a refusal in. Returns whether the edit was made.
+// Pass `seen` if the page may have changed since the member decided.
+pub fn make(change: Edit, done: Str, seen: Notebook? = none) -> ignorable Bool {
+  reason = attempt(change, done, copy (seen else @notebook)) else return true
   if @refused is none { toasts.show(reason, kind: :error) }
+  false
 }
 
 // Takes another notebook in place of this one. If it's refused, returns why.

@@ -128,3 +128,12 @@ test "an edit is stopped just when it would erase something that the member hasn
   expect tab.stored(:local, storage_key)?.contains("Theirs") == true
   expect tab.screen().contains("Another tab has changed this") == way.erases.has(part)
 }
+
+test "a tab that had missed a save shows it when an edit is stopped, and can then make the edit" {
+  tab = open_tab("/objects/14")
+  _ = save_unheard(tab)
+  tab.click("Enter yes for local")
+  tab.click("local: no, entered")
+  tab.click("Delete entry")
+  expect tab.is_visible("local: unknown")
+}

@@ -7,8 +7,8 @@ import ../store
 pub action ask(name: Text, detail: Text, change: Edit, next_page: Href) {
   skip if running
 
+  seen = copy store.notebook
   if await dialog.confirm("Delete {name}?", detail, accept: "Delete it", is_destructive: true) {
-    router.push(next_page)
-    store.make(change, "Deleted {name}.")
+    if store.make(change, "Deleted {name}.", seen: seen) { router.push(next_page) }
   }
 }

@@ -97,9 +97,10 @@ view OpenDialog(on.close) {
 view TitleDialog(on.close) {
   var title = copy store.notebook.title
   var problem: Text? = none
+  live editor = store.editor()
 
   fn save() {
-    @problem = store.attempt(:retitle(@title), "Renamed.")
+    @problem = @editor.save(:retitle(@title), "Renamed.")
     if @problem is none { on.close() }
   }
 

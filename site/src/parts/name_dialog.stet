@@ -20,13 +20,14 @@ pub view NameDialog(subject: Subject, name: Str = "", description: Str = "", on.
   var typed_name: Text = name
   var typed_description: Text = description
   var problem: Text? = none
+  live editor = store.editor()
   live expanded = expand(@typed_name)
 
   fn save() {
     @problem = match subject {
-      :object(id) => store.attempt(:save_object(id, @expanded, @typed_description), "Object saved.")
+      :object(id) => @editor.save(:save_object(id, @expanded, @typed_description), "Object saved.")
       :property(id) =>
-        store.attempt(:save_property(id, @expanded, @typed_description), "Property saved.")
+        @editor.save(:save_property(id, @expanded, @typed_description), "Property saved.")
     }
 
     if @problem is not none { return }

@@ -11,6 +11,7 @@ pub view TheoremDialog(id: TheoremId? = none, theorem: Theorem? = none, on.close
   var conclusion_number: Int? = theorem.map(it => Int(it.conclusion))
   var note: Text = theorem?.note else ""
   var problem: Text? = none
+  live editor = store.editor()
   live heading = if id is some(known) { "Edit theorem {Int(known)}" } else { "New theorem" }
 
   fn attempt() -> Text? {
@@ -23,7 +24,7 @@ pub view TheoremDialog(id: TheoremId? = none, theorem: Theorem? = none, on.close
     conclusion = PropertyId(@conclusion_number else return "Pick a conclusion.")
     if @premises.has(conclusion) { return "The conclusion is one of the premises." }
     stated = Theorem { premises: @premises, conclusion, note: unicode.trim(@note) }
-    store.attempt(:save_theorem(id, stated), "Theorem saved.")
+    @editor.save(:save_theorem(id, stated), "Theorem saved.")
   }
 
   fn save() {
