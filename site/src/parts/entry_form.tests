@@ -89,3 +89,10 @@ test "an edit is checked against a save that this tab hasn't heard of yet" {
   tab.click("Enter yes")
   expect tab.is_visible("That would be a contradiction")
 }
+
+test "a note in the panel is saved with its fact by the Yes and No beside the fact" {
+  tab = open_tab("/objects/5?property=15")
+  tab.type("Note", "Both (2) and (3) are maximal.")
+  tab.click("Enter no for local")
+  expect tab.texts(css(".chain li")) == ["not local Entered. Both (2) and (3) are maximal."]
+}

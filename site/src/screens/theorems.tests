@@ -115,3 +115,16 @@ test "however a premise is typed, the theorem is saved just when the form shows 
     }
   }
 }
+
+test "Escape doesn't throw away a theorem's proof without asking" {
+  tab = open_tab("/theorems")
+  tab.click("Add theorem")
+  tab.type("Proof or source (optional)", "The center is a field.")
+  pick(tab, "Whatever has all of", "simple")
+  tab.press("escape")
+  tab.click("Keep editing")
+  expect tab.value("Proof or source (optional)") == "The center is a field."
+  tab.press("escape")
+  tab.click("Discard it")
+  expect tab.count(css("dialog")) == 0 and tab.count(css(".theorems li")) == 25
+}
