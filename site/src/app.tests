@@ -1,4 +1,4 @@
-import test_tabs { css, open_tab }
+import test_tabs { BrowserTab, css, open_tab }
 
 with test_tabs
 
@@ -64,4 +64,60 @@ test "clicking and typing at random breaks nothing" {
   for address in ["/objects/8", "/theorems/20", "/search?has=4"] {
     open_tab(address).run_random_steps(50)
   }
+}
+
+// The steps lead from the Search screen to a field, so that Back has somewhere to go.
+data Field { steps: List<Text>, label: Text }
+
+const dialog_fields: List<Field> = [
+  Field { steps: ["Objects", "Add object"], label: "Name" },
+  Field { steps: ["Objects", "ℤ", "Edit"], label: "Description" },
+  Field { steps: ["Properties", "Add property"], label: "Definition" },
+  Field { steps: ["Properties", "local", "Edit"], label: "Name" },
+  Field { steps: ["Theorems", "Add theorem"], label: "Proof or source (optional)" },
+  Field { steps: ["Theorems", "PID ⇒ UFD", "Edit"], label: "Proof or source (optional)" },
+  Field { steps: ["Objects", "Catalog", "Rename…"], label: "Name" },
+]
+
+fn reach(field: Field) -> BrowserTab {
+  tab = open_tab("/search")
+  for label in field.steps { tab.click(label) }
+  tab
+}
+
+type Exit = escape | back | reload
+
+test "leaving a dialog asks first just when something has been typed in it" {
+  set_time_limit(120s)
+  (field, exit, has_typed) = (each(dialog_fields), each(Exit.all), each(true, false))
+  tab = reach(field)
+  if has_typed { tab.type(field.label, "Mine") }
+  match exit {
+    :escape => tab.press("escape")
+    :back => tab.back()
+    :reload => tab.reload()
+  }
+
+  expect tab.browser_messages().size + tab.count("Keep editing") == Int(has_typed)
+  if has_typed and exit is not :reload {
+    if exit is :escape { tab.click("Keep editing") }
+    expect tab.value(field.label) == "Mine"
+  }
+}
+
+test "a note that isn't saved waits in its cell, and the browser asks before losing it" {
+  set_time_limit(120s)
+  cell = each("ℤ, local: no, entered", "ℤ, PID: yes, deduced", "ℤ/6ℤ, local: unknown")
+  detour: List<Text> = each(
+    ["ℚ, finite: no, entered"],
+    ["Theorems", "Objects"],
+    ["ℤ/6ℤ", "Enter no for local", "Undo", "Objects"],
+  )
+  tab = reach(Field { steps: ["Objects", copy cell], label: "Note" })
+  tab.type("Note", "Mine")
+  for label in detour { tab.click(label) }
+  tab.click(cell)
+  expect tab.value("Note") == "Mine" and tab.browser_messages().is_empty()
+  tab.reload()
+  expect tab.browser_messages() == ["Leave site?"]
 }
