@@ -10,6 +10,7 @@ import ../rules/catalog { Catalog }
 import ../rules/notebook { Notebook }
 import ../rules/sample { sample }
 import ../store
+import ./form_dialog { FormDialog }
 
 type Dialog = title | opening
 
@@ -104,17 +105,15 @@ view TitleDialog(on.close) {
     if @problem is none { on.close() }
   }
 
-  <dialog.AlertDialog aria-label="Rename the catalog" on.close={on.close()}>
-    <h2>"Rename the catalog"</h2>
-    <form on.submit={save()}>
-      <label>"Name" <input autofocus autocomplete="off" value={edit @title}/></label>
-      if @problem is some(text) { <p class="alert danger" role="alert">{text}</p> }
-      <footer>
-        <button type="button" on.click={on.close()}>"Cancel"</button>
-        <button class="primary">"Save"</button>
-      </footer>
-    </form>
-  </dialog.AlertDialog>
+  <FormDialog
+    heading="Rename the catalog"
+    problem={@problem}
+    is_changed={@title != store.notebook.title}
+    on.save={save()}
+    on.close={on.close()}
+  >
+    <label>"Name" <input autofocus autocomplete="off" value={edit @title}/></label>
+  </FormDialog>
 }
 
 pub view UnreadableNotice() {

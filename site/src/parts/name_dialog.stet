@@ -1,10 +1,10 @@
 // Adds an object or a property, or changes its name and description.
 import router
-import widgets/dialog
 import ../rules/logic { PropertyId }
 import ../rules/notebook { ObjectId }
 import ../rules/shorthand { expand }
 import ../store
+import ./form_dialog { FormDialog }
 
 // With no id, it's a new one.
 pub type Subject = object(ObjectId?) | property(PropertyId?)
@@ -35,36 +35,34 @@ pub view NameDialog(subject: Subject, name: Str = "", description: Str = "", on.
     on.close()
   }
 
-  <dialog.AlertDialog aria-label={subject.heading()} on.close={on.close()}>
-    <h2>{subject.heading()}</h2>
-    <form on.submit={save()}>
-      <label>
-        "Name"
-        <input
-          aria-label="Name"
-          aria-describedby="name-hint"
-          autofocus
-          autocomplete="off"
-          value={edit @typed_name}
-          on.input={@problem = none}
-        />
-        <small id="name-hint">
-          if @expanded == @typed_name {
-            `A little TeX works: M_2(\Z) becomes M₂(ℤ).`
-          } else {
-            "It will read " <span class="math">{@expanded}</span>
-          }
-        </small>
-      </label>
-      <label>
-        if subject is :object(_) { "Description" } else { "Definition" }
-        <textarea value={edit @typed_description}></textarea>
-      </label>
-      if @problem is some(text) { <p class="alert danger" role="alert">{text}</p> }
-      <footer>
-        <button type="button" on.click={on.close()}>"Cancel"</button>
-        <button class="primary">"Save"</button>
-      </footer>
-    </form>
-  </dialog.AlertDialog>
+  <FormDialog
+    heading={subject.heading()}
+    problem={@problem}
+    is_changed={@typed_name != name or @typed_description != description}
+    on.save={save()}
+    on.close={on.close()}
+  >
+    <label>
+      "Name"
+      <input
+        aria-label="Name"
+        aria-describedby="name-hint"
+        autofocus
+        autocomplete="off"
+        value={edit @typed_name}
+        on.input={@problem = none}
+      />
+      <small id="name-hint">
+        if @expanded == @typed_name {
+          `A little TeX works: M_2(\Z) becomes M₂(ℤ).`
+        } else {
+          "It will read " <span class="math">{@expanded}</span>
+        }
+      </small>
+    </label>
+    <label>
+      if subject is :object(_) { "Description" } else { "Definition" }
+      <textarea value={edit @typed_description}></textarea>
+    </label>
+  </FormDialog>
 }

@@ -1,8 +1,8 @@
 // Adds a theorem, or changes one.
 import unicode
-import widgets/dialog
 import ../rules/logic { PropertyId, Theorem, TheoremId }
 import ../store
+import ./form_dialog { FormDialog }
 import ./property_picker { PropertyPicker }
 
 pub view TheoremDialog(id: TheoremId? = none, theorem: Theorem? = none, on.close) {
@@ -13,6 +13,10 @@ pub view TheoremDialog(id: TheoremId? = none, theorem: Theorem? = none, on.close
   var problem: Text? = none
   live editor = store.editor()
   live heading = if id is some(known) { "Edit theorem {Int(known)}" } else { "New theorem" }
+  live is_changed = @premises != (theorem?.premises else [])
+    or not @unpicked.is_blank()
+    or @conclusion_number != theorem.map(it => Int(it.conclusion))
+    or @note != (theorem?.note else "")
 
   fn attempt() -> Text? {
     // With a premise left out, the theorem would say more than the member did.
@@ -32,33 +36,32 @@ pub view TheoremDialog(id: TheoremId? = none, theorem: Theorem? = none, on.close
     if @problem is none { on.close() }
   }
 
-  <dialog.AlertDialog aria-label={@heading} on.close={on.close()}>
-    <h2>{@heading}</h2>
-    <form on.submit={save()} on.input={@problem = none}>
-      <div class="stack picker">
-        <label for="premises">"Whatever has all of"</label>
-        <PropertyPicker
-          id="premises"
-          chosen={@premises}
-          on.change={(@premises, @problem) = (value, none)}
-          on.search={@unpicked = value}
-        />
-      </div>
-      <label>
-        "Also has"
-        <select value={edit @conclusion_number}>
-          <option value="">"Pick a property"</option>
-          for property, about in store.notebook.properties {
-            <option value="{Int(property)}">{about.name}</option>
-          }
-        </select>
-      </label>
-      <label>"Proof or source (optional)" <textarea value={edit @note}></textarea></label>
-      if @problem is some(text) { <p class="alert danger" role="alert">{text}</p> }
-      <footer>
-        <button type="button" on.click={on.close()}>"Cancel"</button>
-        <button class="primary">"Save"</button>
-      </footer>
-    </form>
-  </dialog.AlertDialog>
+  <FormDialog
+    heading={@heading}
+    problem={@problem}
+    is_changed={@is_changed}
+    on.save={save()}
+    on.close={on.close()}
+    on.input={@problem = none}
+  >
+    <div class="stack picker">
+      <label for="premises">"Whatever has all of"</label>
+      <PropertyPicker
+        id="premises"
+        chosen={@premises}
+        on.change={(@premises, @problem) = (value, none)}
+        on.search={@unpicked = value}
+      />
+    </div>
+    <label>
+      "Also has"
+      <select value={edit @conclusion_number}>
+        <option value="">"Pick a property"</option>
+        for property, about in store.notebook.properties {
+          <option value="{Int(property)}">{about.name}</option>
+        }
+      </select>
+    </label>
+    <label>"Proof or source (optional)" <textarea value={edit @note}></textarea></label>
+  </FormDialog>
 }
