@@ -5,6 +5,7 @@ import widgets/dialog
 import widgets/shortcuts
 import widgets/toasts
 import widgets/tooltips
+import ./parts/entry_form
 import ./parts/file_menu { FileMenu, UnreadableNotice }
 import ./parts/refusal { RefusalDialog }
 import ./store
@@ -18,6 +19,14 @@ live commands = [
 
 pub view Frame(children: view()) {
   var listener = shortcuts.Listener()
+  live leaving = router.hold_before_leaving(entry_form.has_drafts, "Leave without saving?")
+
+  // A move to another screen loses nothing, so only a reload or closing the tab asks.
+  task let_moves_through {
+    run while @leaving.is_held
+
+    @leaving.go_on()
+  }
 
   fn press(event: KeyEvent) {
     match @listener.press(event, @commands) else return {

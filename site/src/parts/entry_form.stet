@@ -5,59 +5,76 @@ import ../rules/logic { Fact, PropertyId }
 import ../rules/notebook { Entry, ObjectId }
 import ../store
 
+// The notes that have been typed and not saved. Each waits in its cell while the member looks at
+// something else.
+var drafts = Map<(ObjectId, PropertyId), Text>()
+pub live has_drafts = not @drafts.is_empty()
+
+pub fn forget_drafts() { @drafts = Map() }
+
+// Enters a fact, with the note that has been typed for it. A saved note argues for the old answer,
+// so it's dropped unless it has been rewritten.
+pub fn enter_with_draft(object: ObjectId, fact: Fact, done: Str) {
+  cell = (object, fact.property)
+  typed = unicode.trim(@drafts.get(cell) else "")
+  is_old = store.notebook.objects.get(object)?.entry(fact.property)?.note == typed
+  entry = Entry { fact, note: if is_old { "" } else { typed } }
+  if store.make(:enter(object, entry), done) { _ = @drafts.swap_remove(cell) }
+}
+
 pub view EntryForm(object: ObjectId, property: PropertyId) {
   entry = store.notebook.objects.get(object)?.entry(property)
 
-  // The key keeps a half-written note from following the form to another fact.
   <div class="entry" tabindex="-1">
     <Fields key={(object, property, entry)} object={object} property={property} entry={entry}/>
   </div>
 }
 
 view Fields(object: ObjectId, property: PropertyId, entry: Entry?) {
-  var note: Text = entry?.note else ""
-  live is_note_changed = unicode.trim(@note) != (entry?.note else "")
+  live note: Text = @drafts.get((object, property)) else entry?.note else ""
+  live is_note_changed = unicode.trim(@note) != unicode.trim(entry?.note else "")
 
-  fn enter(holds: Bool, reason: Str, done: Str) {
-    store.make(
-      :enter(object, Entry { fact: Fact { property, holds }, note: unicode.trim(reason) }),
-      done,
-    )
+  fn keep_draft(typed: Str) {
+    if typed == (entry?.note else "") {
+      _ = @drafts.swap_remove((object, property))
+    } else {
+      @drafts[(object, property)] = typed
+    }
   }
 
-  // The old note argues for the old answer, so it's dropped unless it has been rewritten.
-  fn reverse_answer(holds: Bool) {
-    enter(not holds, if @is_note_changed { @note } else { "" }, "Answer changed.")
+  fn enter(holds: Bool, done: Str) { enter_with_draft(object, Fact { property, holds }, done) }
+
+  fn delete() {
+    if store.make(:retract(object, property), "Entry deleted.") {
+      _ = @drafts.swap_remove((object, property))
+    }
   }
 
   <form
     class="stack"
-    on.submit={if entry is some(saved) { enter(saved.fact.holds, @note, "Note saved.") }}
+    on.submit={
+      if entry is some(saved) and @is_note_changed { enter(saved.fact.holds, "Note saved.") }
+    }
   >
     <input
       aria-label="Note"
       placeholder="How do you know? (optional)"
       autocomplete="off"
-      value={edit @note}
+      value={@note}
+      on.input={keep_draft(value)}
     />
     <div class="row">
       if entry is some(saved) {
         <button disabled={not @is_note_changed}>"Save note"</button>
-        <button type="button" on.click={reverse_answer(saved.fact.holds)}>
+        <button type="button" on.click={enter(not saved.fact.holds, "Answer changed.")}>
           if saved.fact.holds { "Change to no" } else { "Change to yes" }
         </button>
-        <button
-          type="button"
-          class="ghost danger"
-          on.click={store.make(:retract(object, property), "Entry deleted.")}
-        >
-          "Delete entry"
-        </button>
+        <button type="button" class="ghost danger" on.click={delete()}>"Delete entry"</button>
       } else {
-        <button type="button" class="yes" on.click={enter(true, @note, "Entered.")}>
+        <button type="button" class="yes" on.click={enter(true, "Entered.")}>
           <Icon name={icons.check}/>"Enter yes"
         </button>
-        <button type="button" class="no" on.click={enter(false, @note, "Entered.")}>
+        <button type="button" class="no" on.click={enter(false, "Entered.")}>
           <Icon name={icons.x}/>"Enter no"
         </button>
       }

@@ -96,3 +96,41 @@ test "a note in the panel is saved with its fact by the Yes and No beside the fa
   tab.click("Enter no for local")
   expect tab.texts(css(".chain li")) == ["not local Entered. Both (2) and (3) are maximal."]
 }
+
+test "a note no longer waits once it's saved, or its entry is deleted" {
+  tab = open_tab("/objects/1?property=15")
+  tab.type("Note", "Two primes.")
+  tab.click(each("Save note", "Change to yes", "Delete entry"))
+  tab.reload()
+  expect tab.browser_messages().is_empty()
+}
+
+test "a note doesn't carry over to another catalog" {
+  tab = open_tab("/")
+  tab.type("Note", "Half written")
+  for label in ["Catalog", "Restore the sample…", "Replace it"] { tab.click(label) }
+  expect tab.value("Note") == ""
+}
+
+test "a space after the old note doesn't count as rewriting it" {
+  tab = open_tab("/objects/1?property=15")
+  tab.type("Note", "Both (2) and (3) are maximal. ")
+  expect tab.value("Note") == "Both (2) and (3) are maximal. " and tab.is_disabled("Save note")
+  tab.click("Change to yes")
+  expect tab.texts(css(".chain li")) == ["local Entered."]
+}
+
+test "Back and Forward work as ever while a note waits, and a dialog still asks" {
+  tab = open_tab("/")
+  _ = tab.bounding_box(css("main"))  // This needs layout, so the test runs in Chromium.
+  tab.type("Note", "Mine")
+  tab.click("Theorems")
+  tab.back()
+  expect tab.address() == "/" and tab.value("Note") == "Mine"
+  tab.forward()
+  tab.click("Add theorem")
+  tab.type("Proof or source (optional)", "By counting.")
+  tab.back()
+  expect tab.browser_messages() == ["Discard what you've typed?"]
+  expect tab.address() == "/theorems" and tab.value("Proof or source (optional)") == "By counting."
+}

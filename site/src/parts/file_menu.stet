@@ -10,6 +10,7 @@ import ../rules/catalog { Catalog }
 import ../rules/notebook { Notebook }
 import ../rules/sample { sample }
 import ../store
+import ./entry_form { forget_drafts }
 import ./form_dialog { FormDialog }
 
 type Dialog = title | opening
@@ -44,6 +45,13 @@ fn download() {
   Files.download(File([json.pretty(json.encode(store.notebook))], "{store.notebook.title}.json"))
 }
 
+// The cells of another catalog may mean something else, so no unsaved note carries over.
+fn replace_with(notebook: Notebook) -> Text? {
+  problem = store.replace(notebook)
+  if problem is none { forget_drafts() }
+  problem
+}
+
 action start_over(notebook: Notebook, description: Text) {
   skip if running
 
@@ -53,7 +61,7 @@ action start_over(notebook: Notebook, description: Text) {
   }
 
   router.push("/")
-  _ = store.replace(notebook)
+  _ = replace_with(notebook)
 }
 
 const undo_hint =
@@ -71,7 +79,7 @@ view OpenDialog(on.close) {
       return
     }
 
-    @problem = store.replace(notebook)
+    @problem = replace_with(notebook)
     if @problem is not none { return }
     router.push("/")
     await on.close()

@@ -1,6 +1,7 @@
 // One object's page: what it has, what it lacks and what's unknown, each with its reason.
 import ../frame { Frame }
 import ../parts/deleting
+import ../parts/entry_form { enter_with_draft }
 import ../parts/fact_panel { FactPanel }
 import ../parts/heading { Heading }
 import ../parts/map { TheoremMap }
@@ -124,7 +125,9 @@ view Group(id: ObjectId, title: Str, answer: Bool?, chosen: PropertyId, on.pick:
               aria-current={if property == chosen { "true" }}
               on.click={on.pick(property)}
             />
-            if answer is none { <QuickAnswers id={id} property={property}/> }
+            if answer is none {
+              <QuickAnswers id={id} property={property} is_chosen={property == chosen}/>
+            }
           </li>
         }
       </ul>
@@ -150,9 +153,16 @@ view FactButton(id: ObjectId, property: PropertyId, ...button) {
   </button>
 }
 
-view QuickAnswers(id: ObjectId, property: PropertyId) {
+view QuickAnswers(id: ObjectId, property: PropertyId, is_chosen: Bool) {
+  // Only the chosen fact's note is in view. Any other may have been forgotten, so it goes on
+  // waiting.
   fn enter(holds: Bool) {
-    store.make(:enter(id, Entry { fact: Fact { property, holds } }), "Entered.")
+    fact = Fact { property, holds }
+    if is_chosen {
+      enter_with_draft(id, fact, "Entered.")
+    } else {
+      store.make(:enter(id, Entry { fact }), "Entered.")
+    }
   }
 
   name = (store.notebook.properties.get(property) else return).name
