@@ -1,5 +1,6 @@
 import json
 import test_tabs { BrowserTab, css, open_blank_tab, open_tab }
+import ./helpers { last_toast }
 import ./rules/logic { Theorem, TheoremId, has }
 import ./rules/notebook { Entry }
 import ./rules/shapes { convex, rectangle, rhombus, shapes, square, tile }
@@ -136,4 +137,17 @@ test "a tab that had missed a save shows it when an edit is stopped, and can the
   tab.click("local: no, entered")
   tab.click("Delete entry")
   expect tab.is_visible("local: unknown")
+}
+
+const not_saved = "That's only in this tab. Download a copy before you close it."
+
+test "an object that the browser has no room for isn't said to be saved" {
+  tab = open_tab("/")
+  tab.set_storage_full(true)
+  tab.click("Add object")
+  tab.type("Name", "R")
+  tab.click("Save")
+  expect last_toast(tab) == not_saved
+  tab.reload()
+  expect tab.browser_messages() == ["Leave site?"]
 }
