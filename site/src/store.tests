@@ -151,3 +151,27 @@ test "an object that the browser has no room for isn't said to be saved" {
   tab.reload()
   expect tab.browser_messages() == ["Leave site?"]
 }
+
+test "after any change, the page warns and asks before closing just when it isn't stored" {
+  set_time_limit(120s)
+  steps: List<Text> = each(
+    ["Enter no for UFD"],
+    ["Undo"],
+    ["Undo", "Redo"],
+    ["Delete", "Delete it"],
+    ["Catalog", "Start an empty catalog…", "Replace it"],
+  )
+  is_full = each(true, false)
+  tab = open_tab("/objects/12")
+
+  // An earlier save failed, or didn't, so that a warning that's left over would show.
+  tab.set_storage_full(not is_full)
+  tab.click("Enter no for local")
+  tab.set_storage_full(is_full)
+  for label in steps { tab.click(label) }
+  expect (last_toast(tab) == not_saved) == is_full
+  tab.click("Search")
+  expect tab.address() == "/search"
+  tab.reload()
+  expect tab.browser_messages() == if is_full { ["Leave site?"] } else { [] }
+}
