@@ -19,7 +19,8 @@ live commands = [
 
 pub view Frame(children: view()) {
   var listener = shortcuts.Listener()
-  live leaving = router.hold_before_leaving(entry_form.has_drafts, "Leave without saving?")
+  live leaving =
+    router.hold_before_leaving(store.is_unsaved or entry_form.has_drafts, "Leave without saving?")
 
   // A move to another screen loses nothing, so only a reload or closing the tab asks.
   task let_moves_through {

@@ -19,6 +19,7 @@ pub live notebook = @catalog.notebook
 pub live can_undo = @history.can_undo()
 pub live can_redo = @history.can_redo()
 pub live is_untouched = @saved.found is none
+pub live is_unsaved = @saved.has_failed
 pub live is_unreadable = @saved.is_unreadable
 
 pub fn saved_text() -> Text { Storage.get(:local, storage_key) else "" }
@@ -97,7 +98,7 @@ fn catch_up() { @saved.read_again() }
 
 fn put(next: Catalog, done: Str) {
   @saved.set(next)
-  toasts.show(done)
+  announce(done, :info)
 }
 
 fn explain(refusal: Refusal, is_edit: Bool = false) -> Text {
@@ -112,5 +113,13 @@ fn explain(refusal: Refusal, is_edit: Bool = false) -> Text {
 
 fn report(before: Catalog, done: Str) {
   changes = changes_between(before, @catalog)
-  toasts.show(changes.report(done), kind: if changes.settled > 0 { :success } else { :info })
+  announce(changes.report(done), if changes.settled > 0 { :success } else { :info })
+}
+
+fn announce(done: Str, kind: toasts.Kind) {
+  if @is_unsaved {
+    toasts.show("That's only in this tab. Download a copy before you close it.", kind: :error)
+  } else {
+    toasts.show(done, kind: kind)
+  }
 }

@@ -157,7 +157,7 @@ test "after any change, the page warns and asks before closing just when it isn'
   steps: List<Text> = each(
     ["Enter no for UFD"],
     ["Undo"],
-    ["Undo", "Redo"],
+    ["Redo"],
     ["Delete", "Delete it"],
     ["Catalog", "Start an empty catalog…", "Replace it"],
   )
@@ -166,7 +166,7 @@ test "after any change, the page warns and asks before closing just when it isn'
 
   // An earlier save failed, or didn't, so that a warning that's left over would show.
   tab.set_storage_full(not is_full)
-  tab.click("Enter no for local")
+  for label in ["Enter no for local", "Enter no for UFD", "Undo"] { tab.click(label) }
   tab.set_storage_full(is_full)
   for label in steps { tab.click(label) }
   expect (last_toast(tab) == not_saved) == is_full
