@@ -175,3 +175,10 @@ test "after any change, the page warns and asks before closing just when it isn'
   tab.reload()
   expect tab.browser_messages() == if is_full { ["Leave site?"] } else { [] }
 }
+
+// A test can't kill the browser. Stet copies this area to the disk after each write.
+test "the catalog is kept where a browser that's killed can't lose it" {
+  tab = open_tab("/objects/12")
+  tab.click("Enter no for local")
+  expect json.decode<Catalog>(tab.stored(:unsent, storage_key) else "") != sample()
+}
