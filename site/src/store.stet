@@ -10,19 +10,28 @@ import ./rules/unseen { Outdated, apply_as_seen }
 
 const storage_key = "catalog"
 
-// If another tab has made a change, an Undo here would erase it.
-live saved = storage.slot(storage_key, sample(), on.outside_change: @history.clear())
+// The page once saved in `:local`. What's there stands in until the first save, and is left as it
+// is.
+live earlier = storage.slot(storage_key, sample())
+
+// `:unsent` is the area that outlasts a crash. If another tab has made a change, an Undo here would
+// erase it.
+live saved =
+  storage.slot(storage_key, @earlier.value, area: :unsent, on.outside_change: @history.clear())
+
 var history = History<Catalog>.new(max_steps: 100)
 
 pub live catalog = @saved.value
 pub live notebook = @catalog.notebook
 pub live can_undo = @history.can_undo()
 pub live can_redo = @history.can_redo()
-pub live is_untouched = @saved.found is none
+pub live is_untouched = @saved.found is none and @earlier.found is none
 pub live is_unsaved = @saved.has_failed
-pub live is_unreadable = @saved.is_unreadable
+pub live is_unreadable = @saved.is_unreadable or (@saved.found is none and @earlier.is_unreadable)
 
-pub fn saved_text() -> Text { Storage.get(:local, storage_key) else "" }
+pub fn saved_text() -> Text {
+  Storage.get(:unsent, storage_key) else Storage.get(:local, storage_key) else ""
+}
 
 // The contradiction that's being shown. It came of an edit, or else it was in a file.
 pub data Refused { found: Contradiction, is_edit: Bool }

@@ -50,7 +50,7 @@ test "a contradiction is refused with both chains, and the note is kept" {
 
   tab.press("escape")
   expect tab.value("Note") == "By degree" and tab.is_disabled("Undo")
-  expect tab.stored(:local, "catalog") is none
+  expect tab.stored(:unsent, "catalog") is none
 }
 
 test "a note doesn't follow the form to another cell, or to the opposite answer" {
@@ -85,7 +85,7 @@ test "an edit is checked against a save that this tab hasn't heard of yet" {
   other.click("Enter no")
   tab = open_tab("/")
   tab.click("ℤ[(1+√−19)/2], local: unknown")
-  tab.store(:local, "catalog", other.stored(:local, "catalog"), is_heard: false)
+  tab.store(:unsent, "catalog", other.stored(:unsent, "catalog"), is_heard: false)
   tab.click("Enter yes")
   expect tab.is_visible("That would be a contradiction")
 }

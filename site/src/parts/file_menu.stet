@@ -131,7 +131,7 @@ pub view UnreadableNotice() {
 
   if store.is_unreadable {
     <div class="alert warning row" role="alert">
-      "The catalog that was saved here can't be read, so this is the sample. Download it before you edit."
+      "The catalog that was saved here can't be read, so this is the sample or an older copy. Download it before you edit."
       <button class="small end" on.click={download_text()}>"Download what was saved"</button>
     </div>
   }

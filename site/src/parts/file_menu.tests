@@ -38,7 +38,7 @@ test "a file that isn't a catalog changes nothing" {
   for text in ["", "[1, 2", `{"title": "A recipe"}`] {
     tab = open_tab("/")
     open_file(tab, text)
-    expect tab.is_visible("That file isn't a catalog.") and tab.stored(:local, "catalog") is none
+    expect tab.is_visible("That file isn't a catalog.") and tab.stored(:unsent, "catalog") is none
   }
 }
 
@@ -46,7 +46,7 @@ test "a file that contradicts itself is refused with both chains" {
   tab = open_tab("/")
   open_file(tab, json.encode(shapes().edited(enter(tile, lacks(convex)))))
   expect tab.texts(css(".refusal .fact")) == ["square", "rectangle", "convex", "not convex"]
-  expect tab.count(css(".refusal .badge")) == 0 and tab.stored(:local, "catalog") is none
+  expect tab.count(css(".refusal .badge")) == 0 and tab.stored(:unsent, "catalog") is none
 }
 
 test "a file that no edits could have made is refused, with the reason" {
@@ -71,7 +71,7 @@ test "a file that no edits could have made is refused, with the reason" {
   for (notebook, reason) in cases {
     open_file(tab, json.encode(notebook))
     expect tab.texts(css("dialog .alert")) == ["That catalog can't be opened. {reason}"]
-    expect tab.stored(:local, "catalog") is none
+    expect tab.stored(:unsent, "catalog") is none
     tab.click("Cancel")
   }
 }
@@ -109,7 +109,7 @@ test "a seminar can start from nothing, and every screen says what's missing" {
 
 test "saved text that can't be read is offered back" {
   tab = open_tab("/")
-  tab.store(:local, "catalog", "cut sho")
+  tab.store(:unsent, "catalog", "cut sho")
   tab.click("Download what was saved")
   expect tab.downloads()[0].text() == "cut sho"
 }
