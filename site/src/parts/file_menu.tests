@@ -1,6 +1,6 @@
 import json
 import test_tabs { BrowserTab, css, open_tab }
-import ../helpers { pick }
+import ../helpers { last_toast, pick }
 import ../rules/logic { TheoremId, lacks }
 import ../rules/notebook { Notebook, Question }
 import ../rules/shapes { convex, door, enter, shapes, square, tile }
@@ -119,4 +119,12 @@ test "an edit that the browser has no room for isn't passed off as saved" {
   tab.set_storage_full(true)
   tab.click("Enter no for local")
   expect tab.is_visible("Your changes couldn't be saved on this device.")
+}
+
+test "a download that won't open again says so" {
+  tab = open_tab("/")
+  tab.store(:unsent, "catalog", json.encode(Notebook { ..shapes(), pinned: [Question {}] }))
+  choose(tab, "Download a copy")
+  expect last_toast(tab)
+    == "This copy won't open until it's corrected in a text editor. A pinned question has no properties."
 }
