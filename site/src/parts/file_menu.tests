@@ -128,3 +128,25 @@ test "a download that won't open again says so" {
   expect last_toast(tab)
     == "This copy won't open until it's corrected in a text editor. A pinned question has no properties."
 }
+
+test "a download comes with a warning just when it wouldn't open" {
+  set_time_limit(120s)
+  var twice = shapes(), spaced = shapes()
+  twice.theorems[TheoremId(3)] = copy twice.theorems[TheoremId(1)]
+  spaced.objects[door].name = "Tile "
+  saved: List<Notebook> = [
+    shapes(),
+    twice,
+    spaced,
+    Notebook { ..shapes(), pinned: [Question { has: [square], lacks: [square] }] },
+    Notebook { ..shapes(), pinned: [Question { has: [square, square] }] },
+    Notebook { ..shapes(), last_theorem: Int.max_value() },
+  ]
+
+  tab = open_tab("/search")
+  tab.store(:unsent, "catalog", json.encode(saved[each(0..saved.size)]))
+  choose(tab, "Download a copy")
+  other = open_tab("/search", browser: "other")
+  open_file(other, tab.downloads()[0].text())
+  expect last_toast(tab).contains("won't open") == (last_toast(other) != "Opened “Shapes”.")
+}
