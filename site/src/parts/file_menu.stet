@@ -6,7 +6,10 @@ import router
 import uploads
 import widgets/dialog
 import widgets/menus
+import widgets/toasts
 import ../rules/catalog { Catalog }
+import ../rules/changes { problem_text }
+import ../rules/flaws { find_clutter }
 import ../rules/notebook { Notebook }
 import ../rules/sample { sample }
 import ../store
@@ -43,6 +46,10 @@ pub view FileMenu() {
 
 fn download() {
   Files.download(File([json.pretty(json.encode(store.notebook))], "{store.notebook.title}.json"))
+  if find_clutter(store.notebook) is some(problem) {
+    warning = "This copy won't open until it's corrected in a text editor. {problem_text(problem)}"
+    toasts.show(warning, kind: :warning, duration: 0s)
+  }
 }
 
 // The cells of another catalog may mean something else, so no unsaved note carries over.
