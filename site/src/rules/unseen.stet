@@ -1,9 +1,10 @@
 // A form may stay open while another tab changes the catalog, or opens a different one. An edit is
 // therefore made against `seen`, which is the notebook as the member saw it when they began.
-import ./catalog { Catalog, Refusal }
+import ./catalog { Catalog, Refusal, is_consistent, is_shown_in_full }
 import ./effects { is_effect }
 import ./logic { PropertyId, TheoremId }
 import ./notebook { Edit, Entry, Notebook, Object, ObjectId }
+import ./well_formed { is_tidy, is_well_formed_edit }
 
 pub data Outdated {}
 
@@ -16,6 +17,18 @@ pub fn apply_as_seen(edit catalog: Catalog, change: Edit, seen: Notebook) fails 
 
   claim keeps_the_unseen(catalog.notebook, old catalog.notebook, seen)
   claim if identical(seen, old catalog.notebook) { never fails Outdated {} }
+
+  // Any other refusal is one that `Catalog.apply` may make.
+  claim if is_tidy(old catalog.notebook) and (fails Refusal.problem(_)) {
+    not is_well_formed_edit(old catalog.notebook, change)
+  }
+
+  claim if fails Refusal.contradiction(found) {
+    is_effect(found.notebook, old catalog.notebook, change)
+      and not is_consistent(found.notebook)
+      and is_shown_in_full(found)
+      and change is :enter(_, _) | :save_theorem(_, _)
+  }
 
   if is_outdated(change, seen, catalog.notebook) { fail Outdated {} }
   catalog.apply(change)

@@ -128,3 +128,12 @@ test "Escape doesn't throw away a theorem's proof without asking" {
   tab.click("Discard it")
   expect tab.count(css("dialog")) == 0 and tab.count(css(".theorems li")) == 25
 }
+
+test "a theorem that's edited into a false one is marked as the edit in the refusal" {
+  tab = open_tab("/theorems/7")
+  tab.click("Edit")
+  tab.type("Also has", "PID")
+  tab.click("Save")
+  expect tab.texts(css(".refusal li:has(.badge)"))
+    == ["PID your edit From 1, by theorem 7: UFD ⇒ PID"]
+}
