@@ -14,6 +14,15 @@ only been tried in Chromium.
 
 Serve it at the top of a site, from a host that answers any unknown path with index.html.
 
+## Open questions
+
+- Should a file with a field that the page doesn't know be refused? It now opens without that field,
+  so a hand-written "entires" loses those entries. Refusing would also refuse a later version's files.
+- Should names that only look alike be refused? "Weyl algebra" with two spaces is accepted beside the
+  one with one, and so is a name that's just an invisible character.
+- Should a download with clutter (see below) be cleaned up as it's opened? It's now refused, and the
+  page warns of that when it's downloaded. Cleaning up would have to drop or rename something.
+
 ## Using it
 
 - **Objects** is the whole table. Pick a cell to read its proof, or to enter a yes or a no. An
@@ -37,27 +46,33 @@ Stet's unicode library.
 |-|-|-|
 | Unknown is never false | An answer is yes or no exactly when the object's entered facts and the theorems force it. Otherwise it's unknown. It counts as entered just when a member entered it. | catalog.stet, deduction.stet, status.stet |
 | Each deduced fact has a chain of reasons | Each answer has a proof. Its every line is an entered fact, or follows from earlier lines by one of the catalog's theorems. A proof by contradiction also supposes the opposite of its fact. | catalog.stet, chains.stet |
-| Proofs are short | A chain has only the lines that its last line rests on. No fact is in it twice, and a line cites only what its theorem needs. Other theorems might still give a shorter one. | chains.stet |
+| Proofs are short | A chain has only the lines that its last line rests on. No fact is in it twice, and a line cites only what its theorem needs. That it takes no detour is only tested (see below). | chains.stet |
 | An edit does just what it says | A theorem or a fact is saved as it was entered, and a name without the spaces at its ends. Deleting a property takes just the entries, theorems and pinned questions that mention it. No edit changes anything else that was entered. | effects.stet, notebook.stet |
 | A fact goes with its last support | After any deletion, the answers are exactly those that the rest force. | effects.stet, catalog.stet |
 | A contradiction is refused, with both chains | No catalog contradicts itself. A refused edit changes nothing, and a refusal for a contradiction has a valid, short chain for each side. | catalog.stet |
-| A good edit is accepted | An edit is accepted exactly when it's well formed and leads to no contradiction. Well formed means that what it refers to exists, a name isn't blank or taken, a theorem isn't there already, no list has a property twice, a question isn't empty, and the numbering hasn't run out. Deleting something that's there is never refused. This row leaves out an old catalog with clutter (see below). | well_formed.stet, catalog.stet |
+| A good edit is accepted | Unless the catalog has changed since the member began, an edit is accepted exactly when it's well formed and leads to no contradiction. Well formed means that what it refers to exists, a name isn't blank or taken, a theorem isn't there already, no list has a property twice, a question isn't empty, and the numbering hasn't run out. Deleting something that's there is never refused. This row leaves out an old catalog with clutter (see below). | well_formed.stet, catalog.stet, unseen.stet |
+| An edit erases nothing unseen | An edit comes with the notebook as the member saw it. Whatever it replaces or deletes was there just so. Besides the refusals above, it may be stopped only if the notebook has changed since. | unseen.stet |
 | A file gets the same checks | A notebook that's read from a file opens, unchanged, exactly when it passes the checks that an edit's result has to pass. | catalog.stet, flaws.stet |
 | It's right about what follows from what | "A yes would also give" lists just the other unknowns that would be forced. "What rests on it" lists just the facts that the other theorems wouldn't force. The counts after an edit are exact: deduced answers that are new or withdrawn, among the objects and properties that remain, and pinned questions that are no longer open. So are the table's totals. | changes.stet, status.stet |
 | Searches are exact | The examples are just the objects that are known to fit, and those worth checking are just the others that could. A question is open just when it has no example and the theorems allow one. | search.stet |
 
 The rest is only tested:
 
-- That each form and button asks for the right edit, and that a file goes through its checks.
+- That each form and button asks for the right edit, with the notebook that the member saw, and that
+  a file goes through its checks.
 - What the page draws from the proved answers, including the wording and numbering of proofs, the
   marks, the "your edit" badges and the map. Page tests read these back against answers worked out
   by hand, and generated runs of edits check each proof by its line numbers.
 - The order of each list, and that nothing is in one twice.
 - Which reason is given for an edit or a file that isn't well formed.
 - Which questions a theorem's page asks.
-- Saving, reading and writing JSON, Undo, and two tabs at once.
+- Saving, reading and writing JSON, Undo, and two tabs at once. That includes not stopping an edit
+  for another tab's unrelated change. Outlasting a killed browser was only tried by hand.
+- That typing isn't thrown away without a question.
 - That an entered fact's proof is one line, and that a proof is by contradiction only when chaining
   can't reach its fact.
+- That no chain reaches a fact in fewer rounds of theorems than its direct proof does. Another might
+  still have fewer lines, and this doesn't cover the two chains of a contradiction.
 - That all that's deduced about the sample rings agrees with the textbooks.
 
 The deductions are also compared with a truth table, on generated theorems. That a theorem has a
@@ -75,19 +90,30 @@ premise, and doesn't conclude one, is checked at run time as a file is read.
   TeX such as `M_2(\Z)` is turned into symbols.
 - The catalog is kept in one browser, and shared by file. Opening a file replaces the catalog, and
   doesn't merge the two. Undo goes back 100 steps, until a reload or another tab's edit.
+  Undoing an addition frees its number, so a link to it may come to lead to something else.
+- If another tab changes what an open form or question is about, the first Save or yes is stopped.
+  A second goes ahead. If that tab deletes it, the form closes, and what was typed there is lost.
+- Escape, Back and a reload ask before they discard a dialog's typing, and Cancel doesn't. An unsaved
+  note waits in its cell until the catalog is replaced or the page is left. The browser asks
+  before it's left.
+- If the browser can't store a change, the page says so, keeps it in the tab, and asks before closing.
+- A catalog that an earlier version of the page saved is read until the first edit. That version
+  doesn't see later edits, so download a copy before going back to it.
 - The page once opened hand-written files with *clutter*: a theorem or a question twice, a question
   with no properties or with one twice, names that differ just in spaces at the ends, or numbering
   that has run out. A browser that saved such a catalog still reads it and can edit it, but a
-  download of it won't open until the clutter is removed.
+  download of it won't open until the clutter is removed, which may take a text editor. The page
+  says so at the download.
 - Every edit deduces everything again. With 150 objects, 80 properties and 250 theorems, an edit
-  took about 0.15 s, and the Questions screen about 0.5 s.
+  took about 0.17 s, and loading the Questions screen about 1 s. With 500, 200 and 800, those
+  were 2 s and 7 s.
 
 ## The code
 
 In site/src, rules/ has no vars or views. Read logic, chains, trail, deduction and catalog in that
 order. effects and well_formed say what edits have to do, and share no code with notebook and flaws,
-which are proved against them. store.stet keeps the catalog, screens/ has the addresses, and parts/
-has the shared views.
+which are proved against them. unseen.stet checks an edit against what the member saw.
+store.stet keeps the catalog, screens/ has the addresses, and parts/ has the shared views.
 
 It uses Stet's look, data_table, zoomable, undo, uploads, icons, dialog, toasts, menus, tooltips,
 shortcuts and MultiSelect. It leaves data_table's grid, since a cell is changed beside its proof and

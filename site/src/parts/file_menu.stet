@@ -71,8 +71,7 @@ action start_over(notebook: Notebook, description: Text) {
   _ = replace_with(notebook)
 }
 
-const undo_hint =
-  "Undo can bring this one back until you leave the page. To keep it, download a copy first."
+const undo_hint = "Undo can bring this one back until you leave the page or edit in another tab. To keep it, download a copy first."
 
 view OpenDialog(on.close) {
   var problem: Text? = none

@@ -20,7 +20,8 @@ pub data Object { name: Text, description: Text = "", entries: List<Entry> = [] 
 // Asks for an object that has all of these properties, and lacks all of those.
 pub data Question { has: List<PropertyId> = [], lacks: List<PropertyId> = [] }
 
-// A deleted thing's number isn't given out again, so an old link can't come to mean something else.
+// No edit gives out a deleted thing's number again, so its old links lead nowhere. Undo and opening
+// a file replace the whole notebook, and so can give a number another meaning.
 pub data Notebook {
   title: Text,
   properties: Map<PropertyId, Property>,
