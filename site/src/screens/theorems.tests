@@ -137,3 +137,31 @@ test "a theorem that's edited into a false one is marked as the edit in the refu
   expect tab.texts(css(".refusal li:has(.badge)"))
     == ["PID your edit From 1, by theorem 7: UFD ⇒ PID"]
 }
+
+type Touch = nothing | picked_premise | typed_premise | dropped_premise | conclusion
+
+// The note is covered in app.tests, with the other dialogs' text fields.
+test "leaving a theorem's dialog asks just when something in it has changed" {
+  set_time_limit(120s)
+  (touch, opening, is_reload) = (each(Touch.all), each("Add theorem", "Edit"), each(false, true))
+  field = "Whatever has all of"
+  tab = open_tab(if opening == "Edit" { "/theorems/4" } else { "/theorems" })
+  tab.click(opening)
+  match touch {
+    :nothing => {}
+    :picked_premise => pick(tab, field, "finite")
+    :typed_premise => {
+      // The first Escape only closes the list.
+      tab.type(field, "fin")
+      tab.press("escape")
+      expect tab.value(field) == "fin" and not tab.is_visible("Keep editing")
+    }
+    :dropped_premise => tab.press_in(field, "backspace")
+    :conclusion => tab.type("Also has", "local")
+  }
+
+  // A new theorem has no premise to drop.
+  has_changed = touch is not :nothing and (touch is not :dropped_premise or opening == "Edit")
+  if is_reload { tab.reload() } else { tab.press("escape") }
+  expect tab.browser_messages().size + tab.count("Keep editing") == Int(has_changed)
+}
