@@ -134,3 +134,20 @@ test "Back and Forward work as ever while a note waits, and a dialog still asks"
   expect tab.browser_messages() == ["Discard what you've typed?"]
   expect tab.address() == "/theorems" and tab.value("Proof or source (optional)") == "By counting."
 }
+
+test "saving one cell's note leaves the others waiting" {
+  tab = open_tab("/")
+  for cell in ["ℤ/6ℤ, local: unknown", "Weyl algebra, finite: no, deduced"] {
+    tab.click(cell)
+    tab.type("Note", "For {cell}")
+  }
+
+  tab.click("Weyl algebra, local: unknown")
+  tab.type("Note", each("", "Neither x nor 1 − x is a unit."))
+  tab.click("Enter no")
+  expect tab.is_visible("Weyl algebra, local: no, entered")
+  for cell in ["ℤ/6ℤ, local: unknown", "Weyl algebra, finite: no, deduced"] {
+    tab.click(cell)
+    expect tab.value("Note") == "For {cell}"
+  }
+}
