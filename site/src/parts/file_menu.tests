@@ -18,6 +18,13 @@ fn open_file(tab: BrowserTab, text: Str) {
   tab.drop_files(css(".drop-zone"), ["theirs.json"])
 }
 
+// The sample, with its theorem 4 copied as theorem 26.
+fn theorem_twice() -> Notebook {
+  var notebook = Notebook { ..sample().notebook, last_theorem: 26 }
+  notebook.theorems[TheoremId(26)] = copy notebook.theorems[TheoremId(4)]
+  notebook
+}
+
 test "a downloaded copy opens in another member's browser" {
   tab = open_tab("/objects/14")
   tab.click("Enter no for local")
@@ -149,4 +156,16 @@ test "a download comes with a warning just when it wouldn't open" {
   other = open_tab("/search", browser: "other")
   open_file(other, tab.downloads()[0].text())
   expect last_toast(tab).contains("won't open") == (last_toast(other) != "Opened “Shapes”.")
+}
+
+test "a refused file leaves a note waiting" {
+  contradictory = json.encode(shapes().edited(enter(tile, lacks(convex))))
+  text: Text = each(json.encode(theorem_twice()), copy contradictory, "[1, 2")
+  tab = open_tab("/objects/5?property=15")
+  tab.type("Note", "Mine")
+  open_file(tab, text)
+  if text == contradictory { tab.press("escape") }
+  expect tab.count(css("dialog .alert")) == 1
+  tab.click("Cancel")
+  expect tab.value("Note") == "Mine" and tab.stored(:unsent, "catalog") is none
 }
