@@ -169,3 +169,14 @@ test "a refused file leaves a note waiting" {
   tab.click("Cancel")
   expect tab.value("Note") == "Mine" and tab.stored(:unsent, "catalog") is none
 }
+
+test "a download with a misspelled field is refused, and the reason names it" {
+  tab = open_tab("/search")
+  choose(tab, "Download a copy")
+  download = tab.downloads()[0].text()
+  (before, after) = download.cut_text(`"entries"`)
+  open_file(tab, before + `"entires"` + (after else panic("ℤ has entries")))
+  expect tab.texts(css("dialog .alert"))
+    == ["That catalog can't be opened. It has a field that this page doesn't know: “entires”."]
+  expect tab.stored(:unsent, "catalog") is none
+}
