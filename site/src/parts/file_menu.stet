@@ -9,6 +9,7 @@ import widgets/menus
 import widgets/toasts
 import ../rules/catalog { Catalog }
 import ../rules/changes { problem_text }
+import ../rules/file { read_notebook }
 import ../rules/flaws { find_clutter }
 import ../rules/notebook { Notebook }
 import ../rules/sample { sample }
@@ -80,8 +81,13 @@ view OpenDialog(on.close) {
     restart if running
 
     text = await Files.read_text(file) else ""
-    notebook = json.decode<Notebook>(text) catch _ {
-      @problem = "That file isn't a catalog."
+    notebook = read_notebook(text) catch unreadable {
+      @problem = match unreadable {
+        :not_a_catalog => "That file isn't a catalog."
+        :unknown_field(name) =>
+          "That catalog can't be opened. It has a field that this page doesn't know: “{name}”."
+      }
+
       return
     }
 
