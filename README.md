@@ -16,8 +16,6 @@ Serve it at the top of a site, from a host that answers any unknown path with in
 
 ## Open questions
 
-- Should a file with a field that the page doesn't know be refused? It now opens without that field,
-  so a hand-written "entires" loses those entries. Refusing would also refuse a later version's files.
 - Should names that only look alike be refused? "Weyl algebra" with two spaces is accepted beside the
   one with one, and so is a name that's just an invisible character.
 - Should a download with clutter (see below) be cleaned up as it's opened? It's now refused, and the
@@ -66,6 +64,7 @@ The rest is only tested:
 - The order of each list, and that nothing is in one twice.
 - Which reason is given for an edit or a file that isn't well formed.
 - Which questions a theorem's page asks.
+- That no field of a file is skipped.
 - Saving, reading and writing JSON, Undo, and two tabs at once. That includes not stopping an edit
   for another tab's unrelated change. Outlasting a killed browser was only tried by hand.
 - That typing isn't thrown away without a question.
@@ -91,6 +90,8 @@ premise, and doesn't conclude one, is checked at run time as a file is read.
 - The catalog is kept in one browser, and shared by file. Opening a file replaces the catalog, and
   doesn't merge the two. Undo goes back 100 steps, until a reload or another tab's edit.
   Undoing an addition frees its number, so a link to it may come to lead to something else.
+- A file with a field that the page doesn't know, at any depth, is refused, and the reason names the
+  field. That would go for a later version's files too. A field that's empty may be left out.
 - If another tab changes what an open form or question is about, the first Save or yes is stopped.
   A second goes ahead. If that tab deletes it, the form closes, and what was typed there is lost.
 - Escape, Back and a reload ask before they discard a dialog's typing, and Cancel doesn't. An unsaved
