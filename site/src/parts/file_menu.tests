@@ -180,3 +180,15 @@ test "a download with a misspelled field is refused, and the reason names it" {
     == ["That catalog can't be opened. It has a field that this page doesn't know: “entires”."]
   expect tab.stored(:unsent, "catalog") is none
 }
+
+test "a theorem that's there twice is given by both numbers, in the refusal and at the download" {
+  tab = open_tab("/search")
+  open_file(tab, json.encode(theorem_twice()))
+  expect tab.texts(css("dialog .alert"))
+    == ["That catalog can't be opened. Theorems 4 and 26 say the same thing."]
+  tab.click("Cancel")
+  tab.store(:unsent, "catalog", json.encode(theorem_twice()))
+  choose(tab, "Download a copy")
+  expect last_toast(tab)
+    == "This copy won't open until it's corrected in a text editor. Theorems 4 and 26 say the same thing."
+}
