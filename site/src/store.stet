@@ -57,7 +57,7 @@ fn attempt(change: Edit, done: Str, seen: Notebook) -> Text? {
     was
   }) catch failure {
     match failure {
-      Refusal(refusal) => return explain(refusal, is_edit: true)
+      Refusal(refusal) => return explain(refusal, @notebook, is_edit: true)
       Outdated(_) =>
         return "Another tab has changed this, so nothing was done. Try again if you still mean to."
     }
@@ -79,7 +79,7 @@ pub fn make(change: Edit, done: Str, seen: Notebook? = none) -> ignorable Bool {
 // Takes another notebook in place of this one. If it's refused, returns why.
 pub fn replace(notebook: Notebook) -> Text? {
   next = Catalog.open(notebook) catch refusal {
-    return "That catalog can't be opened. {explain(refusal)}"
+    return "That catalog can't be opened. {explain(refusal, notebook)}"
   }
 
   catch_up()
@@ -110,9 +110,9 @@ fn put(next: Catalog, done: Str) {
   announce(done, :info)
 }
 
-fn explain(refusal: Refusal, is_edit: Bool = false) -> Text {
+fn explain(refusal: Refusal, notebook: Notebook, is_edit: Bool = false) -> Text {
   match refusal {
-    :problem(problem) => problem_text(problem)
+    :problem(problem) => problem_text(problem, notebook)
     :contradiction(found) => {
       @refused = Refused { found, is_edit }
       "It leads to a contradiction about {found.notebook.objects[found.object].name}."

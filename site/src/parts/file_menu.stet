@@ -48,7 +48,8 @@ pub view FileMenu() {
 fn download() {
   Files.download(File([json.pretty(json.encode(store.notebook))], "{store.notebook.title}.json"))
   if find_clutter(store.notebook) is some(problem) {
-    warning = "This copy won't open until it's corrected in a text editor. {problem_text(problem)}"
+    reason = problem_text(problem, store.notebook)
+    warning = "This copy won't open until it's corrected in a text editor. {reason}"
     toasts.show(warning, kind: :warning, duration: 0s)
   }
 }

@@ -6,6 +6,7 @@ import ./logic { Fact, PropertyId, TheoremId, World, is_forced, is_possible, is_
 import ./notebook { Notebook, ObjectId, Problem, Question }
 import ./search { is_open, standing }
 import ./status { is_deduced, status_of }
+import ./wording { question_text }
 
 pub data Changes { gained: Int = 0, lost: Int = 0, settled: Int = 0 }
 
@@ -206,11 +207,17 @@ pub fn Changes.report(self, done: Str) -> Text {
   text
 }
 
-pub fn problem_text(problem: Problem) -> Text {
+// `notebook` is the one that the problem is in.
+pub fn problem_text(problem: Problem, notebook: Notebook) -> Text {
   match problem {
     :blank_name => "Give it a name."
     :name_taken(name) => "The name “{name}” is taken."
     :repeated_theorem(id) => "That's already theorem {Int(id)}."
+    :twin_theorems(first, second) => "Theorems {Int(first)} and {Int(second)} say the same thing."
+    :repeated_question(question) =>
+      "The question “{question_text(notebook, question)}” is pinned twice."
+    :repeats_a_property(question) =>
+      "The pinned question “{question_text(notebook, question)}” has a property twice."
     :empty_question => "A pinned question has no properties."
     :out_of_numbers => "The catalog's numbering has run out."
     :gone => "It refers to something that's missing, or has been deleted."

@@ -5,7 +5,7 @@ import unicode
 import ./notebook { Notebook, Problem, Question, are_same_theorem }
 import ./well_formed {
   are_different_questions, has_no_loose_ends, has_nothing_twice, has_sound_numbers, is_blank,
-  is_tidy, is_well_formed,
+  is_tidy, is_well_formed, points_at_clutter,
 }
 
 pub fn find_flaw(notebook: Notebook) -> Problem? {
@@ -24,6 +24,7 @@ pub fn find_flaw(notebook: Notebook) -> Problem? {
 
 pub fn find_clutter(notebook: Notebook) -> Problem? {
   claim if is_well_formed(notebook) { (result is none) == is_tidy(notebook) }
+  claim if result is some(problem) { points_at_clutter(problem, notebook) }
 
   counters = [notebook.last_property, notebook.last_theorem, notebook.last_object]
   if counters.has(Int.max_value()) { return :out_of_numbers }

@@ -58,6 +58,9 @@ pub type Problem =
   | blank_name
   | name_taken(Text)
   | repeated_theorem(TheoremId)
+  | twin_theorems(first: TheoremId, second: TheoremId)
+  | repeated_question(Question)
+  | repeats_a_property(Question)
   | empty_question
   | out_of_numbers
   | gone

@@ -3,7 +3,7 @@
 import unicode
 import ./effects { ask_the_same, say_the_same }
 import ./logic { PropertyId, Theorem, TheoremId }
-import ./notebook { Edit, Notebook, ObjectId, Question }
+import ./notebook { Edit, Notebook, ObjectId, Problem, Question }
 
 pub spec fn is_well_formed(notebook: Notebook) -> Bool {
   has_sound_numbers(notebook)
@@ -32,6 +32,33 @@ pub spec fn is_tidy(notebook: Notebook) -> Bool {
         id == other_id or not name_one_object(object.name, other.name)
       }
     })
+}
+
+// The reason says where the clutter is, and it's really there. A question's properties are all in
+// the notebook, so that they can be named.
+pub spec fn points_at_clutter(problem: Problem, notebook: Notebook) -> Bool {
+  match problem {
+    :twin_theorems(first, second) => first != second
+      and notebook.theorems.get(first) is some(one)
+      and notebook.theorems.get(second) is some(other)
+      and say_the_same(one, other)
+    :repeated_question(question) => has_no_loose_ends(notebook)
+      and any at in 0..notebook.pinned.size {
+        notebook.pinned[at] == question
+          and any before in 0..at { ask_the_same(notebook.pinned[before], question) }
+      }
+    :repeats_a_property(question) => has_no_loose_ends(notebook)
+      and notebook.pinned.has(question)
+      and not (are_distinct(question.has) and are_distinct(question.lacks))
+    :empty_question => any question in notebook.pinned {
+      question.has.size + question.lacks.size == 0
+    }
+    :out_of_numbers =>
+      [notebook.last_property, notebook.last_theorem, notebook.last_object].has(Int.max_value())
+    :gone => not has_no_loose_ends(notebook)
+    :blank_name | :name_taken(_) => true
+    :repeated_theorem(_) | :damaged => false
+  }
 }
 
 // What a member has to get right in an edit, apart from not contradicting the catalog.
