@@ -18,8 +18,6 @@ Serve it at the top of a site, from a host that answers any unknown path with in
 
 - Should names that only look alike be refused? "Weyl algebra" with two spaces is accepted beside the
   one with one, and so is a name that's just an invisible character.
-- Should a download with clutter (see below) be cleaned up as it's opened? It's now refused, and the
-  page warns of that when it's downloaded. Cleaning up would have to drop or rename something.
 
 ## Using it
 
@@ -50,7 +48,7 @@ Stet's unicode library.
 | A contradiction is refused, with both chains | No catalog contradicts itself. A refused edit changes nothing, and a refusal for a contradiction has a valid, short chain for each side. | catalog.stet |
 | A good edit is accepted | Unless the catalog has changed since the member began, an edit is accepted exactly when it's well formed and leads to no contradiction. Well formed means that what it refers to exists, a name isn't blank or taken, a theorem isn't there already, no list has a property twice, a question isn't empty, and the numbering hasn't run out. Deleting something that's there is never refused. This row leaves out an old catalog with clutter (see below). | well_formed.stet, catalog.stet, unseen.stet |
 | An edit erases nothing unseen | An edit comes with the notebook as the member saw it. Whatever it replaces or deletes was there just so. Besides the refusals above, it may be stopped only if the notebook has changed since. | unseen.stet |
-| A file gets the same checks | A notebook that's read from a file opens, unchanged, exactly when it passes the checks that an edit's result has to pass. | catalog.stet, flaws.stet |
+| A file gets the same checks | A notebook that's read from a file opens, unchanged, exactly when it passes the checks that an edit's result has to pass. The theorems or the question that are found as clutter really are repeated, or have a property twice. | catalog.stet, flaws.stet |
 | It's right about what follows from what | "A yes would also give" lists just the other unknowns that would be forced. "What rests on it" lists just the facts that the other theorems wouldn't force. The counts after an edit are exact: deduced answers that are new or withdrawn, among the objects and properties that remain, and pinned questions that are no longer open. So are the table's totals. | changes.stet, status.stet |
 | Searches are exact | The examples are just the objects that are known to fit, and those worth checking are just the others that could. A question is open just when it has no example and the theorems allow one. | search.stet |
 
@@ -62,7 +60,7 @@ The rest is only tested:
   marks, the "your edit" badges and the map. Page tests read these back against answers worked out
   by hand, and generated runs of edits check each proof by its line numbers.
 - The order of each list, and that nothing is in one twice.
-- Which reason is given for an edit or a file that isn't well formed.
+- Which reason is given for an edit or a file that isn't well formed, and its wording.
 - Which questions a theorem's page asks.
 - That no field of a file is skipped.
 - Saving, reading and writing JSON, Undo, and two tabs at once. That includes not stopping an edit
@@ -104,7 +102,8 @@ premise, and doesn't conclude one, is checked at run time as a file is read.
   with no properties or with one twice, names that differ just in spaces at the ends, or numbering
   that has run out. A browser that saved such a catalog still reads it and can edit it, but a
   download of it won't open until the clutter is removed, which may take a text editor. The page
-  says so at the download.
+  says so at the download. Nothing is cleaned up. That warning and the refusal give the first
+  clutter that's found: a repeated theorem by its two numbers, and a question by its properties.
 - Every edit deduces everything again. With 150 objects, 80 properties and 250 theorems, an edit
   took about 0.17 s, and loading the Questions screen about 1 s. With 500, 200 and 800, those
   were 2 s and 7 s.

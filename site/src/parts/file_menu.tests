@@ -64,13 +64,27 @@ test "a file that no edits could have made is refused, with the reason" {
     Question { has: [square, convex] },
     Question { has: [convex, square] },
   ]
-  damaged = "It has something twice, or its numbering is damaged."
+  doubled = Question { has: [square], lacks: [convex, convex] }
   cases: List<(Notebook, Text)> = [
-    (twice, damaged),
+    (twice, "Theorems 1 and 3 say the same thing."),
     (spaced, "The name “Tile” is taken."),
-    (Notebook { ..shapes(), pinned: reordered }, damaged),
+    (
+      Notebook { ..shapes(), pinned: reordered },
+      "The question “Is there an example of convex + square?” is pinned twice.",
+    ),
+    (
+      Notebook { ..shapes(), pinned: List.filled(2, Question { has: [convex], lacks: [square] }) },
+      "The question “Does convex imply square?” is pinned twice.",
+    ),
     (Notebook { ..shapes(), pinned: [Question {}] }, "A pinned question has no properties."),
-    (Notebook { ..shapes(), pinned: [Question { has: [square, square] }] }, damaged),
+    (
+      Notebook { ..shapes(), pinned: [Question { has: [square, square] }] },
+      "The pinned question “Is there an example of square + square?” has a property twice.",
+    ),
+    (
+      Notebook { ..shapes(), pinned: [doubled] },
+      "The pinned question “Does square imply convex or convex?” has a property twice.",
+    ),
     (Notebook { ..shapes(), last_object: Int.max_value() }, "The catalog's numbering has run out."),
   ]
 
@@ -191,4 +205,12 @@ test "a theorem that's there twice is given by both numbers, in the refusal and 
   choose(tab, "Download a copy")
   expect last_toast(tab)
     == "This copy won't open until it's corrected in a text editor. Theorems 4 and 26 say the same thing."
+}
+
+test "a download's warning gives the properties of a question that's pinned twice" {
+  tab = open_tab("/search")
+  pinned: List<Question> = [Question { has: [square, convex] }, Question { has: [convex, square] }]
+  tab.store(:unsent, "catalog", json.encode(Notebook { ..shapes(), pinned }))
+  choose(tab, "Download a copy")
+  expect last_toast(tab).ends_with("“Is there an example of convex + square?” is pinned twice.")
 }

@@ -2,6 +2,8 @@
 // for a flaw or for clutter. The page once let files with clutter in, and a browser may still hold
 // one, so what's saved there is only checked for flaws.
 import unicode
+import ./effects { ask_the_same, say_the_same }
+import ./logic { TheoremId, Theorems }
 import ./notebook { Notebook, Problem, Question, are_same_theorem }
 import ./well_formed {
   are_different_questions, has_no_loose_ends, has_nothing_twice, has_sound_numbers, is_blank,
@@ -28,27 +30,58 @@ pub fn find_clutter(notebook: Notebook) -> Problem? {
 
   counters = [notebook.last_property, notebook.last_theorem, notebook.last_object]
   if counters.has(Int.max_value()) { return :out_of_numbers }
-  if repeats_a_theorem(notebook) or repeats_a_question(notebook.pinned) { return :damaged }
-  if notebook.pinned.any(it => repeats(it.has) or repeats(it.lacks)) { return :damaged }
+  if find_twin_theorems(notebook.theorems) is some((first, second)) {
+    return :twin_theorems(first, second)
+  }
+
+  // A question is told by its properties' names, so they have to be there.
+  if not knows_its_properties(notebook) { return :gone }
+  if find_repeated_question(notebook.pinned) is some(at) {
+    return :repeated_question(notebook.pinned[at])
+  }
+
+  if notebook.pinned.first_where(it => repeats(it.has) or repeats(it.lacks)) is some(question) {
+    return :repeats_a_property(question)
+  }
+
   if notebook.pinned.any(it => it.has.is_empty() and it.lacks.is_empty()) { return :empty_question }
   objects = notebook.objects.map((_, object) => copy object.name)
   flaw_in_names(objects, name => unicode.nfc(unicode.trim(name)))
 }
 
-fn repeats_a_theorem(notebook: Notebook) -> Bool {
-  notebook.theorems.any((id, theorem) => {
-    notebook.theorems.any((other_id, other) => id != other_id and are_same_theorem(theorem, other))
-  })
-}
-
-fn repeats_a_question(questions: [Question]) -> Bool {
-  claim result == not are_different_questions(questions)
-
-  for at, question in questions {
-    if questions[..at].any(earlier => earlier.is_same_as(question)) { return true }
+fn find_twin_theorems(theorems: Theorems) -> (TheoremId, TheoremId)? {
+  claim match result {
+    none => every id, theorem in theorems {
+      every other_id, other in theorems { id == other_id or not say_the_same(theorem, other) }
+    }
+    some((id, other_id)) => id != other_id
+      and theorems.get(id) is some(theorem)
+      and theorems.get(other_id) is some(other)
+      and say_the_same(theorem, other)
   }
 
-  false
+  for id, theorem in theorems {
+    for other_id, other in theorems {
+      if id != other_id and are_same_theorem(theorem, other) { return (id, other_id) }
+    }
+  }
+
+  none
+}
+
+// Returns the position of a question that an earlier one has asked.
+fn find_repeated_question(questions: [Question]) -> Int? {
+  claim (result is none) == are_different_questions(questions)
+  claim if result is some(at) {
+    0 <= at < questions.size
+      and any before in 0..at { ask_the_same(questions[before], questions[at]) }
+  }
+
+  for at, question in questions {
+    if questions[..at].any(earlier => earlier.is_same_as(question)) { return at }
+  }
+
+  none
 }
 
 fn is_numbered_well(notebook: Notebook) -> Bool {
@@ -88,6 +121,8 @@ fn flaw_in_names(names: [Text], key_of: fn(Str) -> Text) -> Problem? {
   claim (result is none) == every at in 0..names.size {
     not is_blank(names[at]) and every before in 0..at { key_of(names[before]) != key_of(names[at]) }
   }
+
+  claim if result is some(problem) { problem is :blank_name | :name_taken(_) }
 
   var seen = Map<Text, Text>()
   for done, name in names {

@@ -8,14 +8,19 @@ fn problem_with_pins(pinned: List<Question>) -> Problem? {
   problem_in(Notebook { ..shapes(), pinned })
 }
 
+const has_twice = Question { has: [square, square] }
+const lacks_twice = Question { lacks: [square, square] }
+const reordered = Question { has: [convex, square] }
+
 test problem_with_pins {
-  [Question {}]                                 => :empty_question
-  [Question { has: [square, square] }]          => :damaged
-  [Question { lacks: [square, square] }]        => :damaged
-  [Question { has: [square, convex] }, Question { has: [convex, square] }] => :damaged
-  [Question { lacks: [PropertyId(9)] }]         => :gone
+  [Question {}]                                      => :empty_question
+  [has_twice]                                        => :repeats_a_property(has_twice)
+  [reordered, lacks_twice]                           => :repeats_a_property(lacks_twice)
+  [Question { has: [square, convex] }, reordered]    => :repeated_question(reordered)
+  [Question { has: [PropertyId(9), PropertyId(9)] }] => :gone
+  [Question { lacks: [PropertyId(9)] }]              => :gone
   [Question { has: [square] }, Question { lacks: [square] }] => none
-  [Question { has: [square], lacks: [square] }] => none
+  [Question { has: [square], lacks: [square] }]      => none
 }
 
 test "a theorem can't be there twice, even in another order and with another note" {
@@ -26,7 +31,7 @@ test "a theorem can't be there twice, even in another order and with another not
     note: "Again",
   }
 
-  expect problem_in(notebook) == :damaged
+  expect problem_in(notebook) == :twin_theorems(TheoremId(2), TheoremId(3))
 }
 
 test "two objects' names can't differ just in spaces at the ends, or in how an accent is typed" {
