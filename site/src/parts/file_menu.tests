@@ -214,3 +214,38 @@ test "a download's warning gives the properties of a question that's pinned twic
   choose(tab, "Download a copy")
   expect last_toast(tab).ends_with("“Is there an example of convex + square?” is pinned twice.")
 }
+
+test "the catalog's title can't be just an invisible character" {
+  tab = open_tab("/search")
+  choose(tab, "Rename…")
+  tab.type("Name", "\u{200b}")
+  tab.click("Save")
+  expect tab.texts(css("dialog .alert")) == ["Give it a name."]
+}
+
+test "a browser that saved two look-alike names reads both, and warns until one is renamed" {
+  set_time_limit(120s)
+  twins = sample().notebook.edited(:save_object(none, "Weyl  algebra", ""))
+  tab = open_tab("/search")
+  tab.store(:unsent, "catalog", json.encode(twins))
+  tab.visit("/")
+  expect tab.count(css("tbody tr")) == 16
+  expect tab.texts(css(".summary"))[0].starts_with("42 facts entered")
+  choose(tab, "Download a copy")
+  expect last_toast(tab)
+    == "This copy won't open until it's corrected in a text editor. The name “Weyl algebra” is taken."
+
+  other = open_tab("/search", browser: "other")
+  open_file(other, tab.downloads()[0].text())
+  expect other.is_visible("That catalog can't be opened. The name “Weyl algebra” is taken.")
+  other.click("Cancel")
+
+  tab.visit("/objects/16")
+  tab.click("Edit")
+  tab.type("Name", "A₁")
+  tab.click("Save")
+  choose(tab, "Download a copy")
+  expect last_toast(tab) == "Object saved."
+  open_file(other, tab.downloads()[1].text())
+  expect other.count(css("tbody tr")) == 16 and other.is_visible("A₁")
+}

@@ -82,3 +82,26 @@ test "a name can be typed in TeX, and is previewed" {
   tab.click("Save")
   expect tab.texts(css("h1")) == ["𝔽₄[x]/(x²)"]
 }
+
+fn add_object(tab: BrowserTab, name: Str) {
+  tab.click("Objects")
+  tab.click("Add object")
+  tab.type("Name", name)
+  tab.click("Save")
+}
+
+test "an object's name is taken or blank whatever its spacing and invisible characters" {
+  tab = open_tab("/search")
+  taken = "The name “Weyl algebra” is taken."
+  cases = [("Weyl  algebra", taken), ("Weyl\u{a0}algebra", taken), ("\u{200b}", "Give it a name.")]
+  for (name, reason) in cases {
+    add_object(tab, name)
+    expect tab.texts(css("dialog .alert")) == [reason]
+    tab.click("Cancel")
+  }
+
+  for name in ["weyl algebra", "Weylalgebra"] {
+    add_object(tab, name)
+    expect tab.texts(css("h1")) == [name]
+  }
+}

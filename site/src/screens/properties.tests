@@ -34,3 +34,14 @@ test "deleting a property says what goes with it" {
   tab.visit("/objects/9")
   expect tab.is_visible("Euclidean: unknown")
 }
+
+test "a property's name is taken or blank whatever its invisible characters" {
+  tab = open_tab("/properties")
+  tab.click("Add property")
+  tab.type("Name", "commu\u{ad}tative")
+  tab.click("Save")
+  expect tab.texts(css("dialog .alert")) == ["The name “commutative” is taken."]
+  tab.type("Name", "\u{200b}")
+  tab.click("Save")
+  expect tab.texts(css("dialog .alert")) == ["Give it a name."]
+}
