@@ -14,11 +14,6 @@ only been tried in Chromium.
 
 Serve it at the top of a site, from a host that answers any unknown path with index.html.
 
-## Open questions
-
-- Should names that only look alike be refused? "Weyl algebra" with two spaces is accepted beside the
-  one with one, and so is a name that's just an invisible character.
-
 ## Using it
 
 - **Objects** is the whole table. Pick a cell to read its proof, or to enter a yes or a no. An
@@ -36,7 +31,7 @@ To see it at work, enter that ℤ[(1+√−19)/2] isn't Euclidean, or try the th
 
 These are proved, for every catalog, of the code in site/src/rules. The proofs are about calls that
 return, so they don't rule out a panic or an endless loop. They take trimming and comparing text from
-Stet's unicode library.
+Stet's unicode library and from names.stet.
 
 | Rule | What's proved | Where |
 |-|-|-|
@@ -47,6 +42,7 @@ Stet's unicode library.
 | A fact goes with its last support | After any deletion, the answers are exactly those that the rest force. | effects.stet, catalog.stet |
 | A contradiction is refused, with both chains | No catalog contradicts itself. A refused edit changes nothing, and a refusal for a contradiction has a valid, short chain for each side. | catalog.stet |
 | A good edit is accepted | Unless the catalog has changed since the member began, an edit is accepted exactly when it's well formed and leads to no contradiction. Well formed means that what it refers to exists, a name isn't blank or taken, a theorem isn't there already, no list has a property twice, a question isn't empty, and the numbering hasn't run out. Deleting something that's there is never refused. This row leaves out an old catalog with clutter (see below). | well_formed.stet, catalog.stet, unseen.stet |
+| No name is there twice | In a file that opens, no name or title is blank, and no two objects' or properties' names compare as the same. That goes for each name that an edit gives too, even in an old catalog with clutter. Which names are blank or the same is only tested. | catalog.stet, flaws.stet |
 | An edit erases nothing unseen | An edit comes with the notebook as the member saw it. Whatever it replaces or deletes was there just so. Besides the refusals above, it may be stopped only if the notebook has changed since. | unseen.stet |
 | A file gets the same checks | A notebook that's read from a file opens, unchanged, exactly when it passes the checks that an edit's result has to pass. The theorems or the question that are found as clutter really are repeated, or have a property twice. | catalog.stet, flaws.stet |
 | It's right about what follows from what | "A yes would also give" lists just the other unknowns that would be forced. "What rests on it" lists just the facts that the other theorems wouldn't force. The counts after an edit are exact: deduced answers that are new or withdrawn, among the objects and properties that remain, and pinned questions that are no longer open. So are the table's totals. | changes.stet, status.stet |
@@ -63,6 +59,7 @@ The rest is only tested:
 - Which reason is given for an edit or a file that isn't well formed, and its wording.
 - Which questions a theorem's page asks.
 - That no field of a file is skipped.
+- That names compare as described below, on generated spellings.
 - Saving, reading and writing JSON, Undo, and two tabs at once. That includes not stopping an edit
   for another tab's unrelated change. Outlasting a killed browser was only tried by hand.
 - That typing isn't thrown away without a question.
@@ -85,6 +82,10 @@ premise, and doesn't conclude one, is checked at run time as a file is read.
 - Deleting a property deletes its facts, and each theorem and pinned question that mentions it.
 - Case counts in an object's name, as in SO(3) and so(3), but not in a property's. In both, a little
   TeX such as `M_2(\Z)` is turned into symbols.
+- In comparing names, invisible characters and white space at the ends are ignored, and each other
+  run of white space counts as one space. A name or a title with nothing else in it is blank.
+  Invisible means Unicode's default ignorable characters, and control characters that aren't white
+  space. Different letters that look alike, such as Latin A and Greek Α, stay different.
 - The catalog is kept in one browser, and shared by file. Opening a file replaces the catalog, and
   doesn't merge the two. Undo goes back 100 steps, until a reload or another tab's edit.
   Undoing an addition frees its number, so a link to it may come to lead to something else.
@@ -99,11 +100,12 @@ premise, and doesn't conclude one, is checked at run time as a file is read.
 - A catalog that an earlier version of the page saved is read until the first edit. That version
   doesn't see later edits, so download a copy before going back to it.
 - The page once opened hand-written files with *clutter*: a theorem or a question twice, a question
-  with no properties or with one twice, names that differ just in spaces at the ends, or numbering
-  that has run out. A browser that saved such a catalog still reads it and can edit it, but a
-  download of it won't open until the clutter is removed, which may take a text editor. The page
-  says so at the download. Nothing is cleaned up. That warning and the refusal give the first
-  clutter that's found: a repeated theorem by its two numbers, and a question by its properties.
+  with no properties or with one twice, or numbering that has run out. It also took names that are
+  now blank or the same, and those are clutter too. A browser that saved such a catalog still reads
+  it and can edit it, but a download of it won't open until the clutter is removed, which may take a
+  text editor. The page says so at the download. Nothing is cleaned up. That warning and the refusal
+  give the first clutter that's found: a repeated theorem by its two numbers, a question by its
+  properties, and a nameless object or property by its number.
 - Every edit deduces everything again. With 150 objects, 80 properties and 250 theorems, an edit
   took about 0.17 s, and loading the Questions screen about 1 s. With 500, 200 and 800, those
   were 2 s and 7 s.
@@ -112,7 +114,7 @@ premise, and doesn't conclude one, is checked at run time as a file is read.
 
 In site/src, rules/ has no vars or views. Read logic, chains, trail, deduction and catalog in that
 order. effects and well_formed say what edits have to do, and share no code with notebook and flaws,
-which are proved against them. unseen.stet checks an edit against what the member saw.
+which are proved against them, apart from how names.stet compares names. unseen.stet checks an edit against what the member saw.
 store.stet keeps the catalog, screens/ has the addresses, and parts/ has the shared views.
 
 It uses Stet's look, data_table, zoomable, undo, uploads, icons, dialog, toasts, menus, tooltips,

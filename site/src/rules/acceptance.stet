@@ -4,8 +4,8 @@ import ./effects { is_effect, is_stale }
 import ./logic { PropertyId, World, fits, is_possible }
 import ./notebook { Edit, Notebook, Object, ObjectId }
 import ./well_formed {
-  has_no_loose_ends, has_nothing_twice, has_sound_numbers, is_tidy, is_well_formed,
-  is_well_formed_edit,
+  has_no_loose_ends, has_nothing_twice, has_sound_numbers, is_clear_object_name,
+  is_clear_property_name, is_tidy, is_well_formed, is_well_formed_edit,
 }
 
 pub proof fn only_bad_edits_spoil(after: Notebook, before: Notebook, change: Edit) {
@@ -16,7 +16,8 @@ pub proof fn only_bad_edits_spoil(after: Notebook, before: Notebook, change: Edi
   }
 
   if change is :delete_property(id) { deleting_a_property_spoils_nothing(after, before, id) }
-  if change is :save_object(_, _, _) and is_well_formed_edit(before, change) {
+  if change is :save_object(_, _, _) | :save_property(_, _, _)
+      and is_well_formed_edit(before, change) {
     a_free_name_spoils_nothing(after, before, change)
   }
 }
@@ -34,12 +35,23 @@ proof fn deleting_a_property_spoils_nothing(after: Notebook, before: Notebook, i
 
 proof fn a_free_name_spoils_nothing(after: Notebook, before: Notebook, change: Edit) {
   require is_well_formed(before) and is_tidy(before) and is_effect(after, before, change)
-  require change is :save_object(_, _, _) and is_well_formed_edit(before, change)
+  require change is :save_object(_, _, _) | :save_property(_, _, _)
+    and is_well_formed_edit(before, change)
   claim is_well_formed(after) and is_tidy(after)
 
   prove has_sound_numbers(after)
   prove has_nothing_twice(after)
   prove has_no_loose_ends(after)
+  prove every id, object in after.objects { is_clear_object_name(after, id, object.name) } by {
+    cases change
+  }
+
+  prove every id, property in after.properties {
+    is_clear_property_name(after, id, property.name)
+  } by {
+    cases change
+  }
+
   prove is_tidy(after)
 }
 

@@ -5,11 +5,11 @@ import ./acceptance { only_bad_edits_spoil, only_new_reasons_contradict }
 import ./chains { Clash, Step, is_clash }
 import ./deduction { Answers, Proof, deduce, find_clash, find_proof, is_answer, is_proof }
 import ./effects { is_effect }
-import ./flaws { find_clutter, find_flaw }
+import ./flaws { find_clutter, find_flaw, find_unclear_name }
 import ./logic { Fact, PropertyId, is_possible }
 import ./notebook { Edit, Notebook, Object, ObjectId, Problem }
 import ./theory { Theory }
-import ./well_formed { is_tidy, is_well_formed, is_well_formed_edit }
+import ./well_formed { has_clear_new_names, is_tidy, is_well_formed, is_well_formed_edit }
 
 // The chains cite `notebook`, which is the one that was refused, and so has the edit in it.
 pub data Contradiction { notebook: Notebook, object: ObjectId, clash: Clash }
@@ -114,11 +114,13 @@ pub fn Catalog.apply(edit self, change: Edit) fails Refusal {
       and change is :enter(_, _) | :save_theorem(_, _)
   }
 
-  // This covers a catalog that was saved with clutter too.
+  // These two cover a catalog that was saved with clutter too.
+  claim has_clear_new_names(@notebook, old @notebook)
   claim if (old @notebook).edited(change) returns wanted {
     succeeds
         == (is_well_formed(wanted)
           and (is_tidy(wanted) or not is_tidy(old @notebook))
+          and has_clear_new_names(wanted, old @notebook)
           and is_consistent(wanted))
       and (if succeeds { identical(@notebook, wanted) })
       and (if fails :contradiction(found) { identical(found.notebook, wanted) })
@@ -129,6 +131,8 @@ pub fn Catalog.apply(edit self, change: Edit) fails Refusal {
   proof if change is not :enter(_, _) | :save_theorem(_, _) {
     only_new_reasons_contradict(draft, @notebook, change)
   }
+
+  if find_unclear_name(draft, @notebook) is some(problem) { fail Refusal.problem(problem) }
 
   // Clutter that was saved before files were checked for it mustn't stop the seminar's work.
   self = if find_clutter(@notebook) is none { Catalog.open(draft) } else { Catalog.of(draft) }

@@ -211,6 +211,9 @@ pub fn Changes.report(self, done: Str) -> Text {
 pub fn problem_text(problem: Problem, notebook: Notebook) -> Text {
   match problem {
     :blank_name => "Give it a name."
+    :blank_title => "The catalog's title is blank."
+    :blank_object(id) => "Object {Int(id)} has no name."
+    :blank_property(id) => "Property {Int(id)} has no name."
     :name_taken(name) => "The name “{name}” is taken."
     :repeated_theorem(id) => "That's already theorem {Int(id)}."
     :twin_theorems(first, second) => "Theorems {Int(first)} and {Int(second)} say the same thing."

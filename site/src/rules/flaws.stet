@@ -3,10 +3,12 @@
 // one, so what's saved there is only checked for flaws.
 import unicode
 import ./effects { ask_the_same, say_the_same }
-import ./logic { TheoremId, Theorems }
-import ./notebook { Notebook, Problem, Question, are_same_theorem }
+import ./logic { PropertyId, TheoremId, Theorems }
+import ./names { looks_blank, object_key, property_key }
+import ./notebook { Notebook, ObjectId, Problem, Question, are_same_theorem }
 import ./well_formed {
-  are_different_questions, has_no_loose_ends, has_nothing_twice, has_sound_numbers, is_blank,
+  are_different_questions, has_clear_names, has_clear_new_names, has_no_loose_ends,
+  has_nothing_twice, has_sound_numbers, is_blank, is_clear_object_name, is_clear_property_name,
   is_tidy, is_well_formed, points_at_clutter,
 }
 
@@ -45,9 +47,75 @@ pub fn find_clutter(notebook: Notebook) -> Problem? {
   }
 
   if notebook.pinned.any(it => it.has.is_empty() and it.lacks.is_empty()) { return :empty_question }
-  objects = notebook.objects.map((_, object) => copy object.name)
-  flaw_in_names(objects, name => unicode.nfc(unicode.trim(name)))
+  find_name_clutter(notebook)
 }
+
+fn find_name_clutter(notebook: Notebook) -> Problem? {
+  claim if is_well_formed(notebook) { (result is none) == has_clear_names(notebook) }
+  claim if result is some(problem) { points_at_clutter(problem, notebook) }
+
+  if looks_blank(notebook.title) { return :blank_title }
+  if notebook.objects.keys().first_where(id => looks_blank(notebook.objects[id].name)) is some(id) {
+    return :blank_object(id)
+  }
+
+  if notebook.properties.keys().first_where(id => looks_blank(notebook.properties[id].name))
+      is some(id) {
+    return :blank_property(id)
+  }
+
+  objects = notebook.objects.map((_, object) => copy object.name)
+  if flaw_in_names(objects, name => object_key(name)) is some(problem) { return problem }
+  properties = notebook.properties.map((_, property) => copy property.name)
+  flaw_in_names(properties, name => property_key(name))
+}
+
+// Looks only at the names that an edit has given, so that it serves for a notebook with clutter.
+pub fn find_unclear_name(after: Notebook, before: Notebook) -> Problem? {
+  claim (result is none) == has_clear_new_names(after, before)
+
+  if after.title != before.title and looks_blank(after.title) { return :blank_name }
+  for id, object in after.objects {
+    if before.objects.get(id) is some(was) and is_kept(object.name, was.name) { continue }
+    if flaw_in_object_name(after, id, object.name) is some(problem) { return problem }
+  }
+
+  for id, property in after.properties {
+    if before.properties.get(id) is some(was) and is_kept(property.name, was.name) { continue }
+    if flaw_in_property_name(after, id, property.name) is some(problem) { return problem }
+  }
+
+  none
+}
+
+fn flaw_in_object_name(notebook: Notebook, id: ObjectId, name: Str) -> Problem? {
+  claim (result is none) == is_clear_object_name(notebook, id, name)
+
+  if looks_blank(name) { return :blank_name }
+  for other_id, other in notebook.objects {
+    if id != other_id and object_key(name) == object_key(other.name) {
+      return :name_taken(other.name)
+    }
+  }
+
+  none
+}
+
+fn flaw_in_property_name(notebook: Notebook, id: PropertyId, name: Str) -> Problem? {
+  claim (result is none) == is_clear_property_name(notebook, id, name)
+
+  if looks_blank(name) { return :blank_name }
+  for other_id, other in notebook.properties {
+    if id != other_id and property_key(name) == property_key(other.name) {
+      return :name_taken(other.name)
+    }
+  }
+
+  none
+}
+
+// Saving a new description trims the name too.
+fn is_kept(name: Str, was: Str) -> Bool { name == was or name == unicode.trim(was) }
 
 fn find_twin_theorems(theorems: Theorems) -> (TheoremId, TheoremId)? {
   claim match result {

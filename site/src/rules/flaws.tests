@@ -64,3 +64,10 @@ test "an edit that would use up the last number is refused, and doesn't panic" {
   )
   expect problem_in(notebook) is none and problem_in(notebook.edited(change)) == :out_of_numbers
 }
+
+test "a blank name in a file is given by its number" {
+  expect problem_in(shapes().edited(:retitle("\u{200b}"))) == :blank_title
+  expect problem_in(shapes().edited(:save_object(door, "\u{200b}", ""))) == :blank_object(door)
+  expect problem_in(shapes().edited(:save_property(convex, "\u{ad}", "")))
+    == :blank_property(convex)
+}

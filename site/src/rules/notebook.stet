@@ -56,6 +56,9 @@ pub type Edit =
 // An edit can be `gone` if another tab has deleted what it's about.
 pub type Problem =
   | blank_name
+  | blank_title
+  | blank_object(ObjectId)
+  | blank_property(PropertyId)
   | name_taken(Text)
   | repeated_theorem(TheoremId)
   | twin_theorems(first: TheoremId, second: TheoremId)

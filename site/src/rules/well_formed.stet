@@ -3,6 +3,7 @@
 import unicode
 import ./effects { ask_the_same, say_the_same }
 import ./logic { PropertyId, Theorem, TheoremId }
+import ./names { looks_blank, object_key, property_key }
 import ./notebook { Edit, Notebook, ObjectId, Problem, Question }
 
 pub spec fn is_well_formed(notebook: Notebook) -> Bool {
@@ -17,6 +18,8 @@ pub spec fn is_well_formed(notebook: Notebook) -> Bool {
 // Nothing is there twice under another spelling, each question asks something, and there's a next
 // number of each kind.
 pub spec fn is_tidy(notebook: Notebook) -> Bool {
+  opaque
+
   notebook.last_property < Int.max_value()
     and notebook.last_theorem < Int.max_value()
     and notebook.last_object < Int.max_value()
@@ -27,11 +30,43 @@ pub spec fn is_tidy(notebook: Notebook) -> Bool {
     })
     and are_different_questions(notebook.pinned)
     and (every question in notebook.pinned { is_well_put(question) })
-    and (every id, object in notebook.objects {
-      every other_id, other in notebook.objects {
-        id == other_id or not name_one_object(object.name, other.name)
-      }
+    and has_clear_names(notebook)
+}
+
+// Each name has something to see, and reads differently from the others of its kind.
+pub spec fn has_clear_names(notebook: Notebook) -> Bool {
+  not looks_blank(notebook.title)
+    and (every id, object in notebook.objects { is_clear_object_name(notebook, id, object.name) })
+    and (every id, property in notebook.properties {
+      is_clear_property_name(notebook, id, property.name)
     })
+}
+
+// The same, for each name that wasn't there before. One that has only been trimmed isn't new.
+pub spec fn has_clear_new_names(after: Notebook, before: Notebook) -> Bool {
+  (after.title == before.title or not looks_blank(after.title))
+    and (every id, now in after.objects {
+      (before.objects.get(id) is some(was)
+          and (now.name == was.name or now.name == unicode.trim(was.name)))
+        or is_clear_object_name(after, id, now.name)
+    })
+    and (every id, now in after.properties {
+      (before.properties.get(id) is some(was)
+          and (now.name == was.name or now.name == unicode.trim(was.name)))
+        or is_clear_property_name(after, id, now.name)
+    })
+}
+
+pub spec fn is_clear_object_name(notebook: Notebook, id: ObjectId, name: Str) -> Bool {
+  not looks_blank(name) and every other_id, other in notebook.objects {
+    id == other_id or object_key(name) != object_key(other.name)
+  }
+}
+
+pub spec fn is_clear_property_name(notebook: Notebook, id: PropertyId, name: Str) -> Bool {
+  not looks_blank(name) and every other_id, other in notebook.properties {
+    id == other_id or property_key(name) != property_key(other.name)
+  }
 }
 
 // The reason says where the clutter is, and it's really there. A question's properties are all in
@@ -56,6 +91,9 @@ pub spec fn points_at_clutter(problem: Problem, notebook: Notebook) -> Bool {
     :out_of_numbers =>
       [notebook.last_property, notebook.last_theorem, notebook.last_object].has(Int.max_value())
     :gone => not has_no_loose_ends(notebook)
+    :blank_title => looks_blank(notebook.title)
+    :blank_object(id) => notebook.objects.get(id) is some(it) and looks_blank(it.name)
+    :blank_property(id) => notebook.properties.get(id) is some(it) and looks_blank(it.name)
     :blank_name | :name_taken(_) => true
     :repeated_theorem(_) | :damaged => false
   }
@@ -63,8 +101,10 @@ pub spec fn points_at_clutter(problem: Problem, notebook: Notebook) -> Bool {
 
 // What a member has to get right in an edit, apart from not contradicting the catalog.
 pub spec fn is_well_formed_edit(notebook: Notebook, change: Edit) -> Bool {
+  opaque
+
   match change {
-    :retitle(title) => not is_blank(unicode.trim(title))
+    :retitle(title) => not is_no_name(unicode.trim(title))
     :save_object(id, name, _) => may_save_object(notebook, id, unicode.trim(name))
     :save_property(id, name, _) => may_save_property(notebook, id, unicode.trim(name))
     :save_theorem(id, theorem) => may_save_theorem(notebook, id, theorem)
@@ -77,7 +117,7 @@ pub spec fn is_well_formed_edit(notebook: Notebook, change: Edit) -> Bool {
 
 spec fn may_save_object(notebook: Notebook, id: ObjectId?, name: Str) -> Bool {
   (if id is some(known) { notebook.objects.has(known) } else { has_room(notebook.last_object) })
-    and not is_blank(name)
+    and not is_no_name(name)
     and every other_id, other in notebook.objects {
       id == other_id or not name_one_object(other.name, name)
     }
@@ -89,7 +129,7 @@ spec fn may_save_property(notebook: Notebook, id: PropertyId?, name: Str) -> Boo
   } else {
     has_room(notebook.last_property)
   })
-    and not is_blank(name)
+    and not is_no_name(name)
     and every other_id, other in notebook.properties {
       id == other_id or not name_one_property(other.name, name)
     }
@@ -177,14 +217,19 @@ spec fn has_sound_object_names(notebook: Notebook) -> Bool {
 spec fn has_sound_property_names(notebook: Notebook) -> Bool {
   every id, property in notebook.properties {
     not is_blank(property.name) and every other_id, other in notebook.properties {
-      id == other_id or not name_one_property(property.name, other.name)
+      id == other_id or unicode.name_key(property.name) != unicode.name_key(other.name)
     }
   }
 }
 
-// The first case is part of the second, but that's a fact about Unicode that the prover lacks.
+// In these three, the first case is part of the second, but that's a fact about Unicode that the
+// prover lacks.
+spec fn is_no_name(name: Str) -> Bool { is_blank(name) or looks_blank(name) }
+
 spec fn name_one_object(a: Str, b: Str) -> Bool {
-  unicode.nfc(a) == unicode.nfc(b) or unicode.nfc(unicode.trim(a)) == unicode.nfc(unicode.trim(b))
+  unicode.nfc(a) == unicode.nfc(b) or object_key(a) == object_key(b)
 }
 
-spec fn name_one_property(a: Str, b: Str) -> Bool { unicode.name_key(a) == unicode.name_key(b) }
+spec fn name_one_property(a: Str, b: Str) -> Bool {
+  unicode.name_key(a) == unicode.name_key(b) or property_key(a) == property_key(b)
+}
