@@ -1,4 +1,4 @@
-import test_tabs { css, open_tab }
+import test_tabs { BrowserTab, css, open_tab }
 import ../helpers { last_toast }
 
 with test_tabs
@@ -150,4 +150,44 @@ test "saving one cell's note leaves the others waiting" {
     tab.click(cell)
     expect tab.value("Note") == "For {cell}"
   }
+}
+
+fn add(tab: BrowserTab, button: Str, name: Str) {
+  tab.click("Objects")
+  tab.click(button)
+  tab.type("Name", name)
+  tab.click("Save")
+}
+
+test "a note doesn't land on the object that takes an undone object's number" {
+  tab = open_tab("/search")
+  add(tab, "Add object", "ℝ")
+  tab.click("field: unknown")
+  tab.type("Note", "Every nonzero real has an inverse.")
+  tab.click("Undo")
+  add(tab, "Add object", "ℤ/8ℤ")
+  expect tab.value("Note") == ""
+  tab.click("Enter no")
+  expect tab.texts(css(".chain li")) == ["not field Entered."]
+}
+
+test "a note doesn't land in the catalog that another tab starts" {
+  (tab, other) = (open_tab("/objects/1?property=1"), open_tab("/search"))
+  tab.type("Note", "2 has no inverse.")
+  for label in ["Catalog", "Start an empty catalog…", "Replace it"] { other.click(label) }
+  add(other, "Add property", "abelian")
+  add(other, "Add object", "S₃")
+  expect tab.is_visible("S₃: abelian?") and tab.value("Note") == ""
+}
+
+test "a note outlasts a rename, and the browser doesn't ask about it once its object is deleted" {
+  tab = open_tab("/objects/5?property=15")
+  tab.type("Note", "Mine")
+  tab.click("Edit")
+  tab.type("Name", "Z6")
+  tab.click("Save")
+  expect tab.is_visible("Z6: local?") and tab.value("Note") == "Mine"
+  for label in ["Delete", "Delete it"] { tab.click(label) }
+  tab.reload()
+  expect tab.browser_messages().is_empty()
 }

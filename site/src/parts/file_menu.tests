@@ -249,3 +249,12 @@ test "a browser that saved two look-alike names reads both, and warns until one 
   open_file(other, tab.downloads()[1].text())
   expect other.count(css("tbody tr")) == 16 and other.is_visible("A₁")
 }
+
+test "a note doesn't outlast undoing the opening of its file, even where the names are the same" {
+  tab = open_tab("/search")
+  open_file(tab, json.encode(each(shapes(), copy sample().notebook)))
+  tab.type("Note", "Mine")
+  tab.click("Undo")
+  tab.reload()
+  expect tab.browser_messages().is_empty()
+}
