@@ -44,6 +44,7 @@ Stet's unicode library and from names.stet.
 | A good edit is accepted | Unless the catalog has changed since the member began, an edit is accepted exactly when it's well formed and leads to no contradiction. Well formed means that what it refers to exists, a name isn't blank or taken, a theorem isn't there already, no list has a property twice, a question isn't empty, and the numbering hasn't run out. Deleting something that's there is never refused. This row leaves out an old catalog with clutter (see below). | well_formed.stet, catalog.stet, unseen.stet |
 | No name is there twice | In a file that opens, no name or title is blank, and no two objects' or properties' names compare as the same. That goes for each name that an edit gives too, even in an old catalog with clutter. Which names are blank or the same is only tested. | catalog.stet, flaws.stet |
 | An edit erases nothing unseen | An edit comes with the notebook as the member saw it. Whatever it replaces or deletes was there just so. Besides the refusals above, it may be stopped only if the notebook has changed since. | unseen.stet |
+| An unsaved note stays in its cell | No note waits for an object or a property that's gone, and no change moves or rewrites one. An edit in this tab keeps all the others. None is kept when the catalog is replaced, or when another tab changes a name of its cell. That the page reports each change, and of the right kind, is only tested. | drafts.stet |
 | A file gets the same checks | A notebook that's read from a file opens, unchanged, exactly when it passes the checks that an edit's result has to pass. The theorems or the question that are found as clutter really are repeated, or have a property twice. | catalog.stet, flaws.stet |
 | It's right about what follows from what | "A yes would also give" lists just the other unknowns that would be forced. "What rests on it" lists just the facts that the other theorems wouldn't force. The counts after an edit are exact: deduced answers that are new or withdrawn, among the objects and properties that remain, and pinned questions that are no longer open. So are the table's totals. | changes.stet, status.stet |
 | Searches are exact | The examples are just the objects that are known to fit, and those worth checking are just the others that could. A question is open just when it has no example and the theorems allow one. | search.stet |
@@ -62,7 +63,7 @@ The rest is only tested:
 - That names compare as described below, on generated spellings.
 - Saving, reading and writing JSON, Undo, and two tabs at once. That includes not stopping an edit
   for another tab's unrelated change. Outlasting a killed browser was only tried by hand.
-- That typing isn't thrown away without a question.
+- That typing isn't thrown away without a question, and which of another tab's changes a note outlasts.
 - That an entered fact's proof is one line, and that a proof is by contradiction only when chaining
   can't reach its fact.
 - That no chain reaches a fact in fewer rounds of theorems than its direct proof does. Another might
@@ -93,9 +94,15 @@ premise, and doesn't conclude one, is checked at run time as a file is read.
   field. That would go for a later version's files too. A field that's empty may be left out.
 - If another tab changes what an open form or question is about, the first Save or yes is stopped.
   A second goes ahead. If that tab deletes it, the form closes, and what was typed there is lost.
-- Escape, Back and a reload ask before they discard a dialog's typing, and Cancel doesn't. An unsaved
-  note waits in its cell until the catalog is replaced or the page is left. The browser asks
-  before it's left.
+- Escape, Back and a reload ask before they discard any change in a dialog, and Cancel doesn't.
+- An unsaved note belongs to the object and the property that it was typed for, and the browser asks
+  before the page is left. The note goes when either of them does: by a deletion, by Undo or Redo, or
+  when the catalog is replaced, even by one with the same names. Undo doesn't bring it back. It
+  outlasts everything else, including a rename in this tab, and Delete entry in its own cell.
+- Another tab doesn't say what it did, so a note is dropped where it's unclear that its cell is the
+  same. That's when the object or the property has a new name, even by a plain rename. It's also when
+  the title or either description has changed together with anything else. If another tab opens a
+  catalog in which those names, numbers, descriptions and title all match, the note stays.
 - If the browser can't store a change, the page says so, keeps it in the tab, and asks before closing.
 - A catalog that an earlier version of the page saved is read until the first edit. That version
   doesn't see later edits, so download a copy before going back to it.
@@ -115,7 +122,7 @@ premise, and doesn't conclude one, is checked at run time as a file is read.
 In site/src, rules/ has no vars or views. Read logic, chains, trail, deduction and catalog in that
 order. effects and well_formed say what edits have to do, and share no code with notebook and flaws,
 which are proved against them, apart from how names.stet compares names. unseen.stet checks an edit against what the member saw.
-store.stet keeps the catalog, screens/ has the addresses, and parts/ has the shared views.
+store.stet keeps the catalog and the unsaved notes, screens/ has the addresses, and parts/ has the shared views.
 
 It uses Stet's look, data_table, zoomable, undo, uploads, icons, dialog, toasts, menus, tooltips,
 shortcuts and MultiSelect. It leaves data_table's grid, since a cell is changed beside its proof and

@@ -1,8 +1,10 @@
 // Two tabs make generated changes while a note waits in every cell of the first. Each object and
 // property has a tag of its own at the start of its name, so the model knows it without its number.
 import json
+import random
 import test_tabs { BrowserTab, css, open_tab }
-import ./rules/notebook { Notebook }
+import ./rules/logic { PropertyId }
+import ./rules/notebook { Notebook, ObjectId }
 
 with test_tabs
 
@@ -22,7 +24,6 @@ type Action =
   | redo
 
 data Move { action: Action, is_elsewhere: Bool = false }
-type Moves = List<Move> where it.size <= 6
 
 // Every such notebook has the same numbers and title.
 fn tagged(turn: Int) -> Notebook {
@@ -128,14 +129,98 @@ fn expect_notes_stay_put(moves: [Move]) {
   expect tab.browser_messages().is_empty()
 }
 
-test "a note stays with its object and property for just as long as they last" (moves: Moves) {
+fn changes() -> List<Action> {
+  Kind.all.flat_map(it => [Action.add(it), :rename(it), :describe(it), :delete(it)])
+    + [Action.retitle, :open_file]
+}
+
+test "a note stays with its object and property for just as long as they last" {
   set_time_limit(120s)
-  expect_notes_stay_put(moves)
+  var rng = random.new(each(0..12))
+  actions = changes() + [Action.undo, :undo, :undo, :redo]
+  expect_notes_stay_put(List.filled_by(6, _ => Move {
+    action: actions[rng.below(actions.size)],
+    is_elsewhere: rng.below(3) == 0,
+  }))
 }
 
 test "that holds through each change, its Undo and its Redo, in this tab and in another" {
   set_time_limit(120s)
-  edits = Kind.all.flat_map(it => [Action.add(it), :rename(it), :describe(it), :delete(it)])
-  (change, is_elsewhere) = (each(edits + [Action.retitle, :open_file]), each(false, true))
+  (change, is_elsewhere) = (each(changes()), each(false, true))
   expect_notes_stay_put([change, :undo, :redo].map(action => Move { action, is_elsewhere }))
+}
+
+// A note waits for the first cell of a catalog that was saved before the page opened.
+fn tab_with_note(is_from_earlier_version: Bool = false) -> BrowserTab {
+  tab = open_tab("/theorems")
+  tab.store(
+    if is_from_earlier_version { :local } else { :unsent },
+    "catalog",
+    json.encode(tagged(0)),
+  )
+  tab.visit("/objects/1")
+  tab.type("Note", "Mine")
+  tab
+}
+
+// What another tab may save, and whether the first cell is plainly the same one there.
+fn their_saves() -> List<(Notebook, Bool)> {
+  grown = tagged(0).edited(:save_object(none, "c", ""))
+  [
+    (copy grown, true),
+    (tagged(0).edited(:retitle("Theirs")), true),
+    (tagged(1), false),
+    (grown.edited(:retitle("Theirs")), false),
+    (grown.edited(:save_object(ObjectId(1), "a0", "Another")), false),
+    (grown.edited(:save_property(PropertyId(1), "p0", "Another")), false),
+  ]
+}
+
+test "a note goes if another tab may have opened a different catalog with the same names" {
+  ((theirs, is_same), is_from_earlier_version) = (each(their_saves()), each(false, true))
+  tab = tab_with_note(is_from_earlier_version)
+  tab.store(if is_from_earlier_version { :local } else { :unsent }, "catalog", json.encode(theirs))
+  expect tab.value("Note") == if is_same { "Mine" } else { "" }
+}
+
+test "a note is saved only in its own cell, even if this tab hasn't heard of another's save" {
+  (theirs, is_same) = each(their_saves())
+  tab = tab_with_note()
+  tab.store(:unsent, "catalog", json.encode(theirs), is_heard: false)
+  tab.click("Enter no")
+  expect json.encode(saved(tab)).contains("Mine") == is_same
+  expect tab.value("Note") == if is_same { "Mine" } else { "" }
+}
+
+test "a change here doesn't hide a save that this tab hasn't heard of, or get taken for it" {
+  (theirs, is_same) = each(their_saves()[..4])
+  tab = tab_with_note()
+  tab.store(:unsent, "catalog", json.encode(theirs), is_heard: false)
+  if is_same {
+    fill_in(tab, "Edit", "Name", "Renamed")
+  } else {
+    act(tab, :add(:property), 9)
+    tab.back()
+  }
+
+  expect tab.value("Note") == if is_same { "Mine" } else { "" }
+}
+
+// An open tab keeps its catalog if what's saved is damaged, and shows the sample if it's erased.
+test "a note outlasts damage to what's saved, but not its erasing" {
+  (text, is_heard) = (each(some("cut sho"), none), each(true, false))
+  tab = tab_with_note()
+  tab.store(:unsent, "catalog", text, is_heard: is_heard)
+  act(tab, :add(:property), 9)
+  tab.back()
+  expect (tab.texts(css("h1"))[0], tab.value("Note"))
+    == if text is none { ("ℤ", "") } else { ("a0", "Mine") }
+}
+
+test "a note outlasts changes that the browser has no room for" {
+  tab = tab_with_note()
+  tab.set_storage_full(true)
+  for name in ["Once", "Twice"] { fill_in(tab, "Edit", "Name", name) }
+  tab.click("Undo")
+  expect tab.is_visible("Once: p0?") and tab.value("Note") == "Mine"
 }

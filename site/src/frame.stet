@@ -5,7 +5,6 @@ import widgets/dialog
 import widgets/shortcuts
 import widgets/toasts
 import widgets/tooltips
-import ./parts/entry_form
 import ./parts/file_menu { FileMenu, UnreadableNotice }
 import ./parts/refusal { RefusalDialog }
 import ./store
@@ -19,8 +18,10 @@ live commands = [
 
 pub view Frame(children: view()) {
   var listener = shortcuts.Listener()
-  live leaving =
-    router.hold_before_leaving(store.is_unsaved or entry_form.has_drafts, "Leave without saving?")
+  live leaving = router.hold_before_leaving(
+    store.is_unsaved or store.drafts.has_unsaved(),
+    "Leave without saving?",
+  )
 
   // A move to another screen loses nothing, so only a reload or closing the tab asks.
   task let_moves_through {

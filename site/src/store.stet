@@ -4,6 +4,7 @@ import extra/undo { History }
 import widgets/toasts
 import ./rules/catalog { Catalog, Contradiction, Refusal }
 import ./rules/changes { changes_between, problem_text }
+import ./rules/drafts { Cause, Cell, Drafts }
 import ./rules/notebook { Edit, Notebook }
 import ./rules/sample { sample }
 import ./rules/unseen { Outdated, apply_as_seen }
@@ -12,14 +13,17 @@ const storage_key = "catalog"
 
 // The page once saved in `:local`. What's there stands in until the first save, and is left as it
 // is.
-live earlier = storage.slot(storage_key, sample())
+live earlier = storage.slot(storage_key, sample(), on.outside_change: follow(:other_tab))
 
-// `:unsent` is the area that outlasts a crash. If another tab has made a change, an Undo here would
-// erase it.
+// `:unsent` is the area that outlasts a crash.
 live saved =
-  storage.slot(storage_key, @earlier.value, area: :unsent, on.outside_change: @history.clear())
+  storage.slot(storage_key, @earlier.value, area: :unsent, on.outside_change: hear_other_tab())
 
-var history = History<Catalog>.new(max_steps: 100)
+// `edition` goes up when the catalog is replaced, so that Undo and Redo can tell such a step.
+data Version { catalog: Catalog, edition: Int }
+
+var history = History<Version>.new(max_steps: 100)
+var edition = 0
 
 pub live catalog = @saved.value
 pub live notebook = @catalog.notebook
@@ -28,6 +32,18 @@ pub live can_redo = @history.can_redo()
 pub live is_untouched = @saved.found is none and @earlier.found is none
 pub live is_unsaved = @saved.has_failed
 pub live is_unreadable = @saved.is_unreadable or (@saved.found is none and @earlier.is_unreadable)
+
+pub var drafts = Drafts(@notebook)
+
+pub fn set_draft(cell: Cell, typed: Text?) { @drafts.set(cell, typed) }
+
+fn follow(cause: Cause) { @drafts.follow(@notebook, cause) }
+
+// An Undo here would erase the other tab's change.
+fn hear_other_tab() {
+  @history.clear()
+  follow(:other_tab)
+}
 
 pub fn saved_text() -> Text {
   Storage.get(:unsent, storage_key) else Storage.get(:local, storage_key) else ""
@@ -63,7 +79,11 @@ fn attempt(change: Edit, done: Str, seen: Notebook) -> Text? {
     }
   }
 
-  if @notebook != before.notebook { @history.record(before) }
+  if @notebook != before.notebook {
+    @history.record(Version { catalog: before, edition: @edition })
+  }
+
+  follow(:own_edit)
   report(before, done)
   none
 }
@@ -83,8 +103,8 @@ pub fn replace(notebook: Notebook) -> Text? {
   }
 
   catch_up()
-  @history.record(@catalog)
-  put(next, "Opened “{notebook.title}”.")
+  @history.record(present())
+  put(Version { catalog: next, edition: @edition + 1 }, "Opened “{notebook.title}”.")
   none
 }
 
@@ -92,21 +112,25 @@ pub fn dismiss_refusal() { @refused = none }
 
 pub fn undo() {
   catch_up()
-  var restored = copy @catalog
+  var restored = present()
   if @history.undo(edit restored) { put(restored, "Undone.") }
 }
 
 pub fn redo() {
   catch_up()
-  var restored = copy @catalog
+  var restored = present()
   if @history.redo(edit restored) { put(restored, "Redone.") }
 }
 
 // `put` overwrites whatever is saved, and this tab may not have heard of another's last save yet.
 fn catch_up() { @saved.read_again() }
 
-fn put(next: Catalog, done: Str) {
-  @saved.set(next)
+fn present() -> Version { Version { catalog: @catalog, edition: @edition } }
+
+fn put(next: Version, done: Str) {
+  @saved.set(next.catalog)
+  follow(if next.edition == @edition { :own_edit } else { :replacement })
+  @edition = next.edition
   announce(done, :info)
 }
 

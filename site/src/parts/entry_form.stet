@@ -1,25 +1,19 @@
 // Enters, corrects or deletes one fact.
 import icons { Icon }
 import unicode
+import ../rules/drafts { Cell }
 import ../rules/logic { Fact, PropertyId }
 import ../rules/notebook { Entry, ObjectId }
 import ../store
 
-// The notes that have been typed and not saved. Each waits in its cell while the member looks at
-// something else.
-var drafts = Map<(ObjectId, PropertyId), Text>()
-pub live has_drafts = not @drafts.is_empty()
-
-pub fn forget_drafts() { @drafts = Map() }
-
 // Enters a fact, with the note that has been typed for it. A saved note argues for the old answer,
 // so it's dropped unless it has been rewritten.
 pub fn enter_with_draft(object: ObjectId, fact: Fact, done: Str) {
-  cell = (object, fact.property)
-  typed = unicode.trim(@drafts.get(cell) else "")
+  cell = Cell { object, property: fact.property }
+  typed = unicode.trim(store.drafts.notes.get(cell) else "")
   is_old = store.notebook.objects.get(object)?.entry(fact.property)?.note == typed
   entry = Entry { fact, note: if is_old { "" } else { typed } }
-  if store.make(:enter(object, entry), done) { _ = @drafts.swap_remove(cell) }
+  if store.make(:enter(object, entry), done) { store.set_draft(cell, none) }
 }
 
 pub view EntryForm(object: ObjectId, property: PropertyId) {
@@ -31,24 +25,19 @@ pub view EntryForm(object: ObjectId, property: PropertyId) {
 }
 
 view Fields(object: ObjectId, property: PropertyId, entry: Entry?) {
-  live note: Text = @drafts.get((object, property)) else entry?.note else ""
+  live note: Text = store.drafts.notes.get(Cell { object, property }) else entry?.note else ""
   live is_note_changed = unicode.trim(@note) != unicode.trim(entry?.note else "")
 
   fn keep_draft(typed: Str) {
-    if typed == (entry?.note else "") {
-      _ = @drafts.swap_remove((object, property))
-    } else {
-      @drafts[(object, property)] = typed
-    }
+    store.set_draft(
+      Cell { object, property },
+      if typed == (entry?.note else "") { none } else { typed },
+    )
   }
 
   fn enter(holds: Bool, done: Str) { enter_with_draft(object, Fact { property, holds }, done) }
 
-  fn delete() {
-    if store.make(:retract(object, property), "Entry deleted.") {
-      _ = @drafts.swap_remove((object, property))
-    }
-  }
+  fn delete() { store.make(:retract(object, property), "Entry deleted.") }
 
   <form
     class="stack"

@@ -97,12 +97,22 @@ test "a note in the panel is saved with its fact by the Yes and No beside the fa
   expect tab.texts(css(".chain li")) == ["not local Entered. Both (2) and (3) are maximal."]
 }
 
-test "a note no longer waits once it's saved, or its entry is deleted" {
+test "a note no longer waits once it's saved" {
   tab = open_tab("/objects/1?property=15")
   tab.type("Note", "Two primes.")
-  tab.click(each("Save note", "Change to yes", "Delete entry"))
+  tab.click(each("Save note", "Change to yes"))
   tab.reload()
   expect tab.browser_messages().is_empty()
+}
+
+test "a note outlasts the entry in its cell, and the browser asks unless it's empty" {
+  typed = each("Two primes.", "")
+  tab = open_tab("/objects/1?property=15")
+  tab.type("Note", typed)
+  tab.click("Delete entry")
+  expect tab.is_visible("ℤ: local?") and tab.value("Note") == typed
+  tab.reload()
+  expect tab.browser_messages().is_empty() == typed.is_empty()
 }
 
 test "a note doesn't carry over to another catalog" {

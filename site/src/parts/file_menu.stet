@@ -14,7 +14,6 @@ import ../rules/flaws { find_clutter }
 import ../rules/notebook { Notebook }
 import ../rules/sample { sample }
 import ../store
-import ./entry_form { forget_drafts }
 import ./form_dialog { FormDialog }
 
 type Dialog = title | opening
@@ -54,13 +53,6 @@ fn download() {
   }
 }
 
-// The cells of another catalog may mean something else, so no unsaved note carries over.
-fn replace_with(notebook: Notebook) -> Text? {
-  problem = store.replace(notebook)
-  if problem is none { forget_drafts() }
-  problem
-}
-
 action start_over(notebook: Notebook, description: Text) {
   skip if running
 
@@ -70,7 +62,7 @@ action start_over(notebook: Notebook, description: Text) {
   }
 
   router.push("/")
-  _ = replace_with(notebook)
+  _ = store.replace(notebook)
 }
 
 const undo_hint = "Undo can bring this one back until you leave the page or edit in another tab. To keep it, download a copy first."
@@ -92,7 +84,7 @@ view OpenDialog(on.close) {
       return
     }
 
-    @problem = replace_with(notebook)
+    @problem = store.replace(notebook)
     if @problem is not none { return }
     router.push("/")
     await on.close()

@@ -99,11 +99,37 @@ fn has_theorem_changed(id: TheoremId, seen: Notebook, now: Notebook) -> Bool {
 }
 
 fn has_cell_changed(id: ObjectId, property: PropertyId, seen: Notebook, now: Notebook) -> Bool {
-  was = seen.objects.get(id) else return now.objects.has(id)
-  object = now.objects.get(id) else return true
-  was.name != object.name
-    or was.entry(property) != object.entry(property)
-    or is_any_renamed([property], seen, now)
+  not is_same_cell(id, property, seen, now)
+    or seen.objects.get(id)?.entry(property) != now.objects.get(id)?.entry(property)
+}
+
+// Another tab doesn't say what it did. A new name at one of the numbers may be a new thing, and a
+// new title or description may be another catalog's, unless it's all that has changed.
+pub fn is_same_cell(id: ObjectId, property: PropertyId, seen: Notebook, now: Notebook) -> Bool {
+  claim if result {
+    seen.objects.get(id)?.name == now.objects.get(id)?.name
+      and seen.properties.get(property)?.name == now.properties.get(property)?.name
+  }
+
+  claim if identical(seen, now) { result }
+
+  if seen.objects.get(id)?.name != now.objects.get(id)?.name { return false }
+  if seen.properties.get(property)?.name != now.properties.get(property)?.name { return false }
+  if seen.title != now.title { return is_only(:retitle(now.title), seen, now) }
+  if now.objects.get(id) is some(it) and seen.objects.get(id)?.description != it.description {
+    return is_only(:save_object(id, it.name, it.description), seen, now)
+  }
+
+  if now.properties.get(property) is some(it)
+      and seen.properties.get(property)?.description != it.description {
+    return is_only(:save_property(property, it.name, it.description), seen, now)
+  }
+
+  true
+}
+
+fn is_only(change: Edit, seen: Notebook, now: Notebook) -> Bool {
+  (seen.edited(change) catch _ { return false }) == now
 }
 
 // A property that's newer than `seen` can only have been picked by its present name.
