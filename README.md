@@ -112,7 +112,7 @@ premise, and doesn't conclude one, is checked at run time as a file is read.
   it and can edit it, but a download of it won't open until the clutter is removed, which may take a
   text editor. The page says so at the download. Nothing is cleaned up. That warning and the refusal
   give the first clutter that's found: a repeated theorem by its two numbers, a question by its
-  properties, and a nameless object or property by its number.
+  properties, and a nameless object or property by its number. The tables list those as "(no name)".
 - Every edit deduces everything again. With 150 objects, 80 properties and 250 theorems, an edit
   took about 0.17 s, and loading the Questions screen about 1 s. With 500, 200 and 800, those
   were 2 s and 7 s.

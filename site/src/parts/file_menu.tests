@@ -258,3 +258,29 @@ test "a note doesn't outlast undoing the opening of its file, even where the nam
   tab.reload()
   expect tab.browser_messages().is_empty()
 }
+
+test "each blank name that a browser saved is warned of, and can be reached and renamed" {
+  blank = "\u{200b}"
+  saved = shapes()
+    .edited(:retitle(blank))
+    .edited(:save_object(door, blank, ""))
+    .edited(:save_property(convex, blank, ""))
+  mendings: List<(Text, List<Text>)> = [
+    ("The catalog's title is blank.", ["Catalog", "Rename…"]),
+    ("Object 2 has no name.", ["Objects", "(no name)", "Edit"]),
+    ("Property 4 has no name.", ["Properties", "(no name)", "Edit"]),
+  ]
+
+  tab = open_tab("/search")
+  tab.store(:unsent, "catalog", json.encode(saved))
+  for (reason, steps) in mendings {
+    choose(tab, "Download a copy")
+    expect last_toast(tab) == "This copy won't open until it's corrected in a text editor. {reason}"
+    for label in steps { tab.click(label) }
+    tab.type("Name", "Named")
+    tab.click("Save")
+  }
+
+  choose(tab, "Download a copy")
+  expect last_toast(tab) == "Property saved."
+}

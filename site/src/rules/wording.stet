@@ -3,9 +3,15 @@
 import ./chains { Clash, Step }
 import ./deduction { Proof }
 import ./logic { Fact, PropertyId, Theorem, TheoremId }
+import ./names { looks_blank }
 import ./notebook { Entry, Notebook, ObjectId, Question }
 
 pub fn property_name(notebook: Notebook, id: PropertyId) -> Str { notebook.properties[id].name }
+
+// An old catalog may have a blank name, and its row still needs a link to click.
+pub fn link_text(name: Str) -> Str {
+  if looks_blank(name) { "(no name)" } else { name }
+}
 
 pub fn fact_text(notebook: Notebook, fact: Fact) -> Text {
   name = property_name(notebook, fact.property)

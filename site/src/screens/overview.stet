@@ -12,6 +12,7 @@ import ../parts/panel { Panel }
 import ../rules/logic { PropertyId }
 import ../rules/notebook { ObjectId }
 import ../rules/status { status_of, tally }
+import ../rules/wording { link_text }
 import ../store
 
 data Row { id: Int, name: Text, description: Text }
@@ -98,7 +99,7 @@ view Chart() {
             here = Spot { object: ObjectId(row.id), property }
             <Cell spot={here} is_chosen={@spot == here} on.keydown={move(event)}/>
           } else {
-            <a class="math" href="/objects/{row.id}">{row.name}</a>
+            <a class="math" href="/objects/{row.id}">{link_text(row.name)}</a>
           }
         }
       </data_table.Table>
