@@ -42,7 +42,7 @@ Stet's unicode library and from names.stet.
 | A fact goes with its last support | After any deletion, the answers are exactly those that the rest force. | effects.stet, catalog.stet |
 | A contradiction is refused, with both chains | No catalog contradicts itself. A refused edit changes nothing, and a refusal for a contradiction has a valid, short chain for each side. | catalog.stet |
 | A good edit is accepted | Unless the catalog has changed since the member began, an edit is accepted exactly when it's well formed and leads to no contradiction. Well formed means that what it refers to exists, a name isn't blank or taken, a theorem isn't there already, no list has a property twice, a question isn't empty, and the numbering hasn't run out. Deleting something that's there is never refused. This row leaves out an old catalog with clutter (see below). | well_formed.stet, catalog.stet, unseen.stet |
-| No name is there twice | In a file that opens, no name or title is blank, and no two objects' or properties' names compare as the same. That goes for each name that an edit gives too, even in an old catalog with clutter. Which names are blank or the same is only tested. | catalog.stet, flaws.stet |
+| No name is there twice | In a file that opens, no name or title is blank, and no two objects' or properties' names compare as the same. That goes for each new name that an edit gives too, even in an old catalog with clutter. Which names are blank or the same is only tested. | catalog.stet, flaws.stet |
 | An edit erases nothing unseen | An edit comes with the notebook as the member saw it. Whatever it replaces or deletes was there just so. Besides the refusals above, it may be stopped only if the notebook has changed since. | unseen.stet |
 | An unsaved note stays in its cell | No note waits for an object or a property that's gone, and no change moves or rewrites one. An edit in this tab keeps all the others. None is kept when the catalog is replaced, or when another tab changes a name of its cell. That the page reports each change, and of the right kind, is only tested. | drafts.stet |
 | A file gets the same checks | A notebook that's read from a file opens, unchanged, exactly when it passes the checks that an edit's result has to pass. The theorems or the question that are found as clutter really are repeated, or have a property twice. | catalog.stet, flaws.stet |
@@ -63,7 +63,8 @@ The rest is only tested:
 - That names compare as described below, on generated spellings.
 - Saving, reading and writing JSON, Undo, and two tabs at once. That includes not stopping an edit
   for another tab's unrelated change. Outlasting a killed browser was only tried by hand.
-- That typing isn't thrown away without a question, and which of another tab's changes a note outlasts.
+- That typing isn't thrown away without a question, and which of another tab's changes a note
+  outlasts.
 - That an entered fact's proof is one line, and that a proof is by contradiction only when chaining
   can't reach its fact.
 - That no chain reaches a fact in fewer rounds of theorems than its direct proof does. Another might
@@ -91,7 +92,8 @@ premise, and doesn't conclude one, is checked at run time as a file is read.
   doesn't merge the two. Undo goes back 100 steps, until a reload or another tab's edit.
   Undoing an addition frees its number, so a link to it may come to lead to something else.
 - A file with a field that the page doesn't know, at any depth, is refused, and the reason names the
-  field. That would go for a later version's files too. A field that's empty may be left out.
+  field. That would go for a later version's files too. Descriptions, notes and an object's entries
+  may be left out, as may the pinned questions.
 - If another tab changes what an open form or question is about, the first Save or yes is stopped.
   A second goes ahead. If that tab deletes it, the form closes, and what was typed there is lost.
 - Escape, Back and a reload ask before they discard any change in a dialog, and Cancel doesn't.
@@ -121,8 +123,9 @@ premise, and doesn't conclude one, is checked at run time as a file is read.
 
 In site/src, rules/ has no vars or views. Read logic, chains, trail, deduction and catalog in that
 order. effects and well_formed say what edits have to do, and share no code with notebook and flaws,
-which are proved against them, apart from how names.stet compares names. unseen.stet checks an edit against what the member saw.
-store.stet keeps the catalog and the unsaved notes, screens/ has the addresses, and parts/ has the shared views.
+which are proved against them, apart from how names.stet compares names. unseen.stet checks an edit
+against what the member saw. store.stet keeps the catalog and the unsaved notes, screens/ has the
+addresses, and parts/ has the shared views.
 
 It uses Stet's look, data_table, zoomable, undo, uploads, icons, dialog, toasts, menus, tooltips,
 shortcuts and MultiSelect. It leaves data_table's grid, since a cell is changed beside its proof and
