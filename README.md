@@ -23,9 +23,35 @@ Serve it at the top of a site, from a host that answers any unknown path with in
 - **Search** finds objects that have some properties and lack others. If there are none, it either
   proves that none can exist, or lists the objects that are worth checking. A search can be pinned.
 - **Questions** charts every "Does A imply B?", and lists those that are still open.
-- The **⋯** menu downloads the catalog, opens one from a file, or starts an empty one.
+- The **⋯** menu downloads the catalog, opens one from a file, merges a file into it, or starts an
+  empty one.
 
 To see it at work, enter that ℤ[(1+√−19)/2] isn't Euclidean, or try the theorem "UFD ⇒ PID".
+
+## Merging a file
+
+"Merge a file…" adds what another member's file has and our catalog lacks. A merge only adds, brings
+in exactly what's ticked, and never leaves a contradiction. One that's refused or cancelled changes
+nothing.
+
+- A file that wouldn't open is refused for the same reason. So is any file while our own catalog has
+  clutter (see below).
+- Objects and properties match by name, and never by number. A new one can be matched by hand with
+  one of ours that nothing else in the file matches, and our name stays. A theorem or a pinned
+  question matches one that says the same of the matched properties.
+- Whatever has no match takes our next number, in the file's order. The file's entered facts come in
+  as entered, and its unknowns say nothing. Our title stays, and so does our note or description,
+  unless it's empty. If the file's differs, the preview shows both.
+- Each addition has a tick. Unticking a new object or property leaves out all that mentions it.
+- While what's ticked would lead to a contradiction, nothing can be merged, and a yes against our no
+  is one. The preview names each object that's affected, and shows both chains for the first.
+- A merge is one step for Undo, and unsaved notes outlast it as they do an edit. With nothing to
+  add, there's no step.
+- If another tab changes the catalog, the preview follows and the first Merge is stopped. Ticks are
+  kept, and so are the matches that are still allowed.
+
+It has two limits. A file doesn't say what was deleted or renamed, so those things are offered again
+as additions. And matches aren't remembered for the next merge.
 
 ## The rules that it keeps
 
@@ -89,7 +115,7 @@ premise, and doesn't conclude one, is checked at run time as a file is read.
   Invisible means Unicode's default ignorable characters, and control characters that aren't white
   space. Different letters that look alike, such as Latin A and Greek Α, stay different.
 - The catalog is kept in one browser, and shared by file. Opening a file replaces the catalog, and
-  doesn't merge the two. Undo goes back 100 steps, until a reload or another tab's edit.
+  merging one adds to it. Undo goes back 100 steps, until a reload or another tab's edit.
   Undoing an addition frees its number, so a link to it may come to lead to something else.
 - A file with a field that the page doesn't know, at any depth, is refused, and the reason names the
   field. That would go for a later version's files too. Descriptions, notes and an object's entries
