@@ -1,4 +1,4 @@
-import ./members { add_properties, answer, file_a, file_b, our_week }
+import ./members { define, answer, file_a, file_b, our_week }
 import ./sample { sample }
 
 fn numbers(pairs: Map<PropertyId, PropertyId>) -> List<(Int, Int)> {
@@ -17,7 +17,7 @@ test "two new things that were given the same number don't match" {
 
 test "names match as they read, and case only counts for objects" {
   var file = Notebook("Theirs")
-  add_properties(edit file, ["Division\u{a0} ring", "Be\u{301}z\u{ad}out", "Bezout"])
+  define(edit file, ["Division\u{a0} ring", "Be\u{301}z\u{ad}out", "Bezout"])
   for name in ["weyl algebra", "Weyl  algebra\u{200b}"] { answer(edit file, name, "Bezout", false) }
   found = find_matches(sample().notebook, file, Matches {})
   expect numbers(found.properties) == [(1, 2), (2, 7)]
@@ -26,7 +26,7 @@ test "names match as they read, and case only counts for objects" {
 
 test "only a new property can be matched by hand, and only with one that nothing else matches" {
   var file = file_b()
-  add_properties(edit file, ["cuerpo"])
+  define(edit file, ["cuerpo"])
   named: List<(Int, Int)> = [(2, 5), (3, 15)]
   cases: List<(List<(Int, Int)>, List<(Int, Int)>)> = [
     ([(1, 4), (4, 1)], [(1, 4), (4, 1)]),

@@ -18,7 +18,7 @@ fn make(edit notebook: Notebook, change: Edit) {
   notebook = notebook.edited(change) catch _ { panic("the edits are sound") }
 }
 
-pub fn add_properties(edit notebook: Notebook, names: [Str]) {
+pub fn define(edit notebook: Notebook, names: [Str]) {
   for name in names { make(edit notebook, :save_property(none, name, "")) }
 }
 
@@ -42,7 +42,7 @@ pub fn answer(edit notebook: Notebook, object: Str, property: Str, holds: Bool, 
 
 pub fn file_a() -> Notebook {
   var file = copy sample().notebook
-  add_properties(edit file, ["Boolean"])
+  define(edit file, ["Boolean"])
   state(edit file, ["Boolean"], "reduced")
   state(edit file, ["Boolean", "domain"], "field")
   answer(edit file, "ℤ/2ℤ", "field", true)
@@ -53,7 +53,7 @@ pub fn file_a() -> Notebook {
 
 pub fn file_b() -> Notebook {
   var file = Notebook("Our seminar")
-  add_properties(edit file, ["DIP", "ufd", "Local"])
+  define(edit file, ["DIP", "ufd", "Local"])
   state(edit file, ["DIP"], "ufd")
   answer(edit file, "Z6", "Local", false)
   make(edit file, :pin(Question { has: [PropertyId(2)], lacks: [PropertyId(1)] }))
@@ -62,7 +62,7 @@ pub fn file_b() -> Notebook {
 
 pub fn file_c() -> Notebook {
   var file = Notebook("Our seminar")
-  add_properties(edit file, ["UFD", "Noetherian", "local"])
+  define(edit file, ["UFD", "Noetherian", "local"])
   state(edit file, ["UFD"], "Noetherian")
   answer(edit file, "ℤ", "local", true)
   answer(edit file, "Weyl algebra", "local", false)
@@ -71,7 +71,7 @@ pub fn file_c() -> Notebook {
 
 pub fn file_d() -> Notebook {
   var file = Notebook("Our seminar")
-  add_properties(edit file, ["PID", "field", "finite"])
+  define(edit file, ["PID", "field", "finite"])
   answer(edit file, "ℤ", "PID", true, note: "Take a least element.")
   answer(edit file, "ℚ", "field", true, note: "Flip the fraction.")
   answer(edit file, "ℤ/5ℤ", "finite", true, note: "Count them.")
@@ -81,7 +81,7 @@ pub fn file_d() -> Notebook {
 // The sample, with a week's work of our own.
 pub fn our_week() -> Notebook {
   var ours = copy sample().notebook
-  add_properties(edit ours, ["semisimple"])
+  define(edit ours, ["semisimple"])
   state(edit ours, ["division ring"], "semisimple")
   answer(edit ours, "ℝ", "field", true)
   ours

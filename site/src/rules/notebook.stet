@@ -159,7 +159,7 @@ pub fn Notebook.is_pinned(self, question: Question) -> Bool {
   @pinned.any(other => other.is_same_as(question))
 }
 
-fn next_number(last: Int) -> Int { last.checked_add(1) else fail Problem.out_of_numbers }
+pub fn next_number(last: Int) -> Int { last.checked_add(1) else fail Problem.out_of_numbers }
 
 fn Notebook.save_object(edit self, id: ObjectId?, name: Str, description: Str) {
   if id is some(known) {
