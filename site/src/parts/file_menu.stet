@@ -3,17 +3,16 @@ import browser
 import icons { Icon }
 import json
 import router
-import uploads
 import widgets/dialog
 import widgets/menus
 import widgets/toasts
 import ../rules/catalog { Catalog }
 import ../rules/changes { problem_text }
-import ../rules/file { read_notebook }
 import ../rules/flaws { find_clutter }
 import ../rules/notebook { Notebook }
 import ../rules/sample { sample }
 import ../store
+import ./file_dialog { FileDialog }
 import ./form_dialog { FormDialog }
 
 type Dialog = title | opening
@@ -70,42 +69,21 @@ const undo_hint = "Undo can bring this one back until you leave the page or edit
 view OpenDialog(on.close) {
   var problem: Text? = none
 
-  action open(file: File) {
-    restart if running
-
-    text = await Files.read_text(file) else ""
-    notebook = read_notebook(text) catch unreadable {
-      @problem = match unreadable {
-        :not_a_catalog => "That file isn't a catalog."
-        :unknown_field(name) =>
-          "That catalog can't be opened. It has a field that this page doesn't know: “{name}”."
-      }
-
-      return
-    }
-
+  fn open(notebook: Notebook) {
     @problem = store.replace(notebook)
     if @problem is not none { return }
     router.push("/")
-    await on.close()
+    on.close()
   }
 
-  <dialog.Dialog aria-label="Open a file" on.close={on.close()}>
-    <h2>"Open a file"</h2>
-    <p>"It will replace “{store.notebook.title}”. {undo_hint}"</p>
-    <uploads.DropZone class="empty" on.files={if value.first() is some(file) { open(file) }}>
-      <uploads.FileButton
-        accept=".json,application/json"
-        multiple={false}
-        on.files={if value.first() is some(file) { open(file) }}
-      >
-        "Choose a file"
-      </uploads.FileButton>
-      "or drop one here"
-    </uploads.DropZone>
-    if @problem is some(text) { <p class="alert danger" role="alert">{text}</p> }
-    <footer><button on.click={on.close()}>"Cancel"</button></footer>
-  </dialog.Dialog>
+  <FileDialog
+    heading="Open a file"
+    problem={edit @problem}
+    on.read={open(value)}
+    on.close={on.close()}
+  >
+    "It will replace “{store.notebook.title}”. {undo_hint}"
+  </FileDialog>
 }
 
 view TitleDialog(on.close) {

@@ -1,7 +1,4 @@
-import router
-import widgets/dialog
-
-const question = "Discard what you've typed?"
+import ./guarded_dialog { GuardedDialog }
 
 // A dialog around a form's fields. While `is_changed`, only Cancel throws them away without asking.
 pub view FormDialog(
@@ -13,28 +10,12 @@ pub view FormDialog(
   children: view(),
   ...form,
 ) {
-  task guard_the_typing {
-    run while is_changed
-
-    await router.ask_before_leaving(question)
-  }
-
-  action escape() {
-    skip if running
-
-    if not is_changed
-        or await dialog.confirm(
-          question,
-          accept: "Discard it",
-          decline: "Keep editing",
-          is_destructive: true,
-        ) {
-      await on.close()
-    }
-  }
-
-  <dialog.AlertDialog aria-label={heading} on.close={escape()}>
-    <h2>{heading}</h2>
+  <GuardedDialog
+    heading={heading}
+    question="Discard what you've typed?"
+    is_changed={is_changed}
+    on.close={on.close()}
+  >
     <form on.submit={on.save()} ...>
       children()
       if problem is some(text) { <p class="alert danger" role="alert">{text}</p> }
@@ -43,5 +24,5 @@ pub view FormDialog(
         <button class="primary">"Save"</button>
       </footer>
     </form>
-  </dialog.AlertDialog>
+  </GuardedDialog>
 }
