@@ -5,6 +5,7 @@ import widgets/toasts
 import ./rules/catalog { Catalog, Contradiction, Refusal }
 import ./rules/changes { changes_between, problem_text }
 import ./rules/drafts { Cause, Cell, Drafts }
+import ./rules/merge { Choices, Obstacle, merge_as_seen }
 import ./rules/notebook { Edit, Notebook }
 import ./rules/sample { sample }
 import ./rules/unseen { Outdated, apply_as_seen }
@@ -79,13 +80,17 @@ fn attempt(change: Edit, done: Str, seen: Notebook) -> Text? {
     }
   }
 
+  finish(before, done)
+  none
+}
+
+fn finish(before: Catalog, done: Str) {
   if @notebook != before.notebook {
     @history.record(Version { catalog: before, edition: @edition })
   }
 
   follow(:own_edit)
   report(before, done)
-  none
 }
 
 // The same, for a button that has no form to show a refusal in. Returns whether the edit was made.
@@ -98,14 +103,34 @@ pub fn make(change: Edit, done: Str, seen: Notebook? = none) -> ignorable Bool {
 
 // Takes another notebook in place of this one. If it's refused, returns why.
 pub fn replace(notebook: Notebook) -> Text? {
-  next = Catalog.open(notebook) catch refusal {
-    return "That catalog can't be opened. {explain(refusal, notebook)}"
-  }
-
+  next = Catalog.open(notebook) catch refusal { return explain_file(refusal, notebook) }
   catch_up()
   @history.record(present())
   put(Version { catalog: next, edition: @edition + 1 }, "Opened “{notebook.title}”.")
   none
+}
+
+// If a file wouldn't open, returns why.
+pub fn check_file(notebook: Notebook) -> Text? {
+  _ = Catalog.open(notebook) catch refusal { return explain_file(refusal, notebook) }
+  none
+}
+
+// Makes the merge that was previewed against `seen`. Returns false if another tab has changed that.
+pub fn merge(theirs: Notebook, choices: Choices, seen: Notebook) -> Bool {
+  before = @saved.change(newest => {
+    was = copy newest
+    merge_as_seen(edit newest, theirs, choices, seen)
+    was
+  }) catch failure {
+    match failure {
+      Outdated(_) => return false
+      Obstacle(_) => panic("the preview found no obstacle")
+    }
+  }
+
+  finish(before, "Merged “{theirs.title}”.")
+  true
 }
 
 pub fn dismiss_refusal() { @refused = none }
@@ -142,6 +167,10 @@ fn explain(refusal: Refusal, notebook: Notebook, is_edit: Bool = false) -> Text 
       "It leads to a contradiction about {found.notebook.objects[found.object].name}."
     }
   }
+}
+
+fn explain_file(refusal: Refusal, notebook: Notebook) -> Text {
+  "That catalog can't be opened. {explain(refusal, notebook)}"
 }
 
 fn report(before: Catalog, done: Str) {

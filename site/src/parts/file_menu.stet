@@ -14,8 +14,9 @@ import ../rules/sample { sample }
 import ../store
 import ./file_dialog { FileDialog }
 import ./form_dialog { FormDialog }
+import ./merge_dialog { MergeDialog }
 
-type Dialog = title | opening
+type Dialog = title | opening | merging
 
 pub view FileMenu() {
   var shown: Dialog? = none
@@ -28,6 +29,9 @@ pub view FileMenu() {
     <menus.MenuItem on.click={@shown = :opening}>
       <Icon name={icons.folder_open}/>"Open a file…"
     </menus.MenuItem>
+    <menus.MenuItem on.click={@shown = :merging}>
+      <Icon name={icons.merge}/>"Merge a file…"
+    </menus.MenuItem>
     <menus.MenuItem on.click={@shown = :title}><Icon name={icons.pencil}/>"Rename…"</menus.MenuItem>
     <menus.MenuItem on.click={start_over(Notebook("Our seminar"), "an empty one")}>
       <Icon name={icons.file}/>"Start an empty catalog…"
@@ -39,6 +43,7 @@ pub view FileMenu() {
   match @shown {
     some(:title) => <TitleDialog on.close={@shown = none}/>
     some(:opening) => <OpenDialog on.close={@shown = none}/>
+    some(:merging) => <MergeDialog on.close={@shown = none}/>
     none => {}
   }
 }

@@ -1,0 +1,111 @@
+// Asks for another member's file, shows what it would add, and merges what's ticked.
+import ../rules/catalog { Catalog }
+import ../rules/changes { Changes, changes_between, problem_text }
+import ../rules/matching { find_matches }
+import ../rules/merge { Choices, Obstacle, merged }
+import ../rules/notebook { Notebook }
+import ../rules/preview { Preview, additions_text }
+import ../rules/wording { object_names }
+import ../store
+import ./file_dialog { FileDialog }
+import ./guarded_dialog { GuardedDialog }
+import ./merge_list { MergeList }
+
+pub view MergeDialog(on.close) {
+  var theirs: Notebook? = none
+  var problem: Text? = none
+
+  fn check(notebook: Notebook) {
+    @problem = store.check_file(notebook)
+    if @problem is none { @theirs = notebook }
+  }
+
+  if @theirs is some(file) {
+    <PreviewDialog theirs={file} on.close={on.close()}/>
+  } else {
+    <FileDialog
+      heading="Merge a file"
+      problem={edit @problem}
+      on.read={check(value)}
+      on.close={on.close()}
+    >
+      "You'll see what it would add to “{store.notebook.title}”. Nothing changes until you press Merge."
+    </FileDialog>
+  }
+}
+
+type Outlook = clear(Changes) | blocked(Obstacle)
+
+fn outlook_for(ours: Catalog, theirs: Notebook, choices: Choices) -> Outlook {
+  both = merged(ours, theirs, choices) catch obstacle { return :blocked(obstacle) }
+  :clear(changes_between(ours, both))
+}
+
+view PreviewDialog(theirs: Notebook, on.close) {
+  var seen = copy store.catalog
+  var choices = Choices {}
+  live matches = find_matches(@seen.notebook, theirs, @choices.by_hand)
+  live preview = Preview(@seen.notebook, theirs, @matches)
+  live additions = @preview.lines().filter(line => line.is_addition())
+  live is_any_ticked = @additions.any(line => line.is_ticked(@choices.unticked))
+  live outlook = outlook_for(@seen, theirs, @choices)
+
+  fn merge() {
+    if store.merge(theirs, copy @choices, copy @seen.notebook) { on.close() }
+  }
+
+  <GuardedDialog
+    heading="Merge “{theirs.title}”"
+    question="Discard what you've chosen for this merge?"
+    is_changed={@choices != Choices {}}
+    on.close={on.close()}
+  >
+    <div class="merge">
+      if @outlook is not :blocked(:clutter(_)) {
+        <p class="offer">
+          if @additions.is_empty() {
+            "There's nothing to add."
+          } else {
+            "It has {additions_text(@additions)} to add."
+          }
+        </p>
+        <MergeList preview={@preview} choices={edit @choices}/>
+      }
+    </div>
+    <footer>
+      <p class="outlook" class.danger={@outlook is :blocked(_)} role="status">
+        match @outlook {
+          :blocked(obstacle) => "{obstacle_text(obstacle, @seen.notebook)}"
+          :clear(changes) => if @is_any_ticked {
+            {forecast(changes)}
+          } else if not @additions.is_empty() {
+            "Nothing is ticked."
+          }
+        }
+      </p>
+      <button on.click={on.close()}>"Cancel"</button>
+      <button
+        class="primary"
+        disabled={@outlook is :blocked(_) or not @is_any_ticked}
+        on.click={merge()}
+      >
+        "Merge"
+      </button>
+    </footer>
+  </GuardedDialog>
+}
+
+fn forecast(changes: Changes) -> Text {
+  facts = changes.gained.with_noun("new fact", "new facts")
+  questions = changes.settled.with_noun("pinned question", "pinned questions")
+  "{facts} would follow, and {questions} would be settled."
+}
+
+fn obstacle_text(obstacle: Obstacle, ours: Notebook) -> Text {
+  match obstacle {
+    :clutter(problem) =>
+      "Nothing can be merged until our own catalog is corrected. {problem_text(problem, ours)}"
+    :problem(problem) => "This can't be merged. {problem_text(problem, ours)}"
+    :conflict(found) => "This can't be merged. It leads to a contradiction about {object_names(found.first.notebook, found.objects)}."
+  }
+}

@@ -1,0 +1,181 @@
+import json
+import test_tabs { BrowserTab, css, open_tab }
+import ../helpers { last_toast }
+import ../rules/logic { PropertyId, TheoremId, lacks }
+import ../rules/members { file_a, file_b, file_c, file_d, our_week }
+import ../rules/notebook { ObjectId, Question }
+import ../rules/sample { sample }
+import ../rules/shapes { convex, enter, shapes, tile }
+
+with test_tabs
+
+fn choose(tab: BrowserTab, text: Str, item: Str = "Merge a file…") {
+  tab.add_file("theirs.json", "application/json", text.bytes)
+  for label in ["Catalog", item] { tab.click(label) }
+  tab.type(css("input[type=file]"), "theirs.json")
+}
+
+fn preview(tab: BrowserTab, file: Notebook) { choose(tab, json.encode(file)) }
+
+fn holding(ours: Notebook, address: Str = "/") -> BrowserTab {
+  tab = open_tab(address)
+  tab.store(:unsent, "catalog", json.encode(ours))
+  tab
+}
+
+fn saved(tab: BrowserTab) -> Notebook {
+  json.decode<Notebook>(tab.stored(:unsent, "catalog") else panic("it has been saved"))
+}
+
+// The facts that are entered, deduced and unknown, as the first screen gives them.
+fn totals(tab: BrowserTab) -> List<Int> {
+  tab.texts(css(".summary"))[0].words().list().filter_map(word => word.to_int())
+}
+
+fn offer(tab: BrowserTab) -> Text { tab.texts(css(".offer")).join("") }
+fn outlook(tab: BrowserTab) -> Text { tab.texts(css(".outlook")).join("") }
+fn ticks(tab: BrowserTab) -> List<Text> { tab.texts(css(".tick")) }
+
+test "two members' weeks of work are merged, once, as one step" {
+  set_time_limit(120s)
+  tab = holding(our_week())
+  expect totals(tab) == [43, 206, 23]
+  preview(tab, file_a())
+  expect offer(tab) == "It has 1 property, 2 theorems, 1 object and 3 facts to add."
+  expect ticks(tab) == [
+    "Boolean", "Boolean ⇒ reduced", "Boolean + domain ⇒ field", "not Euclidean", "ℤ/2ℤ new",
+    "field", "Boolean",
+  ]
+  expect tab.is_checked("Add ℤ[(1+√−19)/2]: not Euclidean") and saved(tab) == our_week()
+  expect outlook(tab) == "28 new facts would follow, and 1 pinned question would be settled."
+  tab.click("Merge")
+  expect last_toast(tab)
+    == "Merged “Thursday ring seminar”. 28 new facts follow. That settles 1 pinned question!"
+  expect totals(tab) == [46, 234, 26]
+  expect saved(tab).properties[PropertyId(18)].name == "Boolean"
+  expect saved(tab).theorems.filter((_, it) => it.mentions(PropertyId(18))).keys()
+    == [TheoremId(27), TheoremId(28)]
+  expect saved(tab).objects[ObjectId(17)].name == "ℤ/2ℤ"
+  expect tab.is_visible("ℤ/2ℤ, semisimple: yes, deduced") and tab.is_visible("ℝ, Boolean: unknown")
+
+  preview(tab, file_a())
+  expect offer(tab) == "There's nothing to add." and ticks(tab).is_empty()
+  expect tab.is_disabled("Merge")
+  tab.click("Cancel")
+  tab.click("Undo")
+  expect totals(tab) == [43, 206, 23] and tab.is_disabled("Undo")
+  tab.click("Redo")
+  expect totals(tab) == [46, 234, 26]
+}
+
+test "unticking a new property leaves out all that mentions it" {
+  tab = open_tab("/")
+  preview(tab, file_a())
+  tab.click("Add Boolean")
+  for label in ["Add Boolean ⇒ reduced", "Add Boolean + domain ⇒ field", "Add ℤ/2ℤ: Boolean"] {
+    expect tab.is_disabled(label) and not tab.is_checked(label)
+  }
+
+  expect outlook(tab) == "15 new facts would follow, and 1 pinned question would be settled."
+  tab.click("Merge")
+  expect totals(tab) == [44, 203, 9]
+  expect (saved(tab).properties.size, saved(tab).theorems.size) == (16, 25)
+}
+
+test "ticking it again brings those back as they were, and with no ticks there's no merge" {
+  tab = open_tab("/search")
+  preview(tab, file_a())
+  for label in ["Add Boolean ⇒ reduced", "Add Boolean", "Add Boolean"] { tab.click(label) }
+  expect tab.is_checked("Add Boolean + domain ⇒ field")
+    and not tab.is_checked("Add Boolean ⇒ reduced")
+  for label in ["Add Boolean", "Add ℤ/2ℤ", "Add ℤ[(1+√−19)/2]: not Euclidean"] { tab.click(label) }
+  expect outlook(tab) == "Nothing is ticked." and tab.is_disabled("Merge")
+}
+
+test "a fact that we had deduced comes in as entered, and our own note stays" {
+  tab = open_tab("/")
+  preview(tab, file_d())
+  expect offer(tab) == "It has 1 fact and 1 note to add."
+  expect ticks(tab) == ["PID", "Add the file's note: Flip the fraction."]
+  expect tab.texts(css(".differs dd")) == ["It has five elements.", "Count them."]
+  tab.click("Merge")
+  expect totals(tab) == [43, 187, 10]
+  for (cell, note) in [
+    ("ℚ, field: yes, entered", "Flip the fraction."),
+    ("ℤ/5ℤ, finite: yes, entered", "It has five elements."),
+  ] {
+    tab.click(cell)
+    expect tab.value("Note") == note
+  }
+
+  for label in ["ℤ, Euclidean: yes, entered", "Delete entry", "ℤ, PID: yes, entered"] {
+    tab.click(label)
+  }
+
+  expect tab.value("Note") == "Take a least element."
+}
+
+test "an empty catalog takes the whole sample, unless that's refused or cancelled" {
+  tab = open_tab("/")
+  for label in ["Catalog", "Download a copy", "Catalog", "Start an empty catalog…", "Replace it"] {
+    tab.click(label)
+  }
+
+  (before, after) = json.encode(file_a()).cut_text(`"entries"`)
+  choose(tab, before + `"entires"` + (after else panic("ℤ has entries")))
+  expect tab.texts(css("dialog .alert"))
+    == ["That catalog can't be opened. It has a field that this page doesn't know: “entires”."]
+  tab.click("Cancel")
+  choose(tab, tab.downloads()[0].text())
+  tab.click("Cancel")
+  expect saved(tab) == Notebook("Our seminar")
+  choose(tab, tab.downloads()[0].text())
+  tab.click("Merge")
+  expect totals(tab) == [42, 188, 10] and saved(tab).pinned.size == 5
+  expect saved(tab) == Notebook { ..sample().notebook, title: "Our seminar" }
+}
+
+test "a file that wouldn't open is refused for the same reason" {
+  text: Text = each(
+    "[1, 2",
+    json.encode(Notebook { ..shapes(), pinned: [Question {}] }),
+    json.encode(Notebook { ..shapes(), last_object: 1 }),
+    json.encode(shapes().edited(enter(tile, lacks(convex)))),
+  )
+  (merging, opening) = (open_tab("/theorems"), open_tab("/theorems"))
+  choose(merging, text)
+  choose(opening, text, item: "Open a file…")
+  reasons = css("dialog .alert, .refusal")
+  expect merging.count(reasons) > 0 and merging.texts(reasons) == opening.texts(reasons)
+  expect offer(merging) == "" and merging.stored(:unsent, "catalog") is none
+}
+
+test "clutter in our own catalog is named, and stops the merge" {
+  tab = holding(shapes().edited(:save_object(none, "Do\u{ad}or", "")), address: "/theorems")
+  preview(tab, file_d())
+  expect outlook(tab)
+    == "Nothing can be merged until our own catalog is corrected. The name “Door” is taken."
+  expect tab.is_disabled("Merge") and ticks(tab).is_empty()
+}
+
+test "an unsaved note outlasts a merge, and its Undo unless its object goes" {
+  tab = open_tab("/objects/5?property=15")
+  tab.type("Note", "Mine")
+  preview(tab, file_a())
+  for label in ["Merge", "Objects", "ℤ/2ℤ, finite: unknown"] { tab.click(label) }
+  tab.type("Note", "Two elements")
+  for label in ["Undo", "Redo", "ℤ/2ℤ, finite: unknown"] { tab.click(label) }
+  expect tab.value("Note") == ""
+  tab.click("ℤ/6ℤ, local: unknown")
+  expect tab.value("Note") == "Mine"
+}
+
+test "Escape asks first just when a tick has been changed, and merges nothing" {
+  is_changed = each(true, false)
+  tab = open_tab("/theorems")
+  preview(tab, file_a())
+  if is_changed { tab.click("Add Boolean") }
+  tab.press("escape")
+  if is_changed { tab.click("Discard it") }
+  expect tab.count(css("dialog")) == 0 and tab.stored(:unsent, "catalog") is none
+}

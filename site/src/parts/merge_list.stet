@@ -1,0 +1,92 @@
+// The lines of a merge's preview, by kind, each with its tick.
+import ../rules/merge { Choices }
+import ../rules/preview { Line, Preview }
+
+pub view MergeList(preview: Preview, edit choices: Choices) {
+  <Section title="Properties" lines={preview.properties} choices={edit @choices}/>
+  <Section title="Theorems" lines={preview.theorems} choices={edit @choices}/>
+  <Section title="Pinned questions" lines={preview.questions} choices={edit @choices}/>
+  if not preview.objects.is_empty() {
+    <details open>
+      <summary>"Objects and their facts"</summary>
+      <ul class="lines">
+        for group in preview.objects key group.object.item {
+          <li>
+            <Row line={group.object} choices={edit @choices}/>
+            <ul class="facts">
+              for line in group.facts {
+                <li class.brief={line.news == :new("")}>
+                  <Row line={line} object={group.object.text} choices={edit @choices}/>
+                </li>
+              }
+            </ul>
+          </li>
+        }
+      </ul>
+    </details>
+  }
+}
+
+view Section(title: Str, lines: [Line], edit choices: Choices) {
+  if lines.is_empty() { return }
+
+  <details open>
+    <summary>{title}</summary>
+    <ul class="lines">
+      for line in lines { <li><Row line={line} choices={edit @choices}/></li> }
+    </ul>
+  </details>
+}
+
+// A fact's row is given the name of its object.
+view Row(line: Line, object: Text? = none, edit choices: Choices) {
+  name = if object is some(it) { "{it}: {line.text}" } else { copy line.text }
+  kind = if line.item is :object(_) | :property(_) { "description" } else { "note" }
+
+  <div class="line">
+    match line.news {
+      :new(note) => {
+        <Tick line={line} label="Add {name}" choices={edit @choices}>
+          <span class="math">{line.text}</span>
+          if line.item is :object(_) { " " <span class="badge">"new"</span> }
+        </Tick>
+        if not note.is_empty() { <p class="note">{note}</p> }
+      }
+      :fills(note) => {
+        <span class="math">{line.text}</span>
+        <div class="filling">
+          <Tick line={line} label="Add the file's {kind} for {name}" choices={edit @choices}>
+            "Add the file's {kind}: " <q>{note}</q>
+          </Tick>
+        </div>
+      }
+      :differs(ours, theirs) => {
+        <span class="math">{line.text}</span>
+        <dl class="differs">
+          <dt>"Ours stays"</dt><dd>{ours}</dd>
+          <dt>"The file's"</dt><dd>{theirs}</dd>
+        </dl>
+      }
+      :same => <span class="math">{line.text}</span>
+    }
+  </div>
+}
+
+view Tick(line: Line, label: Str, edit choices: Choices, children: view()) {
+  live is_left_out = line.is_left_out(@choices.unticked)
+
+  fn tick(is_on: Bool) {
+    if is_on { @choices.unticked.swap_remove(line.item) } else { @choices.unticked.add(line.item) }
+  }
+
+  <label class="tick" class.left-out={@is_left_out}>
+    <input
+      type="checkbox"
+      aria-label={label}
+      checked={line.is_ticked(@choices.unticked)}
+      disabled={@is_left_out}
+      on.change={tick(checked)}
+    />
+    <span>children() if @is_left_out { " " <small>"left out"</small> }</span>
+  </label>
+}
