@@ -1,12 +1,14 @@
 // Asks for another member's file, shows what it would add, and merges what's ticked.
 import ../rules/catalog { Catalog }
 import ../rules/changes { Changes, changes_between, problem_text }
+import ../rules/combining { Item }
 import ../rules/matching { find_matches }
 import ../rules/merge { Choices, Obstacle, merged }
 import ../rules/notebook { Notebook }
 import ../rules/preview { Preview, additions_text }
 import ../rules/wording { object_names }
 import ../store
+import ./conflict_panel { ConflictPanel }
 import ./file_dialog { FileDialog }
 import ./guarded_dialog { GuardedDialog }
 import ./merge_list { MergeList }
@@ -50,6 +52,12 @@ view PreviewDialog(theirs: Notebook, on.close) {
   live is_any_ticked = @additions.any(line => line.is_ticked(@choices.unticked))
   live outlook = outlook_for(@seen, theirs, @choices)
 
+  // The button that was pressed goes, and the focus mustn't go with it.
+  fn untick(item: Item) {
+    @choices.unticked.add(item)
+    Window.focus(if @outlook is :blocked(:conflict(_)) { "conflict" } else { "offer" })
+  }
+
   fn merge() {
     if store.merge(theirs, copy @choices, copy @seen.notebook) { on.close() }
   }
@@ -61,8 +69,17 @@ view PreviewDialog(theirs: Notebook, on.close) {
     on.close={on.close()}
   >
     <div class="merge">
+      if @outlook is :blocked(:conflict(found)) {
+        causes = found.causes(@seen.notebook, theirs)
+        <ConflictPanel
+          conflict={found}
+          ours={@seen.notebook}
+          causes={@additions.filter(line => causes.has(line.item))}
+          on.untick={untick(value)}
+        />
+      }
       if @outlook is not :blocked(:clutter(_)) {
-        <p class="offer">
+        <p class="offer" id="offer" tabindex="-1">
           if @additions.is_empty() {
             "There's nothing to add."
           } else {
@@ -81,6 +98,9 @@ view PreviewDialog(theirs: Notebook, on.close) {
           } else if not @additions.is_empty() {
             "Nothing is ticked."
           }
+        }
+        if @outlook is :blocked(:conflict(_)) {
+          " " <button class="link" on.click={Window.focus("conflict")}>"Show why"</button>
         }
       </p>
       <button on.click={on.close()}>"Cancel"</button>

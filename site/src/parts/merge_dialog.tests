@@ -1,11 +1,11 @@
 import json
 import test_tabs { BrowserTab, css, open_tab }
 import ../helpers { last_toast }
-import ../rules/logic { PropertyId, TheoremId, lacks }
-import ../rules/members { file_a, file_b, file_c, file_d, our_week }
+import ../rules/logic { PropertyId, TheoremId, has, lacks }
+import ../rules/members { answer, define, file_a, file_b, file_c, file_d, our_week, state }
 import ../rules/notebook { ObjectId, Question }
 import ../rules/sample { sample }
-import ../rules/shapes { convex, enter, shapes, tile }
+import ../rules/shapes { convex, enter, rectangle, shapes, tile }
 
 with test_tabs
 
@@ -178,4 +178,63 @@ test "Escape asks first just when a tick has been changed, and merges nothing" {
   tab.press("escape")
   if is_changed { tab.click("Discard it") }
   expect tab.count(css("dialog")) == 0 and tab.stored(:unsent, "catalog") is none
+}
+
+fn affected(tab: BrowserTab) -> Text {
+  tab.texts(css(".affected")).join("").replace("What's ticked leads to a contradiction about ", "")
+}
+
+fn chain(tab: BrowserTab, side: Str) -> List<Text> { tab.texts(css(".conflict .{side} li")) }
+
+test "a contradiction blocks the merge until its additions are unticked" {
+  set_time_limit(120s)
+  (fact, theorem) =
+    each(("Add ℤ: local", "Add UFD ⇒ Noetherian"), ("Untick “local”", "Untick “UFD ⇒ Noetherian”"))
+  tab = open_tab("/")
+  preview(tab, file_c())
+  expect tab.is_disabled("Merge") and affected(tab) == "ℤ and ℚ[x₁, x₂, …]."
+  expect chain(tab, "one-hand") == ["local from the file Entered."]
+  expect chain(tab, "other-hand") == ["not local Entered. Both (2) and (3) are maximal."]
+
+  tab.click(fact)
+  expect tab.is_disabled("Merge") and affected(tab) == "ℚ[x₁, x₂, …]."
+  expect chain(tab, "one-hand") == [
+    "UFD Entered. Each polynomial has only finitely many variables.",
+    "Noetherian from the file From 1, by theorem 26: UFD ⇒ Noetherian",
+  ]
+  expect chain(tab, "other-hand")
+    == ["not Noetherian Entered. The chain (x₁) ⊂ (x₁, x₂) ⊂ … never stops."]
+  expect tab.stored(:unsent, "catalog") is none
+
+  tab.click(theorem)
+  tab.click("Merge")
+  expect tab.is_visible("ℤ, local: no, entered") and totals(tab) == [43, 188, 9]
+  expect tab.is_visible("Weyl algebra, local: no, entered")
+}
+
+test "every object that's affected is named, however many there are" {
+  var file = Notebook("Theirs")
+  define(edit file, ["commutative", "finite"])
+  state(edit file, ["commutative"], "finite")
+  tab = open_tab("/theorems")
+  preview(tab, file)
+  expect affected(tab)
+    == "ℤ, ℚ, ℤ[x], ℤ[√−5], ℤ[(1+√−19)/2], ℚ[[x]], ℚ[t², t³], ℚ[x₁, x₂, …] and Algebraic integers."
+  expect outlook(tab)
+    == "This can't be merged. It leads to a contradiction about ℤ, ℚ, ℤ[x] and 6 more. Show why"
+  tab.click("Show why")
+  expect tab.is_focused(css(".conflict"))
+}
+
+test "a line of ours isn't marked just because the file fills in its note" {
+  var file = Notebook("Theirs")
+  define(edit file, ["rectangle", "convex"])
+  answer(edit file, "Tile", "convex", false)
+  state(edit file, ["rectangle"], "convex", note: "Theirs")
+  tab = holding(shapes().edited(enter(tile, has(rectangle))), address: "/theorems")
+  preview(tab, file)
+  expect chain(tab, "one-hand")
+    == ["rectangle Entered.", "convex From 1, by theorem 3: rectangle ⇒ convex"]
+  expect chain(tab, "other-hand") == ["not convex from the file Entered."]
+  expect tab.texts(css(".conflict button")) == ["Untick “not convex”"]
 }

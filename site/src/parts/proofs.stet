@@ -24,33 +24,34 @@ pub view ProofLines(notebook: Notebook, entries: [Entry], fact: Fact, proof: Pro
   }
 }
 
-// A refusal passes `marked`, which are the steps that come of the edit. Its theorems may have no
-// pages, so they aren't links.
+// A refusal passes `marked`, which are the steps that come of the edit or the merge, and get `badge`.
+// Its theorems may have no pages, so they aren't links.
 pub view ClashLines(
   notebook: Notebook,
   entries: [Entry],
   clash: Clash,
   marked: List<Step>? = none,
+  badge: Str = "your edit",
 ) {
   <div class="clash">
     <div class="one-hand">
       <h3>"On the one hand"</h3>
-      <ChainLines notebook={notebook} entries={entries} chain={clash.has} marked={marked}/>
+      <ChainLines notebook={notebook} entries={entries} chain={clash.has} marked={marked} badge={badge}/>
     </div>
     <div class="other-hand">
       <h3>"On the other"</h3>
-      <ChainLines notebook={notebook} entries={entries} chain={clash.lacks} marked={marked}/>
+      <ChainLines notebook={notebook} entries={entries} chain={clash.lacks} marked={marked} badge={badge}/>
     </div>
   </div>
 }
 
-view ChainLines(notebook: Notebook, entries: [Entry], chain: [Step], marked: List<Step>? = none) {
+view ChainLines(notebook: Notebook, entries: [Entry], chain: [Step], marked: List<Step>? = none, badge: Str = "") {
   <ol class="chain">
     for step in chain key step.fact {
       <li>
         <FactText notebook={notebook} fact={step.fact}/>
         " "
-        if marked?.has(step) == true { <span class="badge warning">"your edit"</span> " " }
+        if marked?.has(step) == true { <span class="badge warning">{badge}</span> " " }
         <small>
           match reason_for(step, chain, entries) {
             :entered(note) => "Entered. " <q class="note">{note}</q>

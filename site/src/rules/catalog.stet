@@ -7,19 +7,21 @@ import ./deduction { Answers, Proof, deduce, find_clash, find_proof, is_answer, 
 import ./effects { is_effect }
 import ./flaws { find_clutter, find_flaw, find_unclear_name }
 import ./logic { Fact, PropertyId, is_possible }
-import ./notebook { Edit, Notebook, Object, ObjectId, Problem }
+import ./notebook { Edit, Notebook, Object, ObjectId, Problem, are_same_theorem }
 import ./theory { Theory }
 import ./well_formed { has_clear_new_names, is_tidy, is_well_formed, is_well_formed_edit }
 
 // The chains cite `notebook`, which is the one that was refused, and so has the edit in it.
 pub data Contradiction { notebook: Notebook, object: ObjectId, clash: Clash }
 
-// The steps that rest on an entry or a theorem that `before` doesn't have.
+// The steps that rest on an entry or a theorem that `before` doesn't have. A new note doesn't make
+// a theorem new.
 pub fn Contradiction.new_steps(self, before: Notebook) -> List<Step> {
   facts = before.objects.get(@object)?.facts() else []
   (@clash.has + @clash.lacks).filter(step => match step.theorem {
     none => not facts.has(step.fact)
-    some(id) => before.theorems.get(id) != @notebook.theorems.get(id)
+    some(id) =>
+      not (before.theorems.get(id) is some(was) and are_same_theorem(was, @notebook.theorems[id]))
   })
 }
 

@@ -34,6 +34,8 @@ test "a conflict has every object that's affected, and the chains of the first" 
   yes = Item.fact(ObjectId(1), PropertyId(3))
   one = conflict(file_c(), [yes]) else panic("its theorem does too")
   expect one.objects == [ObjectId(11)] and one.first.clash.has.last()?.fact == has(noetherian)
+  expect both.causes(sample().notebook, file_c()) == [yes]
+  expect one.causes(sample().notebook, file_c()) == [:theorem(TheoremId(1))]
   expect conflict(file_c(), [yes, :theorem(TheoremId(1))]) is none
 }
 
