@@ -1,11 +1,12 @@
 import json
-import test_tabs { BrowserTab, css, open_tab }
-import ../helpers { last_toast }
+import test_tabs { BrowserTab, css, open_tab, role }
+import ../helpers { last_toast, pick }
 import ../rules/logic { PropertyId, TheoremId, has, lacks }
 import ../rules/members { answer, define, file_a, file_b, file_c, file_d, our_week, state }
 import ../rules/notebook { ObjectId, Question }
 import ../rules/sample { sample }
 import ../rules/shapes { convex, enter, rectangle, shapes, tile }
+import ../rules/wording { question_text }
 
 with test_tabs
 
@@ -237,4 +238,61 @@ test "a line of ours isn't marked just because the file fills in its note" {
     == ["rectangle Entered.", "convex From 1, by theorem 3: rectangle ⇒ convex"]
   expect chain(tab, "other-hand") == ["not convex from the file Entered."]
   expect tab.texts(css(".conflict button")) == ["Untick “not convex”"]
+}
+
+fn pair(tab: BrowserTab, theirs: Str, ours: Str) {
+  tab.click("Match {theirs} with one of ours")
+  tab.click(role(:option, ours))
+}
+
+fn candidates_for(tab: BrowserTab, theirs: Str) -> List<Text> {
+  tab.click("Match {theirs} with one of ours")
+  names = tab.texts(role(:option))
+  tab.press("escape")
+  names
+}
+
+test "a new property and a new object are matched with ours, and our names stay" {
+  set_time_limit(120s)
+  tab = open_tab("/")
+  preview(tab, file_b())
+  expect offer(tab)
+    == "It has 1 property, 1 theorem, 1 object, 1 fact and 1 pinned question to add."
+  expect ticks(tab) == ["DIP", "DIP ⇒ UFD", "Does UFD imply DIP?", "Z6 new", "not local"]
+  names = candidates_for(tab, "DIP")
+  expect names.size == 14 and not names.has("UFD") and not names.has("local")
+  expect tab.is_focused("Match DIP with one of ours")
+
+  pair(tab, "DIP", "PID")
+  tab.click("Match Z6 with one of ours")
+  pick(tab, "Our name for Z6", "/6")
+  expect offer(tab) == "It has 1 fact and 1 pinned question to add."
+  expect ticks(tab) == ["Does UFD imply PID?", "not local"]
+  expect tab.texts(css(".name")) == ["PID is “DIP” in the file", "ℤ/6ℤ is “Z6” in the file"]
+  tab.click("Merge")
+  expect tab.is_visible("ℤ/6ℤ, local: no, entered") and totals(tab) == [43, 188, 9]
+  both = saved(tab)
+  expect question_text(both, both.pinned[5]) == "Does UFD imply PID?"
+  expect both.properties == sample().notebook.properties
+  expect both.objects.map((_, it) => copy it.name)
+    == sample().notebook.objects.map((_, it) => copy it.name)
+
+  // Matches aren't remembered.
+  preview(tab, file_b())
+  expect ticks(tab).has("DIP")
+}
+
+test "one of ours takes one match at a time, and a match can be taken back" {
+  set_time_limit(120s)
+  var file = file_b().edited(:save_property(PropertyId(1), "DIP", "Cada ideal es principal."))
+  define(edit file, ["principal"])
+  tab = open_tab("/theorems")
+  preview(tab, file)
+  before = (ticks(tab), outlook(tab))
+  pair(tab, "DIP", "PID")
+  expect not candidates_for(tab, "principal").has("PID")
+  expect tab.texts(css(".differs dd"))
+    == ["A commutative domain in which every ideal is principal.", "Cada ideal es principal."]
+  tab.click("Unmatch DIP")
+  expect (ticks(tab), outlook(tab)) == before and candidates_for(tab, "principal").has("PID")
 }

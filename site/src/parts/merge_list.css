@@ -14,10 +14,12 @@ input { scroll-margin-top: 3rem }
 .facts .math { font-size: 1rem }
 
 .tick { display: flex; align-items: baseline; gap: 0.6rem; min-width: 0; margin: 0; padding-block: 0.2rem; font-weight: 400 }
+.tick, .name { flex: 1 1 auto }
+.lines > li > .line > :first-child { flex-basis: 0; min-width: 0 }
 .tick input { flex: none; translate: 0 0.15em }
 .left-out { color: var(--muted-foreground) }
 .left-out .math { text-decoration: line-through }
-.left-out small { display: inline }
+small { display: inline; color: var(--muted-foreground) }
 
 .note, .filling, .differs { flex-basis: 100%; margin: 0; font-size: 0.875rem }
 .note { padding-inline-start: 1.6rem; color: var(--muted-foreground); font-style: italic }

@@ -3,6 +3,7 @@ import ./catalog { Catalog, Contradiction }
 import ./combining { Item, combine, placed_fact, placed_theorem }
 import ./deduction { find_clash }
 import ./flaws { find_clutter }
+import ./logic { PropertyId }
 import ./matching { Matches, find_matches }
 import ./notebook { Notebook, ObjectId, Problem, are_same_theorem }
 import ./theory { Theory }
@@ -10,6 +11,18 @@ import ./unseen { Outdated }
 
 // What the member has decided in the preview.
 pub data Choices { by_hand: Matches = Matches {}, unticked: Set<Item> = Set() }
+
+// Matches one of the file's objects or properties with our number `own`, or with none takes that
+// back.
+pub fn Choices.set_match(edit self, item: Item, own: Int?) {
+  match (item, own) {
+    (:property(id), some(number)) => @by_hand.properties[id] = PropertyId(number)
+    (:property(id), none) => _ = @by_hand.properties.swap_remove(id)
+    (:object(id), some(number)) => @by_hand.objects[id] = ObjectId(number)
+    (:object(id), none) => _ = @by_hand.objects.swap_remove(id)
+    else => panic("only objects and properties are matched by hand")
+  }
+}
 
 // `objects` are all that are affected. They have the numbers of `first.notebook`, and `places`
 // leads to those from the file's.

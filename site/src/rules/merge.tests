@@ -1,4 +1,4 @@
-import ./logic { Fact, PropertyId, TheoremId, has, lacks }
+import ./logic { TheoremId, has, lacks }
 import ./members { answer, file_a, file_c, our_week }
 import ./notebook { Question }
 import ./sample { sample }

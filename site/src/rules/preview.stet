@@ -1,16 +1,26 @@
 // What a file has that our catalog doesn't, in words.
 import ./combining { Item, fills, find_theorem, placed_fact, placed_question, placed_theorem }
 import ./logic { PropertyId }
-import ./matching { Matches }
-import ./names { looks_blank }
+import ./matching { Matches, is_free }
+import ./names { looks_blank, object_key, property_key }
 import ./notebook { Entry, Notebook, ObjectId }
 import ./wording { fact_text, question_text, theorem_text, with_and }
 
 // A note here may be a description too.
 pub type News = new(note: Text) | fills(note: Text) | differs(ours: Text, theirs: Text) | same
 
-// `needs` has the new object and properties that it mentions.
-pub data Line { key item: Item, text: Text, news: News, needs: List<Item> = [] }
+// `needs` has the new object and properties that it mentions. `alias` is the file's name for
+// something that's matched by hand.
+pub data Line {
+  key item: Item,
+  text: Text,
+  news: News,
+  needs: List<Item> = [],
+  alias: Text? = none,
+}
+
+// One of our objects or properties that nothing in the file matches.
+pub data Candidate { number: Int, name: Text }
 
 pub data Group { object: Line, facts: List<Line> }
 
@@ -19,21 +29,30 @@ pub data Preview {
   theorems: List<Line>,
   questions: List<Line>,
   objects: List<Group>,
+  free_properties: List<Candidate>,
+  free_objects: List<Candidate>,
 }
 
 pub fn Preview.new(ours: Notebook, theirs: Notebook, matches: Matches) -> Preview {
   file = with_our_names(ours, theirs, matches)
   Preview {
-    properties: property_lines(ours, file, matches).filter(is_listed),
+    properties: property_lines(ours, theirs, matches).filter(is_listed),
     theorems: theorem_lines(ours, file, matches).filter(is_listed),
     questions: question_lines(ours, file, matches).filter(is_listed),
     objects: file.objects.keys()
-      .map(id => group(ours, file, matches, id))
+      .map(id => group(ours, file, matches, id, theirs.objects[id].name))
       .filter(it => is_listed(it.object) or not it.facts.is_empty()),
+    free_properties: ours.properties
+      .filter((id, _) => is_free(matches.properties, id))
+      .map((id, it) => Candidate { number: Int(id), name: it.name }),
+    free_objects: ours.objects
+      .filter((id, _) => is_free(matches.objects, id))
+      .map((id, it) => Candidate { number: Int(id), name: it.name }),
   }
 }
 
-fn is_listed(line: Line) -> Bool { line.news is not :same }
+// A match by hand keeps its line, where it can be taken back.
+fn is_listed(line: Line) -> Bool { line.news is not :same or line.alias is not none }
 
 fn with_our_names(ours: Notebook, theirs: Notebook, matches: Matches) -> Notebook {
   var file = copy theirs
@@ -42,10 +61,16 @@ fn with_our_names(ours: Notebook, theirs: Notebook, matches: Matches) -> Noteboo
   file
 }
 
-fn property_lines(ours: Notebook, file: Notebook, matches: Matches) -> List<Line> {
-  file.properties.map((id, property) => {
-    own = matches.properties.get(id).map(it => copy ours.properties[it].description)
-    Line { item: :property(id), text: property.name, news: compare(own, property.description) }
+fn property_lines(ours: Notebook, theirs: Notebook, matches: Matches) -> List<Line> {
+  theirs.properties.map((id, property) => {
+    own = matches.properties.get(id).map(it => copy ours.properties[it])
+    name = own?.name else property.name
+    Line {
+      item: :property(id),
+      text: name,
+      news: compare(own?.description, property.description),
+      alias: if property_key(name) != property_key(property.name) { property.name } else { none },
+    }
   })
 }
 
@@ -77,7 +102,7 @@ fn question_lines(ours: Notebook, file: Notebook, matches: Matches) -> List<Line
   })
 }
 
-fn group(ours: Notebook, file: Notebook, matches: Matches, id: ObjectId) -> Group {
+fn group(ours: Notebook, file: Notebook, matches: Matches, id: ObjectId, their_name: Str) -> Group {
   object = file.objects[id]
   own = matches.objects.get(id).map(it => copy ours.objects[it])
   needs: List<Item> = if own is none { [:object(id)] } else { [] }
@@ -96,6 +121,7 @@ fn group(ours: Notebook, file: Notebook, matches: Matches, id: ObjectId) -> Grou
       item: :object(id),
       text: object.name,
       news: compare(own?.description, object.description),
+      alias: if object_key(object.name) != object_key(their_name) { their_name } else { none },
     },
     facts: facts.filter(is_listed),
   }
