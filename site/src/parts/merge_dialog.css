@@ -4,3 +4,4 @@
 
 footer { flex: none; flex-wrap: wrap; align-items: center; margin: 0; padding-top: 0.75rem; border-top: 1px solid var(--border) }
 .outlook { flex: 1 1 18rem; margin: 0; font-weight: 500; overflow-wrap: anywhere }
+.alert { flex-basis: 100%; margin: 0 }

@@ -1,4 +1,5 @@
 // Asks for another member's file, shows what it would add, and merges what's ticked.
+import ../rules/carrying { carried_over }
 import ../rules/catalog { Catalog }
 import ../rules/changes { Changes, changes_between, problem_text }
 import ../rules/combining { Item }
@@ -44,13 +45,29 @@ fn outlook_for(ours: Catalog, theirs: Notebook, choices: Choices) -> Outlook {
 }
 
 view PreviewDialog(theirs: Notebook, on.close) {
+  // The choices are made in terms of `seen`, so the two follow another tab's change together.
   var seen = copy store.catalog
   var choices = Choices {}
+  var has_news = false
+  var was_stopped = false
   live matches = find_matches(@seen.notebook, theirs, @choices.by_hand)
   live preview = Preview(@seen.notebook, theirs, @matches)
   live additions = @preview.lines().filter(line => line.is_addition())
   live is_any_ticked = @additions.any(line => line.is_ticked(@choices.unticked))
   live outlook = outlook_for(@seen, theirs, @choices)
+
+  fn keep_up() {
+    if @seen.notebook == store.notebook { return }
+    @choices = carried_over(@choices, theirs, @seen.notebook, store.notebook)
+    @seen = store.catalog
+    @has_news = true
+  }
+
+  task follow_other_tabs {
+    restart on store.notebook
+
+    keep_up()
+  }
 
   // The button that was pressed goes, and the focus mustn't go with it.
   fn untick(item: Item) {
@@ -59,7 +76,12 @@ view PreviewDialog(theirs: Notebook, on.close) {
   }
 
   fn merge() {
-    if store.merge(theirs, copy @choices, copy @seen.notebook) { on.close() }
+    if not @has_news and store.merge(theirs, copy @choices, copy @seen.notebook) {
+      return on.close()
+    }
+
+    keep_up()
+    (@has_news, @was_stopped) = (false, true)
   }
 
   <GuardedDialog
@@ -90,6 +112,11 @@ view PreviewDialog(theirs: Notebook, on.close) {
       }
     </div>
     <footer>
+      if @was_stopped and not @has_news {
+        <p class="alert warning" role="alert">
+          "Another tab has changed the catalog, so nothing was merged. The preview is now up to date."
+        </p>
+      }
       <p class="outlook" class.danger={@outlook is :blocked(_)} role="status">
         match @outlook {
           :blocked(obstacle) => "{obstacle_text(obstacle, @seen.notebook)}"

@@ -296,3 +296,97 @@ test "one of ours takes one match at a time, and a match can be taken back" {
   tab.click("Unmatch DIP")
   expect (ticks(tab), outlook(tab)) == before and candidates_for(tab, "principal").has("PID")
 }
+
+const stopped =
+  "Another tab has changed the catalog, so nothing was merged. The preview is now up to date."
+
+fn save_name(tab: BrowserTab, address: Str, button: Str, name: Str) {
+  tab.visit(address)
+  tab.click(button)
+  tab.type("Name", name)
+  tab.click("Save")
+}
+
+test "another tab's change stops the first Merge, and the ticks and a waiting note are kept" {
+  set_time_limit(120s)
+  tab = open_tab("/")
+  tab.click("ℤ/6ℤ, local: unknown")
+  tab.type("Note", "Mine")
+  preview(tab, file_a())
+  tab.click("Add Boolean")
+  expect ticks(tab).has("ℤ/2ℤ new")
+  changed = sample().notebook.edited(:save_object(none, "ℤ/2ℤ", ""))
+  if each(true, false) {
+    save_name(open_tab("/properties"), "/", "Add object", "ℤ/2ℤ")
+  } else {
+    tab.store(:unsent, "catalog", json.encode(changed), is_heard: false)
+  }
+
+  tab.click("Merge")
+  expect tab.is_visible(stopped) and saved(tab) == changed
+  expect offer(tab) == "It has 1 property, 2 theorems and 3 facts to add."
+  expect not ticks(tab).has("ℤ/2ℤ new") and not tab.is_checked("Add Boolean")
+  tab.click("Merge")
+  expect saved(tab).objects.size == 16 and totals(tab) == [44, 203, 9]
+  expect tab.value("Note") == "Mine"
+  tab.click("Undo")
+  expect saved(tab) == changed and tab.is_disabled("Undo")
+}
+
+test "a hidden tab's matches follow each change, and a lost one stops the Merge even if undone" {
+  set_time_limit(120s)
+  (tab, other) = (open_tab("/theorems"), open_tab("/theorems"))
+  preview(tab, file_b())
+  pair(tab, "DIP", "PID")
+  pair(tab, "Z6", "ℤ/6ℤ")
+  tab.hide()
+  save_name(other, "/properties/4", "Edit", "principal")
+  save_name(other, "/objects/5", "Edit", "ℤ₆")
+  tab.show()
+  tab.click("Merge")
+  expect tab.texts(css(".name")) == ["principal is “DIP” in the file", "ℤ₆ is “Z6” in the file"]
+
+  for label in ["Delete", "Delete it", "Undo"] { other.click(label) }
+  tab.click("Merge")
+  expect tab.is_visible(stopped) and saved(tab).pinned.size == 5
+  expect tab.texts(css(".name")) == ["principal is “DIP” in the file"] and ticks(tab).has("Z6 new")
+}
+
+test "a contradiction that's mended in another tab no longer blocks the preview" {
+  tab = open_tab("/theorems")
+  preview(tab, file_c())
+  tab.click("Add UFD ⇒ Noetherian")
+  expect tab.is_disabled("Merge")
+  mended = sample().notebook.edited(:retract(ObjectId(1), PropertyId(15)))
+  tab.store(:unsent, "catalog", json.encode(mended))
+  tab.click("Merge")
+  expect tab.is_visible(stopped) and saved(tab) == mended
+  tab.click("Merge")
+  expect saved(tab).objects[ObjectId(1)].facts().has(has(PropertyId(15)))
+}
+
+test "of two tabs that preview the same file, only the first merges it" {
+  (tab, other) = (open_tab("/theorems"), open_tab("/theorems"))
+  for each_tab in [tab, other] { preview(each_tab, file_a()) }
+  tab.click("Merge")
+  expect offer(other) == "There's nothing to add." and other.is_disabled("Merge")
+}
+
+test "the keys for Undo don't change the catalog behind the preview" {
+  tab = open_tab("/objects/14")
+  tab.click("Enter no for local")
+  before = saved(tab)
+  preview(tab, file_d())
+  tab.press_in("Add ℤ: PID", "ctrl+z")
+  tab.press_in("Add ℤ: PID", "enter")
+  expect saved(tab) == before
+}
+
+test "a merge that the browser has no room for isn't said to be saved" {
+  tab = open_tab("/theorems")
+  tab.set_storage_full(true)
+  preview(tab, file_a())
+  tab.click("Merge")
+  expect last_toast(tab) == "That's only in this tab. Download a copy before you close it."
+  expect tab.is_visible("Boolean ⇒ reduced")
+}

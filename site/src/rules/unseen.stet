@@ -128,7 +128,7 @@ pub fn is_same_cell(id: ObjectId, property: PropertyId, seen: Notebook, now: Not
   true
 }
 
-fn is_only(change: Edit, seen: Notebook, now: Notebook) -> Bool {
+pub fn is_only(change: Edit, seen: Notebook, now: Notebook) -> Bool {
   (seen.edited(change) catch _ { return false }) == now
 }
 
