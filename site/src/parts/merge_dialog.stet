@@ -85,7 +85,7 @@ view PreviewDialog(theirs: Notebook, on.close) {
   }
 
   <GuardedDialog
-    heading="Merge “{theirs.title}”"
+    heading="Merge a file"
     question="Discard what you've chosen for this merge?"
     is_changed={@choices != Choices {}}
     on.close={on.close()}
@@ -105,7 +105,7 @@ view PreviewDialog(theirs: Notebook, on.close) {
           if @additions.is_empty() {
             "There's nothing to add."
           } else {
-            "It has {additions_text(@additions)} to add."
+            "“{theirs.title}” has {additions_text(@additions)} to add."
           }
         </p>
         <MergeList preview={@preview} choices={edit @choices}/>

@@ -42,7 +42,8 @@ test "two members' weeks of work are merged, once, as one step" {
   tab = holding(our_week())
   expect totals(tab) == [43, 206, 23]
   preview(tab, file_a())
-  expect offer(tab) == "It has 1 property, 2 theorems, 1 object and 3 facts to add."
+  expect offer(tab)
+    == "“Thursday ring seminar” has 1 property, 2 theorems, 1 object and 3 facts to add."
   expect ticks(tab) == [
     "Boolean", "Boolean ⇒ reduced", "Boolean + domain ⇒ field", "not Euclidean", "ℤ/2ℤ new",
     "field", "Boolean",
@@ -96,7 +97,7 @@ test "ticking it again brings those back as they were, and with no ticks there's
 test "a fact that we had deduced comes in as entered, and our own note stays" {
   tab = open_tab("/")
   preview(tab, file_d())
-  expect offer(tab) == "It has 1 fact and 1 note to add."
+  expect offer(tab) == "“Our seminar” has 1 fact and 1 note to add."
   expect ticks(tab) == ["PID", "Add the file's note: Flip the fraction."]
   expect tab.texts(css(".differs dd")) == ["It has five elements.", "Count them."]
   tab.click("Merge")
@@ -257,7 +258,7 @@ test "a new property and a new object are matched with ours, and our names stay"
   tab = open_tab("/")
   preview(tab, file_b())
   expect offer(tab)
-    == "It has 1 property, 1 theorem, 1 object, 1 fact and 1 pinned question to add."
+    == "“Our seminar” has 1 property, 1 theorem, 1 object, 1 fact and 1 pinned question to add."
   expect ticks(tab) == ["DIP", "DIP ⇒ UFD", "Does UFD imply DIP?", "Z6 new", "not local"]
   names = candidates_for(tab, "DIP")
   expect names.size == 14 and not names.has("UFD") and not names.has("local")
@@ -266,7 +267,7 @@ test "a new property and a new object are matched with ours, and our names stay"
   pair(tab, "DIP", "PID")
   tab.click("Match Z6 with one of ours")
   pick(tab, "Our name for Z6", "/6")
-  expect offer(tab) == "It has 1 fact and 1 pinned question to add."
+  expect offer(tab) == "“Our seminar” has 1 fact and 1 pinned question to add."
   expect ticks(tab) == ["Does UFD imply PID?", "not local"]
   expect tab.texts(css(".name")) == ["PID is “DIP” in the file", "ℤ/6ℤ is “Z6” in the file"]
   tab.click("Merge")
@@ -324,7 +325,7 @@ test "another tab's change stops the first Merge, and the ticks and a waiting no
 
   tab.click("Merge")
   expect tab.is_visible(stopped) and saved(tab) == changed
-  expect offer(tab) == "It has 1 property, 2 theorems and 3 facts to add."
+  expect offer(tab) == "“Thursday ring seminar” has 1 property, 2 theorems and 3 facts to add."
   expect not ticks(tab).has("ℤ/2ℤ new") and not tab.is_checked("Add Boolean")
   tab.click("Merge")
   expect saved(tab).objects.size == 16 and totals(tab) == [44, 203, 9]
@@ -389,4 +390,27 @@ test "a merge that the browser has no room for isn't said to be saved" {
   tab.click("Merge")
   expect last_toast(tab) == "That's only in this tab. Download a copy before you close it."
   expect tab.is_visible("Boolean ⇒ reduced")
+}
+
+test "150 new objects fit a phone, and the buttons stay in sight" {
+  set_time_limit(120s)
+  var file = file_c()
+  for number in 1..=150 {
+    name = "Ring {number}" + if number == 1 { "o".repeat(80) } else { "" }
+    answer(edit file, name, "local", number % 2 == 0, note: name)
+    answer(edit file, name, "Noetherian", true)
+  }
+
+  tab = open_tab("/theorems")
+  tab.resize(360, 640)
+  preview(tab, file)
+  expect offer(tab) == "“Our seminar” has 1 theorem, 150 objects and 302 facts to add."
+  for label in ["Untick “local”", "Untick “UFD ⇒ Noetherian”", "Add Ring 150", "Merge"] {
+    expect not tab.overflows_horizontally(css(".merge"))
+    button = tab.bounding_box("Merge")
+    expect button.x + button.width <= 360.0 and button.y + button.height <= 640.0
+    tab.click(label)
+  }
+
+  expect saved(tab).objects.size == 15 + 149
 }

@@ -12,13 +12,14 @@ input { scroll-margin-top: 3rem }
 .facts { display: flex; flex-wrap: wrap; column-gap: 1.25rem; padding-inline-start: 1.6rem }
 .facts > li:not(.brief) { flex-basis: 100% }
 .facts .math { font-size: 1rem }
+.group > .line .math { font-weight: 600 }
+.badge { margin-inline-start: 0.25rem }
 
 .tick { display: flex; align-items: baseline; gap: 0.6rem; min-width: 0; margin: 0; padding-block: 0.2rem; font-weight: 400 }
 .tick, .name { flex: 1 1 auto }
 .lines > li > .line > :first-child { flex-basis: 0; min-width: 0 }
-.tick input { flex: none; translate: 0 0.15em }
+.tick input { flex: none; margin: 0; translate: 0 -0.1em }
 .left-out { color: var(--muted-foreground) }
-.left-out .math { text-decoration: line-through }
 small { display: inline; color: var(--muted-foreground) }
 
 .note, .filling, .differs { flex-basis: 100%; margin: 0; font-size: 0.875rem }

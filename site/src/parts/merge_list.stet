@@ -12,11 +12,11 @@ pub view MergeList(preview: Preview, edit choices: Choices) {
       <summary>"Objects and their facts"</summary>
       <ul class="lines">
         for group in preview.objects key group.object.item {
-          <li>
+          <li class="group">
             <Row line={group.object} candidates={preview.free_objects} choices={edit @choices}/>
             <ul class="facts">
-              for line in group.facts {
-                <li class.brief={line.news == :new("")}>
+              for line in group.facts.sorted_by(it => not is_brief(it)) {
+                <li class.brief={is_brief(line)}>
                   <Row line={line} object={group.object.text} choices={edit @choices}/>
                 </li>
               }
@@ -27,6 +27,8 @@ pub view MergeList(preview: Preview, edit choices: Choices) {
     </details>
   }
 }
+
+fn is_brief(line: Line) -> Bool { line.news == :new("") }
 
 view Section(title: Str, lines: [Line], candidates: [Candidate] = [], edit choices: Choices) {
   if lines.is_empty() { return }
