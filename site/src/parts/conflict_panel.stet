@@ -5,8 +5,8 @@ import ../rules/preview { Line }
 import ../rules/wording { both_text, with_and }
 import ./proofs { ClashLines }
 
-// Why what's ticked can't be merged. `causes` are the additions that the marked lines rest on, which
-// may be far down a long list.
+// Why what's ticked can't be merged. `causes` are the additions that the marked lines rest on,
+// which may be far down a long list.
 pub view ConflictPanel(conflict: Conflict, ours: Notebook, causes: [Line], on.untick: Item) {
   found = conflict.first
   object = found.notebook.objects[found.object]

@@ -2,13 +2,7 @@ import router
 import widgets/dialog
 
 // While `is_changed`, Escape, Back and a reload ask `question` before they close this dialog.
-pub view GuardedDialog(
-  heading: Str,
-  question: Str,
-  is_changed: Bool,
-  on.close,
-  children: view(),
-) {
+pub view GuardedDialog(heading: Str, question: Str, is_changed: Bool, on.close, children: view()) {
   task guard_the_changes {
     run while is_changed
 

@@ -27,7 +27,13 @@ pub view Matcher(line: Line, candidates: [Candidate], on.change: Int?) {
   <button
     id={@id}
     class="ghost small"
-    aria-label={if line.alias is some(alias) { "Unmatch {alias}" } else { "Match {line.text} with one of ours" }}
+    aria-label={
+      if line.alias is some(alias) {
+        "Unmatch {alias}"
+      } else {
+        "Match {line.text} with one of ours"
+      }
+    }
     aria-expanded={if line.alias is none { @typed is not none }}
     on.click={press()}
   >

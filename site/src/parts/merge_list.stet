@@ -4,7 +4,12 @@ import ../rules/preview { Candidate, Line, Preview }
 import ./matcher { Matcher }
 
 pub view MergeList(preview: Preview, edit choices: Choices) {
-  <Section title="Properties" lines={preview.properties} candidates={preview.free_properties} choices={edit @choices}/>
+  <Section
+    title="Properties"
+    lines={preview.properties}
+    candidates={preview.free_properties}
+    choices={edit @choices}
+  />
   <Section title="Theorems" lines={preview.theorems} choices={edit @choices}/>
   <Section title="Pinned questions" lines={preview.questions} choices={edit @choices}/>
   if not preview.objects.is_empty() {
@@ -36,7 +41,9 @@ view Section(title: Str, lines: [Line], candidates: [Candidate] = [], edit choic
   <details open>
     <summary>{title}</summary>
     <ul class="lines">
-      for line in lines { <li><Row line={line} candidates={candidates} choices={edit @choices}/></li> }
+      for line in lines {
+        <li><Row line={line} candidates={candidates} choices={edit @choices}/></li>
+      }
     </ul>
   </details>
 }
@@ -59,7 +66,11 @@ view Row(line: Line, object: Text? = none, candidates: [Candidate] = [], edit ch
       </span>
     }
     if line.alias is not none or (line.news is :new(_) and not candidates.is_empty()) {
-      <Matcher line={line} candidates={candidates} on.change={@choices.set_match(line.item, value)}/>
+      <Matcher
+        line={line}
+        candidates={candidates}
+        on.change={@choices.set_match(line.item, value)}
+      />
     }
     match line.news {
       :new(note) => if not note.is_empty() { <p class="note">{note}</p> }
@@ -96,6 +107,8 @@ view Tick(line: Line, label: Str, edit choices: Choices, children: view()) {
       disabled={@is_left_out}
       on.change={tick(checked)}
     />
-    <span>children() if @is_left_out { " " <small>"left out"</small> }</span>
+    <span>
+      children() if @is_left_out { " " <small>"left out"</small> }
+    </span>
   </label>
 }

@@ -24,8 +24,8 @@ pub view ProofLines(notebook: Notebook, entries: [Entry], fact: Fact, proof: Pro
   }
 }
 
-// A refusal passes `marked`, which are the steps that come of the edit or the merge, and get `badge`.
-// Its theorems may have no pages, so they aren't links.
+// A refusal passes `marked`, which are the steps that come of the edit or the merge, and get
+// `badge`. Its theorems may have no pages, so they aren't links.
 pub view ClashLines(
   notebook: Notebook,
   entries: [Entry],
@@ -36,16 +36,34 @@ pub view ClashLines(
   <div class="clash">
     <div class="one-hand">
       <h3>"On the one hand"</h3>
-      <ChainLines notebook={notebook} entries={entries} chain={clash.has} marked={marked} badge={badge}/>
+      <ChainLines
+        notebook={notebook}
+        entries={entries}
+        chain={clash.has}
+        marked={marked}
+        badge={badge}
+      />
     </div>
     <div class="other-hand">
       <h3>"On the other"</h3>
-      <ChainLines notebook={notebook} entries={entries} chain={clash.lacks} marked={marked} badge={badge}/>
+      <ChainLines
+        notebook={notebook}
+        entries={entries}
+        chain={clash.lacks}
+        marked={marked}
+        badge={badge}
+      />
     </div>
   </div>
 }
 
-view ChainLines(notebook: Notebook, entries: [Entry], chain: [Step], marked: List<Step>? = none, badge: Str = "") {
+view ChainLines(
+  notebook: Notebook,
+  entries: [Entry],
+  chain: [Step],
+  marked: List<Step>? = none,
+  badge: Str = "",
+) {
   <ol class="chain">
     for step in chain key step.fact {
       <li>
