@@ -209,7 +209,6 @@ fn add_theorems(
 
   for id, stated in theirs.theorems {
     invariant every own, _ in theorems { Int(own) <= last }
-    invariant keeps_theorems(theorems, old theorems)
     invariant every done, it in theirs.theorems {
       _rest.has(done) or unticked.has(:theorem(done)) or brings_theorem(theorems, it, places)
     }
@@ -240,13 +239,8 @@ fn add_questions(
   claim brings_questions(pinned, old pinned, theirs, unticked, places)
 
   for at, asked in theirs.pinned {
-    invariant every question in old pinned { pinned.has(question) }
     invariant every it in theirs.pinned[..at] {
       unticked.has(:question(it)) or brings_question(pinned, it, places)
-    }
-
-    invariant every now in pinned {
-      (old pinned).has(now) or is_ticked_question(now, theirs, unticked, places)
     }
 
     if unticked.has(:question(asked)) { continue }

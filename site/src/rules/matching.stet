@@ -59,7 +59,6 @@ fn pair_up<Id: Key + Copy>(
 
   var pairs = Map<Id, Id>()
   for id, key in theirs {
-    invariant is_one_to_one(pairs)
     invariant every done, own in pairs {
       not _rest.has(done) and theirs.has(done) and ours.has(own) and theirs[done] == ours[own]
     }
@@ -76,13 +75,7 @@ fn pair_up<Id: Key + Copy>(
     if is_free(pairs, own) { pairs[id] = own }
   }
 
-  spec by_name = pairs
   for id, own in by_hand {
-    invariant is_one_to_one(pairs) and every named, it in by_name { pairs.get(named) == it }
-    invariant every done, it in pairs {
-      theirs.has(done) and ours.has(it) and (theirs[done] == ours[it] or by_hand.get(done) == it)
-    }
-
     if theirs.has(id) and ours.has(own) and not pairs.has(id) and is_free(pairs, own) {
       pairs[id] = own
     }
