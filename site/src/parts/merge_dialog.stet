@@ -90,7 +90,7 @@ view PreviewDialog(theirs: Notebook, on.close) {
     is_changed={@choices != Choices {}}
     on.close={on.close()}
   >
-    <div class="merge">
+    <div class="merge" tabindex="-1" autofocus>
       if @outlook is :blocked(:conflict(found)) {
         causes = found.causes(@seen.notebook, theirs)
         <ConflictPanel

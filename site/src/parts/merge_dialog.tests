@@ -414,3 +414,34 @@ test "150 new objects fit a phone, and the buttons stay in sight" {
 
   expect saved(tab).objects.size == 15 + 149
 }
+
+test "the focus starts at the top of the preview, and goes back to the menu" {
+  tab = open_tab("/theorems")
+  preview(tab, file_c())
+  expect tab.is_focused(css(".merge"))
+  tab.click("Cancel")
+  expect tab.is_focused("Catalog")
+}
+
+test "a file that's made in another member's page is the one that these tests merge" {
+  set_time_limit(120s)
+  other = open_tab("/", browser: "other")
+  for label in ["Catalog", "Start an empty catalog…", "Replace it"] { other.click(label) }
+  for name in ["DIP", "ufd", "Local"] { save_name(other, "/", "Add property", name) }
+  for label in ["Theorems", "Add theorem"] { other.click(label) }
+  pick(other, "Whatever has all of", "DIP")
+  other.type("Also has", "ufd")
+  other.click("Save")
+  save_name(other, "/", "Add object", "Z6")
+  other.click("Enter no for Local")
+  other.visit("/search?has=2&lacks=1")
+  for label in ["Pin", "Catalog", "Download a copy"] { other.click(label) }
+  expect json.decode<Notebook>(other.downloads()[0].text()) == file_b()
+}
+
+test "clicking and typing at random in a preview breaks nothing" {
+  set_time_limit(120s)
+  tab = open_tab("/theorems")
+  preview(tab, each(file_b(), file_c()))
+  tab.run_random_steps(30)
+}
