@@ -53,6 +53,18 @@ nothing.
 It has two limits. A file doesn't say what was deleted or renamed, so those things are offered again
 as additions. And matches aren't remembered for the next merge.
 
+These were left to us:
+
+- A note with nothing to see counts as empty. An empty one in the file says nothing.
+- A chain's line is marked if it's one of the file's facts, or applies one of its theorems. The lines
+  that follow from it aren't.
+- What was left out with an unticked object or property stays unticked if another tab then adds that
+  object or property. It can be ticked again.
+- After another tab's change, a match goes to whatever has the name that was picked. It follows a
+  rename only if this tab heard of that by itself, and is otherwise dropped.
+- To another tab, a merge is a change like any other. So one that fills in a description and adds
+  something else drops the notes that are waiting there for that object or property (see below).
+
 ## The rules that it keeps
 
 These are proved, for every catalog, of the code in site/src/rules. The proofs are about calls that
@@ -72,6 +84,9 @@ Stet's unicode library and from names.stet.
 | An edit erases nothing unseen | An edit comes with the notebook as the member saw it. Whatever it replaces or deletes was there just so. Besides the refusals above, it may be stopped only if the notebook has changed since. | unseen.stet |
 | An unsaved note stays in its cell | No note waits for an object or a property that's gone, and no change moves or rewrites one. An edit in this tab keeps all the others. None is kept when the catalog is replaced, or when another tab changes a name of its cell. That the page reports each change, and of the right kind, is only tested. | drafts.stet |
 | A file gets the same checks | A notebook that's read from a file opens, unchanged, exactly when it passes the checks that an edit's result has to pass. The theorems or the question that are found as clutter really are repeated, or have a property twice. | catalog.stet, flaws.stet |
+| A merge only adds | All that was entered stays, with its number, and so does the title. Only an empty note or description may change. No yes or no flips or becomes unknown, even a deduced one. | merge_effects.stet, merge.stet |
+| A merge brings in just what's ticked | Things with the same name match, any other match was asked for by hand, and none of ours has two. Each thing that isn't unticked comes in, unless it mentions one that's left out. It says the same of the matched or added objects and properties, and nothing else comes in. That the preview lists the same things is only tested. | merge_effects.stet, matching.stet, combining.stet |
+| No merge leaves a contradiction | A refused merge changes nothing. A refusal for a contradiction names just the objects that are affected, with a valid, short chain for each side of the first. A merge is stopped if the catalog isn't the one that was previewed, and refused if ours has clutter or the result wouldn't open. That two sound catalogs are refused only for a contradiction, or when the numbering runs out, is only tested. | merge.stet |
 | It's right about what follows from what | "A yes would also give" lists just the other unknowns that would be forced. "What rests on it" lists just the facts that the other theorems wouldn't force. The counts after an edit are exact: deduced answers that are new or withdrawn, among the objects and properties that remain, and pinned questions that are no longer open. So are the table's totals. | changes.stet, status.stet |
 | Searches are exact | The examples are just the objects that are known to fit, and those worth checking are just the others that could. A question is open just when it has no example and the theorems allow one. | search.stet |
 
@@ -86,6 +101,9 @@ The rest is only tested:
 - Which reason is given for an edit or a file that isn't well formed, and its wording.
 - Which questions a theorem's page asks.
 - That no field of a file is skipped.
+- A merge's preview, the numbers that its additions take, and that each allowed match by hand is
+  made. These are compared with a model that knows only names, on generated catalogs. Which lines
+  are marked, and which ticks and matches outlast another tab's change, are tested on examples.
 - That names compare as described below, on generated spellings.
 - Saving, reading and writing JSON, Undo, and two tabs at once. That includes not stopping an edit
   for another tab's unrelated change. Outlasting a killed browser was only tried by hand.
@@ -143,18 +161,22 @@ premise, and doesn't conclude one, is checked at run time as a file is read.
   properties, and a nameless object or property by its number. The tables list those as "(no name)".
 - Every edit deduces everything again. With 150 objects, 80 properties and 250 theorems, an edit
   took about 0.17 s, and loading the Questions screen about 1 s. With 500, 200 and 800, those
-  were 2 s and 7 s.
+  were 2 s and 7 s. Each tick in a merge's preview deduces everything too, and took about 0.2 s and
+  1.5 s.
 
 ## The code
 
 In site/src, rules/ has no vars or views. Read logic, chains, trail, deduction and catalog in that
 order. effects and well_formed say what edits have to do, and share no code with notebook and flaws,
 which are proved against them, apart from how names.stet compares names. unseen.stet checks an edit
-against what the member saw. store.stet keeps the catalog and the unsaved notes, screens/ has the
-addresses, and parts/ has the shared views.
+against what the member saw. For merging, read matching, combining and merge, which are proved
+against merge_effects, and then preview and carrying. store.stet keeps the catalog and the unsaved
+notes, screens/ has the addresses, and parts/ has the shared views.
 
 It uses Stet's look, data_table, zoomable, undo, uploads, icons, dialog, toasts, menus, tooltips,
-shortcuts and MultiSelect. It leaves data_table's grid, since a cell is changed beside its proof and
-not in place, though it borrows the grid's rules for the arrow keys. It leaves tree_view, since a
-proof's lines share their premises and so aren't a tree. And it leaves tabs, since each screen has
-an address.
+shortcuts, Combobox and MultiSelect. It leaves data_table's grid, since a cell is changed beside its
+proof and not in place, though it borrows the grid's rules for the arrow keys. It leaves tree_view,
+since a proof's lines share their premises and so aren't a tree, and a merge's preview has a tick on
+each line where a tree has one selection. That preview has no columns, so it isn't a data_table. It
+leaves diff_view, since two members' notes aren't versions of one text. And it leaves tabs, since
+each screen has an address.
