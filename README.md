@@ -23,8 +23,8 @@ Serve it at the top of a site, from a host that answers any unknown path with in
 - **Search** finds objects that have some properties and lack others. If there are none, it either
   proves that none can exist, or lists the objects that are worth checking. A search can be pinned.
 - **Questions** charts every "Does A imply B?", and lists those that are still open.
-- The **⋯** menu downloads the catalog, opens one from a file, merges a file into it, or starts an
-  empty one.
+- The **⋯** menu downloads the catalog, opens one from a file, merges a file into it, deletes its
+  redundant entries, or starts an empty one.
 
 To see it at work, enter that ℤ[(1+√−19)/2] isn't Euclidean, or try the theorem "UFD ⇒ PID".
 
@@ -64,6 +64,29 @@ These were left to us:
   rename only if this tab heard of that by itself, and is otherwise dropped.
 - To another tab, a merge is a change like any other. So one that fills in a description and adds
   something else drops the notes that are waiting there for that object or property (see below).
+
+## Deleting redundant entries
+
+An entry, yes or no, is *redundant* if it has no note, and its object's other entries and the theorems
+give the same answer. A proof by contradiction counts, and a note with nothing to see counts as empty.
+"Delete redundant entries…" lists such entries under their objects, and asks. Nothing else deletes
+them, so entering and merging still can add them.
+
+- Just the listed entries go, and each of their cells then reads as deduced. No answer changes, and
+  no redundant entry is left.
+- It's one step for Undo, and unsaved notes outlast it. Cancel changes nothing. If there are none,
+  the page says so, and there's no step.
+- If another tab changes the catalog, the list follows and the first confirmation is stopped.
+
+These were left to us:
+
+- Entries can follow from each other, as PID does from Dedekind and UFD, and those two from PID. Each
+  is redundant, but deleting them all would lose the answers. So an object's entries are tried from
+  the newest to the oldest, and one is listed only if it follows without those that are listed
+  already. What a merge brought in therefore goes before what we had, even if that leaves more
+  entries. An entry is as new as its last Enter, Change or Save note.
+- A note that's typed and not saved doesn't keep its entry. The note goes on waiting in its cell.
+- It works in an old catalog with clutter too (see below), and leaves the clutter as it is.
 
 ## The rules that it keeps
 
