@@ -1,6 +1,6 @@
 import json
 import test_tabs { BrowserTab, css, open_tab, role }
-import ../helpers { last_toast, pick }
+import ../helpers { holding, last_toast, pick, saved, totals }
 import ../rules/logic { PropertyId, TheoremId, has, lacks }
 import ../rules/members { answer, define, file_a, file_b, file_c, file_d, our_week, state }
 import ../rules/notebook { ObjectId, Question }
@@ -17,21 +17,6 @@ fn choose(tab: BrowserTab, text: Str, item: Str = "Merge a file…") {
 }
 
 fn preview(tab: BrowserTab, file: Notebook) { choose(tab, json.encode(file)) }
-
-fn holding(ours: Notebook, address: Str = "/") -> BrowserTab {
-  tab = open_tab(address)
-  tab.store(:unsent, "catalog", json.encode(ours))
-  tab
-}
-
-fn saved(tab: BrowserTab) -> Notebook {
-  json.decode<Notebook>(tab.stored(:unsent, "catalog") else panic("it has been saved"))
-}
-
-// The facts that are entered, deduced and unknown, as the first screen gives them.
-fn totals(tab: BrowserTab) -> List<Int> {
-  tab.texts(css(".summary"))[0].words().list().filter_map(word => word.to_int())
-}
 
 fn offer(tab: BrowserTab) -> Text { tab.texts(css(".offer")).join("") }
 fn outlook(tab: BrowserTab) -> Text { tab.texts(css(".outlook")).join("") }
