@@ -7,6 +7,7 @@ import ./rules/changes { changes_between, problem_text }
 import ./rules/drafts { Cause, Cell, Drafts }
 import ./rules/merge { Choices, Obstacle, merge_as_seen }
 import ./rules/notebook { Edit, Notebook }
+import ./rules/redundancy { Redundancies, delete_as_seen }
 import ./rules/sample { sample }
 import ./rules/unseen { Outdated, apply_as_seen }
 
@@ -130,6 +131,18 @@ pub fn merge(theirs: Notebook, choices: Choices, seen: Notebook) -> Bool {
   }
 
   finish(before, "Merged “{theirs.title}”.")
+  true
+}
+
+// Deletes the entries that `seen` lists. Returns false if another tab has changed the catalog.
+pub fn delete_redundant(seen: Redundancies) -> Bool {
+  before = @saved.change(newest => {
+    was = copy newest
+    delete_as_seen(edit newest, seen)
+    was
+  }) catch Outdated(_) { return false }
+
+  finish(before, "Deleted {seen.count_text()}.")
   true
 }
 

@@ -15,8 +15,9 @@ import ../store
 import ./file_dialog { FileDialog }
 import ./form_dialog { FormDialog }
 import ./merge_dialog { MergeDialog }
+import ./redundancy_dialog { RedundancyDialog }
 
-type Dialog = title | opening | merging
+type Dialog = title | opening | merging | redundancy
 
 pub view FileMenu() {
   var shown: Dialog? = none
@@ -32,6 +33,9 @@ pub view FileMenu() {
     <menus.MenuItem on.click={@shown = :merging}>
       <Icon name={icons.merge}/>"Merge a file…"
     </menus.MenuItem>
+    <menus.MenuItem on.click={@shown = :redundancy}>
+      <Icon name={icons.eraser}/>"Delete redundant entries…"
+    </menus.MenuItem>
     <menus.MenuItem on.click={@shown = :title}><Icon name={icons.pencil}/>"Rename…"</menus.MenuItem>
     <menus.MenuItem on.click={start_over(Notebook("Our seminar"), "an empty one")}>
       <Icon name={icons.file}/>"Start an empty catalog…"
@@ -44,6 +48,7 @@ pub view FileMenu() {
     some(:title) => <TitleDialog on.close={@shown = none}/>
     some(:opening) => <OpenDialog on.close={@shown = none}/>
     some(:merging) => <MergeDialog on.close={@shown = none}/>
+    some(:redundancy) => <RedundancyDialog on.close={@shown = none}/>
     none => {}
   }
 }

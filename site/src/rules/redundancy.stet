@@ -25,6 +25,10 @@ pub fn Redundancies.new(catalog: Catalog) -> Redundancies {
 
 pub fn Redundancies.count(self) -> Int { @listed.values().sum(facts => facts.size) }
 
+pub fn Redundancies.count_text(self) -> Text {
+  @count().with_noun("redundant entry", "redundant entries")
+}
+
 // Two entries may each follow from the other, and then one has to stay. So each is tried against
 // those that are still kept. The newest go first, such as those that a merge brought in.
 fn redundant_facts(theory: Theory, object: Object) -> List<Fact> {

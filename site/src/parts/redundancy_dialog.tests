@@ -1,0 +1,140 @@
+import test_tabs { BrowserTab, css, open_tab }
+import ../helpers { holding, last_toast, pick, saved, totals }
+import ../rules/members { answer, define, state }
+import ../rules/sample { sample }
+
+with test_tabs
+
+fn ask(tab: BrowserTab) {
+  for label in ["Catalog", "Delete redundant entries…"] { tab.click(label) }
+}
+
+fn question(tab: BrowserTab) -> Text { tab.texts(css("dialog h2")).join("") }
+
+// Each object's name, and then its entries.
+fn listed(tab: BrowserTab) -> List<Text> { tab.texts(css(".redundant h3, .entries li")) }
+
+fn enter(tab: BrowserTab, cell: Str, button: Str, note: Str = "") {
+  tab.click(cell)
+  if not note.is_empty() { tab.type("Note", note) }
+  tab.click(button)
+}
+
+fn expect_none(tab: BrowserTab) {
+  ask(tab)
+  expect question(tab) == "No redundant entries"
+    and tab.texts(css("dialog footer button")) == ["Close"]
+  tab.click("Close")
+}
+
+test "the sample has no redundant entries, and asking makes no step" {
+  tab = open_tab("/")
+  expect_none(tab)
+  expect totals(tab) == [42, 188, 10] and tab.is_disabled("Undo")
+  expect tab.stored(:unsent, "catalog") is none
+}
+
+test "the listed entries go when that's confirmed, as one step, and then read as deduced" {
+  set_time_limit(120s)
+  tab = open_tab("/")
+  enter(tab, "ℤ, PID: yes, deduced", "Enter yes")
+  enter(tab, "ℤ, UFD: yes, deduced", "Enter yes")
+  enter(tab, "ℤ[x], Euclidean: no, deduced", "Enter no")
+  enter(tab, "Weyl algebra, local: unknown", "Enter no")
+  before = saved(tab)
+  ask(tab)
+  expect question(tab) == "Delete 3 redundant entries?" and tab.count(css("dialog input")) == 0
+  expect listed(tab) == ["ℤ", "PID", "UFD", "ℤ[x]", "not Euclidean"]
+  tab.click("Cancel")
+  expect totals(tab) == [46, 185, 9] and saved(tab) == before
+
+  ask(tab)
+  tab.click("Delete them")
+  expect last_toast(tab) == "Deleted 3 redundant entries." and totals(tab) == [43, 188, 9]
+  tab.click("ℤ, UFD: yes, deduced")
+  expect tab.texts(css(".chain .fact")) == ["Euclidean", "PID", "UFD"]
+  expect tab.is_visible("Weyl algebra, local: no, entered")
+
+  expect_none(tab)
+  tab.click("Undo")
+  expect totals(tab) == [46, 185, 9] and saved(tab) == before
+  tab.click("Redo")
+  expect totals(tab) == [43, 188, 9]
+}
+
+test "an entry with a note stays" {
+  tab = open_tab("/")
+  enter(tab, "ℤ, PID: yes, deduced", "Enter yes", note: "Take a least element.")
+  enter(tab, "ℤ, UFD: yes, deduced", "Enter yes")
+  ask(tab)
+  expect question(tab) == "Delete 1 redundant entry?" and listed(tab) == ["ℤ", "UFD"]
+  tab.click("Delete it")
+  expect last_toast(tab) == "Deleted 1 redundant entry." and totals(tab) == [43, 187, 10]
+  tab.click("ℤ, PID: yes, entered")
+  expect tab.value("Note") == "Take a least element."
+}
+
+test "a new theorem can make an old entry redundant" {
+  tab = open_tab("/theorems")
+  tab.click("Add theorem")
+  for premise in ["finite", "reduced"] { pick(tab, "Whatever has all of", premise) }
+  tab.type("Also has", "commutative")
+  for label in ["Save", "Objects"] { tab.click(label) }
+  ask(tab)
+  expect listed(tab) == ["ℤ/6ℤ", "commutative"]
+  tab.click("Delete it")
+  expect totals(tab) == [41, 189, 10] and tab.is_visible("ℤ/4ℤ, commutative: yes, entered")
+  tab.click("ℤ/6ℤ, commutative: yes, deduced")
+  expect tab.texts(css(".chain li")).last()
+    == "commutative From 1 and 2, by theorem 26: finite + reduced ⇒ commutative"
+}
+
+test "a proof by contradiction counts" {
+  var notebook = Notebook("Our seminar")
+  define(edit notebook, ["P", "Q", "R"])
+  state(edit notebook, ["P"], "Q")
+  state(edit notebook, ["P", "Q"], "R")
+  for property in ["P", "R"] { answer(edit notebook, "X", property, false) }
+  tab = holding(notebook)
+  ask(tab)
+  expect listed(tab) == ["X", "not P"]
+  tab.click("Delete it")
+  expect totals(tab) == [1, 1, 1]
+  tab.click("X, P: no, deduced")
+  expect tab.texts(css(".supposition")) == ["Suppose instead: P."]
+}
+
+test "an unsaved note doesn't keep its entry, and outlasts the deletion, its Undo and its Redo" {
+  tab = open_tab("/")
+  enter(tab, "ℤ, PID: yes, deduced", "Enter yes")
+  tab.type("Note", "Mine")
+  ask(tab)
+  for (label, status) in [("Delete it", "deduced"), ("Undo", "entered"), ("Redo", "deduced")] {
+    tab.click(label)
+    expect tab.is_visible("ℤ, PID: yes, {status}") and tab.value("Note") == "Mine"
+  }
+}
+
+test "an old catalog keeps its clutter, and a nameless object's nameless entry can be seen" {
+  var notebook = Notebook("Old")
+  define(edit notebook, ["P", "\u{200b}"])
+  state(edit notebook, ["\u{200b}"], "P")
+  answer(edit notebook, "\u{ad}", "P", false)
+  wanted = copy notebook
+  answer(edit notebook, "\u{ad}", "\u{200b}", false)
+  tab = holding(notebook)
+  ask(tab)
+  expect listed(tab) == ["(no name)", "not (no name)"]
+  tab.click("Delete it")
+  expect saved(tab) == wanted
+}
+
+test "neither Enter nor the keys for Undo change anything, and Escape goes back to the menu" {
+  tab = open_tab("/")
+  enter(tab, "ℤ, PID: yes, deduced", "Enter yes")
+  before = saved(tab)
+  ask(tab)
+  expect tab.is_focused(css(".redundant"))
+  for key in ["enter", "ctrl+z", "escape"] { tab.press(key) }
+  expect tab.count(css("dialog")) == 0 and tab.is_focused("Catalog") and saved(tab) == before
+}
