@@ -10,3 +10,4 @@ h3 { margin: 0 0 0.35rem; font-weight: 600; letter-spacing: 0 }
 .entries > li { padding: 0.05rem 0.55rem; border-radius: var(--radius); background: var(--tint); color: var(--tone); font-size: 1rem }
 
 footer { flex: none; flex-wrap: wrap; margin: 0; padding-top: 0.75rem; border-top: 1px solid var(--border) }
+.alert { flex-basis: 100%; margin: 0 }

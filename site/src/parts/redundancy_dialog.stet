@@ -8,17 +8,35 @@ import ../store
 
 pub view RedundancyDialog(on.close) {
   var seen = Redundancies(store.catalog)
+  var has_news = false
+  var was_stopped = false
   live has_none = @seen.listed.is_empty()
   live heading = if @has_none { "No redundant entries" } else { "Delete {@seen.count_text()}?" }
 
-  fn delete() {
-    if store.delete_redundant(copy @seen) { return on.close() }
+  fn keep_up() {
+    if @seen.notebook == store.notebook { return }
     @seen = Redundancies(store.catalog)
+    @has_news = true
+
+    // The button that deletes goes, and the focus mustn't go with it.
+    if @has_none { Window.focus("redundant") }
+  }
+
+  task follow_other_tabs {
+    restart on store.notebook
+
+    keep_up()
+  }
+
+  fn delete() {
+    if not @has_news and store.delete_redundant(copy @seen) { return on.close() }
+    keep_up()
+    (@has_news, @was_stopped) = (false, true)
   }
 
   <dialog.AlertDialog aria-label={@heading} on.close={on.close()}>
     <h2>{@heading}</h2>
-    <div class="redundant" tabindex="-1" autofocus>
+    <div class="redundant" id="redundant" tabindex="-1" autofocus>
       if @has_none {
         <p>
           "There's nothing to delete. Each entry has a note, or doesn't follow from the others."
@@ -40,6 +58,11 @@ pub view RedundancyDialog(on.close) {
       }
     </div>
     <footer>
+      if @was_stopped and not @has_news {
+        <p class="alert warning" role="alert">
+          "Another tab has changed the catalog, so nothing was deleted. The list is now up to date."
+        </p>
+      }
       <button on.click={on.close()}>
         if @has_none { "Close" } else { "Cancel" }
       </button>

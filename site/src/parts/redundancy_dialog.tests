@@ -1,6 +1,9 @@
+import json
 import test_tabs { BrowserTab, css, open_tab }
 import ../helpers { holding, last_toast, pick, saved, totals }
+import ../rules/logic { PropertyId }
 import ../rules/members { answer, define, state }
+import ../rules/notebook { ObjectId }
 import ../rules/sample { sample }
 
 with test_tabs
@@ -137,4 +140,89 @@ test "neither Enter nor the keys for Undo change anything, and Escape goes back 
   expect tab.is_focused(css(".redundant"))
   for key in ["enter", "ctrl+z", "escape"] { tab.press(key) }
   expect tab.count(css("dialog")) == 0 and tab.is_focused("Catalog") and saved(tab) == before
+}
+
+const stopped =
+  "Another tab has changed the catalog, so nothing was deleted. The list is now up to date."
+
+fn with_pid() -> Notebook {
+  var notebook = copy sample().notebook
+  answer(edit notebook, "ℤ", "PID", true)
+  notebook
+}
+
+fn without_euclidean(notebook: Notebook) -> Notebook {
+  notebook.edited(:retract(ObjectId(1), PropertyId(3)))
+}
+
+test "another tab's change stops the first confirmation, and a waiting note is kept" {
+  set_time_limit(120s)
+  tab = open_tab("/")
+  enter(tab, "ℤ, PID: yes, deduced", "Enter yes")
+  enter(tab, "ℤ[x], Euclidean: no, deduced", "Enter no")
+  tab.click("ℤ/6ℤ, local: unknown")
+  tab.type("Note", "Mine")
+  ask(tab)
+  expect listed(tab) == ["ℤ", "PID", "ℤ[x]", "not Euclidean"]
+  changed = without_euclidean(saved(tab))
+  if each(true, false) {
+    enter(open_tab("/"), "ℤ, Euclidean: yes, entered", "Delete entry")
+    expect listed(tab) == ["ℤ[x]", "not Euclidean"] and not tab.is_visible(stopped)
+    tab.click("Delete it")
+  } else {
+    tab.store(:unsent, "catalog", json.encode(changed), is_heard: false)
+    tab.click("Delete them")
+  }
+
+  expect tab.is_visible(stopped) and saved(tab) == changed
+  expect listed(tab) == ["ℤ[x]", "not Euclidean"]
+  tab.click("Delete it")
+  expect totals(tab) == [42, 187, 11] and tab.is_visible("ℤ, PID: yes, entered")
+  expect tab.value("Note") == "Mine"
+  tab.click("Undo")
+  expect saved(tab) == changed and tab.is_disabled("Undo")
+}
+
+test "each new change stops a confirmation, even one that leaves the list as it was" {
+  tab = holding(with_pid(), address: "/theorems")
+  ask(tab)
+  for title in ["First", "Second"] {
+    changed = with_pid().edited(:retitle(title))
+    tab.store(:unsent, "catalog", json.encode(changed))
+    expect not tab.is_visible(stopped)
+    tab.click("Delete it")
+    expect tab.is_visible(stopped) and saved(tab) == changed
+  }
+
+  tab.click("Delete it")
+  expect saved(tab) == sample().notebook.edited(:retitle("Second"))
+}
+
+test "if the stopped confirmation finds none left, it says so and keeps the focus" {
+  tab = holding(with_pid(), address: "/theorems")
+  ask(tab)
+  tab.store(:unsent, "catalog", json.encode(without_euclidean(with_pid())), is_heard: false)
+  tab.click("Delete it")
+  expect tab.is_visible(stopped) and question(tab) == "No redundant entries"
+  expect tab.is_focused(css(".redundant")) and saved(tab) == without_euclidean(with_pid())
+}
+
+test "of two tabs that ask, only the first deletes, and the other's waiting note is kept" {
+  tab = holding(with_pid(), address: "/theorems")
+  other = open_tab("/objects/1?property=4")
+  other.type("Note", "Mine")
+  for each_tab in [tab, other] { ask(each_tab) }
+  tab.click("Delete it")
+  expect question(other) == "No redundant entries"
+  other.click("Close")
+  expect other.value("Note") == "Mine" and other.is_disabled("Undo")
+}
+
+test "a deletion that the browser has no room for isn't said to be saved" {
+  tab = holding(with_pid())
+  tab.set_storage_full(true)
+  ask(tab)
+  tab.click("Delete it")
+  expect last_toast(tab) == "That's only in this tab. Download a copy before you close it."
+  expect totals(tab) == [42, 188, 10] and saved(tab) == with_pid()
 }
