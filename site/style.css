@@ -98,7 +98,7 @@ dialog.refusal { width: min(46rem, 100% - 2rem); max-width: none }
 
 /* These are drawn inside the top bar, whose text doesn't wrap. */
 dialog:has(> .merge, > .redundant) { display: flex; flex-direction: column; width: min(50rem, 100% - 1rem); max-width: none; max-height: calc(100dvh - 1rem); margin-top: 0.5rem; white-space: normal }
-dialog:has(> .redundant) { width: min(36rem, 100% - 1rem) }
+dialog:has(> .redundant) { width: min(36rem, 100% - 1rem); margin-block: auto }
 
 /* Toasts go on the left, so that they never cover the panel's buttons. */
 .toasts { --toasts-inset: auto auto 1rem 1rem }

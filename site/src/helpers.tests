@@ -25,5 +25,5 @@ pub fn saved(tab: BrowserTab) -> Notebook {
 
 // The facts that are entered, deduced and unknown, as the first screen gives them.
 pub fn totals(tab: BrowserTab) -> List<Int> {
-  tab.texts(css(".summary"))[0].words().list().filter_map(word => word.to_int())
+  tab.texts(css(".summary"))[0].replace(",", "").words().list().filter_map(word => word.to_int())
 }

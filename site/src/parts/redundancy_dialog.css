@@ -1,5 +1,5 @@
 /* Only the list scrolls, so the count and the buttons stay in sight. */
-.redundant { min-height: 0; margin: 0 -0.5rem; padding-inline: 0.5rem; overflow-y: auto; outline: none }
+.redundant { min-height: 0; margin: 0 -0.5rem; padding-inline: 0.5rem; overflow-y: auto; outline-offset: -2px }
 .redundant p { margin: 0 0 0.75rem }
 ul { margin: 0; padding: 0; list-style: none }
 li { min-width: 0; margin: 0 }

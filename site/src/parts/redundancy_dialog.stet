@@ -36,7 +36,7 @@ pub view RedundancyDialog(on.close) {
 
   <dialog.AlertDialog aria-label={@heading} on.close={on.close()}>
     <h2>{@heading}</h2>
-    <div class="redundant" id="redundant" tabindex="-1" autofocus>
+    <div class="redundant" id="redundant" tabindex="0" autofocus>
       if @has_none {
         <p>
           "There's nothing to delete. Each entry has a note, or doesn't follow from the others."

@@ -1,7 +1,7 @@
 import json
 import test_tabs { BrowserTab, css, open_tab }
 import ../helpers { holding, last_toast, pick, saved, totals }
-import ../rules/logic { PropertyId }
+import ../rules/logic { PropertyId, has }
 import ../rules/members { answer, define, state }
 import ../rules/notebook { ObjectId }
 import ../rules/sample { sample }
@@ -225,4 +225,55 @@ test "a deletion that the browser has no room for isn't said to be saved" {
   tab.click("Delete it")
   expect last_toast(tab) == "That's only in this tab. Download a copy before you close it."
   expect totals(tab) == [42, 188, 10] and saved(tab) == with_pid()
+}
+
+fn expect_to_fit(tab: BrowserTab, width: F64, height: F64) {
+  expect not tab.overflows_horizontally(css(".redundant"))
+  for box in [css("dialog h2"), css("dialog footer")].map(part => tab.bounding_box(part)) {
+    expect box.x >= 0.0 and box.x + box.width <= width
+    expect box.y >= 0.0 and box.y + box.height <= height
+  }
+}
+
+test "after a merge of 150 objects, the count and the buttons stay in sight on a phone" {
+  set_time_limit(120s)
+  properties: List<Str> = ["commutative", "field", "domain"]
+  names = List.filled_by(150, at => "Ring {at + 1}" + if at == 0 { "o".repeat(80) } else { "" })
+  var file = Notebook("Theirs")
+  define(edit file, properties)
+  for name in names {
+    for property in properties { answer(edit file, name, property, true) }
+  }
+
+  tab = open_tab("/theorems")
+  tab.resize(360, 640)
+  tab.add_file("theirs.json", "application/json", json.encode(file).bytes)
+  for label in ["Catalog", "Merge a file…"] { tab.click(label) }
+  tab.type(css("input[type=file]"), "theirs.json")
+  tab.click("Merge")
+  ask(tab)
+  expect question(tab) == "Delete 300 redundant entries?"
+  expect listed(tab) == names.flat_map(name => [copy name, "commutative", "domain"])
+  expect_to_fit(tab, 360.0, 640.0)
+  tab.scroll_by(css(".redundant"), 0, 100_000)
+  expect_to_fit(tab, 360.0, 640.0)
+  expect tab.bounding_box(css("h3", text: "Ring 150")).y < tab.bounding_box("Cancel").y
+
+  for label in ["Delete them", "Objects"] { tab.click(label) }
+  expect totals(tab) == [192, 2288, 160]
+  expect saved(tab).objects.values()[15..].all(it => it.facts() == [has(PropertyId(1))])
+}
+
+test "clicking at random in the question breaks nothing" {
+  set_time_limit(120s)
+  tab = holding(with_pid(), address: "/theorems")
+  ask(tab)
+  tab.run_random_steps(15)
+}
+
+test "the keyboard can come back to the list, to scroll it" {
+  tab = holding(with_pid(), address: "/theorems")
+  ask(tab)
+  for key in ["tab", "shift+tab"] { tab.press(key) }
+  expect tab.is_focused(css(".redundant"))
 }
