@@ -140,7 +140,9 @@ pub fn delete_redundant(seen: Redundancies) -> Bool {
     was = copy newest
     delete_as_seen(edit newest, seen)
     was
-  }) catch Outdated(_) { return false }
+  }) catch Outdated(_) {
+    return false
+  }
 
   finish(before, "Deleted {seen.count_text()}.")
   true
