@@ -84,16 +84,6 @@ pub proof fn the_needed_stay_needed(
   require every fact in few { many.has(fact) }
   claim every entry in entries {
     if is_needed(theorems, entries, few, entry) { is_needed(theorems, entries, many, entry) }
-  } by {
-    if follows_without(theorems, entries, many + [entry.fact], entry.fact) {
-      more_entries_force_it_too(
-        theorems,
-        entries,
-        many + [entry.fact],
-        few + [entry.fact],
-        entry.fact,
-      )
-    }
   }
 }
 
@@ -124,8 +114,6 @@ proof fn equal_theorems_agree(
 ) {
   require a == b
   claim follows_without(a, entries, gone, fact) == follows_without(b, entries, gone, fact)
-
-  prove every world: World { fits(world, a, []) == fits(world, b, []) }
 }
 
 proof fn the_list_still_holds(notebook: Notebook, seen: Redundancies, id: ObjectId) {
@@ -178,9 +166,6 @@ proof fn an_object_misses_nothing(
   the_list_still_holds(before.notebook, seen, id)
   the_rest_say_as_much(before.notebook.theorems, now, was, facts)
   prove was.entries.all_distinct(it => it.fact.property)
-  prove every a in was.entries {
-    every b in was.entries { a.fact.property != b.fact.property or a == b }
-  }
 
   prove every property: PropertyId { after.answer(id, property) == before.answer(id, property) }
   prove every fact in facts {
