@@ -69,8 +69,8 @@ These were left to us:
 
 An entry, yes or no, is *redundant* if it has no note, and its object's other entries and the theorems
 give the same answer. A proof by contradiction counts, and a note with nothing to see counts as empty.
-"Delete redundant entries…" lists such entries under their objects, and asks. Nothing else deletes
-them, so entering and merging still can add them.
+"Delete redundant entries…" lists such entries under their objects, and asks. It only happens on
+request, so entering and merging can still add them.
 
 - Just the listed entries go, and each of their cells then reads as deduced. No answer changes, and
   no redundant entry is left.
@@ -110,6 +110,7 @@ Stet's unicode library and from names.stet.
 | A merge only adds | All that was entered stays, with its number, and so does the title. Only an empty note or description may change. No yes or no flips or becomes unknown, even a deduced one. | merge_effects.stet, merge.stet |
 | A merge brings in just what's ticked | Things with the same name match, any other match was asked for by hand, and none of ours has two. Each thing that isn't unticked comes in, unless it mentions one that's left out. It says the same of the matched or added objects and properties, and nothing else comes in. That the preview lists the same things is only tested. | merge_effects.stet, matching.stet, combining.stet |
 | No merge leaves a contradiction | A refused merge changes nothing. A refusal for a contradiction names just the objects that are affected, with a valid, short chain for each side of the first. A merge is stopped if the catalog isn't the one that was previewed, and refused if ours has clutter or the result wouldn't open. That two sound catalogs are refused only for a contradiction, or when the numbering runs out, is only tested. | merge.stet |
+| Just the listed redundant entries go | The list has only entries with no note, and is empty just when no entry is redundant. Those go, all else that was entered stays, and each of their cells is then deduced. No answer changes, and no redundant entry is left. The deletion is stopped, and changes nothing, just when the catalog isn't the one that the list was made for. Which notes have nothing to see is only tested. | redundancy.stet, redundancy_effects.stet |
 | It's right about what follows from what | "A yes would also give" lists just the other unknowns that would be forced. "What rests on it" lists just the facts that the other theorems wouldn't force. The counts after an edit are exact: deduced answers that are new or withdrawn, among the objects and properties that remain, and pinned questions that are no longer open. So are the table's totals. | changes.stet, status.stet |
 | Searches are exact | The examples are just the objects that are known to fit, and those worth checking are just the others that could. A question is open just when it has no example and the theorems allow one. | search.stet |
 
@@ -127,6 +128,8 @@ The rest is only tested:
 - A merge's preview, the numbers that its additions take, and that each allowed match by hand is
   made. These are compared with a model that knows only names, on generated catalogs. Which lines
   are marked, and which ticks and matches outlast another tab's change, are tested on examples.
+- Which of the entries that follow from each other stay, against a truth table on generated catalogs.
+  That the question shows the proved list and its count is tested on examples.
 - That names compare as described below, on generated spellings.
 - Saving, reading and writing JSON, Undo, and two tabs at once. That includes not stopping an edit
   for another tab's unrelated change. Outlasting a killed browser was only tried by hand.
@@ -186,6 +189,9 @@ premise, and doesn't conclude one, is checked at run time as a file is read.
   took about 0.17 s, and loading the Questions screen about 1 s. With 500, 200 and 800, those
   were 2 s and 7 s. Each tick in a merge's preview deduces everything too, and took about 0.2 s and
   1.5 s.
+- Listing the redundant entries takes one deduction for each entry that has no note. At those two
+  sizes, with 10 and 20 entries to an object, it took about 0.3 s and 1.5 s. With every cell entered,
+  it took 1.5 s and 30 s, and the page doesn't respond meanwhile.
 
 ## The code
 
@@ -193,8 +199,9 @@ In site/src, rules/ has no vars or views. Read logic, chains, trail, deduction a
 order. effects and well_formed say what edits have to do, and share no code with notebook and flaws,
 which are proved against them, apart from how names.stet compares names. unseen.stet checks an edit
 against what the member saw. For merging, read matching, combining and merge, which are proved
-against merge_effects, and then preview and carrying. store.stet keeps the catalog and the unsaved
-notes, screens/ has the addresses, and parts/ has the shared views.
+against merge_effects, and then preview and carrying. redundancy is proved against
+redundancy_effects. store.stet keeps the catalog and the unsaved notes, screens/ has the addresses,
+and parts/ has the shared views.
 
 It uses Stet's look, data_table, zoomable, undo, uploads, icons, dialog, toasts, menus, tooltips,
 shortcuts, Combobox and MultiSelect. It leaves data_table's grid, since a cell is changed beside its
@@ -202,4 +209,5 @@ proof and not in place, though it borrows the grid's rules for the arrow keys. I
 since a proof's lines share their premises and so aren't a tree, and a merge's preview has a tick on
 each line where a tree has one selection. That preview has no columns, so it isn't a data_table. It
 leaves diff_view, since two members' notes aren't versions of one text. And it leaves tabs, since
-each screen has an address.
+each screen has an address. The list of redundant entries is only read, with nothing to select, fold
+or sort, so it's neither a tree_view nor a data_table.
