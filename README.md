@@ -90,34 +90,44 @@ These were left to us:
 
 ## The rules that it keeps
 
-These are proved, for every catalog, of the code in site/src/rules. The proofs are about calls that
-return, so they don't rule out a panic or an endless loop. They take trimming and comparing text from
-Stet's unicode library and from names.stet.
+The rules in this table are proved, for every catalog, of the code in site/src/rules. An *edit* is
+adding, changing or deleting one thing. Undo, Redo and replacing the whole catalog aren't edits.
+*Clutter* is what only an earlier version of the page let in, such as a theorem that's there twice.
+
+All of the rules share three gaps:
+
+- The proofs stop short of the screen and the browser's storage. That each form and button asks for
+  the right change, and that the result is shown and saved, is only tested.
+- Which names count as the same, and which names and notes count as blank, is only tested.
+- The proofs don't rule out a panic or an endless loop.
 
 | Rule | What's proved | Where |
 |-|-|-|
 | Unknown is never false | An answer is yes or no exactly when the object's entered facts and the theorems force it. Otherwise it's unknown. It counts as entered just when a member entered it. | catalog.stet, deduction.stet, status.stet |
-| Each deduced fact has a chain of reasons | Each answer has a proof. Its every line is an entered fact, or follows from earlier lines by one of the catalog's theorems. A proof by contradiction also supposes the opposite of its fact. | catalog.stet, chains.stet |
-| Proofs are short | A chain has only the lines that its last line rests on. No fact is in it twice, and a line cites only what its theorem needs. That it takes no detour is only tested (see below). | chains.stet |
-| An edit does just what it says | A theorem or a fact is saved as it was entered, and a name without the spaces at its ends. Deleting a property takes just the entries, theorems and pinned questions that mention it. No edit changes anything else that was entered. | effects.stet, notebook.stet |
+| Each deduced fact has a chain of reasons | Each answer has a proof. Every line is an entered fact, or follows from earlier lines by one of the catalog's theorems. A proof by contradiction also supposes the opposite of its fact. | catalog.stet, chains.stet |
+| Proofs are short | A chain has only the lines that its last line rests on. No fact is in it twice, and a line cites only what its theorem needs. It may not be the shortest chain. | chains.stet |
+| An edit does just what it says | An edit makes the change that was asked for, and no other. Entering a fact replaces its cell's old entry, note and all. Deleting a property also takes the entries, theorems and pinned questions that mention it. | effects.stet, notebook.stet |
 | A fact goes with its last support | After any deletion, the answers are exactly those that the rest force. | effects.stet, catalog.stet |
 | A contradiction is refused, with both chains | No catalog contradicts itself. A refused edit changes nothing, and a refusal for a contradiction has a valid, short chain for each side. | catalog.stet |
-| A good edit is accepted | Unless the catalog has changed since the member began, an edit is accepted exactly when it's well formed and leads to no contradiction. Well formed means that what it refers to exists, a name isn't blank or taken, a theorem isn't there already, no list has a property twice, a question isn't empty, and the numbering hasn't run out. Deleting something that's there is never refused. This row leaves out an old catalog with clutter (see below). | well_formed.stet, catalog.stet, unseen.stet |
-| No name is there twice | In a file that opens, no name or title is blank, and no two objects' or properties' names compare as the same. That goes for each new name that an edit gives too, even in an old catalog with clutter. Which names are blank or the same is only tested. | catalog.stet, flaws.stet |
-| An edit erases nothing unseen | An edit comes with the notebook as the member saw it. Whatever it replaces or deletes was there just so. Besides the refusals above, it may be stopped only if the notebook has changed since. | unseen.stet |
-| An unsaved note stays in its cell | No note waits for an object or a property that's gone, and no change moves or rewrites one. An edit in this tab keeps all the others. None is kept when the catalog is replaced, or when another tab changes a name of its cell. That the page reports each change, and of the right kind, is only tested. | drafts.stet |
-| A file gets the same checks | A notebook that's read from a file opens, unchanged, exactly when it passes the checks that an edit's result has to pass. The theorems or the question that are found as clutter really are repeated, or have a property twice. | catalog.stet, flaws.stet |
+| A good edit is accepted | In a catalog with no clutter, which hasn't changed since the member began, an edit is refused just when it leads to a contradiction or is malformed. That means a blank or taken name, a repeated theorem, a property that's listed twice, an empty question, a mention of something that's gone, or no number left to give. Deleting something that's there is never refused. | well_formed.stet, catalog.stet, unseen.stet |
+| No name is there twice | No edit or file brings in a blank name or title, or gives two objects or two properties the same name. | catalog.stet, flaws.stet |
+| An edit erases nothing unseen | An edit is stopped if what it would replace or delete differs from what the member saw. What they saw is taken from the page: the catalog as a dialog opened, or as a cell's button is pressed. So a cell's note can replace one that another tab saved while it was being typed. | unseen.stet |
+| An unsaved note stays in its cell | No change moves or rewrites an unsaved note. After an edit in this tab, it's kept just if its object and property are. It's dropped when the catalog is replaced, or when another tab renames or deletes either of them. | drafts.stet |
+| A file gets the same checks | Once a file has been read, it opens, unchanged, exactly when it passes the checks that an edit's result has to pass. A theorem or a question that's reported as repeated really is. | catalog.stet, flaws.stet |
 | A merge only adds | All that was entered stays, with its number, and so does the title. Only an empty note or description may change. No yes or no flips or becomes unknown, even a deduced one. | merge_effects.stet, merge.stet |
-| A merge brings in just what's ticked | Things with the same name match, any other match was asked for by hand, and none of ours has two. Each thing that isn't unticked comes in, unless it mentions one that's left out. It says the same of the matched or added objects and properties, and nothing else comes in. That the preview lists the same things is only tested. | merge_effects.stet, matching.stet, combining.stet |
-| No merge leaves a contradiction | A refused merge changes nothing. A refusal for a contradiction names just the objects that are affected, with a valid, short chain for each side of the first. A merge is stopped if the catalog isn't the one that was previewed, and refused if ours has clutter or the result wouldn't open. That two sound catalogs are refused only for a contradiction, or when the numbering runs out, is only tested. | merge.stet |
-| Just the listed redundant entries go | The list has only entries with no note, and is empty just when no entry is redundant. Those go, all else that was entered stays, and each of their cells is then deduced. No answer changes, and no redundant entry is left. The deletion is stopped, and changes nothing, just when the catalog isn't the one that the list was made for. Which notes have nothing to see is only tested. | redundancy.stet, redundancy_effects.stet |
-| It's right about what follows from what | "A yes would also give" lists just the other unknowns that would be forced. "What rests on it" lists just the facts that the other theorems wouldn't force. The counts after an edit are exact: deduced answers that are new or withdrawn, among the objects and properties that remain, and pinned questions that are no longer open. So are the table's totals. | changes.stet, status.stet |
+| A merge brings in just what's ticked | Things match only by name or by hand, and one to one. Those with the same name always match. Whatever is ticked comes in with the meaning that it had in the file, unless it mentions something that's left out. Nothing else comes in. | merge_effects.stet, matching.stet, combining.stet |
+| No merge leaves a contradiction | A merge is refused if ours has clutter or the result wouldn't open, and stopped if the catalog has changed since the preview. Either way, nothing changes. A refusal for a contradiction names just the objects that are affected, with both chains for the first. | merge.stet |
+| Just the listed redundant entries go | The list has only entries with no note, and is empty just when no entry is redundant. Those go, all else that was entered stays, and each of their cells is then deduced. No answer changes, and no redundant entry is left. If the catalog has changed since the list was made, nothing is deleted. | redundancy.stet, redundancy_effects.stet |
+| It's right about what follows from what | "A yes would also give" lists just the other unknowns that would be forced. "What rests on it" lists just the facts that the other theorems wouldn't force. | changes.stet |
+| The counts are exact | The table's totals are right. So are an edit's counts of the pinned questions that it settles, and of the deduced facts that it adds or withdraws. A deleted object's or property's own facts aren't counted. | changes.stet, status.stet |
 | Searches are exact | The examples are just the objects that are known to fit, and those worth checking are just the others that could. A question is open just when it has no example and the theorems allow one. | search.stet |
 
-The rest is only tested:
+No proof keeps Undo from erasing another tab's work, and after a failed save it can. REVIEWS.md has
+the steps for that, and for the replaced note.
 
-- That each form and button asks for the right edit, with the notebook that the member saw, and that
-  a file goes through its checks.
+These are only tested too:
+
+- That a file goes through its checks, and that the unsaved notes hear of each change.
 - What the page draws from the proved answers, including the wording and numbering of proofs, the
   marks, the "your edit" badges and the map. Page tests read these back against answers worked out
   by hand, and generated runs of edits check each proof by its line numbers.
@@ -125,6 +135,8 @@ The rest is only tested:
 - Which reason is given for an edit or a file that isn't well formed, and its wording.
 - Which questions a theorem's page asks.
 - That no field of a file is skipped.
+- That a merge of two sound catalogs is refused only for a contradiction, or when the numbering runs
+  out.
 - A merge's preview, the numbers that its additions take, and that each allowed match by hand is
   made. These are compared with a model that knows only names, on generated catalogs. Which lines
   are marked, and which ticks and matches outlast another tab's change, are tested on examples.
