@@ -27,3 +27,10 @@ pub fn saved(tab: BrowserTab) -> Notebook {
 pub fn totals(tab: BrowserTab) -> List<Int> {
   tab.texts(css(".summary"))[0].replace(",", "").words().list().filter_map(word => word.to_int())
 }
+
+// Two tabs of one browser, which start from the sample.
+pub fn two_tabs(address: Str = "/") -> (BrowserTab, BrowserTab) { (open_tab(address), open_tab("/")) }
+
+pub fn click_each(tab: BrowserTab, labels: [Str]) {
+  for label in labels { tab.click(label) }
+}
