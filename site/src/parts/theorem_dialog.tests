@@ -1,6 +1,10 @@
 // Another tab changes the properties while a theorem's form is open.
+import json
+import random
 import test_tabs { BrowserTab, css, open_tab }
-import ../helpers { click_each, last_toast, pick, totals, two_tabs }
+import ../helpers { click_each, holding, last_toast, pick, saved, totals, two_tabs }
+import ../rules/logic { PropertyId }
+import ../rules/notebook { Notebook }
 
 with test_tabs
 
@@ -90,4 +94,149 @@ test "a theorem's form closes if another tab deletes just that theorem" {
   expect tab.is_visible("There's no such theorem") and tab.count(css("dialog")) == 0
   other.click("Undo")
   expect tab.is_visible("Edit") and tab.count(css("dialog")) == 0
+}
+
+// With no objects and no theorems, any theorem about these is accepted. Each `turn` gives the same
+// numbers other names.
+fn letters(turn: Int) -> Notebook {
+  var notebook = Notebook("Letters")
+  for letter in ["p", "q", "r", "s", "t"] {
+    notebook = notebook.edited(:save_property(none, "{letter}{turn}", ""))
+  }
+
+  notebook
+}
+
+fn chips(tab: BrowserTab) -> List<Text> {
+  tab.texts(css("dialog .chip")).map(chip => chip.replace(" ×", ""))
+}
+
+type Move = pick_premise | remove_premise | pick_conclusion | save | elsewhere(Change)
+type Change = add | delete | rename | open_file | undo
+
+// The other tab's catalog, and those that its Undo would bring back.
+type Elsewhere { now: Notebook = letters(0), earlier: List<Notebook> = [] }
+
+fn Elsewhere.make(edit self, change: Change, id: PropertyId, turn: Int) {
+  if change is not :undo { @earlier.push(copy @now) }
+  @now = match change {
+    :add => @now.edited(:save_property(none, "n{turn}", ""))
+    :delete => @now.edited(:delete_property(id))
+    :rename => @now.edited(:save_property(id, "m{turn}", ""))
+    :open_file => letters(turn)
+    :undo => @earlier.pop() else copy @now
+  }
+}
+
+// What the member believes is in the form, by the names that they picked or were last told of.
+// `displaced` has the conclusions that vanished before they picked another.
+type Member {
+  premises: Map<PropertyId, Text> = Map(),
+  conclusion: (PropertyId, Text)? = none,
+  displaced: List<(PropertyId, Text)> = [],
+  seen: Notebook = letters(0),
+}
+
+fn Member.missing(self, now: Notebook) -> List<Text> {
+  var picked = @premises.map((id, name) => (id, copy name)) + @displaced
+  if @conclusion is some(it) { picked.push(it) }
+  picked.filter(((id, name)) => now.properties.get(id)?.name != name).map(it => copy it.1)
+}
+
+// Presses Save, and returns whether a theorem was saved.
+fn Member.save(edit self, tab: BrowserTab, now: Notebook) -> Bool {
+  missing = @missing(now)
+  is_whole = not @premises.is_empty() and @conclusion is some((id, _)) and not @premises.has(id)
+
+  // A rename since the form opened stops a Save too, even if it came before the pick.
+  was_renamed = @seen.properties.any(
+    (id, was) => (@premises.has(id) or @conclusion?.0 == id) and now.properties.get(id) != was
+  )
+  is_stopped = not missing.is_empty() or (is_whole and was_renamed)
+  tab.click("Save")
+  expect reason(tab).contains("Another tab") == is_stopped
+  expect saved(tab).theorems.size == Int(is_whole and not is_stopped)
+  if saved(tab).theorems.values().first() is some(theorem) {
+    expect theorem.premises.map(id => name_of(now, id)) == @premises.values()
+    expect theorem.conclusion == @conclusion?.0 and theorem.note == "Mine"
+    return true
+  }
+
+  for name in missing { expect reason(tab).contains("“{name}”") }
+  if is_stopped { @hear_of(now) }
+  expect chips(tab) == @premises.values() and shown_conclusion(tab) == @conclusion?.0
+  expect tab.value(proof_field) == "Mine"
+  false
+}
+
+fn Member.hear_of(edit self, now: Notebook) {
+  self = Member {
+    premises: Map.of(
+      @premises.keys().filter(id => now.properties.has(id)),
+      id => (id, name_of(now, id)),
+    ),
+    conclusion: if @conclusion is some((id, _)) and now.properties.has(id) {
+      (id, name_of(now, id))
+    } else {
+      none
+    },
+    seen: now,
+  }
+}
+
+fn name_of(notebook: Notebook, id: PropertyId) -> Text { notebook.properties[id].name }
+
+fn shown_premises(tab: BrowserTab, now: Notebook) -> List<PropertyId> {
+  chips(tab).filter_map(name => now.properties.keys().first_where(id => name_of(now, id) == name))
+}
+
+fn shown_conclusion(tab: BrowserTab) -> PropertyId? {
+  PropertyId(try tab.value(conclusion_field).to_int())
+}
+
+test "whatever both tabs do, each pick is saved unless it was removed or the member was told" {
+  set_time_limit(120s)
+  var rng = random.new(each(0..60)), member = Member {}, other = Elsewhere {}
+  kinds = [Move.pick_premise, :pick_premise, :remove_premise, :pick_conclusion, :save]
+    + (Change.all[..] + [Change.delete]).map(it => Move.elsewhere(it))
+  moves = [Move.pick_premise, :pick_premise, :pick_conclusion]
+    + List.filled_by(8, _ => kinds[rng.below(kinds.size)])
+  tab = holding(other.now, "/theorems")
+  tab.click("Add theorem")
+  tab.type(proof_field, "Mine")
+  for turn, move in moves {
+    ids = other.now.properties.keys()
+    id = ids[rng.below(ids.size)]
+    match move {
+      :pick_premise => if not member.premises.has(id) {
+        pick(tab, premises_field, name_of(other.now, id))
+        member.premises[id] = name_of(other.now, id)
+      }
+      :remove_premise => if shown_premises(tab, other.now).first() is some(first) {
+        tab.click("Remove: {name_of(other.now, first)}")
+        member.premises.retain((it, _) => it != first)
+      }
+      :pick_conclusion => if shown_conclusion(tab) != id {
+        if shown_conclusion(tab) is none and member.conclusion is some(it) {
+          member.displaced.push(it)
+        }
+
+        tab.type(conclusion_field, name_of(other.now, id))
+        member.conclusion = (id, name_of(other.now, id))
+      }
+      :save => if member.save(tab, other.now) { return }
+      :elsewhere(change) => {
+        other.make(change, id, turn)
+        tab.store(:unsent, "catalog", json.encode(other.now))
+      }
+    }
+  }
+
+  // The last change may not have been heard of.
+  if rng.below(2) == 0 {
+    other.make(:delete, other.now.properties.keys()[0], 0)
+    tab.store(:unsent, "catalog", json.encode(other.now), is_heard: false)
+  }
+
+  _ = member.save(tab, other.now) or member.save(tab, other.now)
 }
