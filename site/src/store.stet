@@ -57,7 +57,7 @@ pub var refused: Refused? = none
 
 // What a form saves through. It remembers the notebook as it was when the form opened.
 pub helper editor() {
-  var seen = copy @notebook
+  pub var seen = copy @notebook
 
   // If the edit is refused, returns why. A member who has been told of a change may try again.
   pub fn save(change: Edit, done: Str) -> Text? {
@@ -65,7 +65,16 @@ pub helper editor() {
     @seen = @notebook
     reason
   }
+
+  // Returns the reason for a Save that the form stops by itself. `news` is what another tab has done.
+  pub fn stop(news: Str) -> Text {
+    @seen = @notebook
+    "{changed_elsewhere} {news} {try_again}"
+  }
 }
+
+const changed_elsewhere = "Another tab has changed this, so nothing was done."
+const try_again = "Try again if you still mean to."
 
 // Makes an edit, and says `done` and what came of it. If it's refused, returns why.
 fn attempt(change: Edit, done: Str, seen: Notebook) -> Text? {
@@ -76,8 +85,7 @@ fn attempt(change: Edit, done: Str, seen: Notebook) -> Text? {
   }) catch failure {
     match failure {
       Refusal(refusal) => return explain(refusal, @notebook, is_edit: true)
-      Outdated(_) =>
-        return "Another tab has changed this, so nothing was done. Try again if you still mean to."
+      Outdated(_) => return "{changed_elsewhere} {try_again}"
     }
   }
 
@@ -162,8 +170,8 @@ pub fn redo() {
   if @history.redo(edit restored) { put(restored, "Redone.") }
 }
 
-// `put` overwrites whatever is saved, and this tab may not have heard of another's last save yet.
-fn catch_up() { @saved.read_again() }
+// This tab may not have heard of another's last save yet.
+pub fn catch_up() { @saved.read_again() }
 
 fn present() -> Version { Version { catalog: @catalog, edition: @edition } }
 

@@ -1,39 +1,61 @@
 // Adds a theorem, or changes one.
+import router
 import unicode
 import ../rules/logic { PropertyId, Theorem, TheoremId }
+import ../rules/notebook { Notebook }
+import ../rules/picks { Pick, Picks }
+import ../rules/wording { link_text, with_and }
 import ../store
 import ./form_dialog { FormDialog }
 import ./property_picker { PropertyPicker }
 
 pub view TheoremDialog(id: TheoremId? = none, theorem: Theorem? = none, on.close) {
-  var premises: List<PropertyId> = theorem?.premises else []
+  var picks = Picks(theorem, store.notebook)
   var unpicked = ""
-  var conclusion_number: Int? = theorem.map(it => Int(it.conclusion))
   var note: Text = theorem?.note else ""
   var problem: Text? = none
   live editor = store.editor()
-  live heading = if id is some(known) { "Edit theorem {Int(known)}" } else { "New theorem" }
-  live is_changed = @premises != (theorem?.premises else [])
+  live conclusion_number = @picks.shown_conclusion(store.notebook).map(it => Int(it))
+
+  // A theorem goes with any of its properties. Once the member has been told, this is a new one.
+  live target = if id is some(known)
+      and (@editor.seen.theorems.has(known) or store.notebook.theorems.has(known)) {
+    id
+  } else {
+    none
+  }
+
+  live heading = if @target is some(known) { "Edit theorem {Int(known)}" } else { "New theorem" }
+  live is_changed = @picks.premise_ids() != (theorem?.premises else [])
     or not @unpicked.is_blank()
-    or @conclusion_number != theorem.map(it => Int(it.conclusion))
+    or @picks.conclusion?.id != theorem?.conclusion
     or @note != (theorem?.note else "")
 
   fn attempt() -> Text? {
     // With a premise left out, the theorem would say more than the member did.
+    store.catch_up()
+    lost = @picks.catch_up(store.notebook)
+    if not lost.is_empty() {
+      return @editor.stop(news(lost, @target, @editor.seen, store.notebook))
+    }
+
     if not @unpicked.is_blank() {
       return "“{@unpicked.trim()}” hasn't been picked. Pick a property from the list, or erase it."
     }
 
-    if @premises.is_empty() { return "Pick at least one premise." }
-    conclusion = PropertyId(@conclusion_number else return "Pick a conclusion.")
-    if @premises.has(conclusion) { return "The conclusion is one of the premises." }
-    stated = Theorem { premises: @premises, conclusion, note: unicode.trim(@note) }
-    @editor.save(:save_theorem(id, stated), "Theorem saved.")
+    premises = @picks.premise_ids()
+    if premises.is_empty() { return "Pick at least one premise." }
+    conclusion = @picks.conclusion?.id else return "Pick a conclusion."
+    if premises.has(conclusion) { return "The conclusion is one of the premises." }
+    stated = Theorem { premises, conclusion, note: unicode.trim(@note) }
+    @editor.save(:save_theorem(@target, stated), "Theorem saved.")
   }
 
   fn save() {
     @problem = attempt()
-    if @problem is none { on.close() }
+    if @problem is not none { return }
+    if @target != id { router.replace("/theorems/{store.notebook.last_theorem}") }
+    on.close()
   }
 
   <FormDialog
@@ -48,14 +70,20 @@ pub view TheoremDialog(id: TheoremId? = none, theorem: Theorem? = none, on.close
       <label for="premises">"Whatever has all of"</label>
       <PropertyPicker
         id="premises"
-        chosen={@premises}
-        on.change={(@premises, @problem) = (value, none)}
+        chosen={@picks.premise_ids()}
+        on.change={
+          @picks.set_premises(value, store.notebook)
+          @problem = none
+        }
         on.search={@unpicked = value}
       />
     </div>
     <label>
       "Also has"
-      <select value={edit @conclusion_number}>
+      <select
+        value={@conclusion_number}
+        on.change={@picks.set_conclusion(value.map(it => PropertyId(it)), store.notebook)}
+      >
         <option value="">"Pick a property"</option>
         for property, about in store.notebook.properties {
           <option value="{Int(property)}">{about.name}</option>
@@ -64,4 +92,19 @@ pub view TheoremDialog(id: TheoremId? = none, theorem: Theorem? = none, on.close
     </label>
     <label>"Proof or source (optional)" <textarea value={edit @note}></textarea></label>
   </FormDialog>
+}
+
+// What another tab has done to the picks, and to the theorem that's being edited.
+fn news(lost: [Pick], id: TheoremId?, seen: Notebook, now: Notebook) -> Text {
+  var deeds = Set.of(lost).keys().map(pick => {
+    deed = if pick.is_shown(now) { "renamed or replaced" } else { "deleted" }
+    "{deed} “{link_text(pick.name)}”"
+  })
+
+  if id is some(known) and seen.theorems.get(known) != now.theorems.get(known) {
+    deed = if now.theorems.has(known) { "changed" } else { "deleted" }
+    deeds.push("{deed} theorem {Int(known)}")
+  }
+
+  "It has {with_and(deeds)}."
 }

@@ -54,15 +54,29 @@ pub view TheoremsScreen() at "/theorems" in Frame {
 }
 
 pub view TheoremScreen(number: Int) at "/theorems/{number}" in Frame {
-  if store.notebook.theorems.get(TheoremId(number)) is some(theorem) {
-    <Details id={TheoremId(number)} theorem={theorem}/>
+  var opened: Theorem? = none
+  live theorem = store.notebook.theorems.get(TheoremId(number))
+
+  // The form closes with its theorem. If that went with a property, it stays, to say which.
+  task close_the_form {
+    run while @theorem is none
+      and @opened is some(it)
+      and (it.premises + [it.conclusion]).all(id => store.notebook.properties.has(id))
+
+    @opened = none
+  }
+
+  if @theorem is some(theorem) {
+    <Details id={TheoremId(number)} theorem={theorem} on.edit={@opened = theorem}/>
   } else {
     <Missing kind="theorem"/>
   }
+  if @opened is some(opened) {
+    <TheoremDialog id={TheoremId(number)} theorem={@theorem else opened} on.close={@opened = none}/>
+  }
 }
 
-view Details(id: TheoremId, theorem: Theorem) {
-  var is_editing = false
+view Details(id: TheoremId, theorem: Theorem, on.edit) {
   live resting = resting_on(store.catalog, id)
 
   fn delete() {
@@ -73,12 +87,9 @@ view Details(id: TheoremId, theorem: Theorem) {
   <Heading
     title={theorem_text(store.notebook, theorem)}
     detail="Theorem {Int(id)}. {theorem.note}"
-    on.edit={@is_editing = true}
+    on.edit={on.edit()}
     on.delete={delete()}
   />
-  if @is_editing {
-    <TheoremDialog id={id} theorem={copy theorem} on.close={@is_editing = false}/>
-  }
   <div class="columns top">
     <section class="sheet stack">
       <h2>
