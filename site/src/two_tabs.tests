@@ -1,7 +1,11 @@
 // Nothing that's done in one tab erases what another has saved, unless the member had seen it or
 // was stopped once and told.
+import json
+import random
 import test_tabs { BrowserTab, css }
 import ./helpers { click_each, last_toast, saved, totals, two_tabs }
+import ./rules/logic { PropertyId, has }
+import ./rules/notebook { Entry, Notebook, ObjectId }
 
 with test_tabs
 
@@ -45,4 +49,79 @@ test "a later edit in that tab can be undone and redone there, and the other's s
   expect last_toast(tab) == "That's only in this tab. Download a copy before you close it."
   tab.click("Redo")
   expect saved(other) == theirs and tab.is_visible("M₂(ℤ/2ℤ), local: no, entered")
+}
+
+// In a generated session, each turn has a property of its own, and its mark is an entry for that.
+const turns = 12
+
+fn unmarked() -> Notebook {
+  var notebook = Notebook("Marks").edited(:save_object(none, "R", ""))
+  for turn in 1..=turns {
+    notebook = notebook.edited(:save_property(none, "{turn}", ""))
+  }
+
+  notebook
+}
+
+fn stored_marks(tab: BrowserTab) -> List<Int> {
+  saved(tab).objects[ObjectId(1)].entries.map(entry => Int(entry.fact.property)).sorted()
+}
+
+fn shown_marks(tab: BrowserTab) -> List<Int> {
+  tab.texts(css("[aria-label=Has] .math")).filter_map(name => name.to_int())
+}
+
+// `missed_save` is a third tab's, which neither of these hears of.
+type Move = mark | undo | redo | fill_storage | free_storage | missed_save
+
+// `may_erase` has the marks that this tab's own steps have made, since another tab last saved.
+type Member { tab: BrowserTab, may_erase: List<Int> = [] }
+
+fn Member.play(edit self, move: Move, turn: Int) {
+  match move {
+    :mark => {
+      @tab.click("Enter yes for {turn}")
+      @may_erase.push(turn)
+    }
+    :undo => if @tab.is_enabled("Undo") { @tab.click("Undo") }
+    :redo => if @tab.is_enabled("Redo") { @tab.click("Redo") }
+    :fill_storage => @tab.set_storage_full(true)
+    :free_storage => @tab.set_storage_full(false)
+    :missed_save => {
+      theirs = saved(@tab).edited(:enter(ObjectId(1), Entry { fact: has(PropertyId(turn)) }))
+      @tab.store(:unsent, "catalog", json.encode(theirs), is_heard: false)
+      @may_erase.clear()
+    }
+  }
+}
+
+fn Member.has_unsaved(self) -> Bool {
+  @tab.screen().contains("Your changes couldn't be saved on this device.")
+}
+
+test "whichever saves fail, no tab erases another's mark, and another's save ends its Undo" {
+  set_time_limit(120s)
+  var rng = random.new(each(0..40))
+  (first, second) = two_tabs()
+  first.store(:unsent, "catalog", json.encode(unmarked()))
+  var members = [first, second].map(tab => Member { tab })
+  for member in members { member.tab.visit("/objects/1") }
+
+  // The first tab's save fails early on, so that most sessions have something to lose.
+  kinds = Move.all[..] + [Move.mark, :mark, :undo, :undo, :free_storage]
+  moves = [Move.mark, :fill_storage, :mark, :free_storage].map(move => (0, move))
+    + List.filled_by(turns - 4, _ => (rng.below(2), kinds[rng.below(kinds.size)]))
+  for at, (who, move) in moves {
+    other = copy members[1 - who]
+    (before, others_marks) = (stored_marks(first), shown_marks(other.tab))
+    members[who].play(move, at + 1)
+    after = stored_marks(first)
+    expect before.all(mark => after.has(mark) or members[who].may_erase.has(mark))
+    if after == before { continue }
+    members[1 - who].may_erase.clear()
+    if move is :missed_save { continue }
+    expect shown_marks(members[who].tab) == after
+    expect shown_marks(other.tab) == if other.has_unsaved() { others_marks } else { after }
+    expect other.tab.is_disabled("Undo") and other.tab.is_disabled("Redo")
+  }
 }
