@@ -21,6 +21,11 @@ live earlier = storage.slot(storage_key, sample(), on.outside_change: follow(:ot
 live saved =
   storage.slot(storage_key, @earlier.value, area: :unsent, on.outside_change: hear_other_tab())
 
+// After a failed save, the slot keeps its own catalog and hears no other tab. So what's stored is
+// watched too, and `stored` is that text as this tab last saw it.
+live other_tabs = storage.watch(storage_key, on.outside_change: catch_up())
+var stored = stored_text()
+
 // `edition` goes up when the catalog is replaced, so that Undo and Redo can tell such a step.
 data Version { catalog: Catalog, edition: Int }
 
@@ -47,9 +52,31 @@ fn hear_other_tab() {
   follow(:other_tab)
 }
 
-pub fn saved_text() -> Text {
-  Storage.get(:unsent, storage_key) else Storage.get(:local, storage_key) else ""
+// Hears of another tab's last save, which this one may have missed.
+pub fn catch_up() {
+  @saved.read_again()
+  newest = stored_text()
+  if @is_unsaved and newest != @stored { @history.clear() }
+  @stored = newest
 }
+
+// Changes the newest catalog, and returns what that was. If the browser holds a save that this tab
+// can't take, the change stays in this tab.
+fn write<E>(change: pure fn(edit Catalog) fails E) -> ignorable Catalog fails E {
+  catch_up()
+  before = @saved.change(newest => {
+    was = copy newest
+    change(edit newest)
+    was
+  })
+
+  if not @is_unsaved { @stored = stored_text() }
+  before
+}
+
+fn stored_text() -> Text? { Storage.get(:unsent, storage_key) }
+
+pub fn saved_text() -> Text { stored_text() else Storage.get(:local, storage_key) else "" }
 
 // The contradiction that's being shown. It came of an edit, or else it was in a file.
 pub data Refused { found: Contradiction, is_edit: Bool }
@@ -66,7 +93,8 @@ pub helper editor() {
     reason
   }
 
-  // Returns the reason for a Save that the form stops by itself. `news` is what another tab has done.
+  // Returns the reason for a Save that the form stops by itself. `news` is what another tab has
+  // done.
   pub fn stop(news: Str) -> Text {
     @seen = @notebook
     "{changed_elsewhere} {news} {try_again}"
@@ -78,11 +106,7 @@ const try_again = "Try again if you still mean to."
 
 // Makes an edit, and says `done` and what came of it. If it's refused, returns why.
 fn attempt(change: Edit, done: Str, seen: Notebook) -> Text? {
-  before = @saved.change(newest => {
-    was = copy newest
-    apply_as_seen(edit newest, change, seen)
-    was
-  }) catch failure {
+  before = write(newest => apply_as_seen(edit newest, change, seen)) catch failure {
     match failure {
       Refusal(refusal) => return explain(refusal, @notebook, is_edit: true)
       Outdated(_) => return "{changed_elsewhere} {try_again}"
@@ -115,7 +139,9 @@ pub fn replace(notebook: Notebook) -> Text? {
   next = Catalog.open(notebook) catch refusal { return explain_file(refusal, notebook) }
   catch_up()
   @history.record(present())
-  put(Version { catalog: next, edition: @edition + 1 }, "Opened “{notebook.title}”.")
+  @saved.set(next)
+  @stored = stored_text()
+  move_to(@edition + 1, "Opened “{notebook.title}”.")
   none
 }
 
@@ -127,11 +153,7 @@ pub fn check_file(notebook: Notebook) -> Text? {
 
 // Makes the merge that was previewed against `seen`. Returns false if another tab has changed that.
 pub fn merge(theirs: Notebook, choices: Choices, seen: Notebook) -> Bool {
-  before = @saved.change(newest => {
-    was = copy newest
-    merge_as_seen(edit newest, theirs, choices, seen)
-    was
-  }) catch failure {
+  before = write(newest => merge_as_seen(edit newest, theirs, choices, seen)) catch failure {
     match failure {
       Outdated(_) => return false
       Obstacle(_) => panic("the preview found no obstacle")
@@ -144,13 +166,7 @@ pub fn merge(theirs: Notebook, choices: Choices, seen: Notebook) -> Bool {
 
 // Deletes the entries that `seen` lists. Returns false if another tab has changed the catalog.
 pub fn delete_redundant(seen: Redundancies) -> Bool {
-  before = @saved.change(newest => {
-    was = copy newest
-    delete_as_seen(edit newest, seen)
-    was
-  }) catch Outdated(_) {
-    return false
-  }
+  before = write(newest => delete_as_seen(edit newest, seen)) catch Outdated(_) { return false }
 
   finish(before, "Deleted {seen.count_text()}.")
   true
@@ -170,15 +186,16 @@ pub fn redo() {
   if @history.redo(edit restored) { put(restored, "Redone.") }
 }
 
-// This tab may not have heard of another's last save yet.
-pub fn catch_up() { @saved.read_again() }
-
 fn present() -> Version { Version { catalog: @catalog, edition: @edition } }
 
 fn put(next: Version, done: Str) {
-  @saved.set(next.catalog)
-  follow(if next.edition == @edition { :own_edit } else { :replacement })
-  @edition = next.edition
+  write(newest => newest = copy next.catalog)
+  move_to(next.edition, done)
+}
+
+fn move_to(next_edition: Int, done: Str) {
+  follow(if next_edition == @edition { :own_edit } else { :replacement })
+  @edition = next_edition
   announce(done, :info)
 }
 
