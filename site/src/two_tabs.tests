@@ -6,6 +6,7 @@ import test_tabs { BrowserTab, css }
 import ./helpers { click_each, last_toast, saved, totals, two_tabs }
 import ./rules/logic { PropertyId, has }
 import ./rules/notebook { Entry, Notebook, ObjectId }
+import ./rules/sample { sample }
 
 with test_tabs
 
@@ -49,6 +50,71 @@ test "a later edit in that tab can be undone and redone there, and the other's s
   expect last_toast(tab) == "That's only in this tab. Download a copy before you close it."
   tab.click("Redo")
   expect saved(other) == theirs and tab.is_visible("M₂(ℤ/2ℤ), local: no, entered")
+}
+
+const replacements: List<Text> = ["Restore the sample…", "Start an empty catalog…", "Open a file…"]
+
+fn try_replacing(tab: BrowserTab, with_file: Notebook) {
+  if tab.count(css("input[type=file]")) == 0 { return tab.click("Replace it") }
+  tab.add_file("mine.json", "application/json", json.encode(with_file).bytes)
+  tab.type(css("input[type=file]"), "mine.json")
+}
+
+const changed = "Another tab has changed the catalog, so nothing was replaced."
+
+const not_shown =
+  "Another tab has saved something that this one doesn't show, so nothing was replaced."
+
+test "replacing is stopped once by a save that this tab doesn't show" {
+  (tab, other) = tabs_that_differ()
+  choice = each(replacements)
+  click_each(tab, ["Catalog", copy choice])
+  try_replacing(tab, sample().notebook)
+  expect json.encode(saved(other)).contains("Theirs") and totals(other) == [44, 189, 7]
+  expect tab.has_text(css("dialog"), not_shown) and totals(tab) == [44, 188, 8]
+  if each(false, true) { click_each(tab, ["Cancel", "Catalog", copy choice]) }
+  try_replacing(tab, sample().notebook)
+  expected = if choice == "Start an empty catalog…" { [0, 0, 0] } else { [42, 188, 10] }
+  expect totals(tab) == expected and totals(other) == expected
+}
+
+test "replacing is stopped once by a change since its question opened, which Undo brings back" {
+  (tab, other) = two_tabs()
+  (choice, has_changed) = (each(replacements), each(true, false))
+  click_each(tab, ["Catalog", copy choice])
+  if has_changed {
+    enter_no(other, "Weyl algebra, local", "Theirs")
+    try_replacing(tab, sample().notebook)
+    expect totals(tab) == [43, 188, 9] and totals(other) == [43, 188, 9]
+    expect tab.has_text(css("dialog"), changed)
+  }
+
+  try_replacing(tab, sample().notebook)
+  expected = if choice == "Start an empty catalog…" { [0, 0, 0] } else { [42, 188, 10] }
+  expect totals(tab) == expected and totals(other) == expected and tab.count(css("dialog")) == 0
+  if has_changed {
+    tab.click("Undo")
+    expect totals(other) == [43, 188, 9] and other.value("Note") == "Theirs"
+  }
+}
+
+test "a file that's refused doesn't count as the try that's stopped" {
+  (tab, other) = two_tabs()
+  click_each(tab, ["Catalog", "Open a file…"])
+  enter_no(other, "Weyl algebra, local")
+  try_replacing(tab, Notebook(" "))
+  expect tab.has_text(css("dialog"), "That catalog can't be opened.")
+  try_replacing(tab, sample().notebook)
+  expect totals(other) == [43, 188, 9] and tab.has_text(css("dialog"), changed)
+}
+
+test "a replacement that's stopped leaves the screen and a waiting note as they were" {
+  (tab, other) = two_tabs("/objects/5?property=15")
+  tab.type("Note", "Mine")
+  click_each(tab, ["Catalog", "Restore the sample…"])
+  enter_no(other, "Weyl algebra, local")
+  tab.click("Replace it")
+  expect tab.address() == "/objects/5?property=15" and tab.value("Note") == "Mine"
 }
 
 // In a generated session, each turn has a property of its own, and its mark is an entry for that.
