@@ -138,13 +138,40 @@ fn shown_marks(tab: BrowserTab) -> List<Int> {
 }
 
 // `missed_save` is a third tab's, which neither of these hears of.
-type Move = mark | undo | redo | fill_storage | free_storage | missed_save
+type Move = mark | undo | redo | fill_storage | free_storage | missed_save | ask_to_replace
 
-// `may_erase` has the marks that this tab's own steps have made, since another tab last saved.
-type Member { tab: BrowserTab, may_erase: List<Int> = [] }
+type Member {
+  tab: BrowserTab,
+  // Since another tab last saved, this one has made these marks, or agreed to replace them.
+  may_erase: List<Int> = [],
+  // The marks that showed as the question about replacing opened, while it's open.
+  seen: List<Int>? = none,
+  // Another tab's save may be news to the member.
+  has_news: Bool = false,
+}
+
+fn Member.answer(edit self, seen: [Int]) {
+  @may_erase.extend(seen)
+  try_replacing(@tab, unmarked())
+  if @tab.count(css("dialog")) == 0 {
+    @seen = none
+    @tab.click("R")
+  } else {
+    expect @has_news and @tab.has_text(css("dialog"), "so nothing was replaced")
+    (@seen, @has_news) = (stored_marks(@tab), false)
+  }
+}
 
 fn Member.play(edit self, move: Move, turn: Int) {
+  if copy @seen is some(seen) and move is :mark | :undo | :redo | :ask_to_replace {
+    return @answer(seen)
+  }
+
   match move {
+    :ask_to_replace => {
+      @seen = shown_marks(@tab)
+      click_each(@tab, ["Catalog", "Open a file…"])
+    }
     :mark => {
       @tab.click("Enter yes for {turn}")
       @may_erase.push(turn)
@@ -157,6 +184,7 @@ fn Member.play(edit self, move: Move, turn: Int) {
       theirs = saved(@tab).edited(:enter(ObjectId(1), Entry { fact: has(PropertyId(turn)) }))
       @tab.store(:unsent, "catalog", json.encode(theirs), is_heard: false)
       @may_erase.clear()
+      @has_news = true
     }
   }
 }
@@ -165,7 +193,7 @@ fn Member.has_unsaved(self) -> Bool {
   @tab.screen().contains("Your changes couldn't be saved on this device.")
 }
 
-test "whichever saves fail, no tab erases another's mark, and another's save ends its Undo" {
+test "whichever saves fail, no tab erases another's mark unawares, and another's save ends its Undo" {
   set_time_limit(120s)
   var rng = random.new(each(0..40))
   (first, second) = two_tabs()
@@ -174,7 +202,7 @@ test "whichever saves fail, no tab erases another's mark, and another's save end
   for member in members { member.tab.visit("/objects/1") }
 
   // The first tab's save fails early on, so that most sessions have something to lose.
-  kinds = Move.all[..] + [Move.mark, :mark, :undo, :undo, :free_storage]
+  kinds = Move.all[..] + [Move.mark, :mark, :undo, :undo, :free_storage, :ask_to_replace]
   moves = [Move.mark, :fill_storage, :mark, :free_storage].map(move => (0, move))
     + List.filled_by(turns - 4, _ => (rng.below(2), kinds[rng.below(kinds.size)]))
   for at, (who, move) in moves {
@@ -185,6 +213,10 @@ test "whichever saves fail, no tab erases another's mark, and another's save end
     expect before.all(mark => after.has(mark) or members[who].may_erase.has(mark))
     if after == before { continue }
     members[1 - who].may_erase.clear()
+    if move is :missed_save or other.seen is not none or other.has_unsaved() {
+      members[1 - who].has_news = true
+    }
+
     if move is :missed_save { continue }
     expect shown_marks(members[who].tab) == after
     expect shown_marks(other.tab) == if other.has_unsaved() { others_marks } else { after }
