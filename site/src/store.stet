@@ -26,6 +26,9 @@ live saved =
 live other_tabs = storage.watch(storage_key, on.outside_change: catch_up())
 var stored = stored_text()
 
+// Another tab has saved something that this one can't take, and the member hasn't been told.
+var has_hidden_news = false
+
 // `edition` goes up when the catalog is replaced, so that Undo and Redo can tell such a step.
 data Version { catalog: Catalog, edition: Int }
 
@@ -56,8 +59,16 @@ fn hear_other_tab() {
 pub fn catch_up() {
   @saved.read_again()
   newest = stored_text()
-  if @is_unsaved and newest != @stored { @history.clear() }
+  if @is_unsaved and newest != @stored {
+    @history.clear()
+    @has_hidden_news = true
+  }
+
   @stored = newest
+}
+
+fn note_own_save() {
+  if not @is_unsaved { (@stored, @has_hidden_news) = (stored_text(), false) }
 }
 
 // Changes the newest catalog, and returns what that was. If the browser holds a save that this tab
@@ -70,7 +81,7 @@ fn write<E>(change: pure fn(edit Catalog) fails E) -> ignorable Catalog fails E 
     was
   })
 
-  if not @is_unsaved { @stored = stored_text() }
+  note_own_save()
   before
 }
 
@@ -134,13 +145,27 @@ pub fn make(change: Edit, done: Str, seen: Notebook? = none) -> ignorable Bool {
   false
 }
 
-// Takes another notebook in place of this one. If it's refused, returns why.
-pub fn replace(notebook: Notebook) -> Text? {
+pub data Stopped { reason: Text }
+
+// Takes another notebook in place of `seen`. If it wouldn't open, returns why. Only this writes
+// over whatever is stored, so it's stopped once if another tab has saved anything else.
+pub fn replace(notebook: Notebook, seen: Notebook) -> Text? fails Stopped {
   next = Catalog.open(notebook) catch refusal { return explain_file(refusal, notebook) }
   catch_up()
+  if @has_hidden_news or seen != @notebook {
+    reason = if @has_hidden_news {
+      "Another tab has saved something that this one doesn't show, so nothing was replaced. Undo couldn't bring that back, so download a copy there first."
+    } else {
+      "Another tab has changed the catalog, so nothing was replaced."
+    }
+
+    @has_hidden_news = false
+    fail Stopped { reason: "{reason} {try_again}" }
+  }
+
   @history.record(present())
   @saved.set(next)
-  @stored = stored_text()
+  note_own_save()
   move_to(@edition + 1, "Opened “{notebook.title}”.")
   none
 }

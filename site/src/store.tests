@@ -38,7 +38,11 @@ test "after an edit on top of such a save, Undo goes back to that save and no fu
 test "Undo brings back a replaced catalog with such a save in it" {
   tab = open_tab("/search")
   theirs = save_unheard(tab)
-  for label in ["Catalog", "Start an empty catalog…", "Replace it", "Undo"] { tab.click(label) }
+  for label in ["Catalog", "Start an empty catalog…", "Replace it"] { tab.click(label) }
+  expect tab.stored(:unsent, storage_key) == theirs
+  tab.click("Replace it")
+  expect tab.stored(:unsent, storage_key) != theirs
+  tab.click("Undo")
   expect tab.stored(:unsent, storage_key) == theirs
 }
 

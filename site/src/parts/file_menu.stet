@@ -65,22 +65,34 @@ fn download() {
 action start_over(notebook: Notebook, description: Text) {
   skip if running
 
-  question = "Replace this catalog with {description}?"
-  if not await dialog.confirm(question, undo_hint, accept: "Replace it", is_destructive: true) {
-    return
-  }
+  var question = "Replace this catalog with {description}?", detail: Text = undo_hint
+  loop {
+    seen = copy store.notebook
+    if not await dialog.confirm(question, detail, accept: "Replace it", is_destructive: true) {
+      return
+    }
 
-  router.push("/")
-  _ = store.replace(notebook)
+    _ = store.replace(notebook, seen) catch stopped {
+      (question, detail) = ("Replace another tab's work too?", stopped.reason)
+      continue
+    }
+
+    return router.push("/")
+  }
 }
 
 const undo_hint = "Undo can bring this one back until you leave the page or edit in another tab. To keep it, download a copy first."
 
 view OpenDialog(on.close) {
+  var seen = copy store.notebook
   var problem: Text? = none
 
   fn open(notebook: Notebook) {
-    @problem = store.replace(notebook)
+    @problem = store.replace(notebook, copy @seen) catch stopped {
+      @seen = store.notebook
+      stopped.reason
+    }
+
     if @problem is not none { return }
     router.push("/")
     on.close()
