@@ -1,5 +1,5 @@
 import test_tabs { BrowserTab, css, open_tab }
-import ../helpers { last_toast }
+import ../helpers { click_each, last_toast, two_tabs }
 
 with test_tabs
 
@@ -200,4 +200,45 @@ test "a note outlasts a rename, and the browser doesn't ask about it once its ob
   for label in ["Delete", "Delete it"] { tab.click(label) }
   tab.reload()
   expect tab.browser_messages().is_empty()
+}
+
+const stopped = "Another tab has changed this entry since you began your note, so nothing was done. Try again if you still mean to."
+
+test "another tab's change to an entry stops the first Save note, and the second saves" {
+  (theirs, answer) = each(("Change to yes", "local"), ("Save note", "not local"))
+  detour: List<Text> = each([], ["Theorems", "Objects"])
+  (tab, other) = two_tabs()
+  click_each(tab, ["ℤ/6ℤ, local: unknown", "Enter no"])
+  tab.type("Note", "two maximal ideals")
+  other.click("ℤ/6ℤ, local: no, entered")
+  other.type("Note", "Theirs")
+  other.click(theirs)
+  click_each(tab, detour + ["Save note"])
+  expect other.texts(css(".chain li")) == ["{answer} Entered. Theirs"]
+  expect last_toast(tab) == stopped and tab.value("Note") == "two maximal ideals"
+  tab.click("Save note")
+  expect other.texts(css(".chain li")) == ["{answer} Entered. two maximal ideals"]
+}
+
+test "another tab's change to another cell doesn't stop a note" {
+  (tab, other) = two_tabs()
+  click_each(tab, ["ℤ/6ℤ, local: unknown", "Enter no"])
+  tab.type("Note", "two maximal ideals")
+  click_each(other, ["Weyl algebra, local: unknown", "Enter no"])
+  tab.click("Save note")
+  expect tab.texts(css(".chain li")) == ["not local Entered. two maximal ideals"]
+}
+
+test "an entry that another tab makes under a waiting note stops the first Change to no" {
+  (tab, other) = two_tabs()
+  for (each_tab, note) in [(tab, "Mine"), (other, "Theirs")] {
+    each_tab.click("ℤ/6ℤ, local: unknown")
+    each_tab.type("Note", note)
+  }
+
+  other.click("Enter yes")
+  tab.click("Change to no")
+  expect other.texts(css(".chain li")) == ["local Entered. Theirs"] and last_toast(tab) == stopped
+  tab.click("Change to no")
+  expect other.texts(css(".chain li")) == ["not local Entered. Mine"]
 }
