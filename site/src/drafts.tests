@@ -3,8 +3,9 @@
 import json
 import random
 import test_tabs { BrowserTab, css, open_tab }
-import ./rules/logic { PropertyId }
-import ./rules/notebook { Notebook, ObjectId }
+import ./helpers { last_toast }
+import ./rules/logic { Fact, PropertyId }
+import ./rules/notebook { Entry, Notebook, ObjectId }
 
 with test_tabs
 
@@ -223,4 +224,83 @@ test "a note outlasts changes that the browser has no room for" {
   for name in ["Once", "Twice"] { fill_in(tab, "Edit", "Name", name) }
   tab.click("Undo")
   expect tab.is_visible("Once: p0?") and tab.value("Note") == "Mine"
+}
+
+// What happens around the first cell. `missed` is a change there that this tab hasn't heard of when
+// it presses a button.
+type Event =
+  | typing
+  | press
+  | look_away
+  | own_edit
+  | their_entry
+  | their_deletion
+  | their_other_cell
+  | missed
+
+fn first_entry(tab: BrowserTab) -> Entry? { saved(tab).objects[ObjectId(1)].entry(PropertyId(1)) }
+
+fn save_elsewhere(tab: BrowserTab, object: Int, entry: Entry?, is_heard: Bool = true) {
+  theirs = saved(tab).edited(
+    if entry is some(it) {
+      :enter(ObjectId(object), it)
+    } else {
+      :retract(ObjectId(object), PropertyId(1))
+    }
+  )
+
+  tab.store(:unsent, "catalog", json.encode(theirs), is_heard: is_heard)
+}
+
+test "a press is stopped just when another tab's entry came under a note, and then only once" {
+  set_time_limit(120s)
+  var rng = random.new(each(0..40)), waiting: Text? = "Mine", has_news = false
+  kinds = Event.all[..] + [Event.typing, :press, :press, :their_entry]
+  tab = tab_with_note()
+  for turn, event in List.filled_by(10, _ => kinds[rng.below(kinds.size)]) + [Event.press, :press] {
+    fact = Fact { property: PropertyId(1), holds: rng.below(2) == 0 }
+    theirs = Entry { fact, note: "Theirs {turn}" }
+    match event {
+      :typing => {
+        tab.type("Note", "Mine {turn}")
+        waiting = "Mine {turn}"
+      }
+      :look_away => {
+        tab.click("Theorems")
+        tab.back()
+      }
+      :own_edit => fill_in(tab, "Edit", "Description", "{turn}")
+      :their_entry => {
+        save_elsewhere(tab, 1, theirs)
+        has_news = has_news or waiting is not none
+      }
+      :their_deletion => {
+        save_elsewhere(tab, 1, none)
+        has_news = false
+      }
+      :their_other_cell => save_elsewhere(tab, 2, theirs)
+      :press | :missed => {
+        buttons: List<Text> = (tab.texts(css(".entry button")) + ["Enter no for p0"]).filter(
+          label => tab.is_visible(label) and tab.is_enabled(label)
+        )
+        button = buttons[rng.below(buttons.size)]
+        if event is :missed { save_elsewhere(tab, 1, theirs, is_heard: false) }
+        before = first_entry(tab)
+        tab.click(button)
+        if has_news or event is :missed {
+          expect first_entry(tab) == before
+            and last_toast(tab).starts_with("Another tab has changed")
+        } else if button == "Delete entry" {
+          expect first_entry(tab) is none
+        } else {
+          expect first_entry(tab) != before and first_entry(tab)?.note == (waiting else "")
+          waiting = none
+        }
+
+        has_news = false
+      }
+    }
+
+    expect tab.value("Note") == (waiting else first_entry(tab)?.note else "")
+  }
 }
