@@ -117,6 +117,11 @@ const try_again = "Try again if you still mean to."
 
 // Makes an edit, and says `done` and what came of it. If it's refused, returns why.
 fn attempt(change: Edit, done: Str, seen: Notebook) -> Text? {
+  catch_up()
+  if @drafts.stops(change) {
+    return "Another tab has changed this entry since you began your note, so nothing was done. {try_again}"
+  }
+
   before = write(newest => apply_as_seen(edit newest, change, seen)) catch failure {
     match failure {
       Refusal(refusal) => return explain(refusal, @notebook, is_edit: true)
