@@ -140,7 +140,54 @@ async function movesWhileANoteWaits() {
   await tab.close();
 }
 
+async function failASave(tab) {
+  await tab.run(`for (let size = 1 << 22; size > 0; size >>= 1) {
+    try { for (;;) localStorage.setItem("filler" + localStorage.length, "x".repeat(size)) } catch {}
+  }`);
+  await tab.click("ℤ/6ℤ, local: unknown");
+  await tab.click("Enter no");
+  await eventually(() => tab.run(`document.body.innerText.includes("only in this tab")`), true);
+}
+
+async function saveANote(tab) {
+  await typeNote(tab);
+  await tab.click("Enter no");
+}
+
+// Whatever there is to lose, Back and Forward take one press each and ask nothing, except in a dialog
+// that has typing in it. A reload asks just when there's something to lose.
+async function movesAfter(start, hasWorkToLose) {
+  const tab = await openTab();
+  await start(tab);
+  const screens = [table, "ℤ", "Theorems", "PID ⇒ UFD"];
+  for (const link of screens.slice(1)) await tab.click(link);
+
+  await tab.click("Edit");
+  await tab.type("Proof or source (optional)", "By counting.");
+  await tab.go(-1);
+  await eventually(() => questions, ["Discard what you've typed?"]);
+  assert.equal(await tab.value("Proof or source (optional)"), "By counting.");
+  await tab.click("Cancel");
+
+  questions = [];
+  let at = screens.length - 1;
+  for (const step of [-1, -1, 1, -1, -1, 1, 1, 1]) {
+    await tab.go(step);
+    await eventually(tab.heading, screens[at += step]);
+  }
+
+  assert.deepEqual(questions, []);
+  await tab.run("window.isOld = true");
+  await tab.reload();
+  await eventually(async () => [questions, await tab.run("window.isOld === true")],
+    hasWorkToLose ? [["Leave site?"], true] : [[], false]);
+  await tab.close();
+}
+
 try {
+  await movesAfter(saveANote, false);
+  await movesAfter(failASave, true);
+  await movesAfter(typeNote, true);
   await movesWhileANoteWaits();
 } finally {
   browser.stdio[3].end();
