@@ -1,4 +1,5 @@
 // What's on every screen.
+import browser
 import icons { Icon }
 import router
 import widgets/dialog
@@ -18,16 +19,14 @@ live commands = [
 
 pub view Frame(children: view()) {
   var listener = shortcuts.Listener()
-  live leaving = router.hold_before_leaving(
-    store.is_unsaved or store.drafts.has_unsaved(),
-    "Leave without saving?",
-  )
 
-  // A move to another screen loses nothing, so only a reload or closing the tab asks.
-  task let_moves_through {
-    run while @leaving.is_held
+  // A move to another screen loses nothing, so only a reload or closing the tab asks. The router's
+  // ways to ask would hold up Back and Forward too.
+  task ask_before_closing {
+    run while store.is_unsaved or store.drafts.has_unsaved()
 
-    @leaving.go_on()
+    window.on_beforeunload(event => event.prevent_default())
+    await sleep(forever)
   }
 
   fn press(event: KeyEvent) {

@@ -29,7 +29,9 @@ pub fn totals(tab: BrowserTab) -> List<Int> {
 }
 
 // Two tabs of one browser, which start from the sample.
-pub fn two_tabs(address: Str = "/") -> (BrowserTab, BrowserTab) { (open_tab(address), open_tab("/")) }
+pub fn two_tabs(address: Str = "/") -> (BrowserTab, BrowserTab) {
+  (open_tab(address), open_tab("/"))
+}
 
 pub fn click_each(tab: BrowserTab, labels: [Str]) {
   for label in labels { tab.click(label) }

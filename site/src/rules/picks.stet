@@ -39,7 +39,10 @@ pub fn Picks.set_premises(edit self, shown: [PropertyId], notebook: Notebook) {
     @premises.has(pick) == (shown.has(pick.id) or not notebook.properties.has(pick.id))
   }
 
-  claim every id in shown { any pick in @premises { pick.id == id } }
+  claim every id in shown {
+    any pick in @premises { pick.id == id }
+  }
+
   claim every pick in @premises { (old @premises).has(pick) or shown.has(pick.id) }
   claim @conclusion == old @conclusion and @displaced == old @displaced
 
@@ -67,7 +70,10 @@ pub fn Picks.catch_up(edit self, notebook: Notebook) -> List<Pick> {
 
   // No premise or conclusion goes without a word, and none comes in.
   claim every pick in old @premises { @premises.has(pick) or result.has(pick) }
-  claim every pick in @premises { any was in old @premises { was.id == pick.id } }
+  claim every pick in @premises {
+    any was in old @premises { was.id == pick.id }
+  }
+
   claim @conclusion == old @conclusion or (old @conclusion is some(was) and result.has(was))
 
   // Nothing is told twice.
