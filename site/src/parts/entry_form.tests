@@ -242,3 +242,11 @@ test "an entry that another tab makes under a waiting note stops the first Chang
   tab.click("Change to no")
   expect other.texts(css(".chain li")) == ["not local Entered. Mine"]
 }
+
+test "the rest of a double click isn't the second press" {
+  (tab, other) = two_tabs("/objects/5?property=15")
+  tab.type("Note", "Mine")
+  click_each(other, ["ℤ/6ℤ, local: unknown", "Enter yes"])
+  tab.double_click(each("Save note", "Change to no", "Delete entry"))
+  expect other.texts(css(".chain li")) == ["local Entered."] and last_toast(tab) == stopped
+}

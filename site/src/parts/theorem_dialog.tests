@@ -96,6 +96,23 @@ test "a theorem's form closes if another tab deletes just that theorem" {
   expect tab.is_visible("Edit") and tab.count(css("dialog")) == 0
 }
 
+test "the rest of a double click isn't the second Save" {
+  (tab, other) = two_tabs("/theorems")
+  fill_in(tab, ["local", "field"], "commutative")
+  delete_property(other, "local")
+  tab.click("Save")
+
+  // The next reason takes this one's place, so Save doesn't move from under the pointer.
+  other.click("Properties")
+  other.click(css("tbody a", text: "field"))
+  other.click("Edit")
+  other.type("Name", "cuerpo")
+  other.click("Save")
+  tab.double_click("Save")
+  expect tab.count(css(".theorems li")) == 23
+    and reason(tab) == stopped("renamed or replaced “field”")
+}
+
 // With no objects and no theorems, any theorem about these is accepted. Each `turn` gives the same
 // numbers other names.
 fn letters(turn: Int) -> Notebook {
