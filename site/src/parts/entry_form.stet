@@ -5,6 +5,7 @@ import ../rules/drafts { Cell }
 import ../rules/logic { Fact, PropertyId }
 import ../rules/notebook { Entry, ObjectId }
 import ../store
+import ./stoppable_button { StoppableButton }
 
 // Enters a fact, with the note that has been typed for it. A saved note argues for the old answer,
 // so it's dropped unless it has been rewritten.
@@ -54,11 +55,13 @@ view Fields(object: ObjectId, property: PropertyId, entry: Entry?) {
     />
     <div class="row">
       if entry is some(saved) {
-        <button disabled={not @is_note_changed}>"Save note"</button>
-        <button type="button" on.click={enter(not saved.fact.holds, "Answer changed.")}>
+        <StoppableButton disabled={not @is_note_changed}>"Save note"</StoppableButton>
+        <StoppableButton type="button" on.press={enter(not saved.fact.holds, "Answer changed.")}>
           if saved.fact.holds { "Change to no" } else { "Change to yes" }
-        </button>
-        <button type="button" class="ghost danger" on.click={delete()}>"Delete entry"</button>
+        </StoppableButton>
+        <StoppableButton type="button" class="ghost danger" on.press={delete()}>
+          "Delete entry"
+        </StoppableButton>
       } else {
         <button type="button" class="yes" on.click={enter(true, "Entered.")}>
           <Icon name={icons.check}/>"Enter yes"

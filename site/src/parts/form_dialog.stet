@@ -1,4 +1,5 @@
 import ./guarded_dialog { GuardedDialog }
+import ./stoppable_button { StoppableButton }
 
 // A dialog around a form's fields. While `is_changed`, only Cancel throws them away without asking.
 pub view FormDialog(
@@ -21,7 +22,7 @@ pub view FormDialog(
       if problem is some(text) { <p class="alert danger" role="alert">{text}</p> }
       <footer>
         <button type="button" on.click={on.close()}>"Cancel"</button>
-        <button class="primary">"Save"</button>
+        <StoppableButton class="primary">"Save"</StoppableButton>
       </footer>
     </form>
   </GuardedDialog>
