@@ -52,6 +52,12 @@ test "a later edit in that tab can be undone and redone there, and the other's s
   expect saved(other) == theirs and tab.is_visible("M₂(ℤ/2ℤ), local: no, entered")
 }
 
+test "a tab that deletes all that it couldn't save takes the other's save, and can't undo it" {
+  (tab, other) = tabs_that_differ()
+  tab.click("Delete entry")
+  expect totals(tab) == [44, 189, 7] and totals(other) == [44, 189, 7] and tab.is_disabled("Undo")
+}
+
 const replacements: List<Text> = ["Restore the sample…", "Start an empty catalog…", "Open a file…"]
 
 fn try_replacing(tab: BrowserTab, with_file: Notebook) {
