@@ -68,8 +68,14 @@ pub fn Picks.catch_up(edit self, notebook: Notebook) -> List<Pick> {
       == (has_pick(old self, pick) and notebook.properties.get(pick.id)?.name != pick.name)
   }
 
-  // No premise or conclusion goes without a word, and none comes in.
+  // No premise or conclusion goes without a word, and no premise goes while the form shows it.
   claim every pick in old @premises { @premises.has(pick) or result.has(pick) }
+  claim every was in old @premises {
+    if notebook.properties.has(was.id) {
+      any pick in @premises { pick.id == was.id }
+    }
+  }
+
   claim every pick in @premises {
     any was in old @premises { was.id == pick.id }
   }
