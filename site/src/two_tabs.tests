@@ -114,12 +114,12 @@ test "a file that's refused doesn't count as the try that's stopped" {
   expect totals(other) == [43, 188, 9] and tab.has_text(css("dialog"), changed)
 }
 
-test "a replacement that's stopped leaves the screen and a waiting note as they were" {
+test "a replacement that's stopped, even at a double click, leaves the screen and a waiting note" {
   (tab, other) = two_tabs("/objects/5?property=15")
   tab.type("Note", "Mine")
   click_each(tab, ["Catalog", "Restore the sample…"])
   enter_no(other, "Weyl algebra, local")
-  tab.click("Replace it")
+  tab.double_click("Replace it")
   expect tab.address() == "/objects/5?property=15" and tab.value("Note") == "Mine"
 }
 
