@@ -8,7 +8,7 @@ It's a web page with no server, written in Stet. Stet's pages are experimental, 
 only been tried in Chromium.
 
     stet run --watch    # serves it at http://127.0.0.1:8080
-    stet test           # runs the tests, some of them in Chromium
+    stet test           # runs the tests, some of them in Chromium; --scripts adds test/back.mjs
     stet prove          # proves the claims
     stet release        # writes the site to site/dist
 
@@ -88,6 +88,45 @@ These were left to us:
 - A note that's typed and not saved doesn't keep its entry. The note goes on waiting in its cell.
 - It works in an old catalog with clutter too (see below), and leaves the clutter as it is.
 
+## Two tabs, and work that isn't saved
+
+Nothing that's done in one tab erases what another has saved, unless the member had seen it before
+they began, or was stopped once and told. After a stop the typing stays, and a second try goes ahead
+unless there's more news.
+
+- If another tab changes what an open form or question is about, the first Save or yes is stopped.
+  If that tab deletes it, the form closes, and what was typed there is lost.
+- A saved theorem has every premise that was picked, unless the member removed it or was told by name
+  that it's gone. If another tab deletes a picked premise or conclusion, the first Save is stopped
+  and names it. The next takes what the form then shows.
+- If another tab enters or changes a cell's entry while a typed note waits there, the first press
+  that would replace or delete that entry is stopped.
+- Opening a file, restoring the sample and starting an empty catalog are stopped if another tab has
+  changed the catalog since the question opened, or has saved something that this tab doesn't show.
+- If the browser can't store a change, the page says so, keeps it in the tab, and asks before closing.
+  If another tab then saves, this one keeps its own catalog, which can be downloaded. Its edits, and
+  their Undo and Redo, then stay in the tab.
+- Another tab's edit ends Undo and Redo, also after a failed save.
+- With no dialog open, Back and Forward take one press each, whatever is unsaved. Escape, Back and a
+  reload ask before they discard any change in a dialog, and Cancel doesn't.
+
+The browser has no lock on its storage, so if two tabs save within a few milliseconds, one change can
+still be lost.
+
+These were left to us:
+
+- A theorem goes when one of its properties is deleted. If it was being edited, its form stays open
+  all the same, and the second Save adds what it shows as a new theorem.
+- A pick whose property has a new name is named in the stop too, since it may be another property.
+  One that the other tab's Undo has brought back is in the form again, and stops nothing.
+- A cell's stop stands even if the note is then erased, and goes if the entry does. It's for the
+  cell's own buttons. Deleting an object, a property or the redundant entries asks its own question,
+  about the catalog as it is when that opens.
+- A member who is stopped from replacing the catalog, and cancels, has been told, and isn't stopped
+  again for the same save. A file that wouldn't open doesn't count as a try. Undo brings back what
+  this tab showed, so after a failed save it can't bring back the other tab's work. The stop says so.
+- A double click on Save, "Replace it" or a cell's button is one try.
+
 ## The rules that it keeps
 
 The rules in this table are proved, for every catalog, of the code in site/src/rules. An *edit* is
@@ -111,7 +150,9 @@ All of the rules share three gaps:
 | A contradiction is refused, with both chains | No catalog contradicts itself. A refused edit changes nothing, and a refusal for a contradiction has a valid, short chain for each side. | catalog.stet |
 | A good edit is accepted | In a catalog with no clutter, which hasn't changed since the member began, an edit is refused just when it leads to a contradiction or is malformed. That means a blank or taken name, a repeated theorem, a property that's listed twice, an empty question, a mention of something that's gone, or no number left to give. Deleting something that's there is never refused. | well_formed.stet, catalog.stet, unseen.stet |
 | No name is there twice | No edit or file brings in a blank name or title, or gives two objects or two properties the same name. | catalog.stet, flaws.stet |
-| An edit erases nothing unseen | An edit is stopped if what it would replace or delete differs from what the member saw. What they saw is taken from the page: the catalog as a dialog opened, or as a cell's button is pressed. So a cell's note can replace one that another tab saved while it was being typed. | unseen.stet |
+| An edit erases nothing unseen | An edit is stopped if what it would replace or delete differs from what the member saw. What they saw is taken from the page: the catalog as a dialog opened, or as a cell's button is pressed. | unseen.stet |
+| A waiting note replaces nothing unseen | If another tab enters or changes a cell's entry while a note waits there, the next edit of that cell is to be stopped, and just that one. Typing doesn't cancel the stop, and nor does any change that leaves the note and an entry there. That the page asks this before each edit is only tested. | drafts.stet |
+| A pick isn't lost without a word | Picking and removing in a theorem's form never drops a property that another tab has deleted. At Save, the picks to be named are just those whose property is gone or has another name. The rest stay, and after that there's none to name. That the reason has those names, and that the theorem is made of the picks, is only tested. | picks.stet |
 | An unsaved note stays in its cell | No change moves or rewrites an unsaved note. After an edit in this tab, it's kept just if its object and property are. It's dropped when the catalog is replaced, or when another tab renames or deletes either of them. | drafts.stet |
 | A file gets the same checks | Once a file has been read, it opens, unchanged, exactly when it passes the checks that an edit's result has to pass. A theorem or a question that's reported as repeated really is. | catalog.stet, flaws.stet |
 | A merge only adds | All that was entered stays, with its number, and so does the title. Only an empty note or description may change. No yes or no flips or becomes unknown, even a deduced one. | merge_effects.stet, merge.stet |
@@ -122,11 +163,11 @@ All of the rules share three gaps:
 | The counts are exact | The table's totals are right. So are an edit's counts of the pinned questions that it settles, and of the deduced facts that it adds or withdraws. A deleted object's or property's own facts aren't counted. | changes.stet, status.stet |
 | Searches are exact | The examples are just the objects that are known to fit, and those worth checking are just the others that could. A question is open just when it has no example and the theorems allow one. | search.stet |
 
-No proof keeps Undo from erasing another tab's work, and after a failed save it can. REVIEWS.md has
-the steps for that, and for the replaced note.
-
 These are only tested too:
 
+- That Undo, Redo and replacing the catalog erase nothing of another tab's unawares. Generated
+  sessions of two tabs try that, with saves that fail and saves that go unheard.
+- That Back and Forward take one press. test/back.mjs presses the browser's own, in Chromium.
 - That a file goes through its checks, and that the unsaved notes hear of each change.
 - What the page draws from the proved answers, including the wording and numbering of proofs, the
   marks, the "your edit" badges and the map. Page tests read these back against answers worked out
@@ -176,9 +217,6 @@ premise, and doesn't conclude one, is checked at run time as a file is read.
 - A file with a field that the page doesn't know, at any depth, is refused, and the reason names the
   field. That would go for a later version's files too. Descriptions, notes and an object's entries
   may be left out, as may the pinned questions.
-- If another tab changes what an open form or question is about, the first Save or yes is stopped.
-  A second goes ahead. If that tab deletes it, the form closes, and what was typed there is lost.
-- Escape, Back and a reload ask before they discard any change in a dialog, and Cancel doesn't.
 - An unsaved note belongs to the object and the property that it was typed for, and the browser asks
   before the page is left. The note goes when either of them does: by a deletion, by Undo or Redo, or
   when the catalog is replaced, even by one with the same names. Undo doesn't bring it back. It
@@ -187,7 +225,6 @@ premise, and doesn't conclude one, is checked at run time as a file is read.
   same. That's when the object or the property has a new name, even by a plain rename. It's also when
   the title or either description has changed together with anything else. If another tab opens a
   catalog in which those names, numbers, descriptions and title all match, the note stays.
-- If the browser can't store a change, the page says so, keeps it in the tab, and asks before closing.
 - A catalog that an earlier version of the page saved is read until the first edit. That version
   doesn't see later edits, so download a copy before going back to it.
 - The page once opened hand-written files with *clutter*: a theorem or a question twice, a question
@@ -210,10 +247,10 @@ premise, and doesn't conclude one, is checked at run time as a file is read.
 In site/src, rules/ has no vars or views. Read logic, chains, trail, deduction and catalog in that
 order. effects and well_formed say what edits have to do, and share no code with notebook and flaws,
 which are proved against them, apart from how names.stet compares names. unseen.stet checks an edit
-against what the member saw. For merging, read matching, combining and merge, which are proved
-against merge_effects, and then preview and carrying. redundancy is proved against
-redundancy_effects. store.stet keeps the catalog and the unsaved notes, screens/ has the addresses,
-and parts/ has the shared views.
+against what the member saw, and drafts and picks hold what they've typed or picked and not saved.
+For merging, read matching, combining and merge, which are proved against merge_effects, and then
+preview and carrying. redundancy is proved against redundancy_effects. store.stet keeps the catalog
+and the unsaved notes, screens/ has the addresses, and parts/ has the shared views.
 
 It uses Stet's look, data_table, zoomable, undo, uploads, icons, dialog, toasts, menus, tooltips,
 shortcuts, Combobox and MultiSelect. It leaves data_table's grid, since a cell is changed beside its
@@ -222,4 +259,5 @@ since a proof's lines share their premises and so aren't a tree, and a merge's p
 each line where a tree has one selection. That preview has no columns, so it isn't a data_table. It
 leaves diff_view, since two members' notes aren't versions of one text. And it leaves tabs, since
 each screen has an address. The list of redundant entries is only read, with nothing to select, fold
-or sort, so it's neither a tree_view nor a data_table.
+or sort, so it's neither a tree_view nor a data_table. For unsaved notes and failed saves it leaves
+the router's ways to ask before leaving, since they also hold up Back and Forward.

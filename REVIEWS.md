@@ -1,5 +1,7 @@
 # Reviews
 
+Bugs 1 to 5 below have since been fixed. What's listed for the owner to decide is still open.
+
 ## 2027-01-09, of b7350b6
 
 I drove the built page in Chromium, and found two bugs. Both need two tabs.
