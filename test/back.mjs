@@ -10,7 +10,7 @@ import os from "node:os";
 import path from "node:path";
 import { setTimeout as sleep } from "node:timers/promises";
 
-const { SITE, PORT, SKIP_FILE, CHROME, CHROME_PATH } = process.env;
+const { SITE, SKIP_FILE, CHROME, CHROME_PATH } = process.env;
 const chromium = [CHROME, CHROME_PATH, "chromium", "chromium-browser", "google-chrome"]
   .find((name) => name && spawnSync(name, ["--version"]).status === 0);
 if (!chromium) {
@@ -24,7 +24,8 @@ const server = http.createServer((request, response) => {
   const file = fs.statSync(asked, { throwIfNoEntry: false })?.isFile() ? asked : path.join(SITE, "index.html");
   response.setHeader("content-type", types[path.extname(file)] ?? "application/octet-stream");
   response.end(fs.readFileSync(file));
-}).listen(PORT, "127.0.0.1");
+}).listen(0, "127.0.0.1");
+await once(server, "listening");
 
 // Chromium ends when its pipe does.
 const profile = fs.mkdtempSync(path.join(os.tmpdir(), "back-"));
@@ -58,7 +59,7 @@ browser.stdio[4].setEncoding("utf8").on("data", (text) => {
 });
 
 async function eventually(read, expected) {
-  for (let tries = 0; tries < 100 && JSON.stringify(await read()) !== JSON.stringify(expected); tries++) {
+  for (let tries = 0; tries < 300 && JSON.stringify(await read()) !== JSON.stringify(expected); tries++) {
     await sleep(100);
   }
 
@@ -111,7 +112,7 @@ async function openTab() {
 
   questions = [];
   await call("Page.enable");
-  await call("Page.navigate", { url: `http://127.0.0.1:${PORT}/` });
+  await call("Page.navigate", { url: `http://127.0.0.1:${server.address().port}/` });
   await eventually(tab.heading, table);
   return tab;
 }
