@@ -1,11 +1,27 @@
 import json
 import test_tabs { BrowserTab, css, open_blank_tab, open_tab }
-import ./helpers { last_toast }
+import ./helpers { click_each, last_toast }
 import ./rules/logic { Theorem, TheoremId, has }
 import ./rules/notebook { Entry }
 import ./rules/shapes { convex, rectangle, rhombus, shapes, square, tile }
 
 with test_tabs
+
+test "Undo goes back 100 steps, and no further" {
+  set_time_limit(240s)
+  tab = open_tab("/search")  // It has the least to draw.
+  for number in 1..=101 {
+    click_each(tab, ["Catalog", "Rename…"])
+    tab.type("Name", "{number}")
+    tab.click("Save")
+  }
+
+  for _ in 0..100 { tab.click("Undo") }
+  tab.click("Objects")
+  expect last_toast(tab) == "Undone." and tab.texts(css("h1")) == ["1"] and tab.is_disabled("Undo")
+  tab.press("ctrl+shift+z")
+  expect last_toast(tab) == "Redone." and tab.texts(css("h1")) == ["2"]
+}
 
 // Another tab enters a fact, and the news hasn't reached `tab`. Returns what that one saved.
 fn save_unheard(tab: BrowserTab) -> Text? {

@@ -104,6 +104,21 @@ test "replacing is stopped once by a change since its question opened, which Und
   }
 }
 
+test "each new change stops a replacement again" {
+  (tab, other) = two_tabs()
+  click_each(tab, ["Catalog", "Restore the sample…"])
+  for (cell, expected) in [("Weyl algebra, local", [43, 188, 9]), ("ℤ/6ℤ, local", [44, 188, 8])] {
+    enter_no(other, cell)
+    tab.click("Replace it")
+    expect tab.texts(css("dialog h2, dialog p"))
+      == ["Replace another tab's work too?", "{changed} Try again if you still mean to."]
+    expect totals(other) == expected
+  }
+
+  tab.click("Replace it")
+  expect last_toast(tab) == "Opened “Thursday ring seminar”." and totals(other) == [42, 188, 10]
+}
+
 test "a file that's refused doesn't count as the try that's stopped" {
   (tab, other) = two_tabs()
   click_each(tab, ["Catalog", "Open a file…"])

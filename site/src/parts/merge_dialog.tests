@@ -1,6 +1,6 @@
 import json
 import test_tabs { BrowserTab, css, open_tab, role }
-import ../helpers { holding, last_toast, pick, saved, totals }
+import ../helpers { click_each, holding, last_toast, pick, saved, totals, two_tabs }
 import ../rules/logic { PropertyId, TheoremId, has, lacks }
 import ../rules/members { answer, define, file_a, file_b, file_c, file_d, our_week, state }
 import ../rules/notebook { ObjectId, Question }
@@ -135,6 +135,30 @@ test "a file that wouldn't open is refused for the same reason" {
   reasons = css("dialog .alert, .refusal")
   expect merging.count(reasons) > 0 and merging.texts(reasons) == opening.texts(reasons)
   expect offer(merging) == "" and merging.stored(:unsent, "catalog") is none
+}
+
+test "a download with damaged numbers can be neither opened nor merged" {
+  (was, now, reason) = each(
+    (
+      `"last_object": 15`,
+      `"last_object": 14`,
+      "It has something twice, or its numbering is damaged.",
+    ),
+    (
+      `"property": 15`,
+      `"property": 99`,
+      "It refers to something that's missing, or has been deleted.",
+    ),
+  )
+  tab = open_tab("/theorems")
+  click_each(tab, ["Catalog", "Download a copy"])
+  choose(
+    tab,
+    tab.downloads()[0].text().replace(was, now),
+    item: each("Open a file…", "Merge a file…"),
+  )
+  expect tab.texts(css("dialog .alert")) == ["That catalog can't be opened. {reason}"]
+  expect tab.stored(:unsent, "catalog") is none
 }
 
 test "clutter in our own catalog is named, and stops the merge" {
@@ -317,6 +341,26 @@ test "another tab's change stops the first Merge, and the ticks and a waiting no
   expect tab.value("Note") == "Mine"
   tab.click("Undo")
   expect saved(tab) == changed and tab.is_disabled("Undo")
+}
+
+test "each new change takes the notice away, and stops the next Merge" {
+  (tab, other) = two_tabs("/objects/2")
+  click_each(tab, ["Catalog", "Download a copy", "Edit"])
+  tab.type("Description", "")
+  tab.click("Save")
+  choose(tab, tab.downloads()[0].text())
+  expect offer(tab) == "“Thursday ring seminar” has 1 description to add."
+  for title in ["First", "Second"] {
+    click_each(other, ["Catalog", "Rename…"])
+    other.type("Name", title)
+    other.click("Save")
+    expect not tab.is_visible(stopped)
+    tab.click("Merge")
+    expect tab.is_visible(stopped) and saved(tab).objects[ObjectId(2)].description == ""
+  }
+
+  tab.click("Merge")
+  expect tab.texts(css("hgroup")) == ["ℚ The rational numbers."] and saved(tab).title == "Second"
 }
 
 test "a hidden tab's matches follow each change, and a lost one stops the Merge even if undone" {

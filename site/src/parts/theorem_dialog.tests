@@ -87,6 +87,27 @@ test "a theorem that's being edited keeps its typing when it goes with one of it
     == ["Dedekind + domain ⇒ Noetherian Theorem 26. Its ideals are invertible."]
 }
 
+test "one stop names both a renamed premise and a changed theorem" {
+  (tab, other) = two_tabs("/theorems/25")
+  tab.click("Edit")
+  tab.type(proof_field, "Mine")
+  for (address, field, text) in [
+    ("/properties/15", "Name", "quasi-local"),
+    ("/theorems/25", proof_field, "Theirs"),
+  ] {
+    other.visit(address)
+    other.click("Edit")
+    other.type(field, text)
+    other.click("Save")
+  }
+
+  tab.click("Save")
+  expect reason(tab) == stopped("renamed or replaced “local” and changed theorem 25")
+  expect saved(tab).theorems[TheoremId(25)].note == "Theirs"
+  tab.click("Save")
+  expect other.texts(css("hgroup")) == ["Dedekind + quasi-local ⇒ Euclidean Theorem 25. Mine"]
+}
+
 test "a theorem's form closes if another tab deletes just that theorem" {
   (tab, other) = (open_tab("/theorems/25"), open_tab("/theorems/25"))
   tab.click("Edit")

@@ -22,6 +22,14 @@ test "a search lists what's known to fit, and keeps the unknowns apart" {
   expect found(tab) == ["ℤ[x]"]
 }
 
+test "a search for just a lack asks whether everything has the property" {
+  tab = open_tab("/search")
+  pick(tab, "But lacks", "commutative")
+  expect tab.texts(css("[aria-label=Answer] h2")) == ["Does everything satisfy commutative?"]
+  expect tab.texts(css(".standing")) == ["counterexample"] and tab.is_visible("3 objects fit.")
+  expect found(tab) == ["ℍ", "M₂(ℤ/2ℤ)", "Weyl algebra"]
+}
+
 test "a search that the theorems rule out shows the proof" {
   tab = open_tab("/search?has=3&lacks=5")
   expect tab.texts(css(".standing")) == ["proved"]

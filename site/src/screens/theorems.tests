@@ -81,6 +81,17 @@ test "a theorem's page answers its converse, and follows an edit" {
   expect tab.is_visible("No fact would be lost without this theorem.")
 }
 
+test "a theorem with two premises asks for each converse, and then whether each is needed" {
+  tab = open_tab("/theorems/25")
+  expect tab.is_visible("Is it the best possible?")
+  expect tab.texts(css(".questions li")) == [
+    "Does Euclidean imply Dedekind? It follows from the theorems. proved",
+    "Does Euclidean imply local? See ℤ. counterexample",
+    "Does local imply Euclidean? See ℤ/4ℤ and ℍ. counterexample",
+    "Does Dedekind imply Euclidean? See ℤ[√−5]. counterexample",
+  ]
+}
+
 test "a misspelled premise isn't left out of the theorem" {
   tab = open_tab("/theorems")
   add_theorem(tab, ["simple", "comutative"], "Noetherian")
