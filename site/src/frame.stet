@@ -9,6 +9,7 @@ import widgets/tooltips
 import ./parts/file_menu { FileMenu, UnreadableNotice }
 import ./parts/refusal { RefusalDialog }
 import ./store
+import ./store/history
 
 type Command = undo | redo
 
@@ -23,7 +24,7 @@ pub view Frame(children: view()) {
   // A move to another screen loses nothing, so only a reload or closing the tab asks. The router's
   // ways to ask would hold up Back and Forward too.
   task ask_before_closing {
-    run while store.is_unsaved or store.drafts.has_unsaved()
+    run while store.is_unsaved or store.notes.has_unsaved
 
     window.on_beforeunload(event => event.prevent_default())
     await sleep(forever)
@@ -61,7 +62,7 @@ pub view Frame(children: view()) {
           class="ghost icon"
           aria-label="Undo"
           data-tip="Undo"
-          disabled={not store.can_undo}
+          disabled={not history.can_undo}
           on.click={store.undo()}
         >
           <Icon name={icons.undo_2}/>
@@ -70,7 +71,7 @@ pub view Frame(children: view()) {
           class="ghost icon"
           aria-label="Redo"
           data-tip="Redo"
-          disabled={not store.can_redo}
+          disabled={not history.can_redo}
           on.click={store.redo()}
         >
           <Icon name={icons.redo_2}/>

@@ -1,93 +1,29 @@
 // The catalog that the page shows, which is kept in the browser, and the only ways to change it.
-import storage
-import extra/undo { History }
 import widgets/toasts
 import ./rules/catalog { Catalog, Contradiction, Refusal }
 import ./rules/changes { changes_between, problem_text }
-import ./rules/drafts { Cause, Cell, Drafts }
 import ./rules/merge { Choices, Obstacle, merge_as_seen }
 import ./rules/notebook { Edit, Notebook }
 import ./rules/redundancy { Redundancies, delete_as_seen }
-import ./rules/sample { sample }
 import ./rules/unseen { Outdated, apply_as_seen }
+import ./store/history { Direction }
+import ./store/notes { waiting_notes }
+import ./store/saving { saved_catalog }
 
-const storage_key = "catalog"
+// Another tab's save ends Undo, which would erase it.
+live saved = saved_catalog(
+  on.outside_change: @notes.follow(@notebook, :other_tab),
+  on.other_save: history.clear(),
+)
 
-// The page once saved in `:local`. What's there stands in until the first save, and is left as it
-// is.
-live earlier = storage.slot(storage_key, sample(), on.outside_change: follow(:other_tab))
-
-// `:unsent` is the area that outlasts a crash.
-live saved =
-  storage.slot(storage_key, @earlier.value, area: :unsent, on.outside_change: hear_other_tab())
-
-// After a failed save, the slot keeps its own catalog and hears no other tab. So what's stored is
-// watched too, and `stored` is that text as this tab last saw it.
-live other_tabs = storage.watch(storage_key, on.outside_change: catch_up())
-var stored = stored_text()
-
-// Another tab has saved something that this one can't take, and the member hasn't been told.
-var has_hidden_news = false
-
-// `edition` goes up when the catalog is replaced, so that Undo and Redo can tell such a step.
-data Version { catalog: Catalog, edition: Int }
-
-var history = History<Version>.new(max_steps: 100)
-var edition = 0
-
-pub live catalog = @saved.value
+pub live catalog = @saved.catalog
 pub live notebook = @catalog.notebook
-pub live can_undo = @history.can_undo()
-pub live can_redo = @history.can_redo()
-pub live is_untouched = @saved.found is none and @earlier.found is none
-pub live is_unsaved = @saved.has_failed
-pub live is_unreadable = @saved.is_unreadable or (@saved.found is none and @earlier.is_unreadable)
+pub live is_untouched = @saved.is_untouched
+pub live is_unsaved = @saved.is_unsaved
+pub live is_unreadable = @saved.is_unreadable
+pub live notes = waiting_notes(@notebook)
 
-pub var drafts = Drafts(@notebook)
-
-pub fn set_draft(cell: Cell, typed: Text?) { @drafts.set(cell, typed) }
-
-fn follow(cause: Cause) { @drafts.follow(@notebook, cause) }
-
-// An Undo here would erase the other tab's change.
-fn hear_other_tab() {
-  @history.clear()
-  follow(:other_tab)
-}
-
-// Hears of another tab's last save, which this one may have missed.
-pub fn catch_up() {
-  @saved.read_again()
-  newest = stored_text()
-  if @is_unsaved and newest != @stored {
-    @history.clear()
-    @has_hidden_news = true
-  }
-
-  @stored = newest
-}
-
-fn note_own_save() {
-  if not @is_unsaved { (@stored, @has_hidden_news) = (stored_text(), false) }
-}
-
-// Changes the newest catalog, and returns what that was. If the browser holds a save that this tab
-// can't take, the change stays in this tab.
-fn write<E>(change: pure fn(edit Catalog) fails E) -> ignorable Catalog fails E {
-  catch_up()
-  before = @saved.change(newest => {
-    was = copy newest
-    change(edit newest)
-    was
-  })
-
-  note_own_save()
-  before
-}
-
-fn stored_text() -> Text? { Storage.get(:unsent, storage_key) }
-
-pub fn saved_text() -> Text { stored_text() else Storage.get(:local, storage_key) else "" }
+pub fn catch_up() { @saved.catch_up() }
 
 // The contradiction that's being shown. It came of an edit, or else it was in a file.
 pub data Refused { found: Contradiction, is_edit: Bool }
@@ -118,11 +54,11 @@ const try_again = "Try again if you still mean to."
 // Makes an edit, and says `done` and what came of it. If it's refused, returns why.
 fn attempt(change: Edit, done: Str, seen: Notebook) -> Text? {
   catch_up()
-  if @drafts.stops(change) {
+  if @notes.stops(change) {
     return "Another tab has changed this entry since you began your note, so nothing was done. {try_again}"
   }
 
-  before = write(newest => apply_as_seen(edit newest, change, seen)) catch failure {
+  before = @saved.change(newest => apply_as_seen(edit newest, change, seen)) catch failure {
     match failure {
       Refusal(refusal) => return explain(refusal, @notebook, is_edit: true)
       Outdated(_) => return "{changed_elsewhere} {try_again}"
@@ -134,11 +70,8 @@ fn attempt(change: Edit, done: Str, seen: Notebook) -> Text? {
 }
 
 fn finish(before: Catalog, done: Str) {
-  if @notebook != before.notebook {
-    @history.record(Version { catalog: before, edition: @edition })
-  }
-
-  follow(:own_edit)
+  if @notebook != before.notebook { history.record(before, :own_edit) }
+  @notes.follow(@notebook, :own_edit)
   report(before, done)
 }
 
@@ -157,21 +90,20 @@ pub data Stopped { reason: Text }
 pub fn replace(notebook: Notebook, seen: Notebook) -> Text? fails Stopped {
   next = Catalog.open(notebook) catch refusal { return explain_file(refusal, notebook) }
   catch_up()
-  if @has_hidden_news or seen != @notebook {
-    reason = if @has_hidden_news {
+  has_hidden_save = @saved.take_hidden_save()
+  if has_hidden_save or seen != @notebook {
+    reason = if has_hidden_save {
       "Another tab has saved something that this one doesn't show, so nothing was replaced. Undo couldn't bring that back, so download a copy there first."
     } else {
       "Another tab has changed the catalog, so nothing was replaced."
     }
 
-    @has_hidden_news = false
     fail Stopped { reason: "{reason} {try_again}" }
   }
 
-  @history.record(present())
-  @saved.set(next)
-  note_own_save()
-  move_to(@edition + 1, "Opened “{notebook.title}”.")
+  history.record(@saved.overwrite(next), :replacement)
+  @notes.follow(@notebook, :replacement)
+  announce("Opened “{notebook.title}”.", :info)
   none
 }
 
@@ -183,7 +115,10 @@ pub fn check_file(notebook: Notebook) -> Text? {
 
 // Makes the merge that was previewed against `seen`. Returns false if another tab has changed that.
 pub fn merge(theirs: Notebook, choices: Choices, seen: Notebook) -> Bool {
-  before = write(newest => merge_as_seen(edit newest, theirs, choices, seen)) catch failure {
+  catch_up()
+  before = @saved.change(
+    newest => merge_as_seen(edit newest, theirs, choices, seen)
+  ) catch failure {
     match failure {
       Outdated(_) => return false
       Obstacle(_) => panic("the preview found no obstacle")
@@ -196,7 +131,10 @@ pub fn merge(theirs: Notebook, choices: Choices, seen: Notebook) -> Bool {
 
 // Deletes the entries that `seen` lists. Returns false if another tab has changed the catalog.
 pub fn delete_redundant(seen: Redundancies) -> Bool {
-  before = write(newest => delete_as_seen(edit newest, seen)) catch Outdated(_) { return false }
+  catch_up()
+  before = @saved.change(newest => delete_as_seen(edit newest, seen)) catch Outdated(_) {
+    return false
+  }
 
   finish(before, "Deleted {seen.count_text()}.")
   true
@@ -204,28 +142,15 @@ pub fn delete_redundant(seen: Redundancies) -> Bool {
 
 pub fn dismiss_refusal() { @refused = none }
 
-pub fn undo() {
+pub fn undo() { step(:undo, "Undone.") }
+
+pub fn redo() { step(:redo, "Redone.") }
+
+fn step(direction: Direction, done: Str) {
   catch_up()
-  var restored = present()
-  if @history.undo(edit restored) { put(restored, "Undone.") }
-}
-
-pub fn redo() {
-  catch_up()
-  var restored = present()
-  if @history.redo(edit restored) { put(restored, "Redone.") }
-}
-
-fn present() -> Version { Version { catalog: @catalog, edition: @edition } }
-
-fn put(next: Version, done: Str) {
-  write(newest => newest = copy next.catalog)
-  move_to(next.edition, done)
-}
-
-fn move_to(next_edition: Int, done: Str) {
-  follow(if next_edition == @edition { :own_edit } else { :replacement })
-  @edition = next_edition
+  (restored, cause) = history.step(direction, @catalog) else return
+  @saved.change(newest => newest = copy restored)
+  @notes.follow(@notebook, cause)
   announce(done, :info)
 }
 

@@ -3,6 +3,7 @@ import test_tabs { BrowserTab, css, open_blank_tab, open_tab }
 import ./helpers { click_each, last_toast }
 import ./rules/logic { Theorem, TheoremId, has }
 import ./rules/notebook { Entry }
+import ./rules/sample { sample }
 import ./rules/shapes { convex, rectangle, rhombus, shapes, square, tile }
 
 with test_tabs
@@ -27,8 +28,8 @@ test "Undo goes back 100 steps, and no further" {
 fn save_unheard(tab: BrowserTab) -> Text? {
   other = open_tab("/objects/14", browser: "other")
   other.click("Enter no for local")
-  theirs = other.stored(:unsent, storage_key)
-  tab.store(:unsent, storage_key, theirs, is_heard: false)
+  theirs = other.stored(:unsent, "catalog")
+  tab.store(:unsent, "catalog", theirs, is_heard: false)
   theirs
 }
 
@@ -39,7 +40,7 @@ test "Undo and Redo don't erase a save that this tab hasn't heard of yet" {
   if button == "Redo" { tab.click("Undo") }
   theirs = save_unheard(tab)
   tab.click(button)
-  expect tab.stored(:unsent, storage_key) == theirs and tab.is_disabled(button)
+  expect tab.stored(:unsent, "catalog") == theirs and tab.is_disabled(button)
 }
 
 test "after an edit on top of such a save, Undo goes back to that save and no further" {
@@ -48,18 +49,18 @@ test "after an edit on top of such a save, Undo goes back to that save and no fu
   theirs = save_unheard(tab)
   tab.click("Enter no for UFD")
   tab.click("Undo")
-  expect tab.stored(:unsent, storage_key) == theirs and tab.is_disabled("Undo")
+  expect tab.stored(:unsent, "catalog") == theirs and tab.is_disabled("Undo")
 }
 
 test "Undo brings back a replaced catalog with such a save in it" {
   tab = open_tab("/search")
   theirs = save_unheard(tab)
   for label in ["Catalog", "Start an empty catalog…", "Replace it"] { tab.click(label) }
-  expect tab.stored(:unsent, storage_key) == theirs
+  expect tab.stored(:unsent, "catalog") == theirs
   tab.click("Replace it")
-  expect tab.stored(:unsent, storage_key) != theirs
+  expect tab.stored(:unsent, "catalog") != theirs
   tab.click("Undo")
-  expect tab.stored(:unsent, storage_key) == theirs
+  expect tab.stored(:unsent, "catalog") == theirs
 }
 
 test "saving a form that was opened earlier doesn't erase what another tab wrote meanwhile" {
@@ -82,7 +83,7 @@ test "saving a form that was opened earlier doesn't erase what another tab wrote
 test "a yes to deleting one object doesn't delete another that has taken its number" {
   tab = open_tab("/objects/1")
   tab.click("Delete")
-  tab.store(:unsent, storage_key, json.encode(shapes()))
+  tab.store(:unsent, "catalog", json.encode(shapes()))
   expect tab.is_visible("Delete ℤ?")
   tab.click("Delete it")
   expect tab.texts(css("h1")) == ["Tile"]
@@ -138,14 +139,14 @@ test "an edit is stopped just when it would erase something that the member hasn
   set_time_limit(120s)
   (way, part) = (each(ways), each(Part.all))
   tab = open_tab(way.address)
-  tab.store(:unsent, storage_key, json.encode(shapes()))
+  tab.store(:unsent, "catalog", json.encode(shapes()))
   for label in way.opening { tab.click(label) }
 
   // A dialog hides the news. With none open, the member misses it only if the tab does.
   theirs = json.encode(shapes().edited(write_in(part)))
-  tab.store(:unsent, storage_key, theirs, is_heard: not way.opening.is_empty())
+  tab.store(:unsent, "catalog", theirs, is_heard: not way.opening.is_empty())
   tab.click(way.button)
-  expect tab.stored(:unsent, storage_key)?.contains("Theirs") == true
+  expect tab.stored(:unsent, "catalog")?.contains("Theirs") == true
   expect tab.screen().contains("Another tab has changed this") == way.erases.has(part)
 }
 
@@ -199,24 +200,24 @@ test "after any change, the page warns and asks before closing just when it isn'
 test "the catalog is kept where a browser that's killed can't lose it" {
   tab = open_tab("/objects/12")
   tab.click("Enter no for local")
-  expect json.decode<Catalog>(tab.stored(:unsent, storage_key) else "") != sample()
+  expect json.decode<Catalog>(tab.stored(:unsent, "catalog") else "") != sample()
 }
 
 test "a catalog that an earlier version of the page saved is read, and built on" {
   tab = open_blank_tab()
-  tab.store(:local, storage_key, json.encode(shapes()))
+  tab.store(:local, "catalog", json.encode(shapes()))
   tab.visit("/")
   expect tab.texts(css("h1")) == ["Shapes"]
   tab.visit("/objects/1")
   tab.click("Enter yes for rhombus")
   tab.reload()
   expect tab.is_visible("rhombus: yes, entered") and tab.is_visible("square: yes, entered")
-  expect tab.stored(:local, storage_key) == json.encode(shapes())
+  expect tab.stored(:local, "catalog") == json.encode(shapes())
 }
 
 test "if what an earlier version saved can't be read, it's offered back until the first edit" {
   tab = open_blank_tab()
-  tab.store(:local, storage_key, "cut sho")
+  tab.store(:local, "catalog", "cut sho")
   tab.visit("/objects/12")
   tab.click("Download what was saved")
   expect tab.downloads()[0].text() == "cut sho"

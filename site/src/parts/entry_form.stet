@@ -11,10 +11,10 @@ import ./stoppable_button { StoppableButton }
 // so it's dropped unless it has been rewritten.
 pub fn enter_with_draft(object: ObjectId, fact: Fact, done: Str) {
   cell = Cell { object, property: fact.property }
-  typed = unicode.trim(store.drafts.notes.get(cell) else "")
+  typed = unicode.trim(store.notes.typed_in(cell) else "")
   is_old = store.notebook.objects.get(object)?.entry(fact.property)?.note == typed
   entry = Entry { fact, note: if is_old { "" } else { typed } }
-  if store.make(:enter(object, entry), done) { store.set_draft(cell, none) }
+  if store.make(:enter(object, entry), done) { store.notes.set(cell, none) }
 }
 
 pub view EntryForm(object: ObjectId, property: PropertyId) {
@@ -26,11 +26,11 @@ pub view EntryForm(object: ObjectId, property: PropertyId) {
 }
 
 view Fields(object: ObjectId, property: PropertyId, entry: Entry?) {
-  live note: Text = store.drafts.notes.get(Cell { object, property }) else entry?.note else ""
+  live note: Text = store.notes.typed_in(Cell { object, property }) else entry?.note else ""
   live is_note_changed = unicode.trim(@note) != unicode.trim(entry?.note else "")
 
   fn keep_draft(typed: Str) {
-    store.set_draft(
+    store.notes.set(
       Cell { object, property },
       if typed == (entry?.note else "") { none } else { typed },
     )

@@ -12,6 +12,7 @@ import ../rules/flaws { find_clutter }
 import ../rules/notebook { Notebook }
 import ../rules/sample { sample }
 import ../store
+import ../store/saving { saved_text }
 import ./file_dialog { FileDialog }
 import ./form_dialog { FormDialog }
 import ./merge_dialog { MergeDialog }
@@ -131,7 +132,7 @@ view TitleDialog(on.close) {
 
 pub view UnreadableNotice() {
   fn download_text() {
-    Files.download(File([store.saved_text()], "unreadable catalog.json"))
+    Files.download(File([saved_text()], "unreadable catalog.json"))
   }
 
   if store.is_unreadable {
