@@ -8,14 +8,13 @@ import widgets/toasts
 import widgets/tooltips
 import ./parts/file_menu { FileMenu, UnreadableNotice }
 import ./parts/refusal { RefusalDialog }
+import ./parts/reports { report }
 import ./store
-import ./store/history
-
-type Command = undo | redo
+import ./store/history { Direction }
 
 live commands = [
-  shortcuts.Command { id: Command.undo, label: "Undo", keys: "mod+z" },
-  shortcuts.Command { id: Command.redo, label: "Redo", keys: "mod+shift+z" },
+  shortcuts.Command { id: Direction.undo, label: "Undo", keys: "mod+z" },
+  shortcuts.Command { id: Direction.redo, label: "Redo", keys: "mod+shift+z" },
 ]
 
 pub view Frame(children: view()) {
@@ -30,12 +29,7 @@ pub view Frame(children: view()) {
     await sleep(forever)
   }
 
-  fn press(event: KeyEvent) {
-    match @listener.press(event, @commands) else return {
-      :undo => store.undo()
-      :redo => store.redo()
-    }
-  }
+  fn press(event: KeyEvent) { step(@listener.press(event, @commands) else return) }
 
   <div class="shell" on.keydown={press(event)}>
     <header>
@@ -63,7 +57,7 @@ pub view Frame(children: view()) {
           aria-label="Undo"
           data-tip="Undo"
           disabled={not history.can_undo}
-          on.click={store.undo()}
+          on.click={step(:undo)}
         >
           <Icon name={icons.undo_2}/>
         </button>
@@ -72,7 +66,7 @@ pub view Frame(children: view()) {
           aria-label="Redo"
           data-tip="Redo"
           disabled={not history.can_redo}
-          on.click={store.redo()}
+          on.click={step(:redo)}
         >
           <Icon name={icons.redo_2}/>
         </button>
@@ -80,11 +74,17 @@ pub view Frame(children: view()) {
       </div>
     </header>
     <main class="flow"><UnreadableNotice/>children()</main>
-    if store.refused is some(it) { <RefusalDialog found={it.found} is_edit={it.is_edit}/> }
+    <RefusalDialog/>
     <dialog.ConfirmDialog/>
     <toasts.ToastList/>
     <tooltips.Tooltips/>
   </div>
+}
+
+fn step(direction: Direction) {
+  if store.undo_or_redo(direction) {
+    report(if direction is :undo { "Undone." } else { "Redone." })
+  }
 }
 
 // Marks a link as the present page, if the address begins with one of these.

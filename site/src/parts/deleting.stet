@@ -2,6 +2,7 @@ import router
 import widgets/dialog
 import ../rules/notebook { Edit }
 import ../store
+import ./editing { edit_from_button }
 
 // Asks first, and then leaves the deleted thing's page for `next_page`.
 pub action ask(name: Text, detail: Text, change: Edit, next_page: Href) {
@@ -9,6 +10,6 @@ pub action ask(name: Text, detail: Text, change: Edit, next_page: Href) {
 
   seen = copy store.notebook
   if await dialog.confirm("Delete {name}?", detail, accept: "Delete it", is_destructive: true) {
-    if store.make(change, "Deleted {name}.", seen: seen) { router.push(next_page) }
+    if edit_from_button(change, "Deleted {name}.", seen: seen) { router.push(next_page) }
   }
 }

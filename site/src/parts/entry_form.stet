@@ -5,6 +5,7 @@ import ../rules/drafts { Cell }
 import ../rules/logic { Fact, PropertyId }
 import ../rules/notebook { Entry, ObjectId }
 import ../store
+import ./editing { edit_from_button }
 import ./stoppable_button { StoppableButton }
 
 // Enters a fact, with the note that has been typed for it. A saved note argues for the old answer,
@@ -14,7 +15,7 @@ pub fn enter_with_draft(object: ObjectId, fact: Fact, done: Str) {
   typed = unicode.trim(store.notes.typed_in(cell) else "")
   is_old = store.notebook.objects.get(object)?.entry(fact.property)?.note == typed
   entry = Entry { fact, note: if is_old { "" } else { typed } }
-  if store.make(:enter(object, entry), done) { store.notes.set(cell, none) }
+  if edit_from_button(:enter(object, entry), done) { store.notes.set(cell, none) }
 }
 
 pub view EntryForm(object: ObjectId, property: PropertyId) {
@@ -38,7 +39,9 @@ view Fields(object: ObjectId, property: PropertyId, entry: Entry?) {
 
   fn enter(holds: Bool, done: Str) { enter_with_draft(object, Fact { property, holds }, done) }
 
-  fn delete() { store.make(:retract(object, property), "Entry deleted.") }
+  fn delete() {
+    edit_from_button(:retract(object, property), "Entry deleted.")
+  }
 
   <form
     class="stack"

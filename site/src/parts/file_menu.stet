@@ -2,23 +2,21 @@
 import browser
 import icons { Icon }
 import json
-import router
-import widgets/dialog
 import widgets/menus
 import widgets/toasts
-import ../rules/catalog { Catalog }
 import ../rules/changes { problem_text }
 import ../rules/flaws { find_clutter }
 import ../rules/notebook { Notebook }
 import ../rules/sample { sample }
 import ../store
 import ../store/saving { saved_text }
-import ./file_dialog { FileDialog }
+import ./editing { form_editor }
 import ./form_dialog { FormDialog }
 import ./merge_dialog { MergeDialog }
 import ./redundancy_dialog { RedundancyDialog }
+import ./replacing { OpenDialog, StartOverDialog }
 
-type Dialog = title | opening | merging | redundancy
+type Dialog = title | opening | merging | redundancy | emptying | restoring
 
 pub view FileMenu() {
   var shown: Dialog? = none
@@ -38,10 +36,10 @@ pub view FileMenu() {
       <Icon name={icons.eraser}/>"Delete redundant entries…"
     </menus.MenuItem>
     <menus.MenuItem on.click={@shown = :title}><Icon name={icons.pencil}/>"Rename…"</menus.MenuItem>
-    <menus.MenuItem on.click={start_over(Notebook("Our seminar"), "an empty one")}>
+    <menus.MenuItem on.click={@shown = :emptying}>
       <Icon name={icons.file}/>"Start an empty catalog…"
     </menus.MenuItem>
-    <menus.MenuItem on.click={start_over(sample().notebook, "the sample")}>
+    <menus.MenuItem on.click={@shown = :restoring}>
       <Icon name={icons.rotate_ccw}/>"Restore the sample…"
     </menus.MenuItem>
   </menus.Menu>
@@ -50,6 +48,16 @@ pub view FileMenu() {
     some(:opening) => <OpenDialog on.close={@shown = none}/>
     some(:merging) => <MergeDialog on.close={@shown = none}/>
     some(:redundancy) => <RedundancyDialog on.close={@shown = none}/>
+    some(:emptying) => <StartOverDialog
+      notebook={Notebook("Our seminar")}
+      description="an empty one"
+      on.close={@shown = none}
+    />
+    some(:restoring) => <StartOverDialog
+      notebook={sample().notebook}
+      description="the sample"
+      on.close={@shown = none}
+    />
     none => {}
   }
 }
@@ -63,59 +71,13 @@ fn download() {
   }
 }
 
-action start_over(notebook: Notebook, description: Text) {
-  skip if running
-
-  var question = "Replace this catalog with {description}?", detail: Text = undo_hint
-  loop {
-    seen = copy store.notebook
-    if not await dialog.confirm(question, detail, accept: "Replace it", is_destructive: true) {
-      return
-    }
-
-    _ = store.replace(notebook, seen) catch stopped {
-      (question, detail) = ("Replace another tab's work too?", stopped.reason)
-      continue
-    }
-
-    return router.push("/")
-  }
-}
-
-const undo_hint = "Undo can bring this one back until you leave the page or edit in another tab. To keep it, download a copy first."
-
-view OpenDialog(on.close) {
-  var seen = copy store.notebook
-  var problem: Text? = none
-
-  fn open(notebook: Notebook) {
-    @problem = store.replace(notebook, copy @seen) catch stopped {
-      @seen = store.notebook
-      stopped.reason
-    }
-
-    if @problem is not none { return }
-    router.push("/")
-    on.close()
-  }
-
-  <FileDialog
-    heading="Open a file"
-    problem={edit @problem}
-    on.read={open(value)}
-    on.close={on.close()}
-  >
-    "It will replace “{store.notebook.title}”. {undo_hint}"
-  </FileDialog>
-}
-
 view TitleDialog(on.close) {
   var title = copy store.notebook.title
   var problem: Text? = none
-  live editor = store.editor()
+  live editor = form_editor()
 
   fn save() {
-    @problem = @editor.save(:retitle(@title), "Renamed.")
+    @problem = @editor.save("Renamed.", () => :retitle(@title))
     if @problem is none { on.close() }
   }
 

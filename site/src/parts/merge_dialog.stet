@@ -7,20 +7,27 @@ import ../rules/matching { find_matches }
 import ../rules/merge { Choices, Obstacle, merged }
 import ../rules/notebook { Notebook }
 import ../rules/preview { Preview, additions_text }
+import ../rules/stops { Stop }
 import ../rules/wording { object_names }
 import ../store
 import ./conflict_panel { ConflictPanel }
 import ./file_dialog { FileDialog }
 import ./guarded_dialog { GuardedDialog }
 import ./merge_list { MergeList }
+import ./refusal { refuse_file }
+import ./reports { report }
 
 pub view MergeDialog(on.close) {
   var theirs: Notebook? = none
   var problem: Text? = none
 
   fn check(notebook: Notebook) {
-    @problem = store.check_file(notebook)
-    if @problem is none { @theirs = notebook }
+    _ = Catalog.open(notebook) catch refusal {
+      @problem = refuse_file(refusal, notebook)
+      return
+    }
+
+    @theirs = notebook
   }
 
   if @theirs is some(file) {
@@ -76,12 +83,14 @@ view PreviewDialog(theirs: Notebook, on.close) {
   }
 
   fn merge() {
-    if not @has_news and store.merge(theirs, copy @choices, copy @seen.notebook) {
-      return on.close()
+    {
+      if @has_news { fail Stop.outdated_merge }
+      report("Merged “{theirs.title}”.", store.merge(theirs, copy @choices, copy @seen.notebook))
+      on.close()
+    } catch _ {
+      keep_up()
+      (@has_news, @was_stopped) = (false, true)
     }
-
-    keep_up()
-    (@has_news, @was_stopped) = (false, true)
   }
 
   <GuardedDialog
@@ -113,9 +122,7 @@ view PreviewDialog(theirs: Notebook, on.close) {
     </div>
     <footer>
       if @was_stopped and not @has_news {
-        <p class="alert warning" role="alert">
-          "Another tab has changed the catalog, so nothing was merged. The preview is now up to date."
-        </p>
+        <p class="alert warning" role="alert">{Stop.outdated_merge.reason()}</p>
       }
       <p class="outlook" class.danger={@outlook is :blocked(_)} role="status">
         match @outlook {

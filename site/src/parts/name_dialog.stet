@@ -4,6 +4,7 @@ import ../rules/logic { PropertyId }
 import ../rules/notebook { ObjectId }
 import ../rules/shorthand { expand }
 import ../store
+import ./editing { form_editor }
 import ./form_dialog { FormDialog }
 
 // With no id, it's a new one.
@@ -20,14 +21,15 @@ pub view NameDialog(subject: Subject, name: Str = "", description: Str = "", on.
   var typed_name: Text = name
   var typed_description: Text = description
   var problem: Text? = none
-  live editor = store.editor()
+  live editor = form_editor()
   live expanded = expand(@typed_name)
 
   fn save() {
     @problem = match subject {
-      :object(id) => @editor.save(:save_object(id, @expanded, @typed_description), "Object saved.")
+      :object(id) =>
+        @editor.save("Object saved.", () => :save_object(id, @expanded, @typed_description))
       :property(id) =>
-        @editor.save(:save_property(id, @expanded, @typed_description), "Property saved.")
+        @editor.save("Property saved.", () => :save_property(id, @expanded, @typed_description))
     }
 
     if @problem is not none { return }

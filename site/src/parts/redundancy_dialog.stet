@@ -3,8 +3,10 @@ import widgets/dialog
 import ../rules/logic { Fact }
 import ../rules/notebook { Notebook }
 import ../rules/redundancy { Redundancies }
+import ../rules/stops { Stop }
 import ../rules/wording { link_text, property_name }
 import ../store
+import ./reports { report }
 
 pub view RedundancyDialog(on.close) {
   var seen = Redundancies(store.catalog)
@@ -29,9 +31,14 @@ pub view RedundancyDialog(on.close) {
   }
 
   fn delete() {
-    if not @has_news and store.delete_redundant(copy @seen) { return on.close() }
-    keep_up()
-    (@has_news, @was_stopped) = (false, true)
+    {
+      if @has_news { fail Stop.outdated_deletion }
+      report("Deleted {@seen.count_text()}.", store.delete_redundant(copy @seen))
+      on.close()
+    } catch _ {
+      keep_up()
+      (@has_news, @was_stopped) = (false, true)
+    }
   }
 
   <dialog.AlertDialog aria-label={@heading} on.close={on.close()}>
@@ -59,9 +66,7 @@ pub view RedundancyDialog(on.close) {
     </div>
     <footer>
       if @was_stopped and not @has_news {
-        <p class="alert warning" role="alert">
-          "Another tab has changed the catalog, so nothing was deleted. The list is now up to date."
-        </p>
+        <p class="alert warning" role="alert">{Stop.outdated_deletion.reason()}</p>
       }
       <button on.click={on.close()}>
         if @has_none { "Close" } else { "Cancel" }

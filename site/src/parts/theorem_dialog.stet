@@ -2,10 +2,12 @@
 import router
 import unicode
 import ../rules/logic { PropertyId, Theorem, TheoremId }
-import ../rules/notebook { Notebook }
+import ../rules/notebook { Edit, Notebook }
 import ../rules/picks { Pick, Picks }
+import ../rules/stops { Stop }
 import ../rules/wording { link_text, with_and }
 import ../store
+import ./editing { Incomplete, form_editor }
 import ./form_dialog { FormDialog }
 import ./property_picker { PropertyPicker }
 
@@ -14,7 +16,7 @@ pub view TheoremDialog(id: TheoremId? = none, theorem: Theorem? = none, on.close
   var unpicked = ""
   var note: Text = theorem?.note else ""
   var problem: Text? = none
-  live editor = store.editor()
+  live editor = form_editor()
   live conclusion_number = @picks.shown_conclusion(store.notebook).map(it => Int(it))
 
   // A theorem goes with any of its properties. Once the member has been told, this is a new one.
@@ -31,28 +33,28 @@ pub view TheoremDialog(id: TheoremId? = none, theorem: Theorem? = none, on.close
     or @picks.conclusion?.id != theorem?.conclusion
     or @note != (theorem?.note else "")
 
-  fn attempt() -> Text? {
-    // With a premise left out, the theorem would say more than the member did.
-    store.catch_up()
+  fn decide() -> Edit fails Incomplete | Stop {
     lost = @picks.catch_up(store.notebook)
     if not lost.is_empty() {
-      return @editor.stop(news(lost, @target, @editor.seen, store.notebook))
+      fail Stop.lost_picks(news(lost, @target, @editor.seen, store.notebook))
     }
 
+    // With a premise left out, the theorem would say more than the member did.
     if not @unpicked.is_blank() {
-      return "“{@unpicked.trim()}” hasn't been picked. Pick a property from the list, or erase it."
+      fail Incomplete(
+        "“{@unpicked.trim()}” hasn't been picked. Pick a property from the list, or erase it."
+      )
     }
 
     premises = @picks.premise_ids()
-    if premises.is_empty() { return "Pick at least one premise." }
-    conclusion = @picks.conclusion?.id else return "Pick a conclusion."
-    if premises.has(conclusion) { return "The conclusion is one of the premises." }
-    stated = Theorem { premises, conclusion, note: unicode.trim(@note) }
-    @editor.save(:save_theorem(@target, stated), "Theorem saved.")
+    if premises.is_empty() { fail Incomplete("Pick at least one premise.") }
+    conclusion = @picks.conclusion?.id else fail Incomplete("Pick a conclusion.")
+    if premises.has(conclusion) { fail Incomplete("The conclusion is one of the premises.") }
+    :save_theorem(@target, Theorem { premises, conclusion, note: unicode.trim(@note) })
   }
 
   fn save() {
-    @problem = attempt()
+    @problem = @editor.save("Theorem saved.", () => decide())
     if @problem is not none { return }
     if @target != id { router.replace("/theorems/{store.notebook.last_theorem}") }
     on.close()

@@ -1,6 +1,7 @@
 // One object's page: what it has, what it lacks and what's unknown, each with its reason.
 import ../frame { Frame }
 import ../parts/deleting
+import ../parts/editing { edit_from_button }
 import ../parts/entry_form { enter_with_draft }
 import ../parts/fact_panel { FactPanel }
 import ../parts/heading { Heading }
@@ -161,7 +162,7 @@ view QuickAnswers(id: ObjectId, property: PropertyId, is_chosen: Bool) {
     if is_chosen {
       enter_with_draft(id, fact, "Entered.")
     } else {
-      store.make(:enter(id, Entry { fact }), "Entered.")
+      edit_from_button(:enter(id, Entry { fact }), "Entered.")
     }
   }
 

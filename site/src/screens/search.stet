@@ -1,6 +1,7 @@
 // Looks for an object that has some properties and lacks others.
 import icons { Icon }
 import ../frame { Frame }
+import ../parts/editing { edit_from_button }
 import ../parts/fact_panel { Reasons }
 import ../parts/proofs { ClashLines, FactText }
 import ../parts/property_picker { PropertyPicker }
@@ -80,9 +81,9 @@ view PinButton(question: Question) {
 
   fn toggle() {
     if @is_pinned {
-      store.make(:unpin(question), "Unpinned.")
+      edit_from_button(:unpin(question), "Unpinned.")
     } else {
-      store.make(:pin(question), "Pinned.")
+      edit_from_button(:pin(question), "Pinned.")
     }
   }
 
