@@ -7,13 +7,13 @@ import ../rules/matching { find_matches }
 import ../rules/merge { Choices, Obstacle, merged }
 import ../rules/notebook { Notebook }
 import ../rules/preview { Preview, additions_text }
-import ../rules/stops { Stop }
 import ../rules/wording { object_names }
 import ../store
 import ./conflict_panel { ConflictPanel }
 import ./file_dialog { FileDialog }
 import ./guarded_dialog { GuardedDialog }
 import ./merge_list { MergeList }
+import ./previewing { previewed_catalog }
 import ./refusal { refuse_file }
 import ./reports { report }
 
@@ -52,29 +52,19 @@ fn outlook_for(ours: Catalog, theirs: Notebook, choices: Choices) -> Outlook {
 }
 
 view PreviewDialog(theirs: Notebook, on.close) {
-  // The choices are made in terms of `seen`, so the two follow another tab's change together.
-  var seen = copy store.catalog
   var choices = Choices {}
-  var has_news = false
-  var was_stopped = false
-  live matches = find_matches(@seen.notebook, theirs, @choices.by_hand)
-  live preview = Preview(@seen.notebook, theirs, @matches)
+
+  // The choices are made in terms of our catalog, so they follow another tab's change with it.
+  live ours = previewed_catalog(
+    :outdated_merge,
+    on.news: @choices = carried_over(@choices, theirs, value, store.notebook),
+  )
+
+  live matches = find_matches(@ours.seen.notebook, theirs, @choices.by_hand)
+  live preview = Preview(@ours.seen.notebook, theirs, @matches)
   live additions = @preview.lines().filter(line => line.is_addition())
   live is_any_ticked = @additions.any(line => line.is_ticked(@choices.unticked))
-  live outlook = outlook_for(@seen, theirs, @choices)
-
-  fn keep_up() {
-    if @seen.notebook == store.notebook { return }
-    @choices = carried_over(@choices, theirs, @seen.notebook, store.notebook)
-    @seen = store.catalog
-    @has_news = true
-  }
-
-  task follow_other_tabs {
-    restart on store.notebook
-
-    keep_up()
-  }
+  live outlook = outlook_for(@ours.seen, theirs, @choices)
 
   // The button that was pressed goes, and the focus mustn't go with it.
   fn untick(item: Item) {
@@ -83,14 +73,8 @@ view PreviewDialog(theirs: Notebook, on.close) {
   }
 
   fn merge() {
-    {
-      if @has_news { fail Stop.outdated_merge }
-      report("Merged “{theirs.title}”.", store.merge(theirs, copy @choices, copy @seen.notebook))
-      on.close()
-    } catch _ {
-      keep_up()
-      (@has_news, @was_stopped) = (false, true)
-    }
+    report("Merged “{theirs.title}”.", store.merge(theirs, copy @choices, copy @ours.seen.notebook))
+    on.close()
   }
 
   <GuardedDialog
@@ -101,10 +85,10 @@ view PreviewDialog(theirs: Notebook, on.close) {
   >
     <div class="merge" tabindex="-1" autofocus>
       if @outlook is :blocked(:conflict(found)) {
-        causes = found.causes(@seen.notebook, theirs)
+        causes = found.causes(@ours.seen.notebook, theirs)
         <ConflictPanel
           conflict={found}
-          ours={@seen.notebook}
+          ours={@ours.seen.notebook}
           causes={@additions.filter(line => causes.has(line.item))}
           on.untick={untick(value)}
         />
@@ -121,12 +105,10 @@ view PreviewDialog(theirs: Notebook, on.close) {
       }
     </div>
     <footer>
-      if @was_stopped and not @has_news {
-        <p class="alert warning" role="alert">{Stop.outdated_merge.reason()}</p>
-      }
+      if @ours.notice is some(text) { <p class="alert warning" role="alert">{text}</p> }
       <p class="outlook" class.danger={@outlook is :blocked(_)} role="status">
         match @outlook {
-          :blocked(obstacle) => "{obstacle_text(obstacle, @seen.notebook)}"
+          :blocked(obstacle) => "{obstacle_text(obstacle, @ours.seen.notebook)}"
           :clear(changes) => if @is_any_ticked {
             {forecast(changes)}
           } else if not @additions.is_empty() {
@@ -141,7 +123,7 @@ view PreviewDialog(theirs: Notebook, on.close) {
       <button
         class="primary"
         disabled={@outlook is :blocked(_) or not @is_any_ticked}
-        on.click={merge()}
+        on.click={@ours.confirm(() => merge())}
       >
         "Merge"
       </button>

@@ -3,42 +3,25 @@ import widgets/dialog
 import ../rules/logic { Fact }
 import ../rules/notebook { Notebook }
 import ../rules/redundancy { Redundancies }
-import ../rules/stops { Stop }
 import ../rules/wording { link_text, property_name }
 import ../store
+import ./previewing { previewed_catalog }
 import ./reports { report }
 
 pub view RedundancyDialog(on.close) {
-  var seen = Redundancies(store.catalog)
-  var has_news = false
-  var was_stopped = false
-  live has_none = @seen.listed.is_empty()
-  live heading = if @has_none { "No redundant entries" } else { "Delete {@seen.count_text()}?" }
+  live ours = previewed_catalog(:outdated_deletion, on.news: keep_the_focus())
+  live found = Redundancies(@ours.seen)
+  live has_none = @found.listed.is_empty()
+  live heading = if @has_none { "No redundant entries" } else { "Delete {@found.count_text()}?" }
 
-  fn keep_up() {
-    if @seen.notebook == store.notebook { return }
-    @seen = Redundancies(store.catalog)
-    @has_news = true
-
-    // The button that deletes goes, and the focus mustn't go with it.
+  // The button that deletes may go, and the focus mustn't go with it.
+  fn keep_the_focus() {
     if @has_none { Window.focus("redundant") }
   }
 
-  task follow_other_tabs {
-    restart on store.notebook
-
-    keep_up()
-  }
-
   fn delete() {
-    {
-      if @has_news { fail Stop.outdated_deletion }
-      report("Deleted {@seen.count_text()}.", store.delete_redundant(copy @seen))
-      on.close()
-    } catch _ {
-      keep_up()
-      (@has_news, @was_stopped) = (false, true)
-    }
+    report("Deleted {@found.count_text()}.", store.delete_redundant(copy @found))
+    on.close()
   }
 
   <dialog.AlertDialog aria-label={@heading} on.close={on.close()}>
@@ -53,11 +36,11 @@ pub view RedundancyDialog(on.close) {
           "What's listed follows from the theorems and the entries that stay, so it will read as deduced. No answer changes, and every entry with a note stays."
         </p>
         <ul class="objects">
-          for id, facts in @seen.listed key id {
+          for id, facts in @found.listed key id {
             <li>
-              <h3 class="math">{link_text(@seen.notebook.objects[id].name)}</h3>
+              <h3 class="math">{link_text(@found.notebook.objects[id].name)}</h3>
               <ul class="entries">
-                for fact in facts key fact { <ListedEntry notebook={@seen.notebook} fact={fact}/> }
+                for fact in facts key fact { <ListedEntry notebook={@found.notebook} fact={fact}/> }
               </ul>
             </li>
           }
@@ -65,15 +48,13 @@ pub view RedundancyDialog(on.close) {
       }
     </div>
     <footer>
-      if @was_stopped and not @has_news {
-        <p class="alert warning" role="alert">{Stop.outdated_deletion.reason()}</p>
-      }
+      if @ours.notice is some(text) { <p class="alert warning" role="alert">{text}</p> }
       <button on.click={on.close()}>
         if @has_none { "Close" } else { "Cancel" }
       </button>
       if not @has_none {
-        <button class="danger" on.click={delete()}>
-          if @seen.count() == 1 { "Delete it" } else { "Delete them" }
+        <button class="danger" on.click={@ours.confirm(() => delete())}>
+          if @found.count() == 1 { "Delete it" } else { "Delete them" }
         </button>
       }
     </footer>
