@@ -1,5 +1,4 @@
 // Adds a theorem, or changes one.
-import router
 import unicode
 import ../rules/logic { PropertyId, Theorem, TheoremId }
 import ../rules/notebook { Edit, Notebook }
@@ -7,36 +6,34 @@ import ../rules/picks { Pick, Picks }
 import ../rules/stops { Stop }
 import ../rules/wording { link_text, with_and }
 import ../store
+import ./edited_theorem { edited_theorem }
 import ./editing { Incomplete, form_editor }
 import ./form_dialog { FormDialog }
 import ./property_picker { PropertyPicker }
 
-pub view TheoremDialog(id: TheoremId? = none, theorem: Theorem? = none, on.close) {
-  var picks = Picks(theorem, store.notebook)
-  var unpicked = ""
-  var note: Text = theorem?.note else ""
-  var problem: Text? = none
+pub view TheoremDialog(id: TheoremId? = none, on.close) {
   live editor = form_editor()
+  live edited = edited_theorem(id, @editor, on.deleted: on.close())
+  var picks = Picks(@edited.theorem, store.notebook)
+  var unpicked = ""
+  var note: Text = @edited.theorem?.note else ""
+  var problem: Text? = none
   live conclusion_number = @picks.shown_conclusion(store.notebook).map(it => Int(it))
-
-  // A theorem goes with any of its properties. Once the member has been told, this is a new one.
-  live target = if id is some(known)
-      and (@editor.seen.theorems.has(known) or store.notebook.theorems.has(known)) {
-    id
+  live heading = if @edited.target is some(known) {
+    "Edit theorem {Int(known)}"
   } else {
-    none
+    "New theorem"
   }
 
-  live heading = if @target is some(known) { "Edit theorem {Int(known)}" } else { "New theorem" }
-  live is_changed = @picks.premise_ids() != (theorem?.premises else [])
+  live is_changed = @picks.premise_ids() != (@edited.theorem?.premises else [])
     or not @unpicked.is_blank()
-    or @picks.conclusion?.id != theorem?.conclusion
-    or @note != (theorem?.note else "")
+    or @picks.conclusion?.id != @edited.theorem?.conclusion
+    or @note != (@edited.theorem?.note else "")
 
   fn decide() -> Edit fails Incomplete | Stop {
-    lost = @picks.catch_up(store.notebook)
+    lost = @picks.take_lost(store.notebook)
     if not lost.is_empty() {
-      fail Stop.lost_picks(news(lost, @target, @editor.seen, store.notebook))
+      fail Stop.lost_picks(news(lost, @edited.target, @editor.seen, store.notebook))
     }
 
     // With a premise left out, the theorem would say more than the member did.
@@ -50,13 +47,13 @@ pub view TheoremDialog(id: TheoremId? = none, theorem: Theorem? = none, on.close
     if premises.is_empty() { fail Incomplete("Pick at least one premise.") }
     conclusion = @picks.conclusion?.id else fail Incomplete("Pick a conclusion.")
     if premises.has(conclusion) { fail Incomplete("The conclusion is one of the premises.") }
-    :save_theorem(@target, Theorem { premises, conclusion, note: unicode.trim(@note) })
+    :save_theorem(@edited.target, Theorem { premises, conclusion, note: unicode.trim(@note) })
   }
 
   fn save() {
     @problem = @editor.save("Theorem saved.", () => decide())
     if @problem is not none { return }
-    if @target != id { router.replace("/theorems/{store.notebook.last_theorem}") }
+    @edited.show_the_saved()
     on.close()
   }
 

@@ -62,7 +62,7 @@ pub fn Picks.set_conclusion(edit self, id: PropertyId?, notebook: Notebook) {
 }
 
 // Returns the picks that the member has to be told of, and goes on with what the form shows.
-pub fn Picks.catch_up(edit self, notebook: Notebook) -> List<Pick> {
+pub fn Picks.take_lost(edit self, notebook: Notebook) -> List<Pick> {
   claim every pick: Pick {
     result.has(pick)
       == (has_pick(old self, pick) and notebook.properties.get(pick.id)?.name != pick.name)

@@ -54,25 +54,17 @@ pub view TheoremsScreen() at "/theorems" in Frame {
 }
 
 pub view TheoremScreen(number: Int) at "/theorems/{number}" in Frame {
-  var opened: Theorem? = none
-  live theorem = store.notebook.theorems.get(TheoremId(number))
+  var is_editing = false
 
-  // The form closes with its theorem. If that went with a property, it stays, to say which.
-  task close_the_form {
-    run while @theorem is none
-      and @opened is some(it)
-      and (it.premises + [it.conclusion]).all(id => store.notebook.properties.has(id))
-
-    @opened = none
-  }
-
-  if @theorem is some(theorem) {
-    <Details id={TheoremId(number)} theorem={theorem} on.edit={@opened = theorem}/>
+  if store.notebook.theorems.get(TheoremId(number)) is some(theorem) {
+    <Details id={TheoremId(number)} theorem={theorem} on.edit={@is_editing = true}/>
   } else {
     <Missing kind="theorem"/>
   }
-  if @opened is some(opened) {
-    <TheoremDialog id={TheoremId(number)} theorem={@theorem else opened} on.close={@opened = none}/>
+
+  // The form may outlast its theorem, as edited_theorem.stet says.
+  if @is_editing {
+    <TheoremDialog id={TheoremId(number)} on.close={@is_editing = false}/>
   }
 }
 
