@@ -26,7 +26,7 @@ pub helper edited_theorem(id: TheoremId?, editor: form_editor, on.deleted) {
   task close_the_form {
     run while @current is none
       and @as_opened is some(it)
-      and (it.premises + [it.conclusion]).all(property => store.notebook.properties.has(property))
+      and it.properties().all(property => store.notebook.properties.has(property))
 
     await on.deleted()
   }

@@ -1,9 +1,8 @@
 // Enters, corrects or deletes one fact.
 import icons { Icon }
 import unicode
-import ../rules/drafts { Cell }
 import ../rules/logic { Fact, PropertyId }
-import ../rules/notebook { Entry, ObjectId }
+import ../rules/notebook { Cell, Entry, ObjectId }
 import ../store
 import ./editing { edit_from_button }
 import ./stoppable_button { StoppableButton }

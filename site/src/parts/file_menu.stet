@@ -4,10 +4,10 @@ import icons { Icon }
 import json
 import widgets/menus
 import widgets/toasts
-import ../rules/changes { problem_text }
 import ../rules/flaws { find_clutter }
 import ../rules/notebook { Notebook }
 import ../rules/sample { sample }
+import ../rules/wording { problem_text }
 import ../store
 import ../store/saving { saved_text }
 import ./editing { form_editor }

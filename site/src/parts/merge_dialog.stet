@@ -1,13 +1,13 @@
 // Asks for another member's file, shows what it would add, and merges what's ticked.
 import ../rules/carrying { carried_over }
 import ../rules/catalog { Catalog }
-import ../rules/changes { Changes, changes_between, problem_text }
+import ../rules/changes { Changes, changes_between }
 import ../rules/combining { Item }
 import ../rules/matching { find_matches }
 import ../rules/merge { Choices, Obstacle, merged }
 import ../rules/notebook { Notebook }
 import ../rules/preview { Preview, additions_text }
-import ../rules/wording { object_names }
+import ../rules/wording { object_names, problem_text }
 import ../store
 import ./conflict_panel { ConflictPanel }
 import ./file_dialog { FileDialog }

@@ -3,7 +3,7 @@ import widgets/dialog
 import ../rules/logic { Fact }
 import ../rules/notebook { Notebook }
 import ../rules/redundancy { Redundancies }
-import ../rules/wording { link_text, property_name }
+import ../rules/wording { property_name, visible_name }
 import ../store
 import ./previewing { previewed_catalog }
 import ./reports { report }
@@ -38,7 +38,7 @@ pub view RedundancyDialog(on.close) {
         <ul class="objects">
           for id, facts in @found.listed key id {
             <li>
-              <h3 class="math">{link_text(@found.notebook.objects[id].name)}</h3>
+              <h3 class="math">{visible_name(@found.notebook.objects[id].name)}</h3>
               <ul class="entries">
                 for fact in facts key fact { <ListedEntry notebook={@found.notebook} fact={fact}/> }
               </ul>
@@ -65,6 +65,6 @@ pub view RedundancyDialog(on.close) {
 view ListedEntry(notebook: Notebook, fact: Fact) {
   <li class="math" class.yes={fact.holds} class.no={not fact.holds}>
     if not fact.holds { "not " }
-    {link_text(property_name(notebook, fact.property))}
+    {visible_name(property_name(notebook, fact.property))}
   </li>
 }

@@ -1,9 +1,8 @@
 // Says why an edit or a file is refused. A contradiction also gets a dialog, with both chains.
 import widgets/dialog
 import ../rules/catalog { Contradiction, Refusal }
-import ../rules/changes { problem_text }
 import ../rules/notebook { Notebook }
-import ../rules/wording { both_text }
+import ../rules/wording { both_text, problem_text }
 import ../store
 import ./proofs { ClashLines }
 

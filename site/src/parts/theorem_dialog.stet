@@ -4,7 +4,7 @@ import ../rules/logic { PropertyId, Theorem, TheoremId }
 import ../rules/notebook { Edit, Notebook }
 import ../rules/picks { Pick, Picks }
 import ../rules/stops { Stop }
-import ../rules/wording { link_text, with_and }
+import ../rules/wording { visible_name, with_and }
 import ../store
 import ./edited_theorem { edited_theorem }
 import ./editing { Incomplete, form_editor }
@@ -97,7 +97,7 @@ pub view TheoremDialog(id: TheoremId? = none, on.close) {
 fn news(lost: [Pick], id: TheoremId?, seen: Notebook, now: Notebook) -> Text {
   var deeds = Set.of(lost).keys().map(pick => {
     deed = if pick.is_shown(now) { "renamed or replaced" } else { "deleted" }
-    "{deed} “{link_text(pick.name)}”"
+    "{deed} “{visible_name(pick.name)}”"
   })
 
   if id is some(known) and seen.theorems.get(known) != now.theorems.get(known) {

@@ -3,10 +3,9 @@ import ./catalog { Catalog }
 import ./deduction { Answers, deduce, find_clash }
 import ./effects { ask_the_same, is_effect }
 import ./logic { Fact, PropertyId, TheoremId, World, is_forced, is_possible, is_true_in, obeys }
-import ./notebook { Notebook, ObjectId, Problem, Question }
+import ./notebook { Notebook, ObjectId, Question }
 import ./search { is_open, standing }
 import ./status { is_deduced, status_of }
-import ./wording { question_text }
 
 pub data Changes { gained: Int = 0, lost: Int = 0, settled: Int = 0 }
 
@@ -189,7 +188,7 @@ fn facts_in(answers: Answers) -> List<Fact> {
   answers.map((property, holds) => Fact { property, holds })
 }
 
-// Follows `done`, such as "Theorem added.", with a sentence for each kind of change.
+// Follows `done`, such as "Theorem saved.", with a sentence for each kind of change.
 pub fn Changes.report(self, done: Str) -> Text {
   var text: Text = done
   if @gained > 0 {
@@ -205,25 +204,4 @@ pub fn Changes.report(self, done: Str) -> Text {
   }
 
   text
-}
-
-// `notebook` is the one that the problem is in.
-pub fn problem_text(problem: Problem, notebook: Notebook) -> Text {
-  match problem {
-    :blank_name => "Give it a name."
-    :blank_title => "The catalog's title is blank."
-    :blank_object(id) => "Object {Int(id)} has no name."
-    :blank_property(id) => "Property {Int(id)} has no name."
-    :name_taken(name) => "The name “{name}” is taken."
-    :repeated_theorem(id) => "That's already theorem {Int(id)}."
-    :twin_theorems(first, second) => "Theorems {Int(first)} and {Int(second)} say the same thing."
-    :repeated_question(question) =>
-      "The question “{question_text(notebook, question)}” is pinned twice."
-    :repeats_a_property(question) =>
-      "The pinned question “{question_text(notebook, question)}” has a property twice."
-    :empty_question => "A pinned question has no properties."
-    :out_of_numbers => "The catalog's numbering has run out."
-    :gone => "It refers to something that's missing, or has been deleted."
-    :damaged => "It has something twice, or its numbering is damaged."
-  }
 }

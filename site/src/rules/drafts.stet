@@ -1,11 +1,8 @@
 // The notes that have been typed and not saved. Each waits in its cell while the member looks at
 // something else. A cell is known by its numbers, which can come to mean something else, so the
 // notes have to follow each change to the notebook.
-import ./logic { PropertyId }
-import ./notebook { Edit, Entry, Notebook, ObjectId }
+import ./notebook { Cell, Edit, Entry, Notebook }
 import ./unseen { is_same_cell }
-
-pub data Cell { object: ObjectId, property: PropertyId }
 
 // Undo and Redo have the cause of the step that they take back or make again.
 pub type Cause = own_edit | replacement | other_tab

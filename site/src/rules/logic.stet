@@ -36,6 +36,8 @@ pub Theorem is Json
 
 pub type Theorems = Map<TheoremId, Theorem>
 
+pub fn Theorem.properties(self) -> List<PropertyId> { @premises + [@conclusion] }
+
 pub fn Theorem.mentions(self, property: PropertyId) -> Bool {
   @conclusion == property or @premises.has(property)
 }

@@ -17,6 +17,9 @@ pub data Entry { fact: Fact, note: Text = "" }
 
 pub data Object { name: Text, description: Text = "", entries: List<Entry> = [] }
 
+// One place in the table of objects and properties.
+pub data Cell { object: ObjectId, property: PropertyId }
+
 // Asks for an object that has all of these properties, and lacks all of those.
 pub data Question { has: List<PropertyId> = [], lacks: List<PropertyId> = [] }
 

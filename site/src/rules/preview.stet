@@ -85,7 +85,7 @@ fn theorem_lines(ours: Notebook, file: Notebook, matches: Matches) -> List<Line>
       item: :theorem(id),
       text: theorem_text(file, theorem),
       news: compare(own, theorem.note),
-      needs: new_among(theorem.premises + [theorem.conclusion], matches),
+      needs: new_among(theorem.properties(), matches),
     }
   })
 }

@@ -19,7 +19,7 @@ pub fn Theory.new(theorems: Theorems) -> Theory {
       _rest.has(other) or is_listed(index, other, done.premises)
     }
 
-    list_under(edit index, id, theorem.premises + [theorem.conclusion])
+    list_under(edit index, id, theorem.properties())
   }
 
   Theory { theorems, index }

@@ -76,7 +76,7 @@ fn is_outdated(change: Edit, seen: Notebook, now: Notebook) -> Bool {
     :delete_property(id) =>
       seen.properties.get(id) != now.properties.get(id) or has_new_uses(id, seen, now)
     :save_theorem(id, theorem) => (id is some(known) and has_theorem_changed(known, seen, now))
-      or is_any_renamed(theorem.premises + [theorem.conclusion], seen, now)
+      or is_any_renamed(theorem.properties(), seen, now)
     :delete_theorem(id) => has_theorem_changed(id, seen, now)
     :enter(id, entry) => has_cell_changed(id, entry.fact.property, seen, now)
     :retract(id, property) => has_cell_changed(id, property, seen, now)
@@ -94,8 +94,7 @@ fn has_new_uses(property: PropertyId, seen: Notebook, now: Notebook) -> Bool {
 
 fn has_theorem_changed(id: TheoremId, seen: Notebook, now: Notebook) -> Bool {
   theorem = now.theorems.get(id) else return seen.theorems.has(id)
-  seen.theorems.get(id) != theorem
-    or is_any_renamed(theorem.premises + [theorem.conclusion], seen, now)
+  seen.theorems.get(id) != theorem or is_any_renamed(theorem.properties(), seen, now)
 }
 
 fn has_cell_changed(id: ObjectId, property: PropertyId, seen: Notebook, now: Notebook) -> Bool {

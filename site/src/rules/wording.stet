@@ -1,15 +1,15 @@
-// Puts facts, theorems and chains into words. A property's name may be a noun or an adjective, in
-// any language, so no sentence here needs an article before it.
+// Puts facts, theorems, chains and problems into words. A property's name may be a noun or an
+// adjective, in any language, so no sentence here needs an article before it.
 import ./chains { Clash, Step }
 import ./deduction { Proof }
 import ./logic { Fact, PropertyId, Theorem, TheoremId }
 import ./names { looks_blank }
-import ./notebook { Entry, Notebook, ObjectId, Question }
+import ./notebook { Entry, Notebook, ObjectId, Problem, Question }
 
 pub fn property_name(notebook: Notebook, id: PropertyId) -> Str { notebook.properties[id].name }
 
-// An old catalog may have a blank name, and its row still needs a link to click.
-pub fn link_text(name: Str) -> Str {
+// An old catalog may have a blank name, which still needs something to read or to click.
+pub fn visible_name(name: Str) -> Str {
   if looks_blank(name) { "(no name)" } else { name }
 }
 
@@ -83,4 +83,25 @@ pub fn short_reason(notebook: Notebook, entries: [Entry], found: Proof) -> Text 
 pub fn both_text(notebook: Notebook, clash: Clash) -> Text {
   step = clash.has.last() else panic("a chain ends in its fact")
   "both “{fact_text(notebook, step.fact)}” and “{fact_text(notebook, step.fact.opposite())}”"
+}
+
+// `notebook` is the one that the problem is in.
+pub fn problem_text(problem: Problem, notebook: Notebook) -> Text {
+  match problem {
+    :blank_name => "Give it a name."
+    :blank_title => "The catalog's title is blank."
+    :blank_object(id) => "Object {Int(id)} has no name."
+    :blank_property(id) => "Property {Int(id)} has no name."
+    :name_taken(name) => "The name “{name}” is taken."
+    :repeated_theorem(id) => "That's already theorem {Int(id)}."
+    :twin_theorems(first, second) => "Theorems {Int(first)} and {Int(second)} say the same thing."
+    :repeated_question(question) =>
+      "The question “{question_text(notebook, question)}” is pinned twice."
+    :repeats_a_property(question) =>
+      "The pinned question “{question_text(notebook, question)}” has a property twice."
+    :empty_question => "A pinned question has no properties."
+    :out_of_numbers => "The catalog's numbering has run out."
+    :gone => "It refers to something that's missing, or has been deleted."
+    :damaged => "It has something twice, or its numbering is damaged."
+  }
 }

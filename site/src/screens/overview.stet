@@ -10,22 +10,20 @@ import ../parts/marks { Legend, Mark }
 import ../parts/name_dialog { NameDialog, Subject }
 import ../parts/panel { Panel }
 import ../rules/logic { PropertyId }
-import ../rules/notebook { ObjectId }
+import ../rules/notebook { Cell, ObjectId }
 import ../rules/status { status_of, tally }
-import ../rules/wording { link_text }
+import ../rules/wording { visible_name }
 import ../store
 
 data Row { id: Int, name: Text, description: Text }
 Row is fields.Fields
 
-data Spot { object: ObjectId, property: PropertyId }
-
-fn Spot.id(self) -> HtmlName { "cell-{Int(@object)}-{Int(@property)}" }
+fn button_id(cell: Cell) -> HtmlName { "cell-{Int(cell.object)}-{Int(cell.property)}" }
 
 // Until someone picks a cell, the one that shows is the sample's proof that ℤ/5ℤ is a field.
-const first_spot = Spot { object: ObjectId(3), property: PropertyId(1) }
+const first_cell = Cell { object: ObjectId(3), property: PropertyId(1) }
 
-var picked: Spot? = none
+var picked: Cell? = none
 
 live properties = store.notebook.properties.keys()
 
@@ -73,14 +71,14 @@ pub view Overview() at "/" in Frame {
 view Chart() {
   live table = data_table.table(@rows, row => "{row.id}", @columns)
   live objects = @table.page.map(row => ObjectId(row.record.id))
-  live spot = nearest(@picked else first_spot, @objects, @properties)
+  live chosen = nearest(@picked else first_cell, @objects, @properties)
 
   fn move(event: KeyEvent) {
     direction = cells.move_for(event.key, event.ctrl or event.meta, false) else return
-    next = moved(@spot else return, direction, @objects, @properties) else return
+    next = moved(@chosen else return, direction, @objects, @properties) else return
     event.prevent_default()
     @picked = next
-    Window.focus(next.id())
+    Window.focus(button_id(next))
   }
 
   <div class="beside">
@@ -96,23 +94,23 @@ view Chart() {
       >
         view cell(row, field) {
           if property_of(field) is some(property) {
-            here = Spot { object: ObjectId(row.id), property }
-            <Cell spot={here} is_chosen={@spot == here} on.keydown={move(event)}/>
+            here = Cell { object: ObjectId(row.id), property }
+            <CellButton cell={here} is_chosen={@chosen == here} on.keydown={move(event)}/>
           } else {
-            <a class="math" href="/objects/{row.id}">{link_text(row.name)}</a>
+            <a class="math" href="/objects/{row.id}">{visible_name(row.name)}</a>
           }
         }
       </data_table.Table>
       if @table.page_count > 1 { <data_table.Footer table={@table}/> }
     </div>
-    if @spot is some(spot) {
+    if @chosen is some(chosen) {
       <Panel
-        key={spot}
+        key={chosen}
         label="The chosen cell"
         is_raised={@picked is not none}
         on.close={@picked = none}
       >
-        <FactPanel object={spot.object} property={spot.property}/>
+        <FactPanel object={chosen.object} property={chosen.property}/>
       </Panel>
     }
   </div>
@@ -127,18 +125,18 @@ view Summary() {
 }
 
 // Only the chosen cell is a stop for the Tab key, and the arrows move from there.
-view Cell(spot: Spot, is_chosen: Bool, ...button) {
-  object = store.notebook.objects.get(spot.object) else return
-  property = store.notebook.properties.get(spot.property) else return
-  status = status_of(store.catalog, spot.object, spot.property)
+view CellButton(cell: Cell, is_chosen: Bool, ...button) {
+  object = store.notebook.objects.get(cell.object) else return
+  property = store.notebook.properties.get(cell.property) else return
+  status = status_of(store.catalog, cell.object, cell.property)
 
   <button
-    id={spot.id()}
+    id={button_id(cell)}
     class="plain cell"
     aria-label="{object.name}, {property.name}: {status.label}"
     aria-current={if is_chosen { "true" }}
     tabindex={if is_chosen { 0 } else { -1 }}
-    on.click={@picked = spot}
+    on.click={@picked = cell}
     ...
   >
     <Mark status={status}/>
@@ -146,8 +144,8 @@ view Cell(spot: Spot, is_chosen: Bool, ...button) {
 }
 
 // The wanted row or column may have been deleted or filtered out, and the first then stands in.
-fn nearest(wanted: Spot, objects: [ObjectId], properties: [PropertyId]) -> Spot? {
-  Spot {
+fn nearest(wanted: Cell, objects: [ObjectId], properties: [PropertyId]) -> Cell? {
+  Cell {
     object: if objects.has(wanted.object) { wanted.object } else { try objects.first() },
     property: if properties.has(wanted.property) {
       wanted.property
@@ -158,11 +156,11 @@ fn nearest(wanted: Spot, objects: [ObjectId], properties: [PropertyId]) -> Spot?
 }
 
 fn moved(
-  from: Spot,
+  from: Cell,
   direction: cells.Move,
   objects: [ObjectId],
   properties: [PropertyId],
-) -> Spot? {
+) -> Cell? {
   start = cells.Cell {
     line: try objects.find(from.object),
     column: try properties.find(from.property),
@@ -170,5 +168,5 @@ fn moved(
 
   last = cells.Cell { line: objects.size - 1, column: properties.size - 1 }
   end = start.after(direction, last, 10)
-  Spot { object: objects[end.line], property: properties[end.column] }
+  Cell { object: objects[end.line], property: properties[end.column] }
 }

@@ -11,7 +11,7 @@ import ../parts/theorem_list { TheoremList }
 import ../rules/logic { PropertyId }
 import ../rules/notebook { ObjectId, Property }
 import ../rules/status { objects_with, tally }
-import ../rules/wording { link_text, with_and }
+import ../rules/wording { visible_name, with_and }
 import ../store
 
 data Row { id: Int, name: Text, definition: Text, have: Int, lack: Int, unknown: Int }
@@ -54,7 +54,7 @@ pub view PropertiesScreen() at "/properties" in Frame {
     <data_table.Table table={@table} label="Properties" empty="There are no properties yet.">
       view cell(row, field) {
         if field == "name" {
-          <a class="math" href="/properties/{row.id}">{link_text(row.name)}</a>
+          <a class="math" href="/properties/{row.id}">{visible_name(row.name)}</a>
         } else {
           {@table.cell_text(row, field)}
         }

@@ -1,6 +1,6 @@
 // The notes that wait in this tab. Their rules are in rules/drafts.stet.
-import ../rules/drafts { Cause, Cell, Drafts }
-import ../rules/notebook { Edit, Notebook }
+import ../rules/drafts { Cause, Drafts }
+import ../rules/notebook { Cell, Edit, Notebook }
 
 // Its owner has to call `follow` after each change to the notebook.
 pub helper waiting_notes(at_start: Notebook) {
