@@ -10,7 +10,7 @@ import ./merge_effects {
   keeps_entries, keeps_objects, keeps_properties, keeps_theorems, leads_between, only_adds,
   stand_for,
 }
-import ./names { looks_blank }
+import ./names { has_nothing_to_see }
 import ./notebook {
   Entry, Notebook, Object, ObjectId, Problem, Property, Question, are_same_theorem, next_number,
 }
@@ -249,7 +249,9 @@ fn add_questions(
   }
 }
 
-pub fn fills(ours: Str, theirs: Str) -> Bool { looks_blank(ours) and not looks_blank(theirs) }
+pub fn fills(ours: Str, theirs: Str) -> Bool {
+  has_nothing_to_see(ours) and not has_nothing_to_see(theirs)
+}
 
 fn filled(ours: Str, theirs: Str) -> Text {
   if fills(ours, theirs) { theirs } else { ours }

@@ -1,29 +1,32 @@
 // What can be wrong with a notebook apart from a contradiction. Edits and opened files are refused
 // for a flaw or for clutter. The page once let files with clutter in, and a browser may still hold
 // one, so what's saved there is only checked for flaws.
+//
+// That's why names are compared by two rules. Clutter goes by today's, which is in names.stet and
+// sees through odd spaces and invisible characters. A flaw goes by the older one, which doesn't.
 import unicode
 import ./effects { ask_the_same, say_the_same }
 import ./logic { PropertyId, TheoremId, Theorems }
-import ./names { looks_blank, object_key, property_key }
+import ./names { has_nothing_to_see, object_key, property_key }
 import ./notebook { Notebook, ObjectId, Problem, Question, are_same_theorem }
 import ./well_formed {
   are_different_questions, has_clear_names, has_clear_new_names, has_no_loose_ends,
-  has_nothing_twice, has_sound_numbers, is_blank, is_clear_object_name, is_clear_property_name,
-  is_tidy, is_well_formed, points_at_clutter,
+  has_nothing_twice, has_sound_numbers, is_all_white_space, is_tidy, is_well_formed,
+  points_at_clutter,
 }
 
+// This keeps the older rule for names on purpose. With today's, a catalog that was saved with both
+// "Weyl algebra" and "Weyl  algebra" could no longer be read.
 pub fn find_flaw(notebook: Notebook) -> Problem? {
   claim (result is none) == is_well_formed(notebook)
 
   if not is_numbered_well(notebook) or has_repeats(notebook) { return :damaged }
   if not knows_its_properties(notebook) { return :gone }
   if unicode.trim(notebook.title).is_empty() { return :blank_name }
-
-  // Case counts in an object's name, since the group SO(3) isn't the algebra so(3).
   objects = notebook.objects.map((_, object) => copy object.name)
-  if flaw_in_names(objects, name => unicode.nfc(name)) is some(problem) { return problem }
+  if find_blank_or_twin(objects, name => unicode.nfc(name)) is some(problem) { return problem }
   properties = notebook.properties.map((_, property) => copy property.name)
-  flaw_in_names(properties, name => unicode.name_key(name))
+  find_blank_or_twin(properties, name => unicode.name_key(name))
 }
 
 pub fn find_clutter(notebook: Notebook) -> Problem? {
@@ -54,60 +57,68 @@ fn find_name_clutter(notebook: Notebook) -> Problem? {
   claim if is_well_formed(notebook) { (result is none) == has_clear_names(notebook) }
   claim if result is some(problem) { points_at_clutter(problem, notebook) }
 
-  if looks_blank(notebook.title) { return :blank_title }
-  if notebook.objects.keys().first_where(id => looks_blank(notebook.objects[id].name)) is some(id) {
+  if has_nothing_to_see(notebook.title) { return :blank_title }
+  if notebook.objects.keys().first_where(id => has_nothing_to_see(notebook.objects[id].name))
+      is some(id) {
     return :blank_object(id)
   }
 
-  if notebook.properties.keys().first_where(id => looks_blank(notebook.properties[id].name))
+  if notebook.properties.keys().first_where(id => has_nothing_to_see(notebook.properties[id].name))
       is some(id) {
     return :blank_property(id)
   }
 
   objects = notebook.objects.map((_, object) => copy object.name)
-  if flaw_in_names(objects, name => object_key(name)) is some(problem) { return problem }
+  if find_blank_or_twin(objects, name => object_key(name)) is some(problem) { return problem }
   properties = notebook.properties.map((_, property) => copy property.name)
-  flaw_in_names(properties, name => property_key(name))
+  find_blank_or_twin(properties, name => property_key(name))
 }
 
 // Looks only at the names that an edit has given, so that it serves for a notebook with clutter.
 pub fn find_unclear_name(after: Notebook, before: Notebook) -> Problem? {
   claim (result is none) == has_clear_new_names(after, before)
 
-  if after.title != before.title and looks_blank(after.title) { return :blank_name }
+  if after.title != before.title and has_nothing_to_see(after.title) { return :blank_name }
   for id, object in after.objects {
     if before.objects.get(id) is some(was) and is_kept(object.name, was.name) { continue }
-    if flaw_in_object_name(after, id, object.name) is some(problem) { return problem }
+    if clutter_in_name(object.name, id, after.objects, it => it.name, name => object_key(name))
+        is some(problem) {
+      return problem
+    }
   }
 
   for id, property in after.properties {
     if before.properties.get(id) is some(was) and is_kept(property.name, was.name) { continue }
-    if flaw_in_property_name(after, id, property.name) is some(problem) { return problem }
-  }
-
-  none
-}
-
-fn flaw_in_object_name(notebook: Notebook, id: ObjectId, name: Str) -> Problem? {
-  claim (result is none) == is_clear_object_name(notebook, id, name)
-
-  if looks_blank(name) { return :blank_name }
-  for other_id, other in notebook.objects {
-    if id != other_id and object_key(name) == object_key(other.name) {
-      return :name_taken(other.name)
+    if clutter_in_name(
+      property.name,
+      id,
+      after.properties,
+      it => it.name,
+      name => property_key(name),
+    ) is some(problem) {
+      return problem
     }
   }
 
   none
 }
 
-fn flaw_in_property_name(notebook: Notebook, id: PropertyId, name: Str) -> Problem? {
-  claim (result is none) == is_clear_property_name(notebook, id, name)
+// `name` is that of `id`, which is one of `all` the objects or properties.
+fn clutter_in_name<Id: Key + Copy, T>(
+  name: Str,
+  id: Id,
+  all: Map<Id, T>,
+  name_of: fn(T) -> Str,
+  key_of: fn(Str) -> Text,
+) -> Problem? {
+  claim (result is none)
+    == (not has_nothing_to_see(name)
+      and every other_id, other in all { id == other_id or key_of(name) != key_of(name_of(other)) })
 
-  if looks_blank(name) { return :blank_name }
-  for other_id, other in notebook.properties {
-    if id != other_id and property_key(name) == property_key(other.name) {
-      return :name_taken(other.name)
+  if has_nothing_to_see(name) { return :blank_name }
+  for other_id, other in all {
+    if id != other_id and key_of(name) == key_of(name_of(other)) {
+      return :name_taken(name_of(other))
     }
   }
 
@@ -185,9 +196,11 @@ fn knows_its_properties(notebook: Notebook) -> Bool {
     )
 }
 
-fn flaw_in_names(names: [Text], key_of: fn(Str) -> Text) -> Problem? {
+// `key_of` says which names are the same, and so which of the two rules this goes by.
+fn find_blank_or_twin(names: [Text], key_of: fn(Str) -> Text) -> Problem? {
   claim (result is none) == every at in 0..names.size {
-    not is_blank(names[at]) and every before in 0..at { key_of(names[before]) != key_of(names[at]) }
+    not is_all_white_space(names[at])
+      and every before in 0..at { key_of(names[before]) != key_of(names[at]) }
   }
 
   claim if result is some(problem) { problem is :blank_name | :name_taken(_) }
@@ -200,7 +213,7 @@ fn flaw_in_names(names: [Text], key_of: fn(Str) -> Text) -> Problem? {
     }
 
     invariant every at in 0..done {
-      not is_blank(names[at])
+      not is_all_white_space(names[at])
         and every before in 0..at { key_of(names[before]) != key_of(names[at]) }
     }
 

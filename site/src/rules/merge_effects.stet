@@ -3,7 +3,7 @@
 import ./combining { Item, Places }
 import ./logic { PropertyId, Theorem, Theorems }
 import ./matching { Matches }
-import ./names { looks_blank, object_key, property_key }
+import ./names { has_nothing_to_see, object_key, property_key }
 import ./notebook { Entry, Notebook, Object, ObjectId, Property, Question }
 import ./well_formed { has_clear_names }
 
@@ -51,7 +51,7 @@ pub spec fn keeps_theorems(after: Theorems, before: Theorems) -> Bool {
   }
 }
 
-spec fn keeps_note(now: Str, was: Str) -> Bool { now == was or looks_blank(was) }
+spec fn keeps_note(now: Str, was: Str) -> Bool { now == was or has_nothing_to_see(was) }
 
 // Things with the same name match. Any other match was made by hand, and none of ours has two.
 pub spec fn is_matching(
@@ -208,7 +208,12 @@ pub spec fn brings_object(
 }
 
 spec fn is_description(now: Str, ours: Str, theirs: Str, is_ticked: Bool) -> Bool {
-  now == if is_ticked and looks_blank(ours) and not looks_blank(theirs) { theirs } else { ours }
+  now
+    == if is_ticked and has_nothing_to_see(ours) and not has_nothing_to_see(theirs) {
+      theirs
+    } else {
+      ours
+    }
 }
 
 pub spec fn brings_entries(
@@ -243,7 +248,7 @@ spec fn is_same_answer(now: Entry, theirs: Entry, places: Places) -> Bool {
 
 // It may be ours, which stays.
 pub spec fn has_a_note(now: Str, theirs: Str) -> Bool {
-  looks_blank(theirs) or not looks_blank(now)
+  has_nothing_to_see(theirs) or not has_nothing_to_see(now)
 }
 
 pub spec fn brings_theorems(

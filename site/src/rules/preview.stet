@@ -2,7 +2,7 @@
 import ./combining { Item, fills, find_theorem, placed_fact, placed_question, placed_theorem }
 import ./logic { PropertyId }
 import ./matching { Matches, is_free }
-import ./names { looks_blank, object_key, property_key }
+import ./names { has_nothing_to_see, object_key, property_key }
 import ./notebook { Entry, Notebook, ObjectId }
 import ./wording { fact_text, question_text, theorem_text, with_and }
 
@@ -134,7 +134,7 @@ fn new_among(ids: [PropertyId], matches: Matches) -> List<Item> {
 // `own` is our note on the thing, or none if we don't have the thing.
 fn compare(own: Text?, theirs: Str) -> News {
   ours = own else return :new(theirs)
-  if ours == theirs or looks_blank(theirs) { return :same }
+  if ours == theirs or has_nothing_to_see(theirs) { return :same }
   if fills(ours, theirs) { :fills(theirs) } else { :differs(ours, theirs) }
 }
 

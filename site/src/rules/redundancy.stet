@@ -2,7 +2,7 @@
 import ./catalog { Catalog }
 import ./deduction { find_clash }
 import ./logic { Fact, PropertyId }
-import ./names { looks_blank }
+import ./names { has_nothing_to_see }
 import ./notebook { Notebook, Object, ObjectId }
 import ./redundancy_effects {
   are_just_the_spare, follows_without, has_none_redundant, is_needed, loses_just,
@@ -62,7 +62,7 @@ fn redundant_facts(theory: Theory, object: Object) -> List<Fact> {
   var gone = List<Fact>()
   for at, entry in reverse object.entries {
     invariant every fact in gone {
-      (any it in object.entries { it.fact == fact and looks_blank(it.note) })
+      (any it in object.entries { it.fact == fact and has_nothing_to_see(it.note) })
         and follows_without(theory.theorems, object.entries, gone, fact)
     }
 
@@ -71,7 +71,7 @@ fn redundant_facts(theory: Theory, object: Object) -> List<Fact> {
         or is_needed(theory.theorems, object.entries, gone, object.entries[later])
     }
 
-    if looks_blank(entry.note) and follows(theory, object, gone, entry.fact) {
+    if has_nothing_to_see(entry.note) and follows(theory, object, gone, entry.fact) {
       proof the_needed_stay_needed(theory.theorems, object.entries, gone, [entry.fact] + gone)
       gone = [entry.fact] + gone
     }
@@ -109,7 +109,7 @@ pub fn delete_as_seen(edit catalog: Catalog, seen: Redundancies) fails Outdated 
 
   claim every id, was in old catalog.notebook.objects {
     every entry in was.entries {
-      looks_blank(entry.note) or catalog.notebook.objects[id].entries.has(entry)
+      has_nothing_to_see(entry.note) or catalog.notebook.objects[id].entries.has(entry)
     }
   }
 

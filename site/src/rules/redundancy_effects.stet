@@ -2,13 +2,13 @@
 // standard that redundancy.stet is proved against, so it calls none of that code.
 import ./catalog { Catalog }
 import ./logic { Fact, PropertyId, Theorems, World, fits, is_true_in }
-import ./names { looks_blank }
+import ./names { has_nothing_to_see }
 import ./notebook { Entry, Notebook, Object, ObjectId }
 import ./redundancy { Redundancies }
 import ./status { is_deduced }
 
 spec fn is_redundant(theorems: Theorems, entries: [Entry], entry: Entry) -> Bool {
-  looks_blank(entry.note) and follows_without(theorems, entries, [entry.fact], entry.fact)
+  has_nothing_to_see(entry.note) and follows_without(theorems, entries, [entry.fact], entry.fact)
 }
 
 // The theorems and the entries force the fact, with no help from those that are `gone`.
@@ -36,7 +36,7 @@ pub spec fn has_none_redundant(notebook: Notebook) -> Bool {
 // those would be redundant.
 pub spec fn are_just_the_spare(facts: [Fact], theorems: Theorems, entries: [Entry]) -> Bool {
   (every fact in facts {
-    (any entry in entries { entry.fact == fact and looks_blank(entry.note) })
+    (any entry in entries { entry.fact == fact and has_nothing_to_see(entry.note) })
       and follows_without(theorems, entries, facts, fact)
   })
     and every entry in entries {
@@ -45,7 +45,7 @@ pub spec fn are_just_the_spare(facts: [Fact], theorems: Theorems, entries: [Entr
 }
 
 pub spec fn is_needed(theorems: Theorems, entries: [Entry], gone: [Fact], entry: Entry) -> Bool {
-  not looks_blank(entry.note)
+  not has_nothing_to_see(entry.note)
     or not follows_without(theorems, entries, gone + [entry.fact], entry.fact)
 }
 
@@ -161,7 +161,7 @@ proof fn an_object_misses_nothing(
 
   claim every fact in facts { is_deduced(after, id, fact.property) }
   claim every property: PropertyId { after.answer(id, property) == before.answer(id, property) }
-  claim every entry in was.entries { looks_blank(entry.note) or now.entries.has(entry) }
+  claim every entry in was.entries { has_nothing_to_see(entry.note) or now.entries.has(entry) }
 
   the_list_still_holds(before.notebook, seen, id)
   the_rest_say_as_much(before.notebook.theorems, now, was, facts)
@@ -195,7 +195,7 @@ pub proof fn the_spare_arent_missed(after: Catalog, before: Catalog, seen: Redun
 
   claim every id, was in before.notebook.objects {
     every entry in was.entries {
-      looks_blank(entry.note) or after.notebook.objects[id].entries.has(entry)
+      has_nothing_to_see(entry.note) or after.notebook.objects[id].entries.has(entry)
     }
   } by {
     an_object_misses_nothing(after, before, seen, id)

@@ -3,14 +3,14 @@
 import unicode
 import ./effects { ask_the_same, say_the_same }
 import ./logic { PropertyId, Theorem, TheoremId }
-import ./names { looks_blank, object_key, property_key }
+import ./names { has_nothing_to_see, object_key, property_key }
 import ./notebook { Edit, Notebook, ObjectId, Problem, Question }
 
 pub spec fn is_well_formed(notebook: Notebook) -> Bool {
   has_sound_numbers(notebook)
     and has_nothing_twice(notebook)
     and has_no_loose_ends(notebook)
-    and not is_blank(notebook.title)
+    and not is_all_white_space(notebook.title)
     and has_sound_object_names(notebook)
     and has_sound_property_names(notebook)
 }
@@ -35,7 +35,7 @@ pub spec fn is_tidy(notebook: Notebook) -> Bool {
 
 // Each name has something to see, and reads differently from the others of its kind.
 pub spec fn has_clear_names(notebook: Notebook) -> Bool {
-  not looks_blank(notebook.title)
+  not has_nothing_to_see(notebook.title)
     and (every id, object in notebook.objects { is_clear_object_name(notebook, id, object.name) })
     and (every id, property in notebook.properties {
       is_clear_property_name(notebook, id, property.name)
@@ -44,7 +44,7 @@ pub spec fn has_clear_names(notebook: Notebook) -> Bool {
 
 // The same, for each name that wasn't there before. One that has only been trimmed isn't new.
 pub spec fn has_clear_new_names(after: Notebook, before: Notebook) -> Bool {
-  (after.title == before.title or not looks_blank(after.title))
+  (after.title == before.title or not has_nothing_to_see(after.title))
     and (every id, now in after.objects {
       (before.objects.get(id) is some(was)
           and (now.name == was.name or now.name == unicode.trim(was.name)))
@@ -58,13 +58,13 @@ pub spec fn has_clear_new_names(after: Notebook, before: Notebook) -> Bool {
 }
 
 pub spec fn is_clear_object_name(notebook: Notebook, id: ObjectId, name: Str) -> Bool {
-  not looks_blank(name) and every other_id, other in notebook.objects {
+  not has_nothing_to_see(name) and every other_id, other in notebook.objects {
     id == other_id or object_key(name) != object_key(other.name)
   }
 }
 
 pub spec fn is_clear_property_name(notebook: Notebook, id: PropertyId, name: Str) -> Bool {
-  not looks_blank(name) and every other_id, other in notebook.properties {
+  not has_nothing_to_see(name) and every other_id, other in notebook.properties {
     id == other_id or property_key(name) != property_key(other.name)
   }
 }
@@ -91,9 +91,9 @@ pub spec fn points_at_clutter(problem: Problem, notebook: Notebook) -> Bool {
     :out_of_numbers =>
       [notebook.last_property, notebook.last_theorem, notebook.last_object].has(Int.max_value())
     :gone => not has_no_loose_ends(notebook)
-    :blank_title => looks_blank(notebook.title)
-    :blank_object(id) => notebook.objects.get(id) is some(it) and looks_blank(it.name)
-    :blank_property(id) => notebook.properties.get(id) is some(it) and looks_blank(it.name)
+    :blank_title => has_nothing_to_see(notebook.title)
+    :blank_object(id) => notebook.objects.get(id) is some(it) and has_nothing_to_see(it.name)
+    :blank_property(id) => notebook.properties.get(id) is some(it) and has_nothing_to_see(it.name)
     :blank_name | :name_taken(_) => true
     :repeated_theorem(_) | :damaged => false
   }
@@ -204,11 +204,12 @@ spec fn is_well_put(question: Question) -> Bool {
     and are_distinct(question.lacks)
 }
 
-pub spec fn is_blank(name: Str) -> Bool { unicode.trim(name).is_empty() }
+// These three are the older rule for names, which a saved catalog has to pass (see flaws.stet).
+pub spec fn is_all_white_space(name: Str) -> Bool { unicode.trim(name).is_empty() }
 
 spec fn has_sound_object_names(notebook: Notebook) -> Bool {
   every id, object in notebook.objects {
-    not is_blank(object.name) and every other_id, other in notebook.objects {
+    not is_all_white_space(object.name) and every other_id, other in notebook.objects {
       id == other_id or unicode.nfc(object.name) != unicode.nfc(other.name)
     }
   }
@@ -216,7 +217,7 @@ spec fn has_sound_object_names(notebook: Notebook) -> Bool {
 
 spec fn has_sound_property_names(notebook: Notebook) -> Bool {
   every id, property in notebook.properties {
-    not is_blank(property.name) and every other_id, other in notebook.properties {
+    not is_all_white_space(property.name) and every other_id, other in notebook.properties {
       id == other_id or unicode.name_key(property.name) != unicode.name_key(other.name)
     }
   }
@@ -224,7 +225,7 @@ spec fn has_sound_property_names(notebook: Notebook) -> Bool {
 
 // In these three, the first case is part of the second, but that's a fact about Unicode that the
 // prover lacks.
-spec fn is_no_name(name: Str) -> Bool { is_blank(name) or looks_blank(name) }
+spec fn is_no_name(name: Str) -> Bool { is_all_white_space(name) or has_nothing_to_see(name) }
 
 spec fn name_one_object(a: Str, b: Str) -> Bool {
   unicode.nfc(a) == unicode.nfc(b) or object_key(a) == object_key(b)

@@ -3,14 +3,14 @@
 import ./chains { Clash, Step }
 import ./deduction { Proof }
 import ./logic { Fact, PropertyId, Theorem, TheoremId }
-import ./names { looks_blank }
+import ./names { has_nothing_to_see }
 import ./notebook { Entry, Notebook, ObjectId, Problem, Question }
 
 pub fn property_name(notebook: Notebook, id: PropertyId) -> Str { notebook.properties[id].name }
 
 // An old catalog may have a blank name, which still needs something to read or to click.
 pub fn visible_name(name: Str) -> Str {
-  if looks_blank(name) { "(no name)" } else { name }
+  if has_nothing_to_see(name) { "(no name)" } else { name }
 }
 
 pub fn fact_text(notebook: Notebook, fact: Fact) -> Text {
