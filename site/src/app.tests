@@ -1,4 +1,5 @@
 import test_tabs { BrowserTab, css, open_tab }
+import ./helpers { click_each }
 
 with test_tabs
 
@@ -27,8 +28,7 @@ test "every screen carries on when another tab deletes what it shows" {
   other = open_tab("/")
   for address in ["/properties/3", "/objects/9", "/theorems/4"] {
     other.visit(address)
-    other.click("Delete")
-    other.click("Delete it")
+    click_each(other, ["Delete", "Delete it"])
   }
 
   for tab in tabs {
@@ -39,9 +39,7 @@ test "every screen carries on when another tab deletes what it shows" {
   expect tabs[1].is_visible("There's no such object")
     and tabs[5].is_visible("There's no such theorem")
 
-  other.click("Catalog")
-  other.click("Start an empty catalog…")
-  other.click("Replace it")
+  click_each(other, ["Catalog", "Start an empty catalog…", "Replace it"])
   for tab in tabs {
     expect tab.count(css("h1")) == 1 and tab.count(css(".math")) == 0
   }
@@ -81,7 +79,7 @@ const dialog_fields: List<Field> = [
 
 fn reach(field: Field) -> BrowserTab {
   tab = open_tab("/search")
-  for label in field.steps { tab.click(label) }
+  click_each(tab, field.steps)
   tab
 }
 
@@ -115,7 +113,7 @@ test "a note that isn't saved waits in its cell, and the browser asks before los
   )
   tab = reach(Field { steps: ["Objects", copy cell], label: "Note" })
   tab.type("Note", "Mine")
-  for label in detour { tab.click(label) }
+  click_each(tab, detour)
   tab.click(cell)
   expect tab.value("Note") == "Mine" and tab.browser_messages().is_empty()
   tab.reload()

@@ -3,7 +3,7 @@
 import json
 import random
 import test_tabs { BrowserTab, css, open_tab }
-import ./helpers { last_toast }
+import ./helpers { click_each, last_toast, open_file, save_elsewhere, saved, two_tabs }
 import ./rules/logic { Fact, PropertyId }
 import ./rules/notebook { Entry, Notebook, ObjectId }
 
@@ -32,10 +32,6 @@ fn tagged(turn: Int) -> Notebook {
     .edited(:save_object(none, "a{turn}", ""))
     .edited(:save_object(none, "b{turn}", ""))
     .edited(:save_property(none, "p{turn}", ""))
-}
-
-fn saved(tab: BrowserTab) -> Notebook {
-  json.decode<Notebook>(tab.stored(:unsent, "catalog") else panic("the test saved one"))
 }
 
 // Goes to the page of the newest one, and returns its name.
@@ -69,17 +65,13 @@ fn act(tab: BrowserTab, action: Action, turn: Int) {
       fill_in(tab, "Edit", kind.detail, "{turn}")
     }
     :delete(kind) => if go_to_last(tab, kind) is not none {
-      for label in ["Delete", "Delete it"] { tab.click(label) }
+      click_each(tab, ["Delete", "Delete it"])
     }
     :retitle => {
       tab.click("Catalog")
       fill_in(tab, "Rename…", "Name", "Tags {turn}")
     }
-    :open_file => {
-      tab.add_file("{turn}.json", "application/json", json.encode(tagged(turn)).bytes)
-      for label in ["Catalog", "Open a file…"] { tab.click(label) }
-      tab.type(css("input[type=file]"), "{turn}.json")
-    }
+    :open_file => open_file(tab, json.encode(tagged(turn)))
     :undo => if not tab.is_disabled("Undo") { tab.click("Undo") }
     :redo => if not tab.is_disabled("Redo") { tab.click("Redo") }
   }
@@ -104,8 +96,8 @@ fn type_in_each(tab: BrowserTab, note: fn(Shown) -> Text) {
 }
 
 fn expect_notes_stay_put(moves: [Move]) {
-  (tab, other) = (open_tab("/theorems"), open_tab("/theorems"))
-  other.store(:unsent, "catalog", json.encode(tagged(0)))
+  (tab, other) = two_tabs("/theorems", other_address: "/theorems")
+  save_elsewhere(other, tagged(0))
   for at, move in moves {
     type_in_each(tab, cell => copy cell.tags)
     before = cells(tab)
@@ -187,7 +179,7 @@ test "a note goes if another tab may have opened a different catalog with the sa
 test "a note is saved only in its own cell, even if this tab hasn't heard of another's save" {
   (theirs, is_same) = each(their_saves())
   tab = tab_with_note()
-  tab.store(:unsent, "catalog", json.encode(theirs), is_heard: false)
+  save_elsewhere(tab, theirs, is_heard: false)
   tab.click("Enter no")
   expect json.encode(saved(tab)).contains("Mine") == is_same
   expect tab.value("Note") == if is_same { "Mine" } else { "" }
@@ -196,7 +188,7 @@ test "a note is saved only in its own cell, even if this tab hasn't heard of ano
 test "a change here doesn't hide a save that this tab hasn't heard of, or get taken for it" {
   (theirs, is_same) = each(their_saves()[..4])
   tab = tab_with_note()
-  tab.store(:unsent, "catalog", json.encode(theirs), is_heard: false)
+  save_elsewhere(tab, theirs, is_heard: false)
   if is_same {
     fill_in(tab, "Edit", "Name", "Renamed")
   } else {
@@ -240,7 +232,7 @@ type Event =
 
 fn first_entry(tab: BrowserTab) -> Entry? { saved(tab).objects[ObjectId(1)].entry(PropertyId(1)) }
 
-fn save_elsewhere(tab: BrowserTab, object: Int, entry: Entry?, is_heard: Bool = true) {
+fn change_cell_elsewhere(tab: BrowserTab, object: Int, entry: Entry?, is_heard: Bool = true) {
   theirs = saved(tab).edited(
     if entry is some(it) {
       :enter(ObjectId(object), it)
@@ -249,7 +241,7 @@ fn save_elsewhere(tab: BrowserTab, object: Int, entry: Entry?, is_heard: Bool = 
     }
   )
 
-  tab.store(:unsent, "catalog", json.encode(theirs), is_heard: is_heard)
+  save_elsewhere(tab, theirs, is_heard: is_heard)
 }
 
 test "a press is stopped just when another tab's entry came under a note, and then only once" {
@@ -271,20 +263,20 @@ test "a press is stopped just when another tab's entry came under a note, and th
       }
       :own_edit => fill_in(tab, "Edit", "Description", "{turn}")
       :their_entry => {
-        save_elsewhere(tab, 1, theirs)
+        change_cell_elsewhere(tab, 1, theirs)
         has_news = has_news or waiting is not none
       }
       :their_deletion => {
-        save_elsewhere(tab, 1, none)
+        change_cell_elsewhere(tab, 1, none)
         has_news = false
       }
-      :their_other_cell => save_elsewhere(tab, 2, theirs)
+      :their_other_cell => change_cell_elsewhere(tab, 2, theirs)
       :press | :missed => {
         buttons: List<Text> = (tab.texts(css(".entry button")) + ["Enter no for p0"]).filter(
           label => tab.is_visible(label) and tab.is_enabled(label)
         )
         button = buttons[rng.below(buttons.size)]
-        if event is :missed { save_elsewhere(tab, 1, theirs, is_heard: false) }
+        if event is :missed { change_cell_elsewhere(tab, 1, theirs, is_heard: false) }
         before = first_entry(tab)
         tab.click(button)
         if has_news or event is :missed {

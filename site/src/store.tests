@@ -1,6 +1,8 @@
 import json
 import test_tabs { BrowserTab, css, open_blank_tab, open_tab }
-import ./helpers { click_each, last_toast }
+import ./helpers {
+  click_each, from_menu, holding, last_toast, save_elsewhere, saved, stored_json, two_tabs,
+}
 import ./rules/logic { Theorem, TheoremId, has }
 import ./rules/notebook { Entry }
 import ./rules/sample { sample }
@@ -12,7 +14,7 @@ test "Undo goes back 100 steps, and no further" {
   set_time_limit(240s)
   tab = open_tab("/search")  // It has the least to draw.
   for number in 1..=101 {
-    click_each(tab, ["Catalog", "Rename…"])
+    from_menu(tab, "Rename…")
     tab.type("Name", "{number}")
     tab.click("Save")
   }
@@ -28,9 +30,8 @@ test "Undo goes back 100 steps, and no further" {
 fn save_unheard(tab: BrowserTab) -> Text? {
   other = open_tab("/objects/14", browser: "other")
   other.click("Enter no for local")
-  theirs = other.stored(:unsent, "catalog")
-  tab.store(:unsent, "catalog", theirs, is_heard: false)
-  theirs
+  save_elsewhere(tab, saved(other), is_heard: false)
+  stored_json(other)
 }
 
 test "Undo and Redo don't erase a save that this tab hasn't heard of yet" {
@@ -40,7 +41,7 @@ test "Undo and Redo don't erase a save that this tab hasn't heard of yet" {
   if button == "Redo" { tab.click("Undo") }
   theirs = save_unheard(tab)
   tab.click(button)
-  expect tab.stored(:unsent, "catalog") == theirs and tab.is_disabled(button)
+  expect stored_json(tab) == theirs and tab.is_disabled(button)
 }
 
 test "after an edit on top of such a save, Undo goes back to that save and no further" {
@@ -49,22 +50,22 @@ test "after an edit on top of such a save, Undo goes back to that save and no fu
   theirs = save_unheard(tab)
   tab.click("Enter no for UFD")
   tab.click("Undo")
-  expect tab.stored(:unsent, "catalog") == theirs and tab.is_disabled("Undo")
+  expect stored_json(tab) == theirs and tab.is_disabled("Undo")
 }
 
 test "Undo brings back a replaced catalog with such a save in it" {
   tab = open_tab("/search")
   theirs = save_unheard(tab)
-  for label in ["Catalog", "Start an empty catalog…", "Replace it"] { tab.click(label) }
-  expect tab.stored(:unsent, "catalog") == theirs
+  click_each(tab, ["Catalog", "Start an empty catalog…", "Replace it"])
+  expect stored_json(tab) == theirs
   tab.click("Replace it")
-  expect tab.stored(:unsent, "catalog") != theirs
+  expect stored_json(tab) != theirs
   tab.click("Undo")
-  expect tab.stored(:unsent, "catalog") == theirs
+  expect stored_json(tab) == theirs
 }
 
 test "saving a form that was opened earlier doesn't erase what another tab wrote meanwhile" {
-  (tab, other) = (open_tab("/objects/1"), open_tab("/objects/1"))
+  (tab, other) = two_tabs("/objects/1", other_address: "/objects/1")
   tab.click("Edit")
   tab.type("Name", "Integers")
   other.click("Edit")
@@ -83,7 +84,7 @@ test "saving a form that was opened earlier doesn't erase what another tab wrote
 test "a yes to deleting one object doesn't delete another that has taken its number" {
   tab = open_tab("/objects/1")
   tab.click("Delete")
-  tab.store(:unsent, "catalog", json.encode(shapes()))
+  save_elsewhere(tab, shapes())
   expect tab.is_visible("Delete ℤ?")
   tab.click("Delete it")
   expect tab.texts(css("h1")) == ["Tile"]
@@ -138,15 +139,14 @@ const ways: List<Way> = [
 test "an edit is stopped just when it would erase something that the member hasn't seen" {
   set_time_limit(120s)
   (way, part) = (each(ways), each(Part.all))
-  tab = open_tab(way.address)
-  tab.store(:unsent, "catalog", json.encode(shapes()))
-  for label in way.opening { tab.click(label) }
+  tab = holding(shapes(), address: way.address)
+  click_each(tab, way.opening)
 
   // A dialog hides the news. With none open, the member misses it only if the tab does.
-  theirs = json.encode(shapes().edited(write_in(part)))
-  tab.store(:unsent, "catalog", theirs, is_heard: not way.opening.is_empty())
+  theirs = shapes().edited(write_in(part))
+  save_elsewhere(tab, theirs, is_heard: not way.opening.is_empty())
   tab.click(way.button)
-  expect tab.stored(:unsent, "catalog")?.contains("Theirs") == true
+  expect stored_json(tab)?.contains("Theirs") == true
   expect tab.screen().contains("Another tab has changed this") == way.erases.has(part)
 }
 
@@ -186,9 +186,9 @@ test "after any change, the page warns and asks before closing just when it isn'
 
   // An earlier save failed, or didn't, so that a warning that's left over would show.
   tab.set_storage_full(not is_full)
-  for label in ["Enter no for local", "Enter no for UFD", "Undo"] { tab.click(label) }
+  click_each(tab, ["Enter no for local", "Enter no for UFD", "Undo"])
   tab.set_storage_full(is_full)
-  for label in steps { tab.click(label) }
+  click_each(tab, steps)
   expect (last_toast(tab) == not_saved) == is_full
   tab.click("Search")
   expect tab.address() == "/search"
@@ -200,7 +200,7 @@ test "after any change, the page warns and asks before closing just when it isn'
 test "the catalog is kept where a browser that's killed can't lose it" {
   tab = open_tab("/objects/12")
   tab.click("Enter no for local")
-  expect json.decode<Catalog>(tab.stored(:unsent, "catalog") else "") != sample()
+  expect json.decode<Catalog>(stored_json(tab) else "") != sample()
 }
 
 test "a catalog that an earlier version of the page saved is read, and built on" {

@@ -3,7 +3,9 @@
 import json
 import random
 import test_tabs { BrowserTab, css }
-import ./helpers { click_each, last_toast, saved, totals, two_tabs }
+import ./helpers {
+  choose_file, click_each, from_menu, last_toast, save_elsewhere, saved, totals, two_tabs,
+}
 import ./rules/logic { PropertyId, has }
 import ./rules/notebook { Entry, Notebook, ObjectId }
 import ./rules/sample { sample }
@@ -35,7 +37,7 @@ test "another tab's edit ends Undo after a failed save too, and what wasn't save
   expect tab.is_disabled("Undo")
   other.click("ℤ[(1+√−19)/2], Euclidean: no, entered")
   expect other.value("Note") == "Theirs"
-  click_each(tab, ["Catalog", "Download a copy"])
+  from_menu(tab, "Download a copy")
   expect tab.downloads()[0].text().contains("Mine")
   tab.reload()
   expect tab.browser_messages() == ["Leave site?"]
@@ -62,8 +64,7 @@ const replacements: List<Text> = ["Restore the sample…", "Start an empty catal
 
 fn try_replacing(tab: BrowserTab, with_file: Notebook) {
   if tab.count(css("input[type=file]")) == 0 { return tab.click("Replace it") }
-  tab.add_file("mine.json", "application/json", json.encode(with_file).bytes)
-  tab.type(css("input[type=file]"), "mine.json")
+  choose_file(tab, json.encode(with_file))
 }
 
 const changed = "Another tab has changed the catalog, so nothing was replaced."
@@ -74,7 +75,7 @@ const not_shown =
 test "replacing is stopped once by a save that this tab doesn't show" {
   (tab, other) = tabs_that_differ()
   choice = each(replacements)
-  click_each(tab, ["Catalog", copy choice])
+  from_menu(tab, choice)
   try_replacing(tab, sample().notebook)
   expect json.encode(saved(other)).contains("Theirs") and totals(other) == [44, 189, 7]
   expect tab.has_text(css("dialog"), not_shown) and totals(tab) == [44, 188, 8]
@@ -87,7 +88,7 @@ test "replacing is stopped once by a save that this tab doesn't show" {
 test "replacing is stopped once by a change since its question opened, which Undo brings back" {
   (tab, other) = two_tabs()
   (choice, has_changed) = (each(replacements), each(true, false))
-  click_each(tab, ["Catalog", copy choice])
+  from_menu(tab, choice)
   if has_changed {
     enter_no(other, "Weyl algebra, local", "Theirs")
     try_replacing(tab, sample().notebook)
@@ -106,7 +107,7 @@ test "replacing is stopped once by a change since its question opened, which Und
 
 test "each new change stops a replacement again" {
   (tab, other) = two_tabs()
-  click_each(tab, ["Catalog", "Restore the sample…"])
+  from_menu(tab, "Restore the sample…")
   for (cell, expected) in [("Weyl algebra, local", [43, 188, 9]), ("ℤ/6ℤ, local", [44, 188, 8])] {
     enter_no(other, cell)
     tab.click("Replace it")
@@ -121,7 +122,7 @@ test "each new change stops a replacement again" {
 
 test "a file that's refused doesn't count as the try that's stopped" {
   (tab, other) = two_tabs()
-  click_each(tab, ["Catalog", "Open a file…"])
+  from_menu(tab, "Open a file…")
   enter_no(other, "Weyl algebra, local")
   try_replacing(tab, Notebook(" "))
   expect tab.has_text(css("dialog"), "That catalog can't be opened.")
@@ -132,7 +133,7 @@ test "a file that's refused doesn't count as the try that's stopped" {
 test "a replacement that's stopped, even at a double click, leaves the screen and a waiting note" {
   (tab, other) = two_tabs("/objects/5?property=15")
   tab.type("Note", "Mine")
-  click_each(tab, ["Catalog", "Restore the sample…"])
+  from_menu(tab, "Restore the sample…")
   enter_no(other, "Weyl algebra, local")
   tab.double_click("Replace it")
   expect tab.address() == "/objects/5?property=15" and tab.value("Note") == "Mine"
@@ -191,7 +192,7 @@ fn Member.play(edit self, move: Move, turn: Int) {
   match move {
     :ask_to_replace => {
       @seen = shown_marks(@tab)
-      click_each(@tab, ["Catalog", "Open a file…"])
+      from_menu(@tab, "Open a file…")
     }
     :mark => {
       @tab.click("Enter yes for {turn}")
@@ -203,7 +204,7 @@ fn Member.play(edit self, move: Move, turn: Int) {
     :free_storage => @tab.set_storage_full(false)
     :missed_save => {
       theirs = saved(@tab).edited(:enter(ObjectId(1), Entry { fact: has(PropertyId(turn)) }))
-      @tab.store(:unsent, "catalog", json.encode(theirs), is_heard: false)
+      save_elsewhere(@tab, theirs, is_heard: false)
       @may_erase.clear()
       @has_news = true
     }
@@ -218,7 +219,7 @@ test "whichever saves fail, no tab erases another's mark unawares, and another's
   set_time_limit(120s)
   var rng = random.new(each(0..40))
   (first, second) = two_tabs()
-  first.store(:unsent, "catalog", json.encode(unmarked()))
+  save_elsewhere(first, unmarked())
   var members = [first, second].map(tab => Member { tab })
   for member in members { member.tab.visit("/objects/1") }
 

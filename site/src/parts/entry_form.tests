@@ -1,5 +1,5 @@
 import test_tabs { BrowserTab, css, open_tab }
-import ../helpers { click_each, last_toast, two_tabs }
+import ../helpers { click_each, last_toast, save_elsewhere, saved, stored_json, two_tabs }
 
 with test_tabs
 
@@ -50,7 +50,7 @@ test "a contradiction is refused with both chains, and the note is kept" {
 
   tab.press("escape")
   expect tab.value("Note") == "By degree" and tab.is_disabled("Undo")
-  expect tab.stored(:unsent, "catalog") is none
+  expect stored_json(tab) is none
 }
 
 test "a note doesn't follow the form to another cell, or to the opposite answer" {
@@ -67,7 +67,7 @@ test "a note doesn't follow the form to another cell, or to the opposite answer"
 }
 
 test "two tabs build on each other's edits, and neither can undo the other's" {
-  (first, second) = (open_tab("/"), open_tab("/"))
+  (first, second) = two_tabs()
   first.click("ℤ[(1+√−19)/2], local: unknown")
   second.click("ℤ[(1+√−19)/2], Euclidean: unknown")
   second.click("Enter no")
@@ -85,7 +85,7 @@ test "an edit is checked against a save that this tab hasn't heard of yet" {
   other.click("Enter no")
   tab = open_tab("/")
   tab.click("ℤ[(1+√−19)/2], local: unknown")
-  tab.store(:unsent, "catalog", other.stored(:unsent, "catalog"), is_heard: false)
+  save_elsewhere(tab, saved(other), is_heard: false)
   tab.click("Enter yes")
   expect tab.is_visible("That would be a contradiction")
 }
@@ -118,7 +118,7 @@ test "a note outlasts the entry in its cell, and the browser asks unless it's em
 test "a note doesn't carry over to another catalog" {
   tab = open_tab("/")
   tab.type("Note", "Half written")
-  for label in ["Catalog", "Restore the sample…", "Replace it"] { tab.click(label) }
+  click_each(tab, ["Catalog", "Restore the sample…", "Replace it"])
   expect tab.value("Note") == ""
 }
 
@@ -182,9 +182,9 @@ test "a note doesn't land on the object that takes an undone object's number" {
 }
 
 test "a note doesn't land in the catalog that another tab starts" {
-  (tab, other) = (open_tab("/objects/1?property=1"), open_tab("/search"))
+  (tab, other) = two_tabs("/objects/1?property=1", other_address: "/search")
   tab.type("Note", "2 has no inverse.")
-  for label in ["Catalog", "Start an empty catalog…", "Replace it"] { other.click(label) }
+  click_each(other, ["Catalog", "Start an empty catalog…", "Replace it"])
   add(other, "Add property", "abelian")
   add(other, "Add object", "S₃")
   expect tab.is_visible("S₃: abelian?") and tab.value("Note") == ""
@@ -197,7 +197,7 @@ test "a note outlasts a rename, and the browser doesn't ask about it once its ob
   tab.type("Name", "Z6")
   tab.click("Save")
   expect tab.is_visible("Z6: local?") and tab.value("Note") == "Mine"
-  for label in ["Delete", "Delete it"] { tab.click(label) }
+  click_each(tab, ["Delete", "Delete it"])
   tab.reload()
   expect tab.browser_messages().is_empty()
 }

@@ -1,22 +1,13 @@
 import json
 import test_tabs { BrowserTab, css, open_tab }
-import ../helpers { last_toast, pick }
+import ../helpers {
+  click_each, from_menu, holding, last_toast, open_file, pick, save_elsewhere, stored_json,
+}
 import ../rules/logic { TheoremId, lacks }
 import ../rules/notebook { Notebook, Question }
 import ../rules/shapes { convex, door, enter, shapes, square, tile }
 
 with test_tabs
-
-fn choose(tab: BrowserTab, item: Str) {
-  tab.click("Catalog")
-  tab.click(item)
-}
-
-fn open_file(tab: BrowserTab, text: Str) {
-  tab.add_file("theirs.json", "application/json", text.bytes)
-  choose(tab, "Open a file…")
-  tab.drop_files(css(".drop-zone"), ["theirs.json"])
-}
 
 // The sample, with its theorem 4 copied as theorem 26.
 fn theorem_twice() -> Notebook {
@@ -28,10 +19,10 @@ fn theorem_twice() -> Notebook {
 test "a downloaded copy opens in another member's browser" {
   tab = open_tab("/objects/14")
   tab.click("Enter no for local")
-  choose(tab, "Rename…")
+  from_menu(tab, "Rename…")
   tab.type("Name", "Álgebra II")
   tab.click("Save")
-  choose(tab, "Download a copy")
+  from_menu(tab, "Download a copy")
   expect tab.downloads().map(file => copy file.name) == ["Álgebra II.json"]
 
   other = open_tab("/", browser: "other")
@@ -41,11 +32,21 @@ test "a downloaded copy opens in another member's browser" {
   expect other.is_visible("Thursday ring seminar")
 }
 
+test "a file that's dropped is opened or refused like one that's chosen" {
+  (text, answer) =
+    each((json.encode(shapes()), "Opened “Shapes”."), ("[1, 2", "That file isn't a catalog."))
+  tab = open_tab("/search")
+  tab.add_file("theirs.json", "application/json", text.bytes)
+  from_menu(tab, "Open a file…")
+  tab.drop_files(css(".drop-zone"), ["theirs.json"])
+  expect tab.screen().contains(answer)
+}
+
 test "a file that isn't a catalog changes nothing" {
   for text in ["", "[1, 2", `{"title": "A recipe"}`] {
     tab = open_tab("/")
     open_file(tab, text)
-    expect tab.is_visible("That file isn't a catalog.") and tab.stored(:unsent, "catalog") is none
+    expect tab.is_visible("That file isn't a catalog.") and stored_json(tab) is none
   }
 }
 
@@ -53,7 +54,7 @@ test "a file that contradicts itself is refused with both chains" {
   tab = open_tab("/")
   open_file(tab, json.encode(shapes().edited(enter(tile, lacks(convex)))))
   expect tab.texts(css(".refusal .fact")) == ["square", "rectangle", "convex", "not convex"]
-  expect tab.count(css(".refusal .badge")) == 0 and tab.stored(:unsent, "catalog") is none
+  expect tab.count(css(".refusal .badge")) == 0 and stored_json(tab) is none
 }
 
 test "a file that no edits could have made is refused, with the reason" {
@@ -92,14 +93,14 @@ test "a file that no edits could have made is refused, with the reason" {
   for (notebook, reason) in cases {
     open_file(tab, json.encode(notebook))
     expect tab.texts(css("dialog .alert")) == ["That catalog can't be opened. {reason}"]
-    expect tab.stored(:unsent, "catalog") is none
+    expect stored_json(tab) is none
     tab.click("Cancel")
   }
 }
 
 test "a seminar can start from nothing, and every screen says what's missing" {
   tab = open_tab("/")
-  choose(tab, "Start an empty catalog…")
+  from_menu(tab, "Start an empty catalog…")
   tab.click("Replace it")
   for screen in ["Theorems", "Search", "Questions", "Objects"] {
     tab.click(screen)
@@ -123,7 +124,7 @@ test "a seminar can start from nothing, and every screen says what's missing" {
   tab.click("Save")
   tab.click("Enter no for abelian")
   expect tab.is_visible("cyclic: no, deduced")
-  choose(tab, "Restore the sample…")
+  from_menu(tab, "Restore the sample…")
   tab.click("Replace it")
   expect tab.count(css("tbody tr")) == 15
 }
@@ -143,9 +144,8 @@ test "an edit that the browser has no room for isn't passed off as saved" {
 }
 
 test "a download that won't open again says so" {
-  tab = open_tab("/")
-  tab.store(:unsent, "catalog", json.encode(Notebook { ..shapes(), pinned: [Question {}] }))
-  choose(tab, "Download a copy")
+  tab = holding(Notebook { ..shapes(), pinned: [Question {}] })
+  from_menu(tab, "Download a copy")
   expect last_toast(tab)
     == "This copy won't open until it's corrected in a text editor. A pinned question has no properties."
 }
@@ -155,7 +155,7 @@ test "a download comes with a warning just when it wouldn't open" {
   var twice = shapes(), spaced = shapes()
   twice.theorems[TheoremId(3)] = copy twice.theorems[TheoremId(1)]
   spaced.objects[door].name = "Tile "
-  saved: List<Notebook> = [
+  notebooks: List<Notebook> = [
     shapes(),
     twice,
     spaced,
@@ -164,9 +164,8 @@ test "a download comes with a warning just when it wouldn't open" {
     Notebook { ..shapes(), last_theorem: Int.max_value() },
   ]
 
-  tab = open_tab("/search")
-  tab.store(:unsent, "catalog", json.encode(saved[each(0..saved.size)]))
-  choose(tab, "Download a copy")
+  tab = holding(notebooks[each(0..notebooks.size)], address: "/search")
+  from_menu(tab, "Download a copy")
   other = open_tab("/search", browser: "other")
   open_file(other, tab.downloads()[0].text())
   expect last_toast(tab).contains("won't open") == (last_toast(other) != "Opened “Shapes”.")
@@ -181,18 +180,18 @@ test "a refused file leaves a note waiting" {
   if text == contradictory { tab.press("escape") }
   expect tab.count(css("dialog .alert")) == 1
   tab.click("Cancel")
-  expect tab.value("Note") == "Mine" and tab.stored(:unsent, "catalog") is none
+  expect tab.value("Note") == "Mine" and stored_json(tab) is none
 }
 
 test "a download with a misspelled field is refused, and the reason names it" {
   tab = open_tab("/search")
-  choose(tab, "Download a copy")
+  from_menu(tab, "Download a copy")
   download = tab.downloads()[0].text()
   (before, after) = download.cut_text(`"entries"`)
   open_file(tab, before + `"entires"` + (after else panic("ℤ has entries")))
   expect tab.texts(css("dialog .alert"))
     == ["That catalog can't be opened. It has a field that this page doesn't know: “entires”."]
-  expect tab.stored(:unsent, "catalog") is none
+  expect stored_json(tab) is none
 }
 
 test "a theorem that's there twice is given by both numbers, in the refusal and at the download" {
@@ -201,8 +200,8 @@ test "a theorem that's there twice is given by both numbers, in the refusal and 
   expect tab.texts(css("dialog .alert"))
     == ["That catalog can't be opened. Theorems 4 and 26 say the same thing."]
   tab.click("Cancel")
-  tab.store(:unsent, "catalog", json.encode(theorem_twice()))
-  choose(tab, "Download a copy")
+  save_elsewhere(tab, theorem_twice())
+  from_menu(tab, "Download a copy")
   expect last_toast(tab)
     == "This copy won't open until it's corrected in a text editor. Theorems 4 and 26 say the same thing."
 }
@@ -210,14 +209,14 @@ test "a theorem that's there twice is given by both numbers, in the refusal and 
 test "a download's warning gives the properties of a question that's pinned twice" {
   tab = open_tab("/search")
   pinned: List<Question> = [Question { has: [square, convex] }, Question { has: [convex, square] }]
-  tab.store(:unsent, "catalog", json.encode(Notebook { ..shapes(), pinned }))
-  choose(tab, "Download a copy")
+  save_elsewhere(tab, Notebook { ..shapes(), pinned })
+  from_menu(tab, "Download a copy")
   expect last_toast(tab).ends_with("“Is there an example of convex + square?” is pinned twice.")
 }
 
 test "the catalog's title can't be just an invisible character" {
   tab = open_tab("/search")
-  choose(tab, "Rename…")
+  from_menu(tab, "Rename…")
   tab.type("Name", "\u{200b}")
   tab.click("Save")
   expect tab.texts(css("dialog .alert")) == ["Give it a name."]
@@ -226,12 +225,11 @@ test "the catalog's title can't be just an invisible character" {
 test "a browser that saved two look-alike names reads both, and warns until one is renamed" {
   set_time_limit(120s)
   twins = sample().notebook.edited(:save_object(none, "Weyl  algebra", ""))
-  tab = open_tab("/search")
-  tab.store(:unsent, "catalog", json.encode(twins))
+  tab = holding(twins, address: "/search")
   tab.visit("/")
   expect tab.count(css("tbody tr")) == 16
   expect tab.texts(css(".summary"))[0].starts_with("42 facts entered")
-  choose(tab, "Download a copy")
+  from_menu(tab, "Download a copy")
   expect last_toast(tab)
     == "This copy won't open until it's corrected in a text editor. The name “Weyl algebra” is taken."
 
@@ -244,7 +242,7 @@ test "a browser that saved two look-alike names reads both, and warns until one 
   tab.click("Edit")
   tab.type("Name", "A₁")
   tab.click("Save")
-  choose(tab, "Download a copy")
+  from_menu(tab, "Download a copy")
   expect last_toast(tab) == "Object saved."
   open_file(other, tab.downloads()[1].text())
   expect other.count(css("tbody tr")) == 16 and other.is_visible("A₁")
@@ -261,7 +259,7 @@ test "a note doesn't outlast undoing the opening of its file, even where the nam
 
 test "each blank name that a browser saved is warned of, and can be reached and renamed" {
   blank = "\u{200b}"
-  saved = shapes()
+  blanks = shapes()
     .edited(:retitle(blank))
     .edited(:save_object(door, blank, ""))
     .edited(:save_property(convex, blank, ""))
@@ -271,16 +269,15 @@ test "each blank name that a browser saved is warned of, and can be reached and 
     ("Property 4 has no name.", ["Properties", "(no name)", "Edit"]),
   ]
 
-  tab = open_tab("/search")
-  tab.store(:unsent, "catalog", json.encode(saved))
+  tab = holding(blanks, address: "/search")
   for (reason, steps) in mendings {
-    choose(tab, "Download a copy")
+    from_menu(tab, "Download a copy")
     expect last_toast(tab) == "This copy won't open until it's corrected in a text editor. {reason}"
-    for label in steps { tab.click(label) }
+    click_each(tab, steps)
     tab.type("Name", "Named")
     tab.click("Save")
   }
 
-  choose(tab, "Download a copy")
+  from_menu(tab, "Download a copy")
   expect last_toast(tab) == "Property saved."
 }

@@ -1,6 +1,9 @@
 import json
 import test_tabs { BrowserTab, css, open_tab, role }
-import ../helpers { click_each, holding, last_toast, pick, saved, totals, two_tabs }
+import ../helpers {
+  choose_file, click_each, from_menu, holding, last_toast, open_file, pick, preview_merge,
+  save_elsewhere, saved, stored_json, totals, two_tabs,
+}
 import ../rules/logic { PropertyId, TheoremId, has, lacks }
 import ../rules/members { answer, define, file_a, file_b, file_c, file_d, our_week, state }
 import ../rules/notebook { ObjectId, Question }
@@ -10,13 +13,7 @@ import ../rules/wording { question_text }
 
 with test_tabs
 
-fn choose(tab: BrowserTab, text: Str, item: Str = "Merge a file…") {
-  tab.add_file("theirs.json", "application/json", text.bytes)
-  for label in ["Catalog", item] { tab.click(label) }
-  tab.type(css("input[type=file]"), "theirs.json")
-}
-
-fn preview(tab: BrowserTab, file: Notebook) { choose(tab, json.encode(file)) }
+fn preview(tab: BrowserTab, file: Notebook) { preview_merge(tab, json.encode(file)) }
 
 fn offer(tab: BrowserTab) -> Text { tab.texts(css(".offer")).join("") }
 fn outlook(tab: BrowserTab) -> Text { tab.texts(css(".outlook")).join("") }
@@ -72,10 +69,10 @@ test "unticking a new property leaves out all that mentions it" {
 test "ticking it again brings those back as they were, and with no ticks there's no merge" {
   tab = open_tab("/search")
   preview(tab, file_a())
-  for label in ["Add Boolean ⇒ reduced", "Add Boolean", "Add Boolean"] { tab.click(label) }
+  click_each(tab, ["Add Boolean ⇒ reduced", "Add Boolean", "Add Boolean"])
   expect tab.is_checked("Add Boolean + domain ⇒ field")
     and not tab.is_checked("Add Boolean ⇒ reduced")
-  for label in ["Add Boolean", "Add ℤ/2ℤ", "Add ℤ[(1+√−19)/2]: not Euclidean"] { tab.click(label) }
+  click_each(tab, ["Add Boolean", "Add ℤ/2ℤ", "Add ℤ[(1+√−19)/2]: not Euclidean"])
   expect outlook(tab) == "Nothing is ticked." and tab.is_disabled("Merge")
 }
 
@@ -95,28 +92,28 @@ test "a fact that we had deduced comes in as entered, and our own note stays" {
     expect tab.value("Note") == note
   }
 
-  for label in ["ℤ, Euclidean: yes, entered", "Delete entry", "ℤ, PID: yes, entered"] {
-    tab.click(label)
-  }
-
+  click_each(tab, ["ℤ, Euclidean: yes, entered", "Delete entry", "ℤ, PID: yes, entered"])
   expect tab.value("Note") == "Take a least element."
 }
 
 test "an empty catalog takes the whole sample, unless that's refused or cancelled" {
   tab = open_tab("/")
-  for label in ["Catalog", "Download a copy", "Catalog", "Start an empty catalog…", "Replace it"] {
-    tab.click(label)
-  }
-
+  click_each(tab, [
+    "Catalog",
+    "Download a copy",
+    "Catalog",
+    "Start an empty catalog…",
+    "Replace it",
+  ])
   (before, after) = json.encode(file_a()).cut_text(`"entries"`)
-  choose(tab, before + `"entires"` + (after else panic("ℤ has entries")))
+  preview_merge(tab, before + `"entires"` + (after else panic("ℤ has entries")))
   expect tab.texts(css("dialog .alert"))
     == ["That catalog can't be opened. It has a field that this page doesn't know: “entires”."]
   tab.click("Cancel")
-  choose(tab, tab.downloads()[0].text())
+  preview_merge(tab, tab.downloads()[0].text())
   tab.click("Cancel")
   expect saved(tab) == Notebook("Our seminar")
-  choose(tab, tab.downloads()[0].text())
+  preview_merge(tab, tab.downloads()[0].text())
   tab.click("Merge")
   expect totals(tab) == [42, 188, 10] and saved(tab).pinned.size == 5
   expect saved(tab) == Notebook { ..sample().notebook, title: "Our seminar" }
@@ -129,12 +126,12 @@ test "a file that wouldn't open is refused for the same reason" {
     json.encode(Notebook { ..shapes(), last_object: 1 }),
     json.encode(shapes().edited(enter(tile, lacks(convex)))),
   )
-  (merging, opening) = (open_tab("/theorems"), open_tab("/theorems"))
-  choose(merging, text)
-  choose(opening, text, item: "Open a file…")
+  (merging, opening) = two_tabs("/theorems", other_address: "/theorems")
+  preview_merge(merging, text)
+  open_file(opening, text)
   reasons = css("dialog .alert, .refusal")
   expect merging.count(reasons) > 0 and merging.texts(reasons) == opening.texts(reasons)
-  expect offer(merging) == "" and merging.stored(:unsent, "catalog") is none
+  expect offer(merging) == "" and stored_json(merging) is none
 }
 
 test "a download with damaged numbers can be neither opened nor merged" {
@@ -151,14 +148,11 @@ test "a download with damaged numbers can be neither opened nor merged" {
     ),
   )
   tab = open_tab("/theorems")
-  click_each(tab, ["Catalog", "Download a copy"])
-  choose(
-    tab,
-    tab.downloads()[0].text().replace(was, now),
-    item: each("Open a file…", "Merge a file…"),
-  )
+  from_menu(tab, "Download a copy")
+  from_menu(tab, each("Open a file…", "Merge a file…"))
+  choose_file(tab, tab.downloads()[0].text().replace(was, now))
   expect tab.texts(css("dialog .alert")) == ["That catalog can't be opened. {reason}"]
-  expect tab.stored(:unsent, "catalog") is none
+  expect stored_json(tab) is none
 }
 
 test "clutter in our own catalog is named, and stops the merge" {
@@ -173,9 +167,9 @@ test "an unsaved note outlasts a merge, and its Undo unless its object goes" {
   tab = open_tab("/objects/5?property=15")
   tab.type("Note", "Mine")
   preview(tab, file_a())
-  for label in ["Merge", "Objects", "ℤ/2ℤ, finite: unknown"] { tab.click(label) }
+  click_each(tab, ["Merge", "Objects", "ℤ/2ℤ, finite: unknown"])
   tab.type("Note", "Two elements")
-  for label in ["Undo", "Redo", "ℤ/2ℤ, finite: unknown"] { tab.click(label) }
+  click_each(tab, ["Undo", "Redo", "ℤ/2ℤ, finite: unknown"])
   expect tab.value("Note") == ""
   tab.click("ℤ/6ℤ, local: unknown")
   expect tab.value("Note") == "Mine"
@@ -188,7 +182,7 @@ test "Escape asks first just when a tick has been changed, and merges nothing" {
   if is_changed { tab.click("Add Boolean") }
   tab.press("escape")
   if is_changed { tab.click("Discard it") }
-  expect tab.count(css("dialog")) == 0 and tab.stored(:unsent, "catalog") is none
+  expect tab.count(css("dialog")) == 0 and stored_json(tab) is none
 }
 
 fn affected(tab: BrowserTab) -> Text {
@@ -215,7 +209,7 @@ test "a contradiction blocks the merge until its additions are unticked" {
   ]
   expect chain(tab, "other-hand")
     == ["not Noetherian Entered. The chain (x₁) ⊂ (x₁, x₂) ⊂ … never stops."]
-  expect tab.stored(:unsent, "catalog") is none
+  expect stored_json(tab) is none
 
   tab.click(theorem)
   tab.click("Merge")
@@ -329,7 +323,7 @@ test "another tab's change stops the first Merge, and the ticks and a waiting no
   if each(true, false) {
     save_name(open_tab("/properties"), "/", "Add object", "ℤ/2ℤ")
   } else {
-    tab.store(:unsent, "catalog", json.encode(changed), is_heard: false)
+    save_elsewhere(tab, changed, is_heard: false)
   }
 
   tab.click("Merge")
@@ -348,10 +342,10 @@ test "each new change takes the notice away, and stops the next Merge" {
   click_each(tab, ["Catalog", "Download a copy", "Edit"])
   tab.type("Description", "")
   tab.click("Save")
-  choose(tab, tab.downloads()[0].text())
+  preview_merge(tab, tab.downloads()[0].text())
   expect offer(tab) == "“Thursday ring seminar” has 1 description to add."
   for title in ["First", "Second"] {
-    click_each(other, ["Catalog", "Rename…"])
+    from_menu(other, "Rename…")
     other.type("Name", title)
     other.click("Save")
     expect not tab.is_visible(stopped)
@@ -365,7 +359,7 @@ test "each new change takes the notice away, and stops the next Merge" {
 
 test "a hidden tab's matches follow each change, and a lost one stops the Merge even if undone" {
   set_time_limit(120s)
-  (tab, other) = (open_tab("/theorems"), open_tab("/theorems"))
+  (tab, other) = two_tabs("/theorems", other_address: "/theorems")
   preview(tab, file_b())
   pair(tab, "DIP", "PID")
   pair(tab, "Z6", "ℤ/6ℤ")
@@ -376,7 +370,7 @@ test "a hidden tab's matches follow each change, and a lost one stops the Merge 
   tab.click("Merge")
   expect tab.texts(css(".name")) == ["principal is “DIP” in the file", "ℤ₆ is “Z6” in the file"]
 
-  for label in ["Delete", "Delete it", "Undo"] { other.click(label) }
+  click_each(other, ["Delete", "Delete it", "Undo"])
   tab.click("Merge")
   expect tab.is_visible(stopped) and saved(tab).pinned.size == 5
   expect tab.texts(css(".name")) == ["principal is “DIP” in the file"] and ticks(tab).has("Z6 new")
@@ -388,7 +382,7 @@ test "a contradiction that's mended in another tab no longer blocks the preview"
   tab.click("Add UFD ⇒ Noetherian")
   expect tab.is_disabled("Merge")
   mended = sample().notebook.edited(:retract(ObjectId(1), PropertyId(15)))
-  tab.store(:unsent, "catalog", json.encode(mended))
+  save_elsewhere(tab, mended)
   tab.click("Merge")
   expect tab.is_visible(stopped) and saved(tab) == mended
   tab.click("Merge")
@@ -396,7 +390,7 @@ test "a contradiction that's mended in another tab no longer blocks the preview"
 }
 
 test "of two tabs that preview the same file, only the first merges it" {
-  (tab, other) = (open_tab("/theorems"), open_tab("/theorems"))
+  (tab, other) = two_tabs("/theorems", other_address: "/theorems")
   for each_tab in [tab, other] { preview(each_tab, file_a()) }
   tab.click("Merge")
   expect offer(other) == "There's nothing to add." and other.is_disabled("Merge")
@@ -455,16 +449,16 @@ test "the focus starts at the top of the preview, and goes back to the menu" {
 test "a file that's made in another member's page is the one that these tests merge" {
   set_time_limit(120s)
   other = open_tab("/", browser: "other")
-  for label in ["Catalog", "Start an empty catalog…", "Replace it"] { other.click(label) }
+  click_each(other, ["Catalog", "Start an empty catalog…", "Replace it"])
   for name in ["DIP", "ufd", "Local"] { save_name(other, "/", "Add property", name) }
-  for label in ["Theorems", "Add theorem"] { other.click(label) }
+  click_each(other, ["Theorems", "Add theorem"])
   pick(other, "Whatever has all of", "DIP")
   other.type("Also has", "ufd")
   other.click("Save")
   save_name(other, "/", "Add object", "Z6")
   other.click("Enter no for Local")
   other.visit("/search?has=2&lacks=1")
-  for label in ["Pin", "Catalog", "Download a copy"] { other.click(label) }
+  click_each(other, ["Pin", "Catalog", "Download a copy"])
   expect json.decode<Notebook>(other.downloads()[0].text()) == file_b()
 }
 

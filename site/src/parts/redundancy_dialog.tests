@@ -1,6 +1,9 @@
 import json
 import test_tabs { BrowserTab, css, open_tab }
-import ../helpers { holding, last_toast, pick, saved, totals }
+import ../helpers {
+  click_each, from_menu, holding, last_toast, pick, preview_merge, save_elsewhere, saved,
+  stored_json, totals,
+}
 import ../rules/logic { PropertyId, has }
 import ../rules/members { answer, define, state }
 import ../rules/notebook { ObjectId }
@@ -8,9 +11,7 @@ import ../rules/sample { sample }
 
 with test_tabs
 
-fn ask(tab: BrowserTab) {
-  for label in ["Catalog", "Delete redundant entries…"] { tab.click(label) }
-}
+fn ask(tab: BrowserTab) { from_menu(tab, "Delete redundant entries…") }
 
 fn question(tab: BrowserTab) -> Text { tab.texts(css("dialog h2")).join("") }
 
@@ -34,7 +35,7 @@ test "the sample has no redundant entries, and asking makes no step" {
   tab = open_tab("/")
   expect_none(tab)
   expect totals(tab) == [42, 188, 10] and tab.is_disabled("Undo")
-  expect tab.stored(:unsent, "catalog") is none
+  expect stored_json(tab) is none
 }
 
 test "the listed entries go when that's confirmed, as one step, and then read as deduced" {
@@ -82,7 +83,7 @@ test "a new theorem can make an old entry redundant" {
   tab.click("Add theorem")
   for premise in ["finite", "reduced"] { pick(tab, "Whatever has all of", premise) }
   tab.type("Also has", "commutative")
-  for label in ["Save", "Objects"] { tab.click(label) }
+  click_each(tab, ["Save", "Objects"])
   ask(tab)
   expect listed(tab) == ["ℤ/6ℤ", "commutative"]
   tab.click("Delete it")
@@ -170,7 +171,7 @@ test "another tab's change stops the first confirmation, and a waiting note is k
     expect listed(tab) == ["ℤ[x]", "not Euclidean"] and not tab.is_visible(stopped)
     tab.click("Delete it")
   } else {
-    tab.store(:unsent, "catalog", json.encode(changed), is_heard: false)
+    save_elsewhere(tab, changed, is_heard: false)
     tab.click("Delete them")
   }
 
@@ -188,7 +189,7 @@ test "each new change stops a confirmation, even one that leaves the list as it 
   ask(tab)
   for title in ["First", "Second"] {
     changed = with_pid().edited(:retitle(title))
-    tab.store(:unsent, "catalog", json.encode(changed))
+    save_elsewhere(tab, changed)
     expect not tab.is_visible(stopped)
     tab.click("Delete it")
     expect tab.is_visible(stopped) and saved(tab) == changed
@@ -201,7 +202,7 @@ test "each new change stops a confirmation, even one that leaves the list as it 
 test "if the stopped confirmation finds none left, it says so and keeps the focus" {
   tab = holding(with_pid(), address: "/theorems")
   ask(tab)
-  tab.store(:unsent, "catalog", json.encode(without_euclidean(with_pid())), is_heard: false)
+  save_elsewhere(tab, without_euclidean(with_pid()), is_heard: false)
   tab.click("Delete it")
   expect tab.is_visible(stopped) and question(tab) == "No redundant entries"
   expect tab.is_focused(css(".redundant")) and saved(tab) == without_euclidean(with_pid())
@@ -247,9 +248,7 @@ test "after a merge of 150 objects, the count and the buttons stay in sight on a
 
   tab = open_tab("/theorems")
   tab.resize(360, 640)
-  tab.add_file("theirs.json", "application/json", json.encode(file).bytes)
-  for label in ["Catalog", "Merge a file…"] { tab.click(label) }
-  tab.type(css("input[type=file]"), "theirs.json")
+  preview_merge(tab, json.encode(file))
   tab.click("Merge")
   ask(tab)
   expect question(tab) == "Delete 300 redundant entries?"
@@ -259,7 +258,7 @@ test "after a merge of 150 objects, the count and the buttons stay in sight on a
   expect_to_fit(tab, 360.0, 640.0)
   expect tab.bounding_box(css("h3", text: "Ring 150")).y < tab.bounding_box("Cancel").y
 
-  for label in ["Delete them", "Objects"] { tab.click(label) }
+  click_each(tab, ["Delete them", "Objects"])
   expect totals(tab) == [192, 2288, 160]
   expect saved(tab).objects.values()[15..].all(it => it.facts() == [has(PropertyId(1))])
 }

@@ -1,8 +1,7 @@
 // Another tab changes the properties while a theorem's form is open.
-import json
 import random
 import test_tabs { BrowserTab, css, open_tab }
-import ../helpers { click_each, holding, last_toast, pick, saved, totals, two_tabs }
+import ../helpers { click_each, holding, last_toast, pick, save_elsewhere, saved, totals, two_tabs }
 import ../rules/logic { PropertyId }
 import ../rules/notebook { Notebook }
 
@@ -109,7 +108,7 @@ test "one stop names both a renamed premise and a changed theorem" {
 }
 
 test "a theorem's form closes if another tab deletes just that theorem" {
-  (tab, other) = (open_tab("/theorems/25"), open_tab("/theorems/25"))
+  (tab, other) = two_tabs("/theorems/25", other_address: "/theorems/25")
   tab.click("Edit")
   click_each(other, ["Delete", "Delete it"])
   expect tab.is_visible("There's no such theorem") and tab.count(css("dialog")) == 0
@@ -265,7 +264,7 @@ test "whatever both tabs do, each pick is saved unless it was removed or the mem
       :save => if member.save(tab, other.now) { return }
       :elsewhere(change) => {
         other.make(change, id, turn)
-        tab.store(:unsent, "catalog", json.encode(other.now))
+        save_elsewhere(tab, other.now)
       }
     }
   }
@@ -273,7 +272,7 @@ test "whatever both tabs do, each pick is saved unless it was removed or the mem
   // The last change may not have been heard of.
   if rng.below(2) == 0 {
     other.make(:delete, other.now.properties.keys()[0], 0)
-    tab.store(:unsent, "catalog", json.encode(other.now), is_heard: false)
+    save_elsewhere(tab, other.now, is_heard: false)
   }
 
   _ = member.save(tab, other.now) or member.save(tab, other.now)
