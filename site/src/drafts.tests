@@ -3,7 +3,7 @@
 import json
 import random
 import test_tabs { BrowserTab, css, open_tab }
-import ./helpers { click_each, last_toast, open_file, save_elsewhere, saved, two_tabs }
+import ./helpers { click_each, last_toast, open_file, save_elsewhere, save_form, saved, two_tabs }
 import ./rules/logic { Fact, PropertyId }
 import ./rules/notebook { Entry, Notebook, ObjectId }
 
@@ -46,31 +46,19 @@ fn go_to_last(tab: BrowserTab, kind: Kind) -> Text? {
   name
 }
 
-fn fill_in(tab: BrowserTab, opening: Str, field: Str, text: Str) {
-  tab.click(opening)
-  tab.type(field, text)
-  tab.click("Save")
-}
-
 fn act(tab: BrowserTab, action: Action, turn: Int) {
   match action {
-    :add(kind) => {
-      tab.click(kind.screen)
-      fill_in(tab, kind.adding, "Name", "n{turn}")
-    }
+    :add(kind) => save_form(tab, [kind.screen, kind.adding], "n{turn}")
     :rename(kind) => if go_to_last(tab, kind) is some(name) {
-      fill_in(tab, "Edit", "Name", "{name} bis")
+      save_form(tab, ["Edit"], "{name} bis")
     }
     :describe(kind) => if go_to_last(tab, kind) is not none {
-      fill_in(tab, "Edit", kind.detail, "{turn}")
+      save_form(tab, ["Edit"], "{turn}", field: kind.detail)
     }
     :delete(kind) => if go_to_last(tab, kind) is not none {
       click_each(tab, ["Delete", "Delete it"])
     }
-    :retitle => {
-      tab.click("Catalog")
-      fill_in(tab, "Rename…", "Name", "Tags {turn}")
-    }
+    :retitle => save_form(tab, ["Catalog", "Rename…"], "Tags {turn}")
     :open_file => open_file(tab, json.encode(tagged(turn)))
     :undo => if not tab.is_disabled("Undo") { tab.click("Undo") }
     :redo => if not tab.is_disabled("Redo") { tab.click("Redo") }
@@ -190,7 +178,7 @@ test "a change here doesn't hide a save that this tab hasn't heard of, or get ta
   tab = tab_with_note()
   save_elsewhere(tab, theirs, is_heard: false)
   if is_same {
-    fill_in(tab, "Edit", "Name", "Renamed")
+    save_form(tab, ["Edit"], "Renamed")
   } else {
     act(tab, :add(:property), 9)
     tab.back()
@@ -213,7 +201,7 @@ test "a note outlasts damage to what's saved, but not its erasing" {
 test "a note outlasts changes that the browser has no room for" {
   tab = tab_with_note()
   tab.set_storage_full(true)
-  for name in ["Once", "Twice"] { fill_in(tab, "Edit", "Name", name) }
+  for name in ["Once", "Twice"] { save_form(tab, ["Edit"], name) }
   tab.click("Undo")
   expect tab.is_visible("Once: p0?") and tab.value("Note") == "Mine"
 }
@@ -261,7 +249,7 @@ test "a press is stopped just when another tab's entry came under a note, and th
         tab.click("Theorems")
         tab.back()
       }
-      :own_edit => fill_in(tab, "Edit", "Description", "{turn}")
+      :own_edit => save_form(tab, ["Edit"], "{turn}", field: "Description")
       :their_entry => {
         change_cell_elsewhere(tab, 1, theirs)
         has_news = has_news or waiting is not none

@@ -61,3 +61,38 @@ pub fn pick(tab: BrowserTab, field: Str, typed: Str) {
   tab.type(field, typed)
   tab.press("enter")
 }
+
+// Clicks each of `opening` to reach a form, types in one of its fields, and presses Save.
+pub fn save_form(tab: BrowserTab, opening: [Str], text: Str, field: Str = "Name") {
+  click_each(tab, opening)
+  tab.type(field, text)
+  tab.click("Save")
+}
+
+// Fills in a new theorem's form, from the Theorems screen.
+pub fn type_theorem(tab: BrowserTab, premises: [Str], conclusion: Str) {
+  tab.click("Add theorem")
+  for premise in premises { pick(tab, "Whatever has all of", premise) }
+  tab.type("Also has", conclusion)
+}
+
+pub fn save_theorem(tab: BrowserTab, premises: [Str], conclusion: Str) {
+  type_theorem(tab, premises, conclusion)
+  tab.click("Save")
+}
+
+// The premises that a theorem's form shows.
+pub fn chips(tab: BrowserTab) -> List<Text> {
+  tab.texts(css("dialog .chip")).map(chip => chip.replace(" ×", ""))
+}
+
+// Picks a cell of the table, and presses one of the buttons beside it.
+pub fn edit_cell(tab: BrowserTab, cell: Str, button: Str, note: Str = "") {
+  tab.click(cell)
+  if not note.is_empty() { tab.type("Note", note) }
+  tab.click(button)
+}
+
+pub fn enter_no(tab: BrowserTab, unknown_cell: Str, note: Str = "") {
+  edit_cell(tab, "{unknown_cell}: unknown", "Enter no", note: note)
+}

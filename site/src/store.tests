@@ -1,7 +1,7 @@
 import json
 import test_tabs { BrowserTab, css, open_blank_tab, open_tab }
 import ./helpers {
-  click_each, from_menu, holding, last_toast, save_elsewhere, saved, stored_json, two_tabs,
+  click_each, holding, last_toast, save_elsewhere, save_form, saved, stored_json, two_tabs,
 }
 import ./rules/logic { Theorem, TheoremId, has }
 import ./rules/notebook { Entry }
@@ -13,11 +13,7 @@ with test_tabs
 test "Undo goes back 100 steps, and no further" {
   set_time_limit(240s)
   tab = open_tab("/search")  // It has the least to draw.
-  for number in 1..=101 {
-    from_menu(tab, "Rename…")
-    tab.type("Name", "{number}")
-    tab.click("Save")
-  }
+  for number in 1..=101 { save_form(tab, ["Catalog", "Rename…"], "{number}") }
 
   for _ in 0..100 { tab.click("Undo") }
   tab.click("Objects")
@@ -68,9 +64,7 @@ test "saving a form that was opened earlier doesn't erase what another tab wrote
   (tab, other) = two_tabs("/objects/1", other_address: "/objects/1")
   tab.click("Edit")
   tab.type("Name", "Integers")
-  other.click("Edit")
-  other.type("Description", "The initial ring.")
-  other.click("Save")
+  save_form(other, ["Edit"], "The initial ring.", field: "Description")
   tab.click("Save")
   expect other.is_visible("The initial ring.") and tab.value("Name") == "Integers"
 
@@ -164,9 +158,7 @@ const not_saved = "That's only in this tab. Download a copy before you close it.
 test "an object that the browser has no room for isn't said to be saved" {
   tab = open_tab("/")
   tab.set_storage_full(true)
-  tab.click("Add object")
-  tab.type("Name", "R")
-  tab.click("Save")
+  save_form(tab, ["Add object"], "R")
   expect last_toast(tab) == not_saved
   tab.reload()
   expect tab.browser_messages() == ["Leave site?"]

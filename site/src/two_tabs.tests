@@ -4,19 +4,13 @@ import json
 import random
 import test_tabs { BrowserTab, css }
 import ./helpers {
-  choose_file, click_each, from_menu, last_toast, save_elsewhere, saved, totals, two_tabs,
+  choose_file, click_each, enter_no, from_menu, last_toast, save_elsewhere, saved, totals, two_tabs,
 }
 import ./rules/logic { PropertyId, has }
 import ./rules/notebook { Entry, Notebook, ObjectId }
 import ./rules/sample { sample }
 
 with test_tabs
-
-fn enter_no(tab: BrowserTab, cell: Str, note: Str = "") {
-  tab.click("{cell}: unknown")
-  tab.type("Note", note)
-  tab.click("Enter no")
-}
 
 // The first tab has "Mine", which it failed to save, and the second has saved "Theirs" since.
 fn tabs_that_differ() -> (BrowserTab, BrowserTab) {

@@ -1,13 +1,14 @@
 import test_tabs { BrowserTab, css, open_tab }
-import ../helpers { click_each, last_toast, save_elsewhere, saved, stored_json, two_tabs }
+import ../helpers {
+  click_each, edit_cell, enter_no, last_toast, save_elsewhere, save_form, saved, stored_json,
+  two_tabs,
+}
 
 with test_tabs
 
 test "an entered fact fills in what follows, and lasts through a reload" {
   tab = open_tab("/")
-  tab.click("ℤ[(1+√−19)/2], local: unknown")
-  tab.type("Note", " A slip ")
-  tab.click("Enter yes")
+  edit_cell(tab, "ℤ[(1+√−19)/2], local: unknown", "Enter yes", note: " A slip ")
   expect last_toast(tab) == "Entered. 1 new fact follows."
   expect tab.texts(css(".chain li")) == ["local Entered. A slip"]
   tab.reload()
@@ -17,8 +18,7 @@ test "an entered fact fills in what follows, and lasts through a reload" {
 
 test "deleting an entry withdraws just what rested on it, and Undo brings that back" {
   tab = open_tab("/")
-  tab.click("ℤ/5ℤ, domain: yes, entered")
-  tab.click("Delete entry")
+  edit_cell(tab, "ℤ/5ℤ, domain: yes, entered", "Delete entry")
   expect last_toast(tab) == "Entry deleted. 12 deduced facts are withdrawn."
   expect tab.is_visible("ℤ/5ℤ, field: unknown") and tab.is_visible("ℤ/5ℤ, Noetherian: yes, deduced")
   tab.press("ctrl+z")
@@ -29,18 +29,14 @@ test "deleting an entry withdraws just what rested on it, and Undo brings that b
 
 test "a deduced fact that's also entered outlasts its old support" {
   tab = open_tab("/")
-  tab.click("ℤ/5ℤ, field: yes, deduced")
-  tab.click("Enter yes")
-  tab.click("ℤ/5ℤ, domain: yes, entered")
-  tab.click("Delete entry")
+  edit_cell(tab, "ℤ/5ℤ, field: yes, deduced", "Enter yes")
+  edit_cell(tab, "ℤ/5ℤ, domain: yes, entered", "Delete entry")
   expect last_toast(tab) == "Entry deleted." and tab.is_visible("ℤ/5ℤ, domain: yes, deduced")
 }
 
 test "a contradiction is refused with both chains, and the note is kept" {
   tab = open_tab("/")
-  tab.click("ℤ[x], Euclidean: no, deduced")
-  tab.type("Note", "By degree")
-  tab.click("Enter yes")
+  edit_cell(tab, "ℤ[x], Euclidean: no, deduced", "Enter yes", note: "By degree")
   expect tab.texts(css(".both"))
     == ["ℤ[x] would be both “PID” and “not PID”, so nothing was changed."]
   expect tab.texts(css("dialog .one-hand li"))
@@ -69,8 +65,7 @@ test "a note doesn't follow the form to another cell, or to the opposite answer"
 test "two tabs build on each other's edits, and neither can undo the other's" {
   (first, second) = two_tabs()
   first.click("ℤ[(1+√−19)/2], local: unknown")
-  second.click("ℤ[(1+√−19)/2], Euclidean: unknown")
-  second.click("Enter no")
+  enter_no(second, "ℤ[(1+√−19)/2], Euclidean")
   expect last_toast(second) == "Entered. 1 new fact follows. That settles 1 pinned question!"
   first.click("Enter yes")
   expect first.is_visible("That would be a contradiction")
@@ -81,8 +76,7 @@ test "two tabs build on each other's edits, and neither can undo the other's" {
 
 test "an edit is checked against a save that this tab hasn't heard of yet" {
   other = open_tab("/", browser: "other")
-  other.click("ℤ[(1+√−19)/2], Euclidean: unknown")
-  other.click("Enter no")
+  enter_no(other, "ℤ[(1+√−19)/2], Euclidean")
   tab = open_tab("/")
   tab.click("ℤ[(1+√−19)/2], local: unknown")
   save_elsewhere(tab, saved(other), is_heard: false)
@@ -162,20 +156,13 @@ test "saving one cell's note leaves the others waiting" {
   }
 }
 
-fn add(tab: BrowserTab, button: Str, name: Str) {
-  tab.click("Objects")
-  tab.click(button)
-  tab.type("Name", name)
-  tab.click("Save")
-}
-
 test "a note doesn't land on the object that takes an undone object's number" {
   tab = open_tab("/search")
-  add(tab, "Add object", "ℝ")
+  save_form(tab, ["Objects", "Add object"], "ℝ")
   tab.click("field: unknown")
   tab.type("Note", "Every nonzero real has an inverse.")
   tab.click("Undo")
-  add(tab, "Add object", "ℤ/8ℤ")
+  save_form(tab, ["Objects", "Add object"], "ℤ/8ℤ")
   expect tab.value("Note") == ""
   tab.click("Enter no")
   expect tab.texts(css(".chain li")) == ["not field Entered."]
@@ -185,17 +172,15 @@ test "a note doesn't land in the catalog that another tab starts" {
   (tab, other) = two_tabs("/objects/1?property=1", other_address: "/search")
   tab.type("Note", "2 has no inverse.")
   click_each(other, ["Catalog", "Start an empty catalog…", "Replace it"])
-  add(other, "Add property", "abelian")
-  add(other, "Add object", "S₃")
+  save_form(other, ["Objects", "Add property"], "abelian")
+  save_form(other, ["Objects", "Add object"], "S₃")
   expect tab.is_visible("S₃: abelian?") and tab.value("Note") == ""
 }
 
 test "a note outlasts a rename, and the browser doesn't ask about it once its object is deleted" {
   tab = open_tab("/objects/5?property=15")
   tab.type("Note", "Mine")
-  tab.click("Edit")
-  tab.type("Name", "Z6")
-  tab.click("Save")
+  save_form(tab, ["Edit"], "Z6")
   expect tab.is_visible("Z6: local?") and tab.value("Note") == "Mine"
   click_each(tab, ["Delete", "Delete it"])
   tab.reload()
@@ -208,11 +193,9 @@ test "another tab's change to an entry stops the first Save note, and the second
   (theirs, answer) = each(("Change to yes", "local"), ("Save note", "not local"))
   detour: List<Text> = each([], ["Theorems", "Objects"])
   (tab, other) = two_tabs()
-  click_each(tab, ["ℤ/6ℤ, local: unknown", "Enter no"])
+  enter_no(tab, "ℤ/6ℤ, local")
   tab.type("Note", "two maximal ideals")
-  other.click("ℤ/6ℤ, local: no, entered")
-  other.type("Note", "Theirs")
-  other.click(theirs)
+  edit_cell(other, "ℤ/6ℤ, local: no, entered", theirs, note: "Theirs")
   click_each(tab, detour + ["Save note"])
   expect other.texts(css(".chain li")) == ["{answer} Entered. Theirs"]
   expect last_toast(tab) == stopped and tab.value("Note") == "two maximal ideals"
@@ -222,9 +205,9 @@ test "another tab's change to an entry stops the first Save note, and the second
 
 test "another tab's change to another cell doesn't stop a note" {
   (tab, other) = two_tabs()
-  click_each(tab, ["ℤ/6ℤ, local: unknown", "Enter no"])
+  enter_no(tab, "ℤ/6ℤ, local")
   tab.type("Note", "two maximal ideals")
-  click_each(other, ["Weyl algebra, local: unknown", "Enter no"])
+  enter_no(other, "Weyl algebra, local")
   tab.click("Save note")
   expect tab.texts(css(".chain li")) == ["not local Entered. two maximal ideals"]
 }

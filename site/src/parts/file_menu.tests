@@ -1,7 +1,8 @@
 import json
 import test_tabs { BrowserTab, css, open_tab }
 import ../helpers {
-  click_each, from_menu, holding, last_toast, open_file, pick, save_elsewhere, stored_json,
+  click_each, from_menu, holding, last_toast, open_file, save_elsewhere, save_form, save_theorem,
+  stored_json,
 }
 import ../rules/logic { TheoremId, lacks }
 import ../rules/notebook { Notebook, Question }
@@ -19,9 +20,7 @@ fn theorem_twice() -> Notebook {
 test "a downloaded copy opens in another member's browser" {
   tab = open_tab("/objects/14")
   tab.click("Enter no for local")
-  from_menu(tab, "Rename…")
-  tab.type("Name", "Álgebra II")
-  tab.click("Save")
+  save_form(tab, ["Catalog", "Rename…"], "Álgebra II")
   from_menu(tab, "Download a copy")
   expect tab.downloads().map(file => copy file.name) == ["Álgebra II.json"]
 
@@ -100,32 +99,20 @@ test "a file that no edits could have made is refused, with the reason" {
 
 test "a seminar can start from nothing, and every screen says what's missing" {
   tab = open_tab("/")
-  from_menu(tab, "Start an empty catalog…")
-  tab.click("Replace it")
+  click_each(tab, ["Catalog", "Start an empty catalog…", "Replace it"])
   for screen in ["Theorems", "Search", "Questions", "Objects"] {
     tab.click(screen)
     expect tab.count(css(".empty")) == 1
   }
 
-  for name in ["cyclic", "abelian"] {
-    tab.click("Add property")
-    tab.type("Name", name)
-    tab.click("Save")
-  }
+  for name in ["cyclic", "abelian"] { save_form(tab, ["Add property"], name) }
 
   tab.click("Theorems")
-  tab.click("Add theorem")
-  pick(tab, "Whatever has all of", "cyc")
-  tab.type("Also has", "abelian")
-  tab.click("Save")
-  tab.click("Objects")
-  tab.click("Add object")
-  tab.type("Name", "S₃")
-  tab.click("Save")
+  save_theorem(tab, ["cyc"], "abelian")
+  save_form(tab, ["Objects", "Add object"], "S₃")
   tab.click("Enter no for abelian")
   expect tab.is_visible("cyclic: no, deduced")
-  from_menu(tab, "Restore the sample…")
-  tab.click("Replace it")
+  click_each(tab, ["Catalog", "Restore the sample…", "Replace it"])
   expect tab.count(css("tbody tr")) == 15
 }
 
@@ -216,9 +203,7 @@ test "a download's warning gives the properties of a question that's pinned twic
 
 test "the catalog's title can't be just an invisible character" {
   tab = open_tab("/search")
-  from_menu(tab, "Rename…")
-  tab.type("Name", "\u{200b}")
-  tab.click("Save")
+  save_form(tab, ["Catalog", "Rename…"], "\u{200b}")
   expect tab.texts(css("dialog .alert")) == ["Give it a name."]
 }
 
@@ -239,9 +224,7 @@ test "a browser that saved two look-alike names reads both, and warns until one 
   other.click("Cancel")
 
   tab.visit("/objects/16")
-  tab.click("Edit")
-  tab.type("Name", "A₁")
-  tab.click("Save")
+  save_form(tab, ["Edit"], "A₁")
   from_menu(tab, "Download a copy")
   expect last_toast(tab) == "Object saved."
   open_file(other, tab.downloads()[1].text())
@@ -273,9 +256,7 @@ test "each blank name that a browser saved is warned of, and can be reached and 
   for (reason, steps) in mendings {
     from_menu(tab, "Download a copy")
     expect last_toast(tab) == "This copy won't open until it's corrected in a text editor. {reason}"
-    click_each(tab, steps)
-    tab.type("Name", "Named")
-    tab.click("Save")
+    save_form(tab, steps, "Named")
   }
 
   from_menu(tab, "Download a copy")

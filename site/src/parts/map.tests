@@ -1,5 +1,5 @@
 import test_tabs { BrowserTab, css, open_tab }
-import ../helpers { pick }
+import ../helpers { save_theorem }
 import ../rules/sample { sample }
 
 with test_tabs
@@ -61,9 +61,6 @@ test "arrows and arcs run from a premise to the conclusion" {
 
 test "a converse is drawn too, though it closes a circle" {
   tab = open_tab("/theorems")
-  tab.click("Add theorem")
-  pick(tab, "Whatever has all of", "PID")
-  tab.type("Also has", "Euclidean")
-  tab.click("Save")
+  save_theorem(tab, ["PID"], "Euclidean")
   expect ends_of(tab, "[data-theorem='26']") == ("PID", "Euclidean")
 }

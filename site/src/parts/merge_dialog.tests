@@ -2,7 +2,7 @@ import json
 import test_tabs { BrowserTab, css, open_tab, role }
 import ../helpers {
   choose_file, click_each, from_menu, holding, last_toast, open_file, pick, preview_merge,
-  save_elsewhere, saved, stored_json, totals, two_tabs,
+  save_elsewhere, save_form, save_theorem, saved, stored_json, totals, two_tabs,
 }
 import ../rules/logic { PropertyId, TheoremId, has, lacks }
 import ../rules/members { answer, define, file_a, file_b, file_c, file_d, our_week, state }
@@ -304,13 +304,6 @@ test "one of ours takes one match at a time, and a match can be taken back" {
 const stopped =
   "Another tab has changed the catalog, so nothing was merged. The preview is now up to date."
 
-fn save_name(tab: BrowserTab, address: Str, button: Str, name: Str) {
-  tab.visit(address)
-  tab.click(button)
-  tab.type("Name", name)
-  tab.click("Save")
-}
-
 test "another tab's change stops the first Merge, and the ticks and a waiting note are kept" {
   set_time_limit(120s)
   tab = open_tab("/")
@@ -321,7 +314,7 @@ test "another tab's change stops the first Merge, and the ticks and a waiting no
   expect ticks(tab).has("ℤ/2ℤ new")
   changed = sample().notebook.edited(:save_object(none, "ℤ/2ℤ", ""))
   if each(true, false) {
-    save_name(open_tab("/properties"), "/", "Add object", "ℤ/2ℤ")
+    save_form(open_tab("/properties"), ["Objects", "Add object"], "ℤ/2ℤ")
   } else {
     save_elsewhere(tab, changed, is_heard: false)
   }
@@ -339,15 +332,12 @@ test "another tab's change stops the first Merge, and the ticks and a waiting no
 
 test "each new change takes the notice away, and stops the next Merge" {
   (tab, other) = two_tabs("/objects/2")
-  click_each(tab, ["Catalog", "Download a copy", "Edit"])
-  tab.type("Description", "")
-  tab.click("Save")
+  from_menu(tab, "Download a copy")
+  save_form(tab, ["Edit"], "", field: "Description")
   preview_merge(tab, tab.downloads()[0].text())
   expect offer(tab) == "“Thursday ring seminar” has 1 description to add."
   for title in ["First", "Second"] {
-    from_menu(other, "Rename…")
-    other.type("Name", title)
-    other.click("Save")
+    save_form(other, ["Catalog", "Rename…"], title)
     expect not tab.is_visible(stopped)
     tab.click("Merge")
     expect tab.is_visible(stopped) and saved(tab).objects[ObjectId(2)].description == ""
@@ -364,8 +354,8 @@ test "a hidden tab's matches follow each change, and a lost one stops the Merge 
   pair(tab, "DIP", "PID")
   pair(tab, "Z6", "ℤ/6ℤ")
   tab.hide()
-  save_name(other, "/properties/4", "Edit", "principal")
-  save_name(other, "/objects/5", "Edit", "ℤ₆")
+  save_form(other, ["Properties", "PID", "Edit"], "principal")
+  save_form(other, ["Objects", "ℤ/6ℤ", "Edit"], "ℤ₆")
   tab.show()
   tab.click("Merge")
   expect tab.texts(css(".name")) == ["principal is “DIP” in the file", "ℤ₆ is “Z6” in the file"]
@@ -450,12 +440,10 @@ test "a file that's made in another member's page is the one that these tests me
   set_time_limit(120s)
   other = open_tab("/", browser: "other")
   click_each(other, ["Catalog", "Start an empty catalog…", "Replace it"])
-  for name in ["DIP", "ufd", "Local"] { save_name(other, "/", "Add property", name) }
-  click_each(other, ["Theorems", "Add theorem"])
-  pick(other, "Whatever has all of", "DIP")
-  other.type("Also has", "ufd")
-  other.click("Save")
-  save_name(other, "/", "Add object", "Z6")
+  for name in ["DIP", "ufd", "Local"] { save_form(other, ["Add property"], name) }
+  other.click("Theorems")
+  save_theorem(other, ["DIP"], "ufd")
+  save_form(other, ["Objects", "Add object"], "Z6")
   other.click("Enter no for Local")
   other.visit("/search?has=2&lacks=1")
   click_each(other, ["Pin", "Catalog", "Download a copy"])

@@ -1,8 +1,8 @@
 import json
 import test_tabs { BrowserTab, css, open_tab }
 import ../helpers {
-  click_each, from_menu, holding, last_toast, pick, preview_merge, save_elsewhere, saved,
-  stored_json, totals,
+  click_each, edit_cell, from_menu, holding, last_toast, preview_merge, save_elsewhere,
+  save_theorem, saved, stored_json, totals,
 }
 import ../rules/logic { PropertyId, has }
 import ../rules/members { answer, define, state }
@@ -17,12 +17,6 @@ fn question(tab: BrowserTab) -> Text { tab.texts(css("dialog h2")).join("") }
 
 // Each object's name, and then its entries.
 fn listed(tab: BrowserTab) -> List<Text> { tab.texts(css(".redundant h3, .entries li")) }
-
-fn enter(tab: BrowserTab, cell: Str, button: Str, note: Str = "") {
-  tab.click(cell)
-  if not note.is_empty() { tab.type("Note", note) }
-  tab.click(button)
-}
 
 fn expect_none(tab: BrowserTab) {
   ask(tab)
@@ -41,10 +35,10 @@ test "the sample has no redundant entries, and asking makes no step" {
 test "the listed entries go when that's confirmed, as one step, and then read as deduced" {
   set_time_limit(120s)
   tab = open_tab("/")
-  enter(tab, "ℤ, PID: yes, deduced", "Enter yes")
-  enter(tab, "ℤ, UFD: yes, deduced", "Enter yes")
-  enter(tab, "ℤ[x], Euclidean: no, deduced", "Enter no")
-  enter(tab, "Weyl algebra, local: unknown", "Enter no")
+  edit_cell(tab, "ℤ, PID: yes, deduced", "Enter yes")
+  edit_cell(tab, "ℤ, UFD: yes, deduced", "Enter yes")
+  edit_cell(tab, "ℤ[x], Euclidean: no, deduced", "Enter no")
+  edit_cell(tab, "Weyl algebra, local: unknown", "Enter no")
   before = saved(tab)
   ask(tab)
   expect question(tab) == "Delete 3 redundant entries?" and tab.count(css("dialog input")) == 0
@@ -68,8 +62,8 @@ test "the listed entries go when that's confirmed, as one step, and then read as
 
 test "an entry with a note stays" {
   tab = open_tab("/")
-  enter(tab, "ℤ, PID: yes, deduced", "Enter yes", note: "Take a least element.")
-  enter(tab, "ℤ, UFD: yes, deduced", "Enter yes")
+  edit_cell(tab, "ℤ, PID: yes, deduced", "Enter yes", note: "Take a least element.")
+  edit_cell(tab, "ℤ, UFD: yes, deduced", "Enter yes")
   ask(tab)
   expect question(tab) == "Delete 1 redundant entry?" and listed(tab) == ["ℤ", "UFD"]
   tab.click("Delete it")
@@ -80,10 +74,8 @@ test "an entry with a note stays" {
 
 test "a new theorem can make an old entry redundant" {
   tab = open_tab("/theorems")
-  tab.click("Add theorem")
-  for premise in ["finite", "reduced"] { pick(tab, "Whatever has all of", premise) }
-  tab.type("Also has", "commutative")
-  click_each(tab, ["Save", "Objects"])
+  save_theorem(tab, ["finite", "reduced"], "commutative")
+  tab.click("Objects")
   ask(tab)
   expect listed(tab) == ["ℤ/6ℤ", "commutative"]
   tab.click("Delete it")
@@ -110,7 +102,7 @@ test "a proof by contradiction counts" {
 
 test "an unsaved note doesn't keep its entry, and outlasts the deletion, its Undo and its Redo" {
   tab = open_tab("/")
-  enter(tab, "ℤ, PID: yes, deduced", "Enter yes")
+  edit_cell(tab, "ℤ, PID: yes, deduced", "Enter yes")
   tab.type("Note", "Mine")
   ask(tab)
   for (label, status) in [("Delete it", "deduced"), ("Undo", "entered"), ("Redo", "deduced")] {
@@ -135,7 +127,7 @@ test "an old catalog keeps its clutter, and a nameless object's nameless entry c
 
 test "neither Enter nor the keys for Undo change anything, and Escape goes back to the menu" {
   tab = open_tab("/")
-  enter(tab, "ℤ, PID: yes, deduced", "Enter yes")
+  edit_cell(tab, "ℤ, PID: yes, deduced", "Enter yes")
   before = saved(tab)
   ask(tab)
   expect tab.is_focused(css(".redundant"))
@@ -159,15 +151,15 @@ fn without_euclidean(notebook: Notebook) -> Notebook {
 test "another tab's change stops the first confirmation, and a waiting note is kept" {
   set_time_limit(120s)
   tab = open_tab("/")
-  enter(tab, "ℤ, PID: yes, deduced", "Enter yes")
-  enter(tab, "ℤ[x], Euclidean: no, deduced", "Enter no")
+  edit_cell(tab, "ℤ, PID: yes, deduced", "Enter yes")
+  edit_cell(tab, "ℤ[x], Euclidean: no, deduced", "Enter no")
   tab.click("ℤ/6ℤ, local: unknown")
   tab.type("Note", "Mine")
   ask(tab)
   expect listed(tab) == ["ℤ", "PID", "ℤ[x]", "not Euclidean"]
   changed = without_euclidean(saved(tab))
   if each(true, false) {
-    enter(open_tab("/"), "ℤ, Euclidean: yes, entered", "Delete entry")
+    edit_cell(open_tab("/"), "ℤ, Euclidean: yes, entered", "Delete entry")
     expect listed(tab) == ["ℤ[x]", "not Euclidean"] and not tab.is_visible(stopped)
     tab.click("Delete it")
   } else {

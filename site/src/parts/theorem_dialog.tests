@@ -1,7 +1,10 @@
 // Another tab changes the properties while a theorem's form is open.
 import random
 import test_tabs { BrowserTab, css, open_tab }
-import ../helpers { click_each, holding, last_toast, pick, save_elsewhere, saved, totals, two_tabs }
+import ../helpers {
+  chips, click_each, holding, last_toast, pick, save_elsewhere, save_form, saved, totals, two_tabs,
+  type_theorem,
+}
 import ../rules/logic { PropertyId }
 import ../rules/notebook { Notebook }
 
@@ -10,12 +13,6 @@ with test_tabs
 const premises_field = "Whatever has all of"
 const conclusion_field = "Also has"
 const proof_field = "Proof or source (optional)"
-
-fn fill_in(tab: BrowserTab, premises: [Str], conclusion: Str) {
-  tab.click("Add theorem")
-  for premise in premises { pick(tab, premises_field, premise) }
-  tab.type(conclusion_field, conclusion)
-}
 
 fn delete_property(tab: BrowserTab, name: Str) {
   tab.click("Properties")
@@ -31,7 +28,7 @@ fn stopped(what: Str) -> Text {
 
 test "a premise that another tab deletes stops the first Save, even after one more is picked" {
   (tab, other) = two_tabs("/theorems")
-  fill_in(tab, ["local", "Bézout"], "Euclidean")
+  type_theorem(tab, ["local", "Bézout"], "Euclidean")
   tab.type(proof_field, "It's a valuation ring.")
   delete_property(other, "local")
   pick(tab, premises_field, "Noetherian")
@@ -45,7 +42,7 @@ test "a premise that another tab deletes stops the first Save, even after one mo
 
 test "the second Save takes what the form then shows" {
   (tab, other) = two_tabs("/theorems")
-  fill_in(tab, ["local", "field"], "commutative")
+  type_theorem(tab, ["local", "field"], "commutative")
   delete_property(other, "local")
   tab.click("Save")
   expect reason(tab) == stopped("deleted “local”")
@@ -55,7 +52,7 @@ test "the second Save takes what the form then shows" {
 
 test "a deleted conclusion stops the first Save, and the second asks for one" {
   (tab, other) = two_tabs("/theorems")
-  fill_in(tab, ["field"], "local")
+  type_theorem(tab, ["field"], "local")
   delete_property(other, "local")
   tab.click("Save")
   expect reason(tab) == stopped("deleted “local”")
@@ -65,7 +62,7 @@ test "a deleted conclusion stops the first Save, and the second asks for one" {
 
 test "deleting a property that isn't picked doesn't stop a theorem" {
   (tab, other) = two_tabs("/theorems")
-  fill_in(tab, ["Bézout", "Noetherian"], "UFD")
+  type_theorem(tab, ["Bézout", "Noetherian"], "UFD")
   delete_property(other, "local")
   tab.click("Save")
   expect last_toast(tab) == "Theorem saved." and tab.is_visible("Bézout + Noetherian ⇒ UFD")
@@ -90,16 +87,9 @@ test "one stop names both a renamed premise and a changed theorem" {
   (tab, other) = two_tabs("/theorems/25")
   tab.click("Edit")
   tab.type(proof_field, "Mine")
-  for (address, field, text) in [
-    ("/properties/15", "Name", "quasi-local"),
-    ("/theorems/25", proof_field, "Theirs"),
-  ] {
-    other.visit(address)
-    other.click("Edit")
-    other.type(field, text)
-    other.click("Save")
-  }
-
+  save_form(other, ["Properties", "local", "Edit"], "quasi-local")
+  other.visit("/theorems/25")
+  save_form(other, ["Edit"], "Theirs", field: proof_field)
   tab.click("Save")
   expect reason(tab) == stopped("renamed or replaced “local” and changed theorem 25")
   expect saved(tab).theorems[TheoremId(25)].note == "Theirs"
@@ -118,16 +108,14 @@ test "a theorem's form closes if another tab deletes just that theorem" {
 
 test "the rest of a double click isn't the second Save" {
   (tab, other) = two_tabs("/theorems")
-  fill_in(tab, ["local", "field"], "commutative")
+  type_theorem(tab, ["local", "field"], "commutative")
   delete_property(other, "local")
   tab.click("Save")
 
   // The next reason takes this one's place, so Save doesn't move from under the pointer.
   other.click("Properties")
   other.click(css("tbody a", text: "field"))
-  other.click("Edit")
-  other.type("Name", "cuerpo")
-  other.click("Save")
+  save_form(other, ["Edit"], "cuerpo")
   tab.double_click("Save")
   expect tab.count(css(".theorems li")) == 23
     and reason(tab) == stopped("renamed or replaced “field”")
@@ -142,10 +130,6 @@ fn letters(turn: Int) -> Notebook {
   }
 
   notebook
-}
-
-fn chips(tab: BrowserTab) -> List<Text> {
-  tab.texts(css("dialog .chip")).map(chip => chip.replace(" ×", ""))
 }
 
 type Move = pick_premise | remove_premise | pick_conclusion | save | elsewhere(Change)

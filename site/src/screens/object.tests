@@ -1,5 +1,5 @@
 import test_tabs { BrowserTab, css, open_tab }
-import ../helpers { last_toast }
+import ../helpers { click_each, last_toast, save_form }
 
 with test_tabs
 
@@ -24,9 +24,7 @@ test "an object's page sorts its properties, and gives each a reason" {
 
 test "a fact that chaining backward can't reach is proved by contradiction" {
   tab = open_tab("/")
-  tab.click("Add object")
-  tab.type("Name", "R")
-  tab.click("Save")
+  save_form(tab, ["Add object"], "R")
   expect group(tab, "Unknown").size == 16
   tab.click("Enter no for field")
   tab.click("Enter yes for finite")
@@ -40,9 +38,7 @@ test "a fact that chaining backward can't reach is proved by contradiction" {
 
 test "a name that's blank or taken is refused, and the form keeps what was typed" {
   tab = open_tab("/objects/1")
-  tab.click("Edit")
-  tab.type("Name", "ℚ")
-  tab.click("Save")
+  save_form(tab, ["Edit"], "ℚ")
   expect tab.is_visible("The name “ℚ” is taken.") and tab.value("Name") == "ℚ"
   tab.type("Name", " ")
   tab.click("Save")
@@ -58,8 +54,7 @@ test "an object is deleted only after asking, and Undo brings it back" {
   expect tab.is_visible("Its 2 entered facts will go too.")
   tab.click("Cancel")
   expect tab.texts(css("h1")) == ["ℤ"]
-  tab.click("Delete")
-  tab.click("Delete it")
+  click_each(tab, ["Delete", "Delete it"])
   expect last_toast(tab) == "Deleted ℤ." and tab.count(css("tbody tr")) == 14
   tab.back()
   expect tab.is_visible("There's no such object")
@@ -83,25 +78,18 @@ test "a name can be typed in TeX, and is previewed" {
   expect tab.texts(css("h1")) == ["𝔽₄[x]/(x²)"]
 }
 
-fn add_object(tab: BrowserTab, name: Str) {
-  tab.click("Objects")
-  tab.click("Add object")
-  tab.type("Name", name)
-  tab.click("Save")
-}
-
 test "an object's name is taken or blank whatever its spacing and invisible characters" {
   tab = open_tab("/search")
   taken = "The name “Weyl algebra” is taken."
   cases = [("Weyl  algebra", taken), ("Weyl\u{a0}algebra", taken), ("\u{200b}", "Give it a name.")]
   for (name, reason) in cases {
-    add_object(tab, name)
+    save_form(tab, ["Objects", "Add object"], name)
     expect tab.texts(css("dialog .alert")) == [reason]
     tab.click("Cancel")
   }
 
   for name in ["weyl algebra", "Weylalgebra"] {
-    add_object(tab, name)
+    save_form(tab, ["Objects", "Add object"], name)
     expect tab.texts(css("h1")) == [name]
   }
 }

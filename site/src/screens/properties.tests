@@ -1,5 +1,5 @@
 import test_tabs { css, open_tab }
-import ../helpers { last_toast }
+import ../helpers { last_toast, save_form }
 
 with test_tabs
 
@@ -14,9 +14,7 @@ test "a property counts and lists the objects that have it, lack it or are unkno
 
 test "a new property is unknown for every object" {
   tab = open_tab("/properties")
-  tab.click("Add property")
-  tab.type("Name", "noetherian")
-  tab.click("Save")
+  save_form(tab, ["Add property"], "noetherian")
   expect tab.is_visible("The name “Noetherian” is taken.")
   tab.type("Name", "semisimple")
   tab.press("enter")
@@ -37,9 +35,7 @@ test "deleting a property says what goes with it" {
 
 test "a property's name is taken or blank whatever its invisible characters" {
   tab = open_tab("/properties")
-  tab.click("Add property")
-  tab.type("Name", "commu\u{ad}tative")
-  tab.click("Save")
+  save_form(tab, ["Add property"], "commu\u{ad}tative")
   expect tab.texts(css("dialog .alert")) == ["The name “commutative” is taken."]
   tab.type("Name", "\u{200b}")
   tab.click("Save")

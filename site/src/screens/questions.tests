@@ -1,4 +1,5 @@
 import test_tabs { css, open_tab }
+import ../helpers { save_form }
 
 with test_tabs
 
@@ -37,9 +38,7 @@ test "a counterexample takes its questions off the list" {
 
 test "a long list has pages, and never stays on one that has gone" {
   tab = open_tab("/properties")
-  tab.click("Add property")
-  tab.type("Name", "perfect")
-  tab.click("Save")
+  save_form(tab, ["Add property"], "perfect")
   tab.click("Questions")
   expect tab.texts(css("[aria-label=Open] h2 small")) == ["39"]
   tab.click(css("[aria-label=Open] button", text: "4"))

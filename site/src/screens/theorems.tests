@@ -1,18 +1,11 @@
 import test_tabs { BrowserTab, css, open_tab }
-import ../helpers { last_toast, pick }
+import ../helpers { chips, last_toast, pick, save_form, save_theorem }
 
 with test_tabs
 
-fn add_theorem(tab: BrowserTab, premises: [Str], conclusion: Str) {
-  tab.click("Add theorem")
-  for premise in premises { pick(tab, "Whatever has all of", premise) }
-  tab.type("Also has", conclusion)
-  tab.click("Save")
-}
-
 test "a new theorem is applied at once, and deleting it withdraws what rested on it" {
   tab = open_tab("/theorems")
-  add_theorem(tab, ["Bézout", "UFD"], "PID")
+  save_theorem(tab, ["Bézout", "UFD"], "PID")
   expect last_toast(tab) == "Theorem saved. 2 new facts follow. That settles 1 pinned question!"
   tab.click("Bézout + UFD ⇒ PID")
   expect tab.texts(css(".links li")) == ["ℚ[x₁, x₂, …]: not Bézout", "Algebraic integers: not UFD"]
@@ -25,7 +18,7 @@ test "a new theorem is applied at once, and deleting it withdraws what rested on
 
 test "a theorem with three premises is kept whole, and only applies when all three hold" {
   tab = open_tab("/theorems")
-  add_theorem(tab, ["finite", "commutative", "simple"], "local")
+  save_theorem(tab, ["finite", "commutative", "simple"], "local")
   expect last_toast(tab) == "Theorem saved."
   tab.reload()
   expect tab.is_visible("finite + commutative + simple ⇒ local")
@@ -35,7 +28,7 @@ test "a theorem with three premises is kept whole, and only applies when all thr
 
 test "a false theorem is refused with its counterexample, and can be mended" {
   tab = open_tab("/theorems")
-  add_theorem(tab, ["UFD"], "Dedekind")
+  save_theorem(tab, ["UFD"], "Dedekind")
   expect tab.texts(css(".both"))
     == ["ℤ[x] would be both “PID” and “not PID”, so nothing was changed."]
   expect tab.texts(css(".one-hand li")) == [
@@ -74,9 +67,7 @@ test "a theorem's page answers its converse, and follows an edit" {
   tab = open_tab("/theorems/4")
   expect tab.texts(css(".questions li"))
     == ["Does UFD imply PID? See ℤ[x] and ℚ[x₁, x₂, …]. counterexample"]
-  tab.click("Edit")
-  tab.type("Also has", "domain")
-  tab.click("Save")
+  save_form(tab, ["Edit"], "domain", field: "Also has")
   expect tab.texts(css("h1")) == ["PID ⇒ domain"]
   expect tab.is_visible("No fact would be lost without this theorem.")
 }
@@ -94,7 +85,7 @@ test "a theorem with two premises asks for each converse, and then whether each 
 
 test "a misspelled premise isn't left out of the theorem" {
   tab = open_tab("/theorems")
-  add_theorem(tab, ["simple", "comutative"], "Noetherian")
+  save_theorem(tab, ["simple", "comutative"], "Noetherian")
   expect tab.count(css(".theorems li")) == 25
   expect tab.is_visible(
     "“comutative” hasn't been picked. Pick a property from the list, or erase it."
@@ -117,7 +108,7 @@ test "however a premise is typed, the theorem is saved just when the form shows 
       pick(tab, field, "simple")
       tab.type(field, typed)
       for key in keys.words() { tab.press(key) }
-      shown = tab.texts(css("dialog .chip")).map(chip => chip.replace(" ×", ""))
+      shown = chips(tab)
       is_complete = tab.value(field).is_empty()
       tab.click("Save")
       expect tab.texts(css(".theorems a"))[25..]
@@ -142,9 +133,7 @@ test "Escape doesn't throw away a theorem's proof without asking" {
 
 test "a theorem that's edited into a false one is marked as the edit in the refusal" {
   tab = open_tab("/theorems/7")
-  tab.click("Edit")
-  tab.type("Also has", "PID")
-  tab.click("Save")
+  save_form(tab, ["Edit"], "PID", field: "Also has")
   expect tab.texts(css(".refusal li:has(.badge)"))
     == ["PID your edit From 1, by theorem 7: UFD ⇒ PID"]
 }
