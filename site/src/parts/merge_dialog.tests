@@ -5,7 +5,10 @@ import ../helpers {
   save_elsewhere, save_form, save_theorem, saved, stored_json, totals, two_tabs,
 }
 import ../rules/logic { PropertyId, TheoremId, has, lacks }
-import ../rules/members { answer, define, file_a, file_b, file_c, file_d, our_week, state }
+import ../rules/members {
+  answer, define, file_with_boolean, file_with_conflicts, file_with_notes, file_with_other_names,
+  our_week, state,
+}
 import ../rules/notebook { ObjectId, Question }
 import ../rules/sample { sample }
 import ../rules/shapes { convex, enter, rectangle, shapes, tile }
@@ -23,7 +26,7 @@ test "two members' weeks of work are merged, once, as one step" {
   set_time_limit(120s)
   tab = holding(our_week())
   expect totals(tab) == [43, 206, 23]
-  preview(tab, file_a())
+  preview(tab, file_with_boolean())
   expect offer(tab)
     == "“Thursday ring seminar” has 1 property, 2 theorems, 1 object and 3 facts to add."
   expect ticks(tab) == [
@@ -42,7 +45,7 @@ test "two members' weeks of work are merged, once, as one step" {
   expect saved(tab).objects[ObjectId(17)].name == "ℤ/2ℤ"
   expect tab.is_visible("ℤ/2ℤ, semisimple: yes, deduced") and tab.is_visible("ℝ, Boolean: unknown")
 
-  preview(tab, file_a())
+  preview(tab, file_with_boolean())
   expect offer(tab) == "There's nothing to add." and ticks(tab).is_empty()
   expect tab.is_disabled("Merge")
   tab.click("Cancel")
@@ -54,7 +57,7 @@ test "two members' weeks of work are merged, once, as one step" {
 
 test "unticking a new property leaves out all that mentions it" {
   tab = open_tab("/")
-  preview(tab, file_a())
+  preview(tab, file_with_boolean())
   tab.click("Add Boolean")
   for label in ["Add Boolean ⇒ reduced", "Add Boolean + domain ⇒ field", "Add ℤ/2ℤ: Boolean"] {
     expect tab.is_disabled(label) and not tab.is_checked(label)
@@ -68,7 +71,7 @@ test "unticking a new property leaves out all that mentions it" {
 
 test "ticking it again brings those back as they were, and with no ticks there's no merge" {
   tab = open_tab("/search")
-  preview(tab, file_a())
+  preview(tab, file_with_boolean())
   click_each(tab, ["Add Boolean ⇒ reduced", "Add Boolean", "Add Boolean"])
   expect tab.is_checked("Add Boolean + domain ⇒ field")
     and not tab.is_checked("Add Boolean ⇒ reduced")
@@ -78,7 +81,7 @@ test "ticking it again brings those back as they were, and with no ticks there's
 
 test "a fact that we had deduced comes in as entered, and our own note stays" {
   tab = open_tab("/")
-  preview(tab, file_d())
+  preview(tab, file_with_notes())
   expect offer(tab) == "“Our seminar” has 1 fact and 1 note to add."
   expect ticks(tab) == ["PID", "Add the file's note: Flip the fraction."]
   expect tab.texts(css(".differs dd")) == ["It has five elements.", "Count them."]
@@ -105,7 +108,7 @@ test "an empty catalog takes the whole sample, unless that's refused or cancelle
     "Start an empty catalog…",
     "Replace it",
   ])
-  (before, after) = json.encode(file_a()).cut_text(`"entries"`)
+  (before, after) = json.encode(file_with_boolean()).cut_text(`"entries"`)
   preview_merge(tab, before + `"entires"` + (after else panic("ℤ has entries")))
   expect tab.texts(css("dialog .alert"))
     == ["That catalog can't be opened. It has a field that this page doesn't know: “entires”."]
@@ -157,7 +160,7 @@ test "a download with damaged numbers can be neither opened nor merged" {
 
 test "clutter in our own catalog is named, and stops the merge" {
   tab = holding(shapes().edited(:save_object(none, "Do\u{ad}or", "")), address: "/theorems")
-  preview(tab, file_d())
+  preview(tab, file_with_notes())
   expect outlook(tab)
     == "Nothing can be merged until our own catalog is corrected. The name “Door” is taken."
   expect tab.is_disabled("Merge") and ticks(tab).is_empty()
@@ -166,7 +169,7 @@ test "clutter in our own catalog is named, and stops the merge" {
 test "an unsaved note outlasts a merge, and its Undo unless its object goes" {
   tab = open_tab("/objects/5?property=15")
   tab.type("Note", "Mine")
-  preview(tab, file_a())
+  preview(tab, file_with_boolean())
   click_each(tab, ["Merge", "Objects", "ℤ/2ℤ, finite: unknown"])
   tab.type("Note", "Two elements")
   click_each(tab, ["Undo", "Redo", "ℤ/2ℤ, finite: unknown"])
@@ -178,7 +181,7 @@ test "an unsaved note outlasts a merge, and its Undo unless its object goes" {
 test "Escape asks first just when a tick has been changed, and merges nothing" {
   is_changed = each(true, false)
   tab = open_tab("/theorems")
-  preview(tab, file_a())
+  preview(tab, file_with_boolean())
   if is_changed { tab.click("Add Boolean") }
   tab.press("escape")
   if is_changed { tab.click("Discard it") }
@@ -196,7 +199,7 @@ test "a contradiction blocks the merge until its additions are unticked" {
   (fact, theorem) =
     each(("Add ℤ: local", "Add UFD ⇒ Noetherian"), ("Untick “local”", "Untick “UFD ⇒ Noetherian”"))
   tab = open_tab("/")
-  preview(tab, file_c())
+  preview(tab, file_with_conflicts())
   expect tab.is_disabled("Merge") and affected(tab) == "ℤ and ℚ[x₁, x₂, …]."
   expect chain(tab, "one-hand") == ["local from the file Entered."]
   expect chain(tab, "other-hand") == ["not local Entered. Both (2) and (3) are maximal."]
@@ -259,7 +262,7 @@ fn candidates_for(tab: BrowserTab, theirs: Str) -> List<Text> {
 test "a new property and a new object are matched with ours, and our names stay" {
   set_time_limit(120s)
   tab = open_tab("/")
-  preview(tab, file_b())
+  preview(tab, file_with_other_names())
   expect offer(tab)
     == "“Our seminar” has 1 property, 1 theorem, 1 object, 1 fact and 1 pinned question to add."
   expect ticks(tab) == ["DIP", "DIP ⇒ UFD", "Does UFD imply DIP?", "Z6 new", "not local"]
@@ -282,13 +285,14 @@ test "a new property and a new object are matched with ours, and our names stay"
     == sample().notebook.objects.map((_, it) => copy it.name)
 
   // Matches aren't remembered.
-  preview(tab, file_b())
+  preview(tab, file_with_other_names())
   expect ticks(tab).has("DIP")
 }
 
 test "one of ours takes one match at a time, and a match can be taken back" {
   set_time_limit(120s)
-  var file = file_b().edited(:save_property(PropertyId(1), "DIP", "Cada ideal es principal."))
+  var file =
+    file_with_other_names().edited(:save_property(PropertyId(1), "DIP", "Cada ideal es principal."))
   define(edit file, ["principal"])
   tab = open_tab("/theorems")
   preview(tab, file)
@@ -309,7 +313,7 @@ test "another tab's change stops the first Merge, and the ticks and a waiting no
   tab = open_tab("/")
   tab.click("ℤ/6ℤ, local: unknown")
   tab.type("Note", "Mine")
-  preview(tab, file_a())
+  preview(tab, file_with_boolean())
   tab.click("Add Boolean")
   expect ticks(tab).has("ℤ/2ℤ new")
   changed = sample().notebook.edited(:save_object(none, "ℤ/2ℤ", ""))
@@ -350,7 +354,7 @@ test "each new change takes the notice away, and stops the next Merge" {
 test "a hidden tab's matches follow each change, and a lost one stops the Merge even if undone" {
   set_time_limit(120s)
   (tab, other) = two_tabs("/theorems", other_address: "/theorems")
-  preview(tab, file_b())
+  preview(tab, file_with_other_names())
   pair(tab, "DIP", "PID")
   pair(tab, "Z6", "ℤ/6ℤ")
   tab.hide()
@@ -368,7 +372,7 @@ test "a hidden tab's matches follow each change, and a lost one stops the Merge 
 
 test "a contradiction that's mended in another tab no longer blocks the preview" {
   tab = open_tab("/theorems")
-  preview(tab, file_c())
+  preview(tab, file_with_conflicts())
   tab.click("Add UFD ⇒ Noetherian")
   expect tab.is_disabled("Merge")
   mended = sample().notebook.edited(:retract(ObjectId(1), PropertyId(15)))
@@ -381,7 +385,7 @@ test "a contradiction that's mended in another tab no longer blocks the preview"
 
 test "of two tabs that preview the same file, only the first merges it" {
   (tab, other) = two_tabs("/theorems", other_address: "/theorems")
-  for each_tab in [tab, other] { preview(each_tab, file_a()) }
+  for each_tab in [tab, other] { preview(each_tab, file_with_boolean()) }
   tab.click("Merge")
   expect offer(other) == "There's nothing to add." and other.is_disabled("Merge")
 }
@@ -390,7 +394,7 @@ test "the keys for Undo don't change the catalog behind the preview" {
   tab = open_tab("/objects/14")
   tab.click("Enter no for local")
   before = saved(tab)
-  preview(tab, file_d())
+  preview(tab, file_with_notes())
   tab.press_in("Add ℤ: PID", "ctrl+z")
   tab.press_in("Add ℤ: PID", "enter")
   expect saved(tab) == before
@@ -399,7 +403,7 @@ test "the keys for Undo don't change the catalog behind the preview" {
 test "a merge that the browser has no room for isn't said to be saved" {
   tab = open_tab("/theorems")
   tab.set_storage_full(true)
-  preview(tab, file_a())
+  preview(tab, file_with_boolean())
   tab.click("Merge")
   expect last_toast(tab) == "That's only in this tab. Download a copy before you close it."
   expect tab.is_visible("Boolean ⇒ reduced")
@@ -407,7 +411,7 @@ test "a merge that the browser has no room for isn't said to be saved" {
 
 test "150 new objects fit a phone, and the buttons stay in sight" {
   set_time_limit(120s)
-  var file = file_c()
+  var file = file_with_conflicts()
   for number in 1..=150 {
     name = "Ring {number}" + if number == 1 { "o".repeat(80) } else { "" }
     answer(edit file, name, "local", number % 2 == 0, note: name)
@@ -430,7 +434,7 @@ test "150 new objects fit a phone, and the buttons stay in sight" {
 
 test "the focus starts at the top of the preview, and goes back to the menu" {
   tab = open_tab("/theorems")
-  preview(tab, file_c())
+  preview(tab, file_with_conflicts())
   expect tab.is_focused(css(".merge"))
   tab.click("Cancel")
   expect tab.is_focused("Catalog")
@@ -447,12 +451,12 @@ test "a file that's made in another member's page is the one that these tests me
   other.click("Enter no for Local")
   other.visit("/search?has=2&lacks=1")
   click_each(other, ["Pin", "Catalog", "Download a copy"])
-  expect json.decode<Notebook>(other.downloads()[0].text()) == file_b()
+  expect json.decode<Notebook>(other.downloads()[0].text()) == file_with_other_names()
 }
 
 test "clicking and typing at random in a preview breaks nothing" {
   set_time_limit(120s)
   tab = open_tab("/theorems")
-  preview(tab, each(file_b(), file_c()))
+  preview(tab, each(file_with_other_names(), file_with_conflicts()))
   tab.run_random_steps(30)
 }

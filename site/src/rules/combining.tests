@@ -2,7 +2,7 @@ import json
 import ./file { read_notebook }
 import ./logic { has, lacks }
 import ./matching { find_matches }
-import ./members { define, answer, file_a, file_d, our_week, state }
+import ./members { answer, define, file_with_boolean, file_with_notes, our_week, state }
 import ./sample { sample }
 import ./shapes { convex, door, rectangle, rhombus, shapes, square, tile }
 import ./wording { theorem_text }
@@ -12,14 +12,14 @@ fn by_name(ours: Notebook, theirs: Notebook, unticked: [Item] = []) -> Notebook 
 }
 
 test "what's new takes our next numbers, and says the same there" {
-  both = by_name(our_week(), file_a())
+  both = by_name(our_week(), file_with_boolean())
   expect both.properties[PropertyId(18)].name == "Boolean"
   expect [26, 27, 28].map(id => theorem_text(both, both.theorems[TheoremId(id)]))
     == ["division ring ⇒ semisimple", "Boolean ⇒ reduced", "Boolean + domain ⇒ field"]
   expect both.objects[ObjectId(17)].name == "ℤ/2ℤ"
   expect both.objects[ObjectId(17)].facts() == [has(PropertyId(1)), has(PropertyId(18))]
   expect (both.last_property, both.last_theorem, both.last_object) == (18, 28, 17)
-  expect by_name(both, file_a()) == both
+  expect by_name(both, file_with_boolean()) == both
 }
 
 test "numbers go by the file's order, and skip those that we've deleted" {
@@ -56,11 +56,11 @@ test "a theorem or a question in another order isn't added again" {
 
 test "our note stays, and an empty one is filled unless that's unticked" {
   (ours, field) = (copy sample().notebook, PropertyId(1))
-  both = by_name(ours, file_d())
+  both = by_name(ours, file_with_notes())
   expect both.objects[ObjectId(2)].entry(field)?.note == "Flip the fraction."
   expect both.objects[ObjectId(3)] == ours.objects[ObjectId(3)]
   expect both.properties == ours.properties and both.title == ours.title
-  unticked = by_name(ours, file_d(), unticked: [:fact(ObjectId(2), PropertyId(2))])
+  unticked = by_name(ours, file_with_notes(), unticked: [:fact(ObjectId(2), PropertyId(2))])
   expect unticked.objects[ObjectId(2)] == ours.objects[ObjectId(2)]
 }
 

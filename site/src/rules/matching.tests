@@ -1,4 +1,4 @@
-import ./members { define, answer, file_a, file_b, our_week }
+import ./members { answer, define, file_with_boolean, file_with_other_names, our_week }
 import ./sample { sample }
 
 fn numbers(pairs: Map<PropertyId, PropertyId>) -> List<(Int, Int)> {
@@ -10,7 +10,7 @@ fn by_hand(pairs: [(Int, Int)]) -> Matches {
 }
 
 test "two new things that were given the same number don't match" {
-  found = find_matches(our_week(), file_a(), Matches {})
+  found = find_matches(our_week(), file_with_boolean(), Matches {})
   expect found.properties.size == 16 and not found.properties.has(PropertyId(17))
   expect found.objects.size == 15 and not found.objects.has(ObjectId(16))
 }
@@ -25,7 +25,7 @@ test "names match as they read, and case only counts for objects" {
 }
 
 test "only a new property can be matched by hand, and only with one that nothing else matches" {
-  var file = file_b()
+  var file = file_with_other_names()
   define(edit file, ["cuerpo"])
   named: List<(Int, Int)> = [(2, 5), (3, 15)]
   cases: List<(List<(Int, Int)>, List<(Int, Int)>)> = [

@@ -40,7 +40,8 @@ pub fn answer(edit notebook: Notebook, object: Str, property: Str, holds: Bool, 
   make(edit notebook, :enter(object_named(notebook, object), Entry { fact, note }))
 }
 
-pub fn file_a() -> Notebook {
+// The sample, with a new property, two theorems about it, a new ring and one more fact.
+pub fn file_with_boolean() -> Notebook {
   var file = copy sample().notebook
   define(edit file, ["Boolean"])
   state(edit file, ["Boolean"], "reduced")
@@ -51,7 +52,8 @@ pub fn file_a() -> Notebook {
   file
 }
 
-pub fn file_b() -> Notebook {
+// Its DIP is our PID, and its Z6 is our ℤ/6ℤ.
+pub fn file_with_other_names() -> Notebook {
   var file = Notebook("Our seminar")
   define(edit file, ["DIP", "ufd", "Local"])
   state(edit file, ["DIP"], "ufd")
@@ -60,7 +62,8 @@ pub fn file_b() -> Notebook {
   file
 }
 
-pub fn file_c() -> Notebook {
+// Its theorem and its fact about ℤ each contradict the sample. The Weyl algebra's fact doesn't.
+pub fn file_with_conflicts() -> Notebook {
   var file = Notebook("Our seminar")
   define(edit file, ["UFD", "Noetherian", "local"])
   state(edit file, ["UFD"], "Noetherian")
@@ -69,7 +72,8 @@ pub fn file_c() -> Notebook {
   file
 }
 
-pub fn file_d() -> Notebook {
+// Its facts are ones that we know, and each has a note.
+pub fn file_with_notes() -> Notebook {
   var file = Notebook("Our seminar")
   define(edit file, ["PID", "field", "finite"])
   answer(edit file, "ℤ", "PID", true, note: "Take a least element.")

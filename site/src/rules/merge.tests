@@ -1,5 +1,5 @@
 import ./logic { TheoremId, has, lacks }
-import ./members { answer, file_a, file_c, our_week }
+import ./members { answer, file_with_boolean, file_with_conflicts, our_week }
 import ./notebook { Question }
 import ./sample { sample }
 import ./shapes { shapes }
@@ -18,7 +18,7 @@ fn conflict(theirs: Notebook, unticked: [Item]) -> Conflict? {
 }
 
 test "a merge deduces what neither catalog had, and leaves the rest unknown" {
-  both = merged(Catalog.of(our_week()), file_a(), Choices {})
+  both = merged(Catalog.of(our_week()), file_with_boolean(), Choices {})
   expect totals(both) == Tally { entered: 46, deduced: 234, unknown: 26 }
   expect status_of(both, ObjectId(17), PropertyId(17)) == :deduced_yes
   expect status_of(both, ObjectId(16), PropertyId(18)) == :unknown
@@ -26,21 +26,21 @@ test "a merge deduces what neither catalog had, and leaves the rest unknown" {
 
 test "a conflict has every object that's affected, and the chains of the first" {
   (local, noetherian) = (PropertyId(15), PropertyId(12))
-  both = conflict(file_c(), []) else panic("C conflicts with the sample")
+  both = conflict(file_with_conflicts(), []) else panic("it conflicts with the sample")
   expect both.objects == [ObjectId(1), ObjectId(11)]
   expect (both.first.clash.has + both.first.clash.lacks).map(it => it.fact)
     == [has(local), lacks(local)]
 
   yes = Item.fact(ObjectId(1), PropertyId(3))
-  one = conflict(file_c(), [yes]) else panic("its theorem does too")
+  one = conflict(file_with_conflicts(), [yes]) else panic("its theorem does too")
   expect one.objects == [ObjectId(11)] and one.first.clash.has.last()?.fact == has(noetherian)
-  expect both.causes(sample().notebook, file_c()) == [yes]
-  expect one.causes(sample().notebook, file_c()) == [:theorem(TheoremId(1))]
-  expect conflict(file_c(), [yes, :theorem(TheoremId(1))]) is none
+  expect both.causes(sample().notebook, file_with_conflicts()) == [yes]
+  expect one.causes(sample().notebook, file_with_conflicts()) == [:theorem(TheoremId(1))]
+  expect conflict(file_with_conflicts(), [yes, :theorem(TheoremId(1))]) is none
 }
 
 test "a new object can break one of our theorems" {
-  var file = file_c()
+  var file = file_with_conflicts()
   file.theorems.clear()
   answer(edit file, "ℤ", "local", false)
   file.properties[PropertyId(1)].name = "PID"
@@ -51,7 +51,7 @@ test "a new object can break one of our theorems" {
 
 test "nothing is merged into a catalog with clutter" {
   ours = Catalog.of(Notebook { ..shapes(), pinned: [Question {}] })
-  expect merged(ours, file_c(), Choices {}) fails Obstacle.clutter(:empty_question)
+  expect merged(ours, file_with_conflicts(), Choices {}) fails Obstacle.clutter(:empty_question)
 }
 
 test "a merge may not use up the numbering" {
@@ -63,6 +63,11 @@ test "a merge may not use up the numbering" {
 
 test "a merge is stopped if the catalog isn't the one that was previewed" {
   var catalog = Catalog.of(our_week())
-  expect merge_as_seen(edit catalog, file_a(), Choices {}, sample().notebook) fails Outdated {}
+  expect merge_as_seen(
+    edit catalog,
+    file_with_boolean(),
+    Choices {},
+    sample().notebook,
+  ) fails Outdated {}
   expect catalog.notebook == our_week()
 }
