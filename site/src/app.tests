@@ -102,20 +102,3 @@ test "leaving a dialog asks first just when something has been typed in it" {
     expect tab.value(field.label) == "Mine"
   }
 }
-
-test "a note that isn't saved waits in its cell, and the browser asks before losing it" {
-  set_time_limit(120s)
-  cell = each("ℤ, local: no, entered", "ℤ, PID: yes, deduced", "ℤ/6ℤ, local: unknown")
-  detour: List<Text> = each(
-    ["ℚ, finite: no, entered"],
-    ["Theorems", "Objects"],
-    ["ℤ/6ℤ", "Enter no for local", "Undo", "Objects"],
-  )
-  tab = reach(Field { steps: ["Objects", copy cell], label: "Note" })
-  tab.type("Note", "Mine")
-  click_each(tab, detour)
-  tab.click(cell)
-  expect tab.value("Note") == "Mine" and tab.browser_messages().is_empty()
-  tab.reload()
-  expect tab.browser_messages() == ["Leave site?"]
-}

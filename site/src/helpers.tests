@@ -96,3 +96,22 @@ pub fn edit_cell(tab: BrowserTab, cell: Str, button: Str, note: Str = "") {
 pub fn enter_no(tab: BrowserTab, unknown_cell: Str, note: Str = "") {
   edit_cell(tab, "{unknown_cell}: unknown", "Enter no", note: note)
 }
+
+// Another tab enters a fact, and the news hasn't reached `tab`. Returns what that one saved.
+pub fn save_unheard(tab: BrowserTab) -> Text? {
+  other = open_tab("/objects/14", browser: "other")
+  other.click("Enter no for local")
+  save_elsewhere(tab, saved(other), is_heard: false)
+  stored_json(other)
+}
+
+// The first tab has "Mine", which it failed to save, and the second has saved "Theirs" since.
+pub fn tabs_that_differ() -> (BrowserTab, BrowserTab) {
+  (tab, other) = two_tabs()
+  enter_no(tab, "Weyl algebra, local")
+  tab.set_storage_full(true)
+  enter_no(tab, "ℤ/6ℤ, local", "Mine")
+  tab.set_storage_full(false)
+  enter_no(other, "ℤ[(1+√−19)/2], Euclidean", "Theirs")
+  (tab, other)
+}

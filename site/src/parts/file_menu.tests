@@ -5,17 +5,11 @@ import ../helpers {
   stored_json,
 }
 import ../rules/logic { TheoremId, lacks }
+import ../rules/members { file_with_theorem_twice }
 import ../rules/notebook { Notebook, Question }
 import ../rules/shapes { convex, door, enter, shapes, square, tile }
 
 with test_tabs
-
-// The sample, with its theorem 4 copied as theorem 26.
-fn theorem_twice() -> Notebook {
-  var notebook = Notebook { ..sample().notebook, last_theorem: 26 }
-  notebook.theorems[TheoremId(26)] = copy notebook.theorems[TheoremId(4)]
-  notebook
-}
 
 test "a downloaded copy opens in another member's browser" {
   tab = open_tab("/objects/14")
@@ -116,20 +110,6 @@ test "a seminar can start from nothing, and every screen says what's missing" {
   expect tab.count(css("tbody tr")) == 15
 }
 
-test "saved text that can't be read is offered back" {
-  tab = open_tab("/")
-  tab.store(:unsent, "catalog", "cut sho")
-  tab.click("Download what was saved")
-  expect tab.downloads()[0].text() == "cut sho"
-}
-
-test "an edit that the browser has no room for isn't passed off as saved" {
-  tab = open_tab("/objects/14")
-  tab.set_storage_full(true)
-  tab.click("Enter no for local")
-  expect tab.is_visible("Your changes couldn't be saved on this device.")
-}
-
 test "a download that won't open again says so" {
   tab = holding(Notebook { ..shapes(), pinned: [Question {}] })
   from_menu(tab, "Download a copy")
@@ -158,18 +138,6 @@ test "a download comes with a warning just when it wouldn't open" {
   expect last_toast(tab).contains("won't open") == (last_toast(other) != "Opened “Shapes”.")
 }
 
-test "a refused file leaves a note waiting" {
-  contradictory = json.encode(shapes().edited(enter(tile, lacks(convex))))
-  text: Text = each(json.encode(theorem_twice()), copy contradictory, "[1, 2")
-  tab = open_tab("/objects/5?property=15")
-  tab.type("Note", "Mine")
-  open_file(tab, text)
-  if text == contradictory { tab.press("escape") }
-  expect tab.count(css("dialog .alert")) == 1
-  tab.click("Cancel")
-  expect tab.value("Note") == "Mine" and stored_json(tab) is none
-}
-
 test "a download with a misspelled field is refused, and the reason names it" {
   tab = open_tab("/search")
   from_menu(tab, "Download a copy")
@@ -183,11 +151,11 @@ test "a download with a misspelled field is refused, and the reason names it" {
 
 test "a theorem that's there twice is given by both numbers, in the refusal and at the download" {
   tab = open_tab("/search")
-  open_file(tab, json.encode(theorem_twice()))
+  open_file(tab, json.encode(file_with_theorem_twice()))
   expect tab.texts(css("dialog .alert"))
     == ["That catalog can't be opened. Theorems 4 and 26 say the same thing."]
   tab.click("Cancel")
-  save_elsewhere(tab, theorem_twice())
+  save_elsewhere(tab, file_with_theorem_twice())
   from_menu(tab, "Download a copy")
   expect last_toast(tab)
     == "This copy won't open until it's corrected in a text editor. Theorems 4 and 26 say the same thing."
@@ -229,15 +197,6 @@ test "a browser that saved two look-alike names reads both, and warns until one 
   expect last_toast(tab) == "Object saved."
   open_file(other, tab.downloads()[1].text())
   expect other.count(css("tbody tr")) == 16 and other.is_visible("A₁")
-}
-
-test "a note doesn't outlast undoing the opening of its file, even where the names are the same" {
-  tab = open_tab("/search")
-  open_file(tab, json.encode(each(shapes(), copy sample().notebook)))
-  tab.type("Note", "Mine")
-  tab.click("Undo")
-  tab.reload()
-  expect tab.browser_messages().is_empty()
 }
 
 test "each blank name that a browser saved is warned of, and can be reached and renamed" {

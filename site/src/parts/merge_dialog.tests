@@ -166,18 +166,6 @@ test "clutter in our own catalog is named, and stops the merge" {
   expect tab.is_disabled("Merge") and ticks(tab).is_empty()
 }
 
-test "an unsaved note outlasts a merge, and its Undo unless its object goes" {
-  tab = open_tab("/objects/5?property=15")
-  tab.type("Note", "Mine")
-  preview(tab, file_with_boolean())
-  click_each(tab, ["Merge", "Objects", "ℤ/2ℤ, finite: unknown"])
-  tab.type("Note", "Two elements")
-  click_each(tab, ["Undo", "Redo", "ℤ/2ℤ, finite: unknown"])
-  expect tab.value("Note") == ""
-  tab.click("ℤ/6ℤ, local: unknown")
-  expect tab.value("Note") == "Mine"
-}
-
 test "Escape asks first just when a tick has been changed, and merges nothing" {
   is_changed = each(true, false)
   tab = open_tab("/theorems")

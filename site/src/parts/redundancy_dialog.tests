@@ -100,17 +100,6 @@ test "a proof by contradiction counts" {
   expect tab.texts(css(".supposition")) == ["Suppose instead: P."]
 }
 
-test "an unsaved note doesn't keep its entry, and outlasts the deletion, its Undo and its Redo" {
-  tab = open_tab("/")
-  edit_cell(tab, "ℤ, PID: yes, deduced", "Enter yes")
-  tab.type("Note", "Mine")
-  ask(tab)
-  for (label, status) in [("Delete it", "deduced"), ("Undo", "entered"), ("Redo", "deduced")] {
-    tab.click(label)
-    expect tab.is_visible("ℤ, PID: yes, {status}") and tab.value("Note") == "Mine"
-  }
-}
-
 test "an old catalog keeps its clutter, and a nameless object's nameless entry can be seen" {
   var notebook = Notebook("Old")
   define(edit notebook, ["P", "\u{200b}"])

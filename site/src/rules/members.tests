@@ -1,6 +1,6 @@
 // Other members' files, for the tests of merging to share. Each is made by the edits that the page
 // would make, and is meant to be merged into the sample.
-import ./logic { Fact, PropertyId, Theorem }
+import ./logic { Fact, PropertyId, Theorem, TheoremId }
 import ./notebook { Edit, Entry, Notebook, ObjectId, Question }
 import ./sample { sample }
 
@@ -80,6 +80,13 @@ pub fn file_with_notes() -> Notebook {
   answer(edit file, "ℚ", "field", true, note: "Flip the fraction.")
   answer(edit file, "ℤ/5ℤ", "finite", true, note: "Count them.")
   file
+}
+
+// The sample, with its theorem 4 copied as theorem 26. Only a text editor could make this one.
+pub fn file_with_theorem_twice() -> Notebook {
+  var notebook = Notebook { ..sample().notebook, last_theorem: 26 }
+  notebook.theorems[TheoremId(26)] = copy notebook.theorems[TheoremId(4)]
+  notebook
 }
 
 // The sample, with a week's work of our own.

@@ -1,14 +1,221 @@
-// Two tabs make generated changes while a note waits in every cell of the first. Each object and
-// property has a tag of its own at the start of its name, so the model knows it without its number.
+// The notes that are typed and not saved: how long they wait, and which presses they stop.
 import json
 import random
 import test_tabs { BrowserTab, css, open_tab }
-import ./helpers { click_each, last_toast, open_file, save_elsewhere, save_form, saved, two_tabs }
-import ./rules/logic { Fact, PropertyId }
-import ./rules/notebook { Entry, Notebook, ObjectId }
+import ../helpers {
+  click_each, edit_cell, enter_no, from_menu, last_toast, open_file, preview_merge, save_elsewhere,
+  save_form, saved, stored_json, two_tabs,
+}
+import ../rules/logic { Fact, PropertyId, lacks }
+import ../rules/members { file_with_boolean, file_with_theorem_twice }
+import ../rules/notebook { Entry, ObjectId }
+import ../rules/sample { sample }
+import ../rules/shapes { convex, enter, shapes, tile }
 
 with test_tabs
 
+test "a note that isn't saved waits in its cell, and the browser asks before losing it" {
+  set_time_limit(120s)
+  cell = each("ℤ, local: no, entered", "ℤ, PID: yes, deduced", "ℤ/6ℤ, local: unknown")
+  detour: List<Text> = each(
+    ["ℚ, finite: no, entered"],
+    ["Theorems", "Objects"],
+    ["ℤ/6ℤ", "Enter no for local", "Undo", "Objects"],
+  )
+  tab = open_tab("/search")
+  click_each(tab, ["Objects", cell])
+  tab.type("Note", "Mine")
+  click_each(tab, detour)
+  tab.click(cell)
+  expect tab.value("Note") == "Mine" and tab.browser_messages().is_empty()
+  tab.reload()
+  expect tab.browser_messages() == ["Leave site?"]
+}
+
+test "a note no longer waits once it's saved" {
+  tab = open_tab("/objects/1?property=15")
+  tab.type("Note", "Two primes.")
+  tab.click(each("Save note", "Change to yes"))
+  tab.reload()
+  expect tab.browser_messages().is_empty()
+}
+
+test "a note outlasts the entry in its cell, and the browser asks unless it's empty" {
+  typed = each("Two primes.", "")
+  tab = open_tab("/objects/1?property=15")
+  tab.type("Note", typed)
+  tab.click("Delete entry")
+  expect tab.is_visible("ℤ: local?") and tab.value("Note") == typed
+  tab.reload()
+  expect tab.browser_messages().is_empty() == typed.is_empty()
+}
+
+test "saving one cell's note leaves the others waiting" {
+  tab = open_tab("/")
+  for cell in ["ℤ/6ℤ, local: unknown", "Weyl algebra, finite: no, deduced"] {
+    tab.click(cell)
+    tab.type("Note", "For {cell}")
+  }
+
+  tab.click("Weyl algebra, local: unknown")
+  tab.type("Note", each("", "Neither x nor 1 − x is a unit."))
+  tab.click("Enter no")
+  expect tab.is_visible("Weyl algebra, local: no, entered")
+  for cell in ["ℤ/6ℤ, local: unknown", "Weyl algebra, finite: no, deduced"] {
+    tab.click(cell)
+    expect tab.value("Note") == "For {cell}"
+  }
+}
+
+// A page test's `back()` goes through even where the browser's own button would miss a press, so
+// that's left to test/back.mjs.
+test "a note waits through a move back and forward, and only a dialog's typing is asked about" {
+  tab = open_tab("/")
+  _ = tab.bounding_box(css("main"))  // This needs layout, so the test runs in Chromium.
+  tab.type("Note", "Mine")
+  tab.click("Theorems")
+  tab.back()
+  expect tab.address() == "/" and tab.value("Note") == "Mine"
+  tab.forward()
+  tab.click("Add theorem")
+  tab.type("Proof or source (optional)", "By counting.")
+  tab.back()
+  expect tab.browser_messages() == ["Discard what you've typed?"]
+  expect tab.address() == "/theorems" and tab.value("Proof or source (optional)") == "By counting."
+}
+
+test "a note outlasts a rename, and the browser doesn't ask about it once its object is deleted" {
+  tab = open_tab("/objects/5?property=15")
+  tab.type("Note", "Mine")
+  save_form(tab, ["Edit"], "Z6")
+  expect tab.is_visible("Z6: local?") and tab.value("Note") == "Mine"
+  click_each(tab, ["Delete", "Delete it"])
+  tab.reload()
+  expect tab.browser_messages().is_empty()
+}
+
+test "a note doesn't land on the object that takes an undone object's number" {
+  tab = open_tab("/search")
+  save_form(tab, ["Objects", "Add object"], "ℝ")
+  tab.click("field: unknown")
+  tab.type("Note", "Every nonzero real has an inverse.")
+  tab.click("Undo")
+  save_form(tab, ["Objects", "Add object"], "ℤ/8ℤ")
+  expect tab.value("Note") == ""
+  tab.click("Enter no")
+  expect tab.texts(css(".chain li")) == ["not field Entered."]
+}
+
+test "a note doesn't carry over to another catalog" {
+  tab = open_tab("/")
+  tab.type("Note", "Half written")
+  click_each(tab, ["Catalog", "Restore the sample…", "Replace it"])
+  expect tab.value("Note") == ""
+}
+
+test "a note doesn't land in the catalog that another tab starts" {
+  (tab, other) = two_tabs("/objects/1?property=1", other_address: "/search")
+  tab.type("Note", "2 has no inverse.")
+  click_each(other, ["Catalog", "Start an empty catalog…", "Replace it"])
+  save_form(other, ["Objects", "Add property"], "abelian")
+  save_form(other, ["Objects", "Add object"], "S₃")
+  expect tab.is_visible("S₃: abelian?") and tab.value("Note") == ""
+}
+
+test "a refused file leaves a note waiting" {
+  contradictory = json.encode(shapes().edited(enter(tile, lacks(convex))))
+  text: Text = each(json.encode(file_with_theorem_twice()), copy contradictory, "[1, 2")
+  tab = open_tab("/objects/5?property=15")
+  tab.type("Note", "Mine")
+  open_file(tab, text)
+  if text == contradictory { tab.press("escape") }
+  expect tab.count(css("dialog .alert")) == 1
+  tab.click("Cancel")
+  expect tab.value("Note") == "Mine" and stored_json(tab) is none
+}
+
+test "a note doesn't outlast undoing the opening of its file, even where the names are the same" {
+  tab = open_tab("/search")
+  open_file(tab, json.encode(each(shapes(), copy sample().notebook)))
+  tab.type("Note", "Mine")
+  tab.click("Undo")
+  tab.reload()
+  expect tab.browser_messages().is_empty()
+}
+
+test "an unsaved note outlasts a merge, and its Undo unless its object goes" {
+  tab = open_tab("/objects/5?property=15")
+  tab.type("Note", "Mine")
+  preview_merge(tab, json.encode(file_with_boolean()))
+  click_each(tab, ["Merge", "Objects", "ℤ/2ℤ, finite: unknown"])
+  tab.type("Note", "Two elements")
+  click_each(tab, ["Undo", "Redo", "ℤ/2ℤ, finite: unknown"])
+  expect tab.value("Note") == ""
+  tab.click("ℤ/6ℤ, local: unknown")
+  expect tab.value("Note") == "Mine"
+}
+
+test "an unsaved note doesn't keep its entry, and outlasts the deletion, its Undo and its Redo" {
+  tab = open_tab("/")
+  edit_cell(tab, "ℤ, PID: yes, deduced", "Enter yes")
+  tab.type("Note", "Mine")
+  from_menu(tab, "Delete redundant entries…")
+  for (label, status) in [("Delete it", "deduced"), ("Undo", "entered"), ("Redo", "deduced")] {
+    tab.click(label)
+    expect tab.is_visible("ℤ, PID: yes, {status}") and tab.value("Note") == "Mine"
+  }
+}
+
+const stopped = "Another tab has changed this entry since you began your note, so nothing was done. Try again if you still mean to."
+
+test "another tab's change to an entry stops the first Save note, and the second saves" {
+  (theirs, answer) = each(("Change to yes", "local"), ("Save note", "not local"))
+  detour: List<Text> = each([], ["Theorems", "Objects"])
+  (tab, other) = two_tabs()
+  enter_no(tab, "ℤ/6ℤ, local")
+  tab.type("Note", "two maximal ideals")
+  edit_cell(other, "ℤ/6ℤ, local: no, entered", theirs, note: "Theirs")
+  click_each(tab, detour + ["Save note"])
+  expect other.texts(css(".chain li")) == ["{answer} Entered. Theirs"]
+  expect last_toast(tab) == stopped and tab.value("Note") == "two maximal ideals"
+  tab.click("Save note")
+  expect other.texts(css(".chain li")) == ["{answer} Entered. two maximal ideals"]
+}
+
+test "another tab's change to another cell doesn't stop a note" {
+  (tab, other) = two_tabs()
+  enter_no(tab, "ℤ/6ℤ, local")
+  tab.type("Note", "two maximal ideals")
+  enter_no(other, "Weyl algebra, local")
+  tab.click("Save note")
+  expect tab.texts(css(".chain li")) == ["not local Entered. two maximal ideals"]
+}
+
+test "an entry that another tab makes under a waiting note stops the first Change to no" {
+  (tab, other) = two_tabs()
+  for (each_tab, note) in [(tab, "Mine"), (other, "Theirs")] {
+    each_tab.click("ℤ/6ℤ, local: unknown")
+    each_tab.type("Note", note)
+  }
+
+  other.click("Enter yes")
+  tab.click("Change to no")
+  expect other.texts(css(".chain li")) == ["local Entered. Theirs"] and last_toast(tab) == stopped
+  tab.click("Change to no")
+  expect other.texts(css(".chain li")) == ["not local Entered. Mine"]
+}
+
+test "the rest of a double click isn't the second press" {
+  (tab, other) = two_tabs("/objects/5?property=15")
+  tab.type("Note", "Mine")
+  click_each(other, ["ℤ/6ℤ, local: unknown", "Enter yes"])
+  tab.double_click(each("Save note", "Change to no", "Delete entry"))
+  expect other.texts(css(".chain li")) == ["local Entered."] and last_toast(tab) == stopped
+}
+
+// In the next two tests, two tabs make generated changes while a note waits in every cell of the
+// first. Each object and property has a tag of its own at the start of its name, so the model knows
+// it without its number.
 table Kind | screen: Str  | adding: Str    | detail: Str {
   object   | "Objects"    | "Add object"   | "Description"
   property | "Properties" | "Add property" | "Definition"
