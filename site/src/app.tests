@@ -1,7 +1,34 @@
 import test_tabs { BrowserTab, css, open_tab }
-import ./helpers { click_each }
+import ./helpers { click_each, last_toast }
 
 with test_tabs
+
+test "README.md's example runs as shown" {
+  ring = "ℤ[(1+√−19)/2]"
+  tab = open_tab("/")
+  expect tab.is_visible("42 facts entered, 188 more deduced, and 10 still unknown.")
+  tab.click("{ring}, Euclidean: unknown")
+  expect tab.is_visible("Unknown. The theorems allow either answer.")
+  expect tab.is_visible("A no would also give not local.")
+  tab.click("Enter no")
+  expect last_toast(tab) == "Entered. 1 new fact follows. That settles 1 pinned question!"
+  tab.click("{ring}, local: no, deduced")
+  expect tab.texts(css(".chain li")) == [
+    "PID Entered. From Inés's talk: Minkowski's bound is below 3, and 2 stays prime.",
+    "not Euclidean Entered.",
+    "Dedekind From 1, by theorem 5: PID ⇒ Dedekind",
+    "not local From 2 and 3, by theorem 25 backward: Dedekind + local ⇒ Euclidean",
+  ]
+
+  tab.click("Enter yes")
+  expect tab.is_visible("That would be a contradiction")
+  expect tab.texts(css(".refusal li:last-child .fact")) == ["Euclidean", "not Euclidean"]
+  click_each(tab, ["Close", "Questions"])
+  pinned = css("[aria-label=Pinned] li")
+  expect tab.texts(pinned)[0] == "Does PID imply Euclidean? See {ring}. counterexample"
+  tab.click("Undo")
+  expect last_toast(tab) == "Undone." and tab.texts(pinned)[0].ends_with("open")
+}
 
 test "an address that means nothing leads back to the table" {
   tab = open_tab("/nowhere")
